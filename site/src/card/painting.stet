@@ -1,0 +1,68 @@
+// The front of a building, as a depth for each cell of the grid.
+import ./column { Column, extra_paper, is_overhang, propped, steps_back, trimmed }
+import ./measures { Depth, columns, rows }
+
+// Columns count from the left, and rows from the ground.
+pub data Cell { column: Int, row: Int } where 0 <= column < columns and 0 <= row < rows
+
+pub data Painting { depths: [Column; columns] = [[0; rows]; columns] }
+
+pub fn Painting.depth(self, cell: Cell) -> Depth { @depths[cell.column][cell.row] }
+
+pub fn Painting.set_depth(edit self, cell: Cell, depth: Depth) {
+  @depths[cell.column][cell.row] = depth
+}
+
+pub spec fn Painting.folds_flat(self) -> Bool {
+  every column in 0..columns { steps_back(@depths[column]) }
+}
+
+fn Painting.overhangs_at(self, cell: Cell) -> Bool { is_overhang(@depths[cell.column], cell.row) }
+
+// The cells that stop the card from folding flat.
+pub fn Painting.overhangs(self) -> List<Cell> {
+  claim every cell: Cell {
+    result.has(cell) == is_overhang(@depths[cell.column], cell.row)
+  }
+
+  claim result.is_empty() == @folds_flat()
+
+  var found = List<Cell>()
+  for column in 0..columns {
+    invariant every cell: Cell {
+      found.has(cell) == (cell.column < column and @overhangs_at(cell))
+    }
+
+    for row in 0..rows {
+      invariant every cell: Cell {
+        found.has(cell) == ((cell.column, cell.row) < (column, row) and @overhangs_at(cell))
+      }
+
+      here = Cell { column, row }
+      if @overhangs_at(here) { found.push(here) }
+    }
+  }
+
+  found
+}
+
+// How many squares the sheet is too short by, for the column that needs the most.
+pub fn Painting.extra_paper(self) -> Int { @depths.map(extra_paper).max() else 0 }
+
+pub fn Painting.propped(self) -> Painting {
+  claim result.folds_flat()
+  claim every column in 0..columns { result.depths[column] == propped(@depths[column]) }
+
+  var mended = self
+  for column in 0..columns { mended.depths[column] = propped(@depths[column]) }
+  mended
+}
+
+pub fn Painting.trimmed(self) -> Painting {
+  claim result.folds_flat()
+  claim every column in 0..columns { result.depths[column] == trimmed(@depths[column]) }
+
+  var mended = self
+  for column in 0..columns { mended.depths[column] = trimmed(@depths[column]) }
+  mended
+}

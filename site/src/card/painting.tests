@@ -1,0 +1,28 @@
+// A painting that's drawn as lines of depths, with the ground last. It starts at the left edge.
+pub fn sketch(lines: [Str]) -> Painting {
+  var painting = Painting {}
+  for row, line in lines.reversed() {
+    for column, mark in line.bytes {
+      depth = Depth.of(Int(mark.to_digit(10) else 0)) else panic("a sketch is too deep")
+      painting.set_depth(Cell { column, row }, depth)
+    }
+  }
+
+  painting
+}
+
+test "a lintel over a doorway is marked" {
+  gate = sketch(["333", "3.3", "3.3"])
+  expect gate.overhangs() == [Cell { column: 1, row: 2 }]
+  expect gate.extra_paper() == 6
+  expect gate.propped() == sketch(["333", "333", "333"])
+  expect gate.trimmed() == sketch(["3.3", "3.3", "3.3"])
+}
+
+test "the sheet is too short by its neediest column, and not by their sum" {
+  expect sketch(["142", "..."]).extra_paper() == 8
+}
+
+test "an empty painting has nothing to mark" {
+  expect Painting {}.overhangs().is_empty() and Painting {}.extra_paper() == 0
+}

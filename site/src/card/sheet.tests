@@ -1,0 +1,18 @@
+import ./painting { sketch }
+import ./staircase { Point }
+
+pub fn sheet_of(lines: [Str]) -> Sheet {
+  Sheet.of(sketch(lines)) else panic("the sketch has an overhang")
+}
+
+test "the painting starts inside the margin" {
+  sheet = sheet_of(["3"])
+  expect sheet.square(1, 22).facing == :level
+  expect sheet.square(2, 22) == Square { facing: :upright, start: Point { height: 0, depth: 3 } }
+  expect sheet.square(3, 22).facing == :level
+}
+
+test "one overhang is enough to refuse the sheet" {
+  expect Sheet.of(sketch(["2222", "2221"])) is none
+  expect Sheet.of(sketch(["2221", "2221"])) is not none
+}
