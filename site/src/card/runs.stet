@@ -1,0 +1,27 @@
+// Joins neighboring marks on a line into longer ones, so that each can be cut in one stroke.
+
+// It includes `from`, and stops short of `to`.
+pub data Run { from: Int, to: Int }
+
+pub fn Run.size(self) -> Int { @to - @from }
+
+pub fn covers(runs: [Run], at: Int) -> Bool { runs.any(run => run.from <= at < run.to) }
+
+pub fn runs_of(marks: [Bool]) -> List<Run> {
+  claim every at: Int { covers(result, at) == (0 <= at < marks.size and marks[at]) }
+  claim every run in result { 0 <= run.from < run.to <= marks.size }
+  claim every i in 1..result.size { result[i - 1].to < result[i].from }
+
+  var runs = List<Run>(), from = 0
+  for at, is_marked in marks {
+    if is_marked { continue }
+    if from < at { runs.push(Run { from, to: at }) }
+    from = at + 1
+  }
+
+  if from < marks.size { runs.push(Run { from, to: marks.size }) }
+  runs
+}
+
+expect runs_of([false]).is_empty()
+expect runs_of([true, true, false, true]) == [Run { from: 0, to: 2 }, Run { from: 3, to: 4 }]

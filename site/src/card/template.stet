@@ -1,0 +1,93 @@
+// Where to cut and fold the flat sheet.
+import ./measures { sheet_length, sheet_width }
+import ./runs { Run, covers, runs_of }
+import ./sheet { Sheet }
+import ./staircase { Facing }
+
+// Seen from inside the card, a mountain points at you and a valley points away.
+pub type Fold = mountain | valley
+
+table fold_between(nearer: Facing, farther: Facing) -> Fold? {
+  :level   | :upright => :valley
+  :upright | :level   => :mountain
+  _        | _        => none
+}
+
+// `cuts[strip]` has the cuts along a strip's left side, and `mountains[slot]` and `valleys[slot]`
+// have the folds along a slot's front side. So no cut can run across a strip.
+pub type Template {
+  pub readonly cuts: List<List<Run>>,
+  pub readonly mountains: List<List<Run>>,
+  pub readonly valleys: List<List<Run>>,
+}
+  claim @cuts.size == sheet_width
+  claim @mountains.size == sheet_length and @valleys.size == sheet_length
+  // No cut reaches the front or the top edge of the card, so nothing can come loose.
+  claim every strip in 0..sheet_width {
+    not covers(@cuts[strip], 0) and not covers(@cuts[strip], sheet_length - 1)
+  }
+
+pub fn Template.of(sheet: Sheet) -> Template {
+  // Neighbors are cut apart just where they'd stand in different places. So nothing tears as the
+  // card opens, and whatever matches is left as one panel.
+  claim every strip in 1..sheet_width {
+    every slot in 0..sheet_length {
+      covers(result.cuts[strip], slot)
+        == (sheet.square(strip - 1, slot) != sheet.square(strip, slot))
+    }
+  }
+
+  // There's a valley wherever a strip starts to climb, a mountain wherever it levels off, and no
+  // other fold.
+  claim every slot in 1..sheet_length {
+    every strip in 0..sheet_width {
+      turn = (sheet.square(strip, slot - 1).facing, sheet.square(strip, slot).facing)
+      covers(result.valleys[slot], strip) == (turn == (:level, :upright))
+        and covers(result.mountains[slot], strip) == (turn == (:upright, :level))
+    }
+  }
+
+  Template {
+    cuts: List.filled_by(sheet_width, strip => cuts_beside(sheet, strip)),
+    mountains: List.filled_by(sheet_length, slot => folds_before(sheet, slot, :mountain)),
+    valleys: List.filled_by(sheet_length, slot => folds_before(sheet, slot, :valley)),
+  }
+}
+
+fn cuts_beside(sheet: Sheet, strip: Int) -> List<Run> {
+  if strip == 0 { return [] }
+  runs_of(
+    List.filled_by(sheet_length, slot => sheet.square(strip - 1, slot) != sheet.square(strip, slot))
+  )
+}
+
+fn folds_before(sheet: Sheet, slot: Int, fold: Fold) -> List<Run> {
+  if slot == 0 { return [] }
+  runs_of(sheet.strips.map(strip => {
+    fold_between(strip.squares[slot - 1].facing, strip.squares[slot].facing) == fold
+  }))
+}
+
+// Whether uncut paper leads from a square to the front left corner of the card, by way of the
+// squares in front of it and to its left.
+spec fn Template.holds(self, strip: Int, slot: Int) -> Bool {
+  decreases max(strip + slot + 1, 0)
+
+  if strip < 0 or strip >= @cuts.size or slot < 0 { return false }
+  (strip == 0 and slot == 0)
+    or @holds(strip, slot - 1)
+    or (not covers(@cuts[strip], slot) and @holds(strip - 1, slot))
+}
+
+// Every square stays attached to the card, and so every panel does.
+pub proof fn stays_attached(template: Template, strip: Int, slot: Int) {
+  require 0 <= strip < sheet_width and 0 <= slot < sheet_length
+  claim template.holds(strip, slot)
+  decreases strip + slot
+
+  if slot > 0 {
+    stays_attached(template, strip, slot - 1)
+  } else if strip > 0 {
+    stays_attached(template, strip - 1, slot)
+  }
+}
