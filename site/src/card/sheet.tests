@@ -7,9 +7,9 @@ pub fn sheet_of(lines: [Str]) -> Sheet {
 
 test "the painting starts inside the margin" {
   sheet = sheet_of(["3"])
-  expect sheet.square(1, 22).facing == :level
-  expect sheet.square(2, 22) == Square { facing: :upright, start: Point { height: 0, depth: 3 } }
-  expect sheet.square(3, 22).facing == :level
+  expect sheet.square(2, 22).facing == :level
+  expect sheet.square(3, 22) == Square { facing: :upright, start: Point { height: 0, depth: 3 } }
+  expect sheet.square(4, 22).facing == :level
 }
 
 test "one overhang is enough to refuse the sheet" {

@@ -12,17 +12,17 @@ fn describe(lines: [List<Run>]) -> List<Text> {
 test "an empty card has only its spine" {
   template = Template.of(sheet_of([]))
   expect describe(template.cuts).is_empty() and describe(template.mountains).is_empty()
-  expect describe(template.valleys) == ["25: 0-35"]
+  expect describe(template.valleys) == ["25: 0-37"]
 }
 
 test "a box has a cut on each side, and none between its matching columns" {
   template = Template.of(sheet_of(["444", "444"]))
-  expect describe(template.cuts) == ["2: 21-27", "5: 21-27"]
-  expect describe(template.mountains) == ["23: 2-5"]
-  expect describe(template.valleys) == ["21: 2-5", "25: 0-2", "25: 5-35", "27: 2-5"]
+  expect describe(template.cuts) == ["3: 21-27", "6: 21-27"]
+  expect describe(template.mountains) == ["23: 3-6"]
+  expect describe(template.valleys) == ["21: 3-6", "25: 0-3", "25: 6-37", "27: 3-6"]
 }
 
 test "columns that part and meet again are joined where they match" {
   template = Template.of(sheet_of(["1.", "22", "22", "32"]))
-  expect describe(template.cuts) == ["2: 22-29", "3: 22-24", "3: 27-29", "4: 23-28"]
+  expect describe(template.cuts) == ["3: 22-29", "4: 22-24", "4: 27-29", "5: 23-28"]
 }
