@@ -1,9 +1,14 @@
 // The front of a building, as a depth for each cell of the grid.
 import ./column { Column, extra_paper, is_overhang, propped, steps_back, trimmed }
 import ./measures { Depth, columns, rows }
+import ./regions { number_regions }
 
 // Columns count from the left, and rows from the ground.
 pub data Cell { column: Int, row: Int } where 0 <= column < columns and 0 <= row < rows
+
+// From the ground up, and from left to right.
+pub const all_cells: List<Cell> =
+  List.filled_by(columns * rows, at => { Cell { column: at % columns, row: at / columns } })
 
 pub data Painting { depths: [Column; columns] = [[0; rows]; columns] }
 
@@ -11,6 +16,16 @@ pub fn Painting.depth(self, cell: Cell) -> Depth { @depths[cell.column][cell.row
 
 pub fn Painting.set_depth(edit self, cell: Cell, depth: Depth) {
   @depths[cell.column][cell.row] = depth
+}
+
+// The connected areas that are all at one depth.
+pub fn Painting.patches(self) -> List<List<Cell>> {
+  var patches = Map<Int, List<Cell>>()
+  for at, number in number_regions(all_cells.map(cell => @depth(cell)), columns) {
+    patches.get_or_insert(number, []).push(all_cells[at])
+  }
+
+  patches.values()
 }
 
 pub spec fn Painting.folds_flat(self) -> Bool {
