@@ -1,0 +1,68 @@
+import test_tabs { css }
+import ../helpers { drag, grid, grid_sketch, open_empty, paint_block, point_at_cell }
+
+with test_tabs
+
+test "each tool paints in the chosen depth, and each patch is labeled with it" {
+  tab = open_empty()
+  paint_block(tab, 3, (0, 0), (3, 2))
+  tab.click("Brush")
+  tab.click("Depth 6")
+  drag(tab, (1, 0), (1, 2))
+  tab.click("Fill")
+  tab.click("Depth 1")
+  drag(tab, (3, 1), (3, 1))
+  paint_block(tab, 0, (2, 2), (3, 2))
+  expect grid_sketch(tab) == ["36..", "3611", "3611"]
+  expect tab.texts(css(".grid text")) == ["1", "3", "6"]
+}
+
+test "the mirror paints both sides until it's turned off" {
+  tab = open_empty()
+  tab.click("Mirror")
+  paint_block(tab, 2, (0, 0), (1, 0))
+  tab.click("Mirror")
+  paint_block(tab, 7, (3, 0), (3, 0))
+  expect grid_sketch(tab) == ["22.7.........................22"]
+}
+
+test "a whole stroke is one step to undo, and one that changes nothing is none" {
+  tab = open_empty()
+  paint_block(tab, 2, (0, 0), (1, 0))
+  paint_block(tab, 5, (1, 0), (2, 1))
+  paint_block(tab, 5, (1, 0), (2, 1))
+  tab.click("Undo")
+  expect grid_sketch(tab) == ["22"]
+  tab.click("Redo")
+  expect grid_sketch(tab) == [".55", "255"] and tab.is_disabled("Redo")
+  tab.click("Clear")
+  expect grid_sketch(tab).is_empty() and tab.is_disabled("Clear")
+  tab.click("Undo")
+  expect grid_sketch(tab) == [".55", "255"]
+}
+
+test "a drag that leaves the grid stays on its edge, and ends when it's let go" {
+  tab = open_empty()
+  tab.click("Block")
+  drag(tab, (1, 1), (-1, -2))
+  point_at_cell(tab, 5, 5)
+  expect grid_sketch(tab) == ["44", "44"]
+}
+
+test "a right click doesn't paint" {
+  tab = open_empty()
+  tab.right_click(grid)
+  expect grid_sketch(tab).is_empty()
+}
+
+test "a second finger is ignored, and an interrupted touch leaves nothing behind" {
+  tab = open_empty()
+  tab.finger_down(grid, 0.5, 16.5)
+  tab.finger_down(grid, 9.5, 9.5, finger: 2)
+  tab.finger_move(grid, 12.5, 9.5, finger: 2)
+  tab.finger_up(finger: 2)
+  tab.finger_move(grid, 2.5, 16.5)
+  expect grid_sketch(tab) == ["444"]
+  tab.cancel_touch()
+  expect grid_sketch(tab).is_empty()
+}

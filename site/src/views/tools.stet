@@ -1,0 +1,73 @@
+// The toolbar above the grid, and the palette below it.
+import icons { Icon }
+import ../card/measures { max_depth }
+import ../card/painting { Painting }
+import ../editing/stroke { Tool }
+import ../studio
+
+pub view Toolbar() {
+  <div class="toolbar">
+    <div class="segmented" role="group" aria-label="Tool">
+      <ToolButton tool={:brush} label="Brush" icon={icons.paintbrush}/>
+      <ToolButton tool={:block} label="Block" icon={icons.square}/>
+      <ToolButton tool={:fill} label="Fill" icon={icons.paint_bucket}/>
+    </div>
+    <button class="ghost" aria-pressed={studio.is_mirrored} on.click={studio.toggle_mirror()}>
+      <Icon name={icons.flip_horizontal_2}/>
+      <span class="words">"Mirror"</span>
+    </button>
+    <div class="history">
+      <button
+        class="ghost icon"
+        aria-label="Undo"
+        disabled={not studio.can_undo}
+        on.click={studio.undo_step()}
+      >
+        <Icon name={icons.undo_2}/>
+      </button>
+      <button
+        class="ghost icon"
+        aria-label="Redo"
+        disabled={not studio.can_redo}
+        on.click={studio.redo_step()}
+      >
+        <Icon name={icons.redo_2}/>
+      </button>
+      <button
+        class="ghost icon"
+        aria-label="Clear"
+        disabled={studio.painting == Painting {}}
+        on.click={studio.replace_painting(Painting {})}
+      >
+        <Icon name={icons.trash_2}/>
+      </button>
+    </div>
+  </div>
+}
+
+view ToolButton(tool: Tool, label: Str, icon: icons.Drawing) {
+  <button aria-pressed={studio.tool == tool} on.click={studio.choose_tool(tool)}>
+    <Icon name={icon}/>
+    <span class="words">{label}</span>
+  </button>
+}
+
+pub view Palette() {
+  <div class="paints">
+    <div class="depths" role="group" aria-label="Depth">
+      <div class="swatches">
+        for depth in 0..=max_depth {
+          <button
+            class="plain swatch depth-{depth}"
+            aria-label={if depth == 0 { "Erase" } else { "Depth {depth}" }}
+            aria-pressed={studio.depth == depth}
+            on.click={studio.choose_depth(depth)}
+          >
+            if depth == 0 { <Icon name={icons.eraser}/> } else { "{depth}" }
+          </button>
+        }
+      </div>
+      <p class="caption"><span>"Back of the card"</span><span>"Stands out farthest"</span></p>
+    </div>
+  </div>
+}
