@@ -6,6 +6,8 @@
   --font-heading: "Iowan Old Style", "Palatino Linotype", Palatino, Georgia, serif;
   --desk: light-dark(#f6f2ea, #15161b);
   --night: #19203a;
+  --overhang: #ff4a5c;
+  --thin: #ffb627;
 }
 
 body { background: var(--desk) }

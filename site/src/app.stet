@@ -1,4 +1,6 @@
+import ./views/checks { Checks }
 import ./views/grid { Grid }
+import ./views/output { Output }
 import ./views/tools { Palette, Toolbar }
 
 view Page() {
@@ -14,7 +16,9 @@ view Page() {
         <Toolbar/>
         <Grid/>
         <Palette/>
+        <Checks/>
       </section>
+      <Output/>
     </main>
   </div>
 }

@@ -1,24 +1,29 @@
 // The painting that's being worked on, and the tools in hand.
 import extra/undo
-import ./card/measures { Depth }
+import ./card/measures { CardSize, Depth }
 import ./card/painting { Cell, Painting }
+import ./card/plan { Plan }
 import ./editing/stroke { Stroke, Tool }
 
 pub var tool = Tool.brush
 pub var depth: Depth = 4
 pub var is_mirrored = false
+pub var size = CardSize.large
 
 var finished = Painting {}
 var history = undo.History<Painting>.new(200)
 var stroke: Stroke? = none
 
 pub live painting = if @stroke is some(stroke) { stroke.applied_to(@finished) } else { @finished }
+pub live plan = Plan.of(@painting, @size)
+pub live is_blank = @painting == Painting {}
 pub live is_drawing = @stroke is not none
 pub live can_undo = @history.can_undo()
 pub live can_redo = @history.can_redo()
 
 pub fn choose_tool(chosen: Tool) { @tool = chosen }
 pub fn choose_depth(chosen: Depth) { @depth = chosen }
+pub fn choose_size(chosen: CardSize) { @size = chosen }
 pub fn toggle_mirror() { @is_mirrored = not @is_mirrored }
 
 pub fn start_stroke(cell: Cell) { @stroke = Stroke(@tool, @depth, @is_mirrored, cell) }

@@ -12,25 +12,26 @@ pub type Sheet { pub readonly strips: List<Staircase> }
 
 const plain_column: Column = [0; rows]
 
+// Whether each cell stands where it was painted, between margins that are left plain.
+pub spec fn Sheet.shows(self, painting: Painting) -> Bool {
+  has_cells = every column in 0..columns { @strips[margin + column].shows(painting.depths[column]) }
+
+  has_cells and every strip in 0..sheet_width {
+    margin <= strip < margin + columns or @strips[strip].shows(plain_column)
+  }
+}
+
 // This is the only way to get a Sheet, so there's none for a painting that won't fold.
 pub fn Sheet.of(painting: Painting) -> Sheet? {
   claim (result is none) == not painting.folds_flat()
-  claim if result is some(sheet) {
-    every column in 0..columns { sheet.strips[margin + column].shows(painting.depths[column]) }
-  }
-
-  claim if result is some(sheet) {
-    every strip in 0..sheet_width {
-      margin <= strip < margin + columns or sheet.strips[strip].shows(plain_column)
-    }
-  }
+  claim if result is some(sheet) { sheet.shows(painting) }
 
   var strips = List<Staircase>()
   for strip in 0..sheet_width { strips.push(try Staircase.of(column_under(painting, strip))) }
   Sheet { strips }
 }
 
-fn column_under(painting: Painting, strip: Int) -> Column {
+pub fn column_under(painting: Painting, strip: Int) -> Column {
   if margin <= strip < margin + columns { painting.depths[strip - margin] } else { plain_column }
 }
 

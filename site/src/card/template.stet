@@ -27,25 +27,32 @@ pub type Template {
     not covers(@cuts[strip], 0) and not covers(@cuts[strip], sheet_length - 1)
   }
 
-pub fn Template.of(sheet: Sheet) -> Template {
-  // Neighbors are cut apart just where they'd stand in different places. So nothing tears as the
-  // card opens, and whatever matches is left as one panel.
-  claim every strip in 1..sheet_width {
+pub spec fn Template.makes(self, sheet: Sheet) -> Bool { @cuts_for(sheet) and @folds_for(sheet) }
+
+// Neighbors are cut apart just where they'd stand in different places. So nothing tears as the
+// card opens, and whatever matches is left as one panel.
+spec fn Template.cuts_for(self, sheet: Sheet) -> Bool {
+  every strip in 1..sheet_width {
     every slot in 0..sheet_length {
-      covers(result.cuts[strip], slot)
-        == (sheet.square(strip - 1, slot) != sheet.square(strip, slot))
+      covers(@cuts[strip], slot) == (sheet.square(strip - 1, slot) != sheet.square(strip, slot))
     }
   }
+}
 
-  // There's a valley wherever a strip starts to climb, a mountain wherever it levels off, and no
-  // other fold.
-  claim every slot in 1..sheet_length {
+// There's a valley wherever a strip starts to climb, a mountain wherever it levels off, and no
+// other fold.
+spec fn Template.folds_for(self, sheet: Sheet) -> Bool {
+  every slot in 1..sheet_length {
     every strip in 0..sheet_width {
       turn = (sheet.square(strip, slot - 1).facing, sheet.square(strip, slot).facing)
-      covers(result.valleys[slot], strip) == (turn == (:level, :upright))
-        and covers(result.mountains[slot], strip) == (turn == (:upright, :level))
+      covers(@valleys[slot], strip) == (turn == (:level, :upright))
+        and covers(@mountains[slot], strip) == (turn == (:upright, :level))
     }
   }
+}
+
+pub fn Template.of(sheet: Sheet) -> Template {
+  claim result.makes(sheet)
 
   Template {
     cuts: List.filled_by(sheet_width, strip => cuts_beside(sheet, strip)),

@@ -19,3 +19,10 @@ path { fill: none; stroke-linecap: square; vector-effect: non-scaling-stroke }
 .twin { opacity: 0.5 }
 
 text { fill: var(--on-paint); font-size: 0.55px; font-weight: 600; text-anchor: middle }
+
+.overhang { fill: url(#overhang-hatch) }
+.overhang-hatch { fill: var(--overhang) }
+.overhang-edge { stroke: var(--overhang); stroke-width: 2 }
+.thin { fill: url(#thin-hatch) }
+.thin-hatch { fill: var(--thin) }
+.thin-edge { stroke: var(--thin); stroke-width: 2 }

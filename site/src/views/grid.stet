@@ -3,7 +3,7 @@ import ../card/measures { columns, rows }
 import ../card/painting { Cell }
 import ../editing/stroke { mirrored }
 import ../pictures/facade { cell_at, grid_lines, patches_of, tiles_of }
-import ../pictures/tiles { outline }
+import ../pictures/tiles { area, outline }
 import ../studio
 
 // The cell that the tool is over.
@@ -61,6 +61,7 @@ pub view Grid() {
       (x, y) = patch.label_at
       <text class="depth-{patch.depth}" x={F64(x) + 0.5} y={F64(y) + 0.7}>"{patch.depth}"</text>
     }
+    <Marks/>
     if studio.is_mirrored {
       <path class="mirror-line" d="M{F64(columns) / 2.0} 0v{rows}"/>
     }
@@ -71,4 +72,35 @@ pub view Grid() {
       }
     }
   </svg>
+}
+
+// The two kinds are hatched in different directions, so they don't rely on color alone.
+view Marks() {
+  live overhangs = tiles_of(studio.plan.overhangs)
+  live thin_cells = tiles_of(studio.plan.thin_cells())
+
+  <defs>
+    <pattern
+      id="overhang-hatch"
+      width="0.35"
+      height="1"
+      patternUnits="userSpaceOnUse"
+      patternTransform="rotate(45)"
+    >
+      <rect class="overhang-hatch" width="0.22" height="1"/>
+    </pattern>
+    <pattern
+      id="thin-hatch"
+      width="0.35"
+      height="1"
+      patternUnits="userSpaceOnUse"
+      patternTransform="rotate(-45)"
+    >
+      <rect class="thin-hatch" width="0.14" height="1"/>
+    </pattern>
+  </defs>
+  <path class="thin" d={area(@thin_cells)}/>
+  <path class="thin-edge" d={outline(@thin_cells)}/>
+  <path class="overhang" d={area(@overhangs)}/>
+  <path class="overhang-edge" d={outline(@overhangs)}/>
 }

@@ -36,7 +36,7 @@ pub view Toolbar() {
       <button
         class="ghost icon"
         aria-label="Clear"
-        disabled={studio.painting == Painting {}}
+        disabled={studio.is_blank}
         on.click={studio.replace_painting(Painting {})}
       >
         <Icon name={icons.trash_2}/>

@@ -1,0 +1,74 @@
+// Says whether the painting can be made, and offers to mend it if it can't.
+import icons { Icon }
+import ../card/thin_strips { flimsy_under_mm, most_widths_long, sturdy_from_mm }
+import ../studio
+
+pub view Checks() {
+  <div class="checks" role="status">
+    if studio.plan.overhangs.is_empty() { <FoldsFlat/> } else { <Overhangs/> }
+    if not studio.plan.thin_strips.is_empty() { <ThinStrips/> }
+  </div>
+}
+
+view FoldsFlat() {
+  <div class="check good">
+    <Icon name={icons.circle_check}/>
+    <div>
+      if studio.is_blank {
+        <h2>"A blank card"</h2>
+        <p>"Pick a depth and paint up from the ground. Step back as you go higher."</p>
+      } else {
+        <h2>"Every column folds flat"</h2>
+        <p>"It's all one sheet, with nothing to glue and nothing left over."</p>
+      }
+    </div>
+  </div>
+}
+
+view Overhangs() {
+  live count = studio.plan.overhangs.size
+  live extra_mm = studio.painting.extra_paper() * studio.size.square_mm
+
+  <div class="check overhang">
+    <Icon name={icons.octagon_alert}/>
+    <div>
+      <h2>{@count.with_noun("cell overhangs", "cells overhang")}</h2>
+      <p>
+        "The red cells stand out past what's below them. That takes up to {@extra_mm} mm more "
+        "paper than the sheet has, so there's no template yet."
+      </p>
+      <MendButtons/>
+    </div>
+  </div>
+}
+
+pub view MendButtons() {
+  <div class="row">
+    <button class="small" on.click={studio.replace_painting(studio.painting.propped())}>
+      <Icon name={icons.arrow_up_from_line}/>"Prop them up"
+    </button>
+    <button class="small" on.click={studio.replace_painting(studio.painting.trimmed())}>
+      <Icon name={icons.scissors}/>"Trim them back"
+    </button>
+  </div>
+}
+
+view ThinStrips() {
+  live count = studio.plan.thin_strips.size
+
+  <div class="check thin">
+    <Icon name={icons.triangle_alert}/>
+    <div>
+      <h2>"{@count.with_noun("strip is", "strips are")} too thin"</h2>
+      <p>
+        "Paper that's cut free on both sides may tear if it's under {flimsy_under_mm} mm wide, or "
+        "under {sturdy_from_mm} mm and over {most_widths_long} times as long. "
+        if studio.size == :large {
+          "Make the amber parts wider or shorter."
+        } else {
+          "Make the amber parts wider or shorter, or try a larger card."
+        }
+      </p>
+    </div>
+  </div>
+}

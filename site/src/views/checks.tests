@@ -1,0 +1,47 @@
+import test_tabs { BrowserTab, css }
+import ../helpers { cells_marked, grid_sketch, open_empty, paint_block }
+
+with test_tabs
+
+fn headings(tab: BrowserTab) -> List<Text> { tab.texts(css(".check h2")) }
+
+fn open_gate() -> BrowserTab {
+  tab = open_empty()
+  paint_block(tab, 3, (0, 0), (5, 2))
+  paint_block(tab, 1, (2, 0), (3, 1))
+  tab
+}
+
+test "an overhang is marked, counted and measured at the card's size" {
+  expect headings(open_empty()) == ["A blank card"]
+
+  tab = open_gate()
+  expect headings(tab) == ["2 cells overhang"]
+  expect cells_marked(tab, "overhang") == [(2, 2), (3, 2)]
+  expect tab.has_text(css(".check"), "up to 20 mm more paper")
+  tab.type("Card size", "Small, 111 × 75 mm")
+  expect tab.has_text(css(".check"), "up to 12 mm more paper")
+}
+
+test "each way of mending an overhang works, and can be undone" {
+  tab = open_gate()
+  tab.click("Prop them up")
+  expect grid_sketch(tab) == ["333333", "333333", "333333"]
+  expect headings(tab) == ["Every column folds flat"] and cells_marked(tab, "overhang").is_empty()
+  tab.click("Undo")
+  tab.click("Trim them back")
+  expect grid_sketch(tab) == ["331133", "331133", "331133"]
+}
+
+test "thin strips are marked by the card's size, and go once they're widened" {
+  tab = open_empty()
+  paint_block(tab, 5, (2, 0), (2, 1))
+  paint_block(tab, 1, (9, 0), (9, 0))
+  expect headings(tab) == ["Every column folds flat", "1 strip is too thin"]
+  expect cells_marked(tab, "thin") == [(2, 0), (2, 1)]
+
+  tab.type("Card size", "Small, 111 × 75 mm")
+  expect headings(tab)[1] == "2 strips are too thin"
+  paint_block(tab, 5, (3, 0), (3, 1))
+  expect cells_marked(tab, "thin") == [(9, 0)]
+}
