@@ -6,6 +6,7 @@
   --font-heading: "Iowan Old Style", "Palatino Linotype", Palatino, Georgia, serif;
   --desk: light-dark(#f6f2ea, #15161b);
   --night: #19203a;
+  --ink: #0c1226;
   --overhang: #ff4a5c;
   --thin: #ffb627;
 }

@@ -1,12 +1,12 @@
 // The painting that's being worked on, and the tools in hand.
 import extra/undo
-import ./card/measures { CardSize, Depth }
+import ./card/measures { CardSize }
 import ./card/painting { Cell, Painting }
 import ./card/plan { Plan }
-import ./editing/stroke { Stroke, Tool }
+import ./editing/stroke { Paint, Stroke, Tool }
 
 pub var tool = Tool.brush
-pub var depth: Depth = 4
+pub var paint = Paint.depth(4)
 pub var is_mirrored = false
 pub var size = CardSize.large
 
@@ -22,11 +22,11 @@ pub live can_undo = @history.can_undo()
 pub live can_redo = @history.can_redo()
 
 pub fn choose_tool(chosen: Tool) { @tool = chosen }
-pub fn choose_depth(chosen: Depth) { @depth = chosen }
+pub fn choose_paint(chosen: Paint) { @paint = chosen }
 pub fn choose_size(chosen: CardSize) { @size = chosen }
 pub fn toggle_mirror() { @is_mirrored = not @is_mirrored }
 
-pub fn start_stroke(cell: Cell) { @stroke = Stroke(@tool, @depth, @is_mirrored, cell) }
+pub fn start_stroke(cell: Cell) { @stroke = Stroke(@tool, @paint, @is_mirrored, cell) }
 
 pub fn continue_stroke(cell: Cell) {
   if edit @stroke is some(stroke) { stroke.move_to(cell) }

@@ -6,17 +6,35 @@ import ./regions { number_regions }
 // Columns count from the left, and rows from the ground.
 pub data Cell { column: Int, row: Int } where 0 <= column < columns and 0 <= row < rows
 
+// It's none past the edge of the grid.
+pub fn Cell.moved(self, right: Int, up: Int) -> Cell? {
+  (column, row) = (@column + right, @row + up)
+  if 0 <= column < columns and 0 <= row < rows { Cell { column, row } } else { none }
+}
+
 // From the ground up, and from left to right.
 pub const all_cells: List<Cell> =
   List.filled_by(columns * rows, at => { Cell { column: at % columns, row: at / columns } })
 
-pub data Painting { depths: [Column; columns] = [[0; rows]; columns] }
+// Ink is printed on the paper, and has no effect on the cuts or the folds.
+pub type Ink = blank | window | arch | round
+
+pub data Painting {
+  depths: [Column; columns] = [[0; rows]; columns],
+  inks: [[Ink; rows]; columns] = [[:blank; rows]; columns],
+}
 
 pub fn Painting.depth(self, cell: Cell) -> Depth { @depths[cell.column][cell.row] }
 
+pub fn Painting.ink(self, cell: Cell) -> Ink { @inks[cell.column][cell.row] }
+
+// A cell that's erased loses its ink too.
 pub fn Painting.set_depth(edit self, cell: Cell, depth: Depth) {
   @depths[cell.column][cell.row] = depth
+  if depth == 0 { @set_ink(cell, :blank) }
 }
+
+pub fn Painting.set_ink(edit self, cell: Cell, ink: Ink) { @inks[cell.column][cell.row] = ink }
 
 // The connected areas that are all at one depth.
 pub fn Painting.patches(self) -> List<List<Cell>> {
@@ -79,5 +97,11 @@ pub fn Painting.trimmed(self) -> Painting {
 
   var mended = self
   for column in 0..columns { mended.depths[column] = trimmed(@depths[column]) }
+
+  // Windows shouldn't be left in the sky when their wall has gone.
+  for cell in all_cells {
+    if @depth(cell) > 0 and mended.depth(cell) == 0 { mended.set_ink(cell, :blank) }
+  }
+
   mended
 }

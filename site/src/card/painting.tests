@@ -26,3 +26,9 @@ test "the sheet is too short by its neediest column, and not by their sum" {
 test "an empty painting has nothing to mark" {
   expect Painting {}.overhangs().is_empty() and Painting {}.extra_paper() == 0
 }
+
+test "a wall that's trimmed away takes its window with it" {
+  var painting = sketch(["2", "."])
+  painting.set_ink(Cell { column: 0, row: 1 }, :window)
+  expect painting.trimmed() == Painting {}
+}

@@ -1,15 +1,16 @@
 // One press, drag and release of a tool. It's kept apart from the painting until it's finished,
 // so that it can be shown as it's made and dropped if it's interrupted.
 import ../card/measures { Depth, columns }
-import ../card/painting { Cell, Painting }
+import ../card/painting { Cell, Ink, Painting }
 
 pub type Tool = brush | block | fill
+pub type Paint = depth(Depth) | ink(Ink)
 
-pub type Stroke { tool: Tool, depth: Depth, is_mirrored: Bool, path: List<Cell> }
+pub type Stroke { tool: Tool, paint: Paint, is_mirrored: Bool, path: List<Cell> }
   claim not @path.is_empty()
 
-pub fn Stroke.new(tool: Tool, depth: Depth, is_mirrored: Bool, start: Cell) -> Stroke {
-  Stroke { tool, depth, is_mirrored, path: [start] }
+pub fn Stroke.new(tool: Tool, paint: Paint, is_mirrored: Bool, start: Cell) -> Stroke {
+  Stroke { tool, paint, is_mirrored, path: [start] }
 }
 
 pub fn Stroke.move_to(edit self, cell: Cell) {
@@ -18,7 +19,13 @@ pub fn Stroke.move_to(edit self, cell: Cell) {
 
 pub fn Stroke.applied_to(self, before: Painting) -> Painting {
   var painting = before
-  for cell in @cells(before) { painting.set_depth(cell, @depth) }
+  for cell in @cells(before) {
+    match @paint {
+      :depth(depth) => painting.set_depth(cell, depth)
+      :ink(ink) => painting.set_ink(cell, ink)
+    }
+  }
+
   painting
 }
 

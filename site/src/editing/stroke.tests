@@ -2,7 +2,7 @@ import ../card/painting { all_cells, sketch }
 
 fn drag(tool: Tool, path: [(Int, Int)], on: Painting, is_mirrored: Bool = false) -> Painting {
   cells = path.map(((column, row)) => Cell { column, row })
-  var stroke = Stroke(tool, 5, is_mirrored, cells[0])
+  var stroke = Stroke(tool, :depth(5), is_mirrored, cells[0])
   for cell in cells { stroke.move_to(cell) }
   stroke.applied_to(on)
 }
@@ -29,7 +29,7 @@ test "a mirrored fill keeps to the patch that's on the other side" {
 test "mirrored strokes keep a painting symmetrical" (strokes: List<(Tool, Depth, Cell, Cell)>) {
   var painting = Painting {}
   for (tool, depth, from, to) in strokes {
-    var stroke = Stroke(tool, depth, true, from)
+    var stroke = Stroke(tool, :depth(depth), true, from)
     stroke.move_to(to)
     painting = stroke.applied_to(painting)
     expect painting.depth(from) == depth

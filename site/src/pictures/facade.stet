@@ -1,6 +1,7 @@
 // The painting as it's drawn on the grid.
 import ../card/measures { Depth, columns, rows }
-import ../card/painting { Cell, Painting }
+import ../card/painting { Cell, Painting, all_cells }
+import ./ink { ink_path }
 import ./tiles { Tiles, area, outline }
 
 pub fn tile_of(cell: Cell) -> (Int, Int) { (cell.column, rows - 1 - cell.row) }
@@ -15,7 +16,7 @@ pub fn cell_at(across: F64, down: F64) -> Cell {
   }
 }
 
-pub data Patch { depth: Depth, area: Text, outline: Text, label_at: (Int, Int) }
+pub data Patch { depth: Depth, area: Text, outline: Text, label_at: (Int, Int)? }
 
 // The farthest come first, so that each can cast its shadow on those behind it.
 pub fn patches_of(painting: Painting) -> List<Patch> {
@@ -28,11 +29,15 @@ pub fn patches_of(painting: Painting) -> List<Patch> {
       depth,
       area: area(tiles),
       outline: outline(tiles),
-      label_at: tile_of(cells[0]),
+      label_at: cells.first_where(cell => painting.ink(cell) == :blank).map(tile_of),
     })
   }
 
   patches.sorted_by(patch => patch.depth)
+}
+
+pub fn ink_of(painting: Painting) -> Text {
+  all_cells.map(cell => ink_path(painting, cell, tile_of(cell))).join("")
 }
 
 pub const grid_lines: Text = List.filled_by(columns - 1, x => "M{x + 1} 0v{rows}").join("")

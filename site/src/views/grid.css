@@ -14,6 +14,7 @@ path { fill: none; stroke-linecap: square; vector-effect: non-scaling-stroke }
 .drop-shadow { fill: rgb(8 11 26 / 0.35) }
 .patch-edge { stroke: rgb(12 18 38 / 0.7) }
 .grid-lines { stroke: rgb(120 135 180 / 0.2) }
+.ink { fill: var(--ink) }
 .mirror-line { stroke: rgb(255 255 255 / 0.55); stroke-dasharray: 3 7 }
 .cursor { stroke: #fff; stroke-width: 2; filter: drop-shadow(0 0 0.06px #000) }
 .twin { opacity: 0.5 }

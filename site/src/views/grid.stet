@@ -2,7 +2,7 @@
 import ../card/measures { columns, rows }
 import ../card/painting { Cell }
 import ../editing/stroke { mirrored }
-import ../pictures/facade { cell_at, grid_lines, patches_of, tiles_of }
+import ../pictures/facade { cell_at, grid_lines, ink_of, patches_of, tiles_of }
 import ../pictures/tiles { area, outline }
 import ../studio
 
@@ -57,8 +57,9 @@ pub view Grid() {
       <path class="patch-edge" d={patch.outline}/>
     }
     <path class="grid-lines" d={grid_lines}/>
+    <path class="ink" d={ink_of(studio.painting)}/>
     for i, patch in @patches key i {
-      (x, y) = patch.label_at
+      (x, y) = patch.label_at else continue
       <text class="depth-{patch.depth}" x={F64(x) + 0.5} y={F64(y) + 0.7}>"{patch.depth}"</text>
     }
     <Marks/>

@@ -66,3 +66,16 @@ test "a second finger is ignored, and an interrupted touch leaves nothing behind
   tab.cancel_touch()
   expect grid_sketch(tab).is_empty()
 }
+
+test "ink leaves the depths alone, and goes when its cell is erased" {
+  tab = open_empty()
+  paint_block(tab, 3, (0, 0), (2, 0))
+  tab.click("Window")
+  drag(tab, (0, 0), (2, 0))
+  expect grid_sketch(tab) == ["333"]
+
+  paint_block(tab, 0, (0, 0), (0, 0))
+  tab.click("Remove ink")
+  drag(tab, (2, 0), (2, 0))
+  expect tab.attribute(css(".grid .ink"), "d") == "M1.26 16.2h0.48v0.6h-0.48z"
+}

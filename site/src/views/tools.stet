@@ -1,8 +1,9 @@
 // The toolbar above the grid, and the palette below it.
 import icons { Icon }
 import ../card/measures { max_depth }
-import ../card/painting { Painting }
+import ../card/painting { Ink, Painting }
 import ../editing/stroke { Tool }
+import ../pictures/ink { Joins, shape }
 import ../studio
 
 pub view Toolbar() {
@@ -60,8 +61,8 @@ pub view Palette() {
           <button
             class="plain swatch depth-{depth}"
             aria-label={if depth == 0 { "Erase" } else { "Depth {depth}" }}
-            aria-pressed={studio.depth == depth}
-            on.click={studio.choose_depth(depth)}
+            aria-pressed={studio.paint == :depth(depth)}
+            on.click={studio.choose_paint(:depth(depth))}
           >
             if depth == 0 { <Icon name={icons.eraser}/> } else { "{depth}" }
           </button>
@@ -69,5 +70,31 @@ pub view Palette() {
       </div>
       <p class="caption"><span>"Back of the card"</span><span>"Stands out farthest"</span></p>
     </div>
+    <div class="inks" role="group" aria-label="Ink">
+      <div class="swatches">
+        <InkButton ink={:window} label="Window"/>
+        <InkButton ink={:arch} label="Arch"/>
+        <InkButton ink={:round} label="Round window"/>
+        <InkButton ink={:blank} label="Remove ink"/>
+      </div>
+      <p class="caption">"Ink is printed, not cut"</p>
+    </div>
   </div>
+}
+
+view InkButton(ink: Ink, label: Str) {
+  <button
+    class="plain swatch"
+    aria-label={label}
+    aria-pressed={studio.paint == :ink(ink)}
+    on.click={studio.choose_paint(:ink(ink))}
+  >
+    if ink == :blank {
+      <Icon name={icons.droplet_off}/>
+    } else {
+      <svg class="ink" viewBox="0 0 1 1" aria-hidden="true">
+        <path d={shape(ink, Joins {}, 0.0, 0.0)}/>
+      </svg>
+    }
+  </button>
 }
