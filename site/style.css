@@ -11,7 +11,7 @@
   --thin: #ffb627;
 }
 
-body { background: var(--desk) }
+html, body { background: var(--desk) }
 
 /* Nearer is lighter, so the depths can be told apart without their hues. */
 .depth-0 { --paint: var(--night); --on-paint: #fff }
@@ -25,18 +25,6 @@ body { background: var(--desk) }
 .depth-8 { --paint: #f4f4d6; --on-paint: #0c1226 }
 
 .page { max-width: 96rem; margin: 0 auto; padding: 1rem clamp(0.75rem, 2.5vw, 2rem) 2rem }
-
-.masthead {
-  display: flex;
-  flex-wrap: wrap;
-  gap: 0.5rem 1rem;
-  align-items: center;
-  justify-content: space-between;
-  margin-bottom: 1rem;
-
-  h1 { font-size: 1.75rem; font-weight: 600; margin: 0 }
-  p { margin: 0; color: var(--muted-foreground) }
-}
 
 main {
   display: grid;

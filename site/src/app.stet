@@ -1,16 +1,13 @@
+import widgets/toasts
 import ./views/checks { Checks }
 import ./views/grid { Grid }
+import ./views/masthead { Masthead }
 import ./views/output { Output }
 import ./views/tools { Palette, Toolbar }
 
 view Page() {
   <div class="page">
-    <header class="masthead">
-      <hgroup>
-        <h1>"Pop-Up Card Painter"</h1>
-        <p>"Paint a building in depths. Cut and fold it from a single sheet."</p>
-      </hgroup>
-    </header>
+    <Masthead/>
     <main>
       <section class="easel" aria-label="Painting">
         <Toolbar/>
@@ -20,5 +17,6 @@ view Page() {
       </section>
       <Output/>
     </main>
+    <toasts.ToastList/>
   </div>
 }

@@ -4,7 +4,11 @@ import ./card/measures { columns, max_depth, rows }
 
 pub const grid = css(".grid")
 
-pub fn open_empty() -> BrowserTab { open_tab("/") }
+pub fn open_empty() -> BrowserTab {
+  tab = open_tab("/")
+  tab.click("Clear")
+  tab
+}
 
 pub fn point_at_cell(tab: BrowserTab, column: Int, row: Int) {
   tab.point_at(grid, F64(column) + 0.5, F64(rows - row) - 0.5)

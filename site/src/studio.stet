@@ -3,6 +3,7 @@ import extra/undo
 import ./card/measures { CardSize }
 import ./card/painting { Cell, Painting }
 import ./card/plan { Plan }
+import ./editing/examples { Example }
 import ./editing/stroke { Paint, Stroke, Tool }
 
 pub var tool = Tool.brush
@@ -10,7 +11,7 @@ pub var paint = Paint.depth(4)
 pub var is_mirrored = false
 pub var size = CardSize.large
 
-var finished = Painting {}
+var finished = Example.cathedral.painting()
 var history = undo.History<Painting>.new(200)
 var stroke: Stroke? = none
 

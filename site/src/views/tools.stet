@@ -14,7 +14,7 @@ pub view Toolbar() {
       <ToolButton tool={:fill} label="Fill" icon={icons.paint_bucket}/>
     </div>
     <button class="ghost" aria-pressed={studio.is_mirrored} on.click={studio.toggle_mirror()}>
-      <Icon name={icons.flip_horizontal_2}/>
+      <Icon name={icons.flip_vertical_2}/>
       <span class="words">"Mirror"</span>
     </button>
     <div class="history">

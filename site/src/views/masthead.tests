@@ -1,0 +1,20 @@
+import test_tabs { open_tab, role }
+import ../helpers { grid_sketch, open_empty, paint_block }
+
+with test_tabs
+
+test "a first visit starts with a building that folds" {
+  tab = open_tab("/")
+  expect grid_sketch(tab).last() == "4444447777778888888777777444444"
+  expect tab.is_visible("Every column folds flat") and tab.is_disabled("Undo")
+}
+
+test "an example replaces the painting, and Undo brings that back" {
+  tab = open_empty()
+  paint_block(tab, 2, (0, 0), (1, 0))
+  tab.click("Examples")
+  tab.click(role(:menuitem, "Castle"))
+  expect grid_sketch(tab).last() == "7777777777777888887777777777777"
+  tab.click("Undo")
+  expect grid_sketch(tab) == ["22"]
+}
