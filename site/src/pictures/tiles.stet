@@ -16,9 +16,12 @@ pub fn area(tiles: Tiles) -> Text {
   path
 }
 
-pub fn outline(tiles: Tiles) -> Text {
+pub fn outline(tiles: Tiles) -> Text { outline_of_part(tiles, tiles) }
+
+// As much of a shape's outline as runs along one part of it.
+pub fn outline_of_part(part: Tiles, tiles: Tiles) -> Text {
   var path = ""
-  for (x, y) in tiles {
+  for (x, y) in part {
     if not tiles.has((x, y - 1)) { path.add("M{x} {y}h1") }
     if not tiles.has((x, y + 1)) { path.add("M{x} {y + 1}h1") }
     if not tiles.has((x - 1, y)) { path.add("M{x} {y}v1") }

@@ -1,9 +1,11 @@
 // The card that the painting makes.
 import ../card/measures { CardSize, half_length, sheet_width }
 import ../studio
+import ./preview { Preview }
 
 pub view Output() {
   <section class="output" aria-label="Card">
+    <div class="stage"><Preview/></div>
     <footer>
       <SizePicker/>
     </footer>

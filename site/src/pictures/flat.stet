@@ -1,0 +1,27 @@
+// Draws on the flat sheet, with the back of the card at the top and the floor at the bottom.
+import ../card/measures { columns, margin, rows, sheet_length }
+import ../card/painting { Cell, Painting }
+import ../card/sheet { Sheet, Spot }
+import ./ink { ink_path }
+import ./tiles { Tiles }
+
+pub fn tile_of(spot: Spot) -> (Int, Int) { (spot.strip, sheet_length - 1 - spot.slot) }
+
+pub fn tiles_of(spots: [Spot]) -> Tiles { Set.of(spots.map(tile_of)) }
+
+// It's none for level paper, and for the plain paper round the painting.
+pub fn cell_shown(sheet: Sheet, spot: Spot) -> Cell? {
+  square = sheet.square(spot.strip, spot.slot)
+  (column, row) = (spot.strip - margin, square.start.height)
+  if square.facing == :level or not (0 <= column < columns and row < rows) { return none }
+  Cell { column, row }
+}
+
+pub fn ink_on(spots: [Spot], sheet: Sheet, painting: Painting) -> Text {
+  var path = ""
+  for spot in spots {
+    if cell_shown(sheet, spot) is some(cell) { path.add(ink_path(painting, cell, tile_of(spot))) }
+  }
+
+  path
+}

@@ -1,0 +1,57 @@
+.preview {
+  position: relative;
+  display: grid;
+  grid-template-rows: minmax(0, 1fr) auto;
+  height: 100%;
+  background: radial-gradient(ellipse at 35% 25%, #3a4775, var(--night) 85%);
+  color: #e6e9f5;
+  color-scheme: dark;
+}
+
+.picture {
+  width: 100%;
+  height: 100%;
+  cursor: grab;
+  touch-action: pan-y;
+  user-select: none;
+  outline-offset: -3px;
+
+  &:active { cursor: grabbing }
+}
+
+/* --relief is 1 when the card stands square, and falls to 0 as it flattens either way. */
+.level { --lit: #fffcf4 }
+.upright { --lit: color-mix(in srgb, #f1e6d0 calc(var(--relief) * 100%), #fffcf4) }
+.outside .upright { --lit: #e9ddc5 }
+.outside .upright .ink { display: none }
+
+/* The stroke hides the seams between the slices of a ledge. */
+.paper { fill: var(--lit); stroke: var(--lit); stroke-width: 0.06 }
+.edges { fill: none; stroke: #8d7f68; stroke-width: 0.05; stroke-linecap: square }
+.ink { fill: #323d66 }
+.thin { fill: var(--thin); opacity: 0.8 }
+.overhang { fill: var(--overhang); opacity: 0.9 }
+
+.note {
+  position: absolute;
+  inset: 0.625rem auto auto 0.875rem;
+  margin: 0;
+  font-size: 0.8rem;
+  color: #c3c9e2;
+  pointer-events: none;
+}
+
+.warning-note { color: #ffb9c0 }
+
+.hinge {
+  display: flex;
+  gap: 0.75rem;
+  align-items: center;
+  padding: 0 0.875rem 0.75rem;
+
+  button { min-width: 6.25rem; background: rgb(255 255 255 / 0.14); color: #fff }
+  button:hover { background: rgb(255 255 255 / 0.24) }
+  input { flex: 1; min-width: 0 }
+}
+
+.angle { width: 2.5rem; text-align: end; font-variant-numeric: tabular-nums }

@@ -1,0 +1,73 @@
+import test_tabs { BrowserTab, css, open_blank_tab, open_tab, wait }
+import ../helpers { attributes, numbers_in, open_empty, paint_block, tiles_in }
+
+with test_tabs
+
+fn angle(tab: BrowserTab) -> Text { tab.texts(css(".angle")).join("") }
+
+// Where the face that's painted in this turn, counting from 0, puts a point of the flat sheet.
+fn drawn_at(tab: BrowserTab, face: Int, x: F64, y: F64) -> (F64, F64) {
+  m = numbers_in(attributes(tab, ".picture > g", "transform")[face])
+  (m[0] * x + m[2] * y + m[4], m[1] * x + m[3] * y + m[5])
+}
+
+fn is_near(a: (F64, F64), b: (F64, F64)) -> Bool { (a.0 - b.0).hypot(a.1 - b.1) < 0.02 }
+
+test "the card opens by itself, and its button can turn it back in mid-swing" {
+  tab = open_tab("/")
+  tab.set_frame_rate(10)
+  wait(2s)
+  expect angle(tab) == "90°"
+  tab.click("Close it")
+  wait(700ms)
+  expect angle(tab) != "90°" and angle(tab) != "0°"
+  tab.click("Open it")
+  wait(2s)
+  expect angle(tab) == "90°"
+  tab.click("Close it")
+  wait(2s)
+  expect angle(tab) == "0°" and tab.count(css(".picture.outside")) == 1
+}
+
+test "the slider takes over from a swing" {
+  tab = open_tab("/")
+  tab.type("Opening angle", "135")
+  wait(2s)
+  expect angle(tab) == "135°" and tab.is_visible("Close it")
+}
+
+test "someone who asks for less motion gets none" {
+  tab = open_blank_tab()
+  tab.set_reduced_motion(true)
+  tab.visit("/")
+  expect angle(tab) == "90°"
+}
+
+test "a box stays hinged to the card as it opens and is turned" {
+  tab = open_empty()
+  paint_block(tab, 1, (0, 0), (1, 1))
+  for opening in ["40", "90", "180"] {
+    tab.type("Opening angle", opening)
+    before = drawn_at(tab, 0, 0.0, 50.0)
+    tab.press_in(css(".picture"), "left")
+    expect not is_near(drawn_at(tab, 0, 0.0, 50.0), before)
+
+    (floor, back, roof, wall) = (0, 1, 2, 3)
+    expect is_near(drawn_at(tab, floor, 0.0, 25.0), drawn_at(tab, back, 0.0, 25.0))
+    expect is_near(drawn_at(tab, floor, 3.0, 26.0), drawn_at(tab, wall, 3.0, 26.0))
+    expect is_near(drawn_at(tab, wall, 5.0, 24.0), drawn_at(tab, roof, 5.0, 24.0))
+    expect is_near(drawn_at(tab, roof, 3.0, 23.0), drawn_at(tab, back, 3.0, 23.0))
+  }
+
+  expect tiles_in([tab.attribute(css(".picture > g:last-child .paper"), "d") else ""])
+    == [(3, 24), (3, 25), (4, 24), (4, 25)]
+}
+
+test "an overhang is red on the card, which says that it has been propped up" {
+  tab = open_empty()
+  paint_block(tab, 2, (0, 1), (1, 1))
+  expect tiles_in([tab.attribute(css(".picture .overhang"), "d") else ""]) == [(3, 25), (4, 25)]
+  expect tab.is_visible("Shown with its overhangs propped up")
+  tab.click("Prop them up")
+  expect tab.count(css(".picture .overhang")) == 0 and tab.is_visible("Drag to look around")
+}
