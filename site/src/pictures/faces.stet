@@ -5,6 +5,7 @@ import ../card/panels { Panel, Plane }
 import ../card/plan { Plan }
 import ../card/sheet { Sheet, Spot }
 import ./flat { cell_shown, ink_on, tiles_of }
+import ./shadows { shadows_on }
 import ./tiles { area, outline_of_part }
 
 // Each Text is a path on the flat sheet.
@@ -13,6 +14,7 @@ pub data Face {
   // Walls have even layers, and the ledges between them have odd ones. The floor has none.
   layer: Int?,
   paper: Text,
+  shadows: Text,
   edges: Text,
   ink: Text,
   overhangs: Text,
@@ -30,6 +32,7 @@ pub fn faces_of(plan: Plan, painting: Painting) -> List<Face> {
         plane: panel.plane,
         layer,
         paper: area(tiles),
+        shadows: shadows_on(spots, plan.sheet),
         edges: outline_of_part(tiles, whole),
         ink: ink_on(spots, plan.sheet, painting),
         overhangs: area(tiles_of(spots.filter(spot => shows_any(plan.sheet, spot, overhangs)))),

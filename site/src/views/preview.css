@@ -20,13 +20,20 @@
 }
 
 /* --relief is 1 when the card stands square, and falls to 0 as it flattens either way. */
-.level { --lit: #fffcf4 }
-.upright { --lit: color-mix(in srgb, #f1e6d0 calc(var(--relief) * 100%), #fffcf4) }
-.outside .upright { --lit: #e9ddc5 }
-.outside .upright .ink { display: none }
+.picture > g {
+  --lit: color-mix(in srgb, var(--tint) calc(var(--relief) * 100%), #fbf5e7);
+  --shaded: color-mix(in srgb, #6a6486 calc(var(--relief) * 42%), var(--lit));
+}
+
+.level { --tint: #fffdf8 }
+.upright { --tint: #f6ead2 }
+.back { --tint: #e6d8bd }
+.outside .upright { --lit: #e6d8bd }
+.outside .upright :is(.ink, .shadow) { display: none }
 
 /* The stroke hides the seams between the slices of a ledge. */
 .paper { fill: var(--lit); stroke: var(--lit); stroke-width: 0.06 }
+.shadow { fill: var(--shaded); stroke: var(--shaded); stroke-width: 0.06; stroke-linejoin: bevel }
 .edges { fill: none; stroke: #8d7f68; stroke-width: 0.05; stroke-linecap: square }
 .ink { fill: #323d66 }
 .thin { fill: var(--thin); opacity: 0.8 }

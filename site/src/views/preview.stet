@@ -2,6 +2,7 @@
 import icons { Icon }
 import math { pi }
 import extra/gestures
+import ../card/panels { Plane }
 import ../pictures/camera { Camera, Pose, picture_height, picture_width }
 import ../pictures/faces { Face, faces_of, farthest_first }
 import ../studio
@@ -98,18 +99,22 @@ view Picture() {
     on.keydown={if gestures.key(event, 200.0, 200.0) is some(motion) { walk_round(motion) }}
   >
     for i, face in @ordered key i {
-      <g
-        class={if face.plane is :upright(_) { "upright" } else { "level" }}
-        transform={@camera.transform(face.plane)}
-      >
+      <g class={class_for(face.plane)} transform={@camera.transform(face.plane)}>
         <Paper face={face}/>
       </g>
     }
   </svg>
 }
 
+table class_for(plane: Plane) -> Literal {
+  :upright(0) => "upright back"
+  :upright(_) => "upright"
+  :level(_)   => "level"
+}
+
 view Paper(face: Face) {
   <path class="paper" d={face.paper}/>
+  if face.shadows != "" { <path class="shadow" d={face.shadows}/> }
   if face.thin != "" { <path class="thin" d={face.thin}/> }
   if face.overhangs != "" { <path class="overhang" d={face.overhangs}/> }
   if face.ink != "" { <path class="ink" d={face.ink}/> }
