@@ -1,0 +1,105 @@
+// The template as it's printed and downloaded. Its measures are in squares.
+import markup
+import ../card/measures { CardSize, sheet_length, sheet_width }
+import ../card/painting { Painting }
+import ../card/plan { Plan }
+import ../card/runs { Run }
+import ../card/template { Template }
+import ./flat { ink_on }
+
+// Each pattern of dashes repeats within one square, so the shortest fold still shows its kind,
+// even in black and white.
+pub table Line | label: Str      | color: Literal | dashes: Str {
+  cut          | "Cut"           | "#111111"      | "none"
+  mountain     | "Mountain fold" | "#d02b2b"      | "0.34 0.12 0.08 0.12 0.34 0"
+  valley       | "Valley fold"   | "#1f63d0"      | "0.2 0.1333"
+}
+
+pub const ink_color: Literal = "#56618c"
+pub const line_mm = 0.3
+pub const text_mm = 2.4
+const border_mm = 1
+const key_mm = 6
+
+// The key that's under the sheet has a sample of each line, and then its label.
+pub data Sample { line: Line, path: Text, label_x: F64, label_y: F64 }
+
+pub data Drawing { size: CardSize, template: Template, ink: Text }
+
+pub fn Drawing.of(plan: Plan, painting: Painting, size: CardSize) -> Drawing? {
+  claim (result is none) == (plan.template is none)
+  claim if result is some(drawing) { plan.template == some(drawing.template) }
+
+  template = try plan.template
+  ink = plan.panels.map(panel => ink_on(panel.spots, plan.sheet, painting)).join("")
+  Drawing { size, template, ink }
+}
+
+// The card's own edge is one of the cuts.
+pub fn Drawing.path(self, line: Line) -> Text {
+  var path = if line == :cut { "M0 0h{sheet_width}v{sheet_length}h-{sheet_width}z" } else { "" }
+  for at, runs in @runs(line) {
+    for run in runs {
+      path.add(
+        if line == :cut {
+          "M{at} {sheet_length - run.to}v{run.size()}"
+        } else {
+          "M{run.from} {sheet_length - at}h{run.size()}"
+        }
+      )
+    }
+  }
+
+  path
+}
+
+// The card's own edge isn't counted.
+pub fn Drawing.count(self, line: Line) -> Int { @runs(line).sum(runs => Int(runs.size)) }
+
+fn Drawing.runs(self, line: Line) -> read List<List<Run>> {
+  match line {
+    :cut => @template.cuts
+    :mountain => @template.mountains
+    :valley => @template.valleys
+  }
+}
+
+pub fn Drawing.key(self) -> List<Sample> {
+  y = F64(sheet_length) + @squares(4.5)
+  Line.all.map(line => {
+    x = @squares(F64(Int(line)) * 36.0)
+    Sample { line, path: "M{x} {y}h2", label_x: x + 2.5, label_y: y + @squares(0.8) }
+  })
+}
+
+pub fn Drawing.squares(self, mm: F64) -> F64 { (mm / F64(@size.square_mm)).round_to(4) }
+
+pub fn Drawing.width_mm(self) -> Int { sheet_width * @size.square_mm + 2 * border_mm }
+pub fn Drawing.height_mm(self) -> Int { sheet_length * @size.square_mm + 2 * border_mm + key_mm }
+
+pub fn Drawing.view_box(self) -> Text {
+  [-border_mm, -border_mm, @width_mm(), @height_mm()].map(mm => "{@squares(F64(mm))}").join(" ")
+}
+
+// Each kind of line is a path of its own, so that a cutting machine can be given one at a time.
+pub fn Drawing.svg_file(self) -> Text {
+  lines: List<Html> = Line.all.map(line => """
+    <path id="{line.name}" d="{@path(line)}" stroke="{line.color}" stroke-dasharray="{line.dashes}"/>
+
+    """)
+  key: List<Html> = @key().map(sample => """
+    <path d="{sample.path}" stroke="{sample.line.color}" stroke-dasharray="{sample.line.dashes}"/>
+    <text x="{sample.label_x}" y="{sample.label_y}" fill="black">{sample.line.label}</text>
+
+    """)
+  file: Html = """
+    <svg xmlns="http://www.w3.org/2000/svg" width="{@width_mm()}mm" height="{@height_mm()}mm"
+      viewBox="{@view_box()}" fill="none" stroke-width="{@squares(line_mm)}">
+    <path id="ink" d="{@ink}" fill="{ink_color}"/>
+    {lines}<g id="key" font-family="sans-serif" font-size="{@squares(text_mm)}">
+    {key}</g>
+    </svg>
+
+    """
+  file.xml()
+}
