@@ -36,3 +36,14 @@ main {
 }
 
 .easel { display: grid; gap: 0.75rem }
+
+/* On the right, they'd cover the buttons for printing. */
+.toasts { --toasts-inset: auto auto 1rem 1rem }
+
+@page { margin: 8mm }
+
+@media print {
+  html, body { background: none }
+  .page { padding: 0 }
+  .page > :not(.printout) { display: none !important }
+}

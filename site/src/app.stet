@@ -3,6 +3,7 @@ import ./views/checks { Checks }
 import ./views/grid { Grid }
 import ./views/masthead { Masthead }
 import ./views/output { Output }
+import ./views/template { Printout }
 import ./views/tools { Palette, Toolbar }
 
 view Page() {
@@ -17,6 +18,7 @@ view Page() {
       </section>
       <Output/>
     </main>
+    <Printout/>
     <toasts.ToastList/>
   </div>
 }

@@ -5,6 +5,7 @@ import ./card/painting { Cell, Painting }
 import ./card/plan { Plan }
 import ./editing/examples { Example }
 import ./editing/stroke { Paint, Stroke, Tool }
+import ./pictures/drawing { Drawing }
 
 pub var tool = Tool.brush
 pub var paint = Paint.depth(4)
@@ -17,6 +18,7 @@ var stroke: Stroke? = none
 
 pub live painting = if @stroke is some(stroke) { stroke.applied_to(@finished) } else { @finished }
 pub live plan = Plan.of(@painting, @size)
+pub live drawing = Drawing.of(@plan, @painting, @size)
 pub live is_blank = @painting == Painting {}
 pub live is_drawing = @stroke is not none
 pub live can_undo = @history.can_undo()

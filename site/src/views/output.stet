@@ -1,13 +1,49 @@
-// The card that the painting makes.
+// The card that the painting makes, and the ways to take it away.
+import browser
+import icons { Icon }
+import widgets/tabs
 import ../card/measures { CardSize, half_length, sheet_width }
 import ../studio
 import ./preview { Preview }
+import ./template { TemplatePanel }
+
+table Side | label: Str {
+  preview  | "Preview"
+  template | "Template"
+}
+
+fn download() {
+  drawing = studio.drawing else return
+  Files.download(File([drawing.svg_file()], "pop-up-card.svg", type: "image/svg+xml"))
+}
 
 pub view Output() {
+  var side = Side.preview
+
   <section class="output" aria-label="Card">
-    <div class="stage"><Preview/></div>
+    <tabs.Tabs
+      id="card"
+      aria-label="Card"
+      items={Side.all}
+      selected={@side}
+      on.select={@side = value}
+    >
+      view label(each) { {each.label} }
+    </tabs.Tabs>
+    <tabs.Panel id="card" class="stage stage-{@side.name}">
+      match @side {
+        :preview => <Preview/>
+        :template => <TemplatePanel/>
+      }
+    </tabs.Panel>
     <footer>
       <SizePicker/>
+      <button disabled={studio.drawing is none} on.click={download()}>
+        <Icon name={icons.download}/>"Download SVG"
+      </button>
+      <button class="primary" disabled={studio.drawing is none} on.click={Window.print()}>
+        <Icon name={icons.printer}/>"Print template"
+      </button>
     </footer>
   </section>
 }

@@ -1,0 +1,114 @@
+// The template, on the screen and on paper.
+import icons { Icon }
+import extra/zoomable { Zoomable }
+import ../card/measures { sheet_length, sheet_width }
+import ../pictures/drawing { Drawing, Line, ink_color, line_mm, text_mm }
+import ../pictures/flat { tiles_of }
+import ../pictures/tiles { area }
+import ../studio
+import ./checks { MendButtons }
+
+pub view TemplatePanel() {
+  if studio.drawing is some(drawing) {
+    <div class="mat">
+      <div class="frame">
+        <Zoomable label="Template" fills={true}><Sheet drawing={drawing}/></Zoomable>
+      </div>
+      <Key drawing={drawing}/>
+    </div>
+  } else {
+    <div class="withheld">
+      <Icon name={icons.octagon_alert}/>
+      <h2>"No template yet"</h2>
+      <p>"This card wouldn't fold flat. Mend the red cells in the painting first."</p>
+      <MendButtons/>
+    </div>
+  }
+}
+
+view Sheet(drawing: Drawing) {
+  live ledges = studio.plan.panels.filter(panel => panel.plane is :level(height) and height > 0)
+  live walls = studio.plan.panels.filter(panel => panel.plane is :upright(depth) and depth > 0)
+
+  <svg
+    class="sheet"
+    viewBox="-1 -1 {sheet_width + 2} {sheet_length + 2}"
+    role="img"
+    aria-label="The cuts and folds"
+  >
+    <rect class="paper" width={sheet_width} height={sheet_length}/>
+    <path class="walls" d={area(tiles_of(@walls.flat_map(panel => panel.spots)))}/>
+    <path class="ledges" d={area(tiles_of(@ledges.flat_map(panel => panel.spots)))}/>
+    <path class="thin" d={area(tiles_of(studio.plan.thin_spots().keys()))}/>
+    <Lines drawing={drawing} width={0.11}/>
+  </svg>
+}
+
+view Lines(drawing: Drawing, width: F64) {
+  <path class="ink" d={drawing.ink} fill={ink_color}/>
+  for line in Line.all {
+    <Stroke line={line} path={drawing.path(line)} width={width}/>
+  }
+}
+
+view Stroke(line: Line, path: Str, width: F64) {
+  <path
+    class="line-{line.name}"
+    d={path}
+    fill="none"
+    stroke={line.color}
+    stroke-width={width}
+    stroke-dasharray={line.dashes}
+  />
+}
+
+view Key(drawing: Drawing) {
+  <div class="key">
+    <ul>
+      for line in Line.all {
+        <li>
+          <svg viewBox="-0.2 -0.5 2.4 1" aria-hidden="true">
+            <Stroke line={line} path="M0 0h2" width={0.11}/>
+          </svg>
+          {drawing.count(line).with_noun(line.label.lower_ascii(), "{line.label.lower_ascii()}s")}
+        </li>
+      }
+      <li>
+        <svg viewBox="0 0 2.4 1" aria-hidden="true">
+          <rect class="walls" width="1.2" height="1"/>
+          <rect class="ledges" x="1.2" width="1.2" height="1"/>
+        </svg>
+        "{studio.plan.panels.size} panels"
+      </li>
+    </ul>
+    <ol>
+      <li>"Print at 100% on thin card."</li>
+      <li>"Cut the solid lines, and score the others."</li>
+      <li>"With the print facing you, push mountains toward you and valleys away."</li>
+      <li>"Shut the card slowly, and press it flat."</li>
+    </ol>
+  </div>
+}
+
+// This is all that's printed, whether by the page's button or the browser's.
+pub view Printout() {
+  <div class="printout">
+    if studio.drawing is some(drawing) {
+      <svg
+        width="{drawing.width_mm()}mm"
+        height="{drawing.height_mm()}mm"
+        viewBox={drawing.view_box()}
+      >
+        <Lines drawing={drawing} width={drawing.squares(line_mm)}/>
+        <g font-size={drawing.squares(text_mm)}>
+          for sample in drawing.key() key sample.line {
+            <Stroke line={sample.line} path={sample.path} width={drawing.squares(line_mm)}/>
+            <text x={sample.label_x} y={sample.label_y}>{sample.line.label}</text>
+          }
+        </g>
+      </svg>
+    } else {
+      <p>"There's no template to print, because this card wouldn't fold flat."</p>
+    }
+  </div>
+}
