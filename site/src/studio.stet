@@ -1,8 +1,10 @@
 // The painting that's being worked on, and the tools in hand.
+import storage
 import extra/undo
 import ./card/measures { CardSize }
 import ./card/painting { Cell, Painting }
 import ./card/plan { Plan }
+import ./editing/code { decode, encode }
 import ./editing/examples { Example }
 import ./editing/stroke { Paint, Stroke, Tool }
 import ./pictures/drawing { Drawing }
@@ -10,12 +12,15 @@ import ./pictures/drawing { Drawing }
 pub var tool = Tool.brush
 pub var paint = Paint.depth(4)
 pub var is_mirrored = false
-pub var size = CardSize.large
 
-var finished = Example.cathedral.painting()
+// Undo would erase another tab's work, so the history ends when that tab saves.
+live saved_painting = storage.slot("painting", "", on.outside_change: @history.clear())
+live saved_size = storage.slot("size", "")
 var history = undo.History<Painting>.new(200)
 var stroke: Stroke? = none
 
+live finished = decode(@saved_painting.value) else Example.cathedral.painting()
+pub live size = CardSize.from_name(@saved_size.value) else :large
 pub live painting = if @stroke is some(stroke) { stroke.applied_to(@finished) } else { @finished }
 pub live plan = Plan.of(@painting, @size)
 pub live drawing = Drawing.of(@plan, @painting, @size)
@@ -26,7 +31,7 @@ pub live can_redo = @history.can_redo()
 
 pub fn choose_tool(chosen: Tool) { @tool = chosen }
 pub fn choose_paint(chosen: Paint) { @paint = chosen }
-pub fn choose_size(chosen: CardSize) { @size = chosen }
+pub fn choose_size(chosen: CardSize) { @saved_size.set(chosen.name) }
 pub fn toggle_mirror() { @is_mirrored = not @is_mirrored }
 
 pub fn start_stroke(cell: Cell) { @stroke = Stroke(@tool, @paint, @is_mirrored, cell) }
@@ -43,14 +48,18 @@ pub fn replace_painting(take next: Painting) {
   drop_stroke()
   if next == @finished { return }
   @history.record(@finished)
-  @finished = next
+  @saved_painting.set(encode(next))
 }
 
 // In the middle of a stroke, that's the step to take back.
 pub fn undo_step() {
-  if @is_drawing { drop_stroke() } else { @history.undo(edit @finished) }
+  if @is_drawing { return drop_stroke() }
+  var earlier = copy @finished
+  if @history.undo(edit earlier) { @saved_painting.set(encode(earlier)) }
 }
 
 pub fn redo_step() {
-  if not @is_drawing { @history.redo(edit @finished) }
+  if @is_drawing { return }
+  var later = copy @finished
+  if @history.redo(edit later) { @saved_painting.set(encode(later)) }
 }

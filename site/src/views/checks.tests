@@ -12,9 +12,9 @@ fn open_gate() -> BrowserTab {
   tab
 }
 
-test "an overhang is marked, counted and measured at the card's size" {
-  expect headings(open_empty()) == ["A blank card"]
+test "a blank card says how to begin" { expect headings(open_empty()) == ["A blank card"] }
 
+test "an overhang is marked, counted and measured at the card's size" {
   tab = open_gate()
   expect headings(tab) == ["2 cells overhang"]
   expect cells_marked(tab, "overhang") == [(2, 2), (3, 2)]

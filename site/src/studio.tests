@@ -1,0 +1,48 @@
+import test_tabs { open_blank_tab, open_tab }
+import ./helpers { grid_sketch, open_empty, paint_block, point_at_cell }
+
+with test_tabs
+
+test "the painting and its size outlast a reload, and an unfinished stroke doesn't" {
+  tab = open_empty()
+  paint_block(tab, 2, (0, 0), (1, 0))
+  paint_block(tab, 3, (2, 0), (2, 0))
+  tab.click("Undo")
+  tab.type("Card size", "Small, 111 × 75 mm")
+  point_at_cell(tab, 5, 0)
+  tab.pointer_down()
+  tab.reload()
+  expect grid_sketch(tab) == ["22"] and tab.value("Card size") == "small"
+}
+
+test "two tabs share a painting, and Undo in one can't erase the other's work" {
+  first = open_empty()
+  paint_block(first, 2, (0, 0), (1, 0))
+  second = open_tab("/")
+  paint_block(second, 5, (2, 0), (2, 0))
+  expect grid_sketch(first) == ["225"] and first.is_disabled("Undo")
+}
+
+test "a stroke that's under way is added to what another tab has just painted" {
+  first = open_empty()
+  second = open_tab("/")
+  first.finger_down(helpers.grid, 0.5, 16.5)
+  paint_block(second, 5, (2, 0), (2, 0))
+  first.finger_up()
+  expect grid_sketch(second) == ["4.5"]
+}
+
+test "a saved painting that can't be read gives way to the example" {
+  tab = open_blank_tab()
+  tab.store(:local, "painting", `"nonsense"`)
+  tab.visit("/")
+  expect grid_sketch(tab).size == 17
+}
+
+test "painting goes on when the browser has no room to save it" {
+  tab = open_empty()
+  tab.set_storage_full(true)
+  paint_block(tab, 2, (0, 0), (1, 0))
+  paint_block(tab, 3, (2, 0), (2, 0))
+  expect grid_sketch(tab) == ["223"]
+}
