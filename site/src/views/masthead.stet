@@ -6,6 +6,7 @@ import ../card/measures { columns, rows }
 import ../editing/examples { Example }
 import ../pictures/facade { patches_of }
 import ../studio
+import ./sharing { Sharing }
 
 pub view Masthead() {
   <header class="masthead">
@@ -22,6 +23,7 @@ pub view Masthead() {
           </menus.MenuItem>
         }
       </menus.Menu>
+      <Sharing/>
     </div>
   </header>
 }

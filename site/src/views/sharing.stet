@@ -1,0 +1,68 @@
+// A link holds a whole painting in its fragment, so there's no server to keep it on.
+import browser
+import icons { Icon }
+import router
+import widgets/dialog
+import widgets/toasts
+import ../card/painting { Painting }
+import ../editing/code { decode, encode }
+import ../editing/examples { Example }
+import ../studio
+
+const prefix = "card="
+
+fn bare_address() -> Text { router.url.cut('#').0 }
+
+action copy_link() {
+  skip if running
+
+  if await Clipboard.write("{window.origin}{bare_address()}#{prefix}{encode(studio.painting)}") {
+    toasts.show("Link copied. It opens this painting.", kind: :success)
+  } else {
+    toasts.show("This browser wouldn't copy the link.", kind: :error)
+  }
+}
+
+action open_link(code: Text) {
+  queue if running
+
+  shared = decode(code) else {
+    toasts.show("That link is incomplete, so its painting can't be opened.", kind: :error)
+    return
+  }
+
+  // Undo doesn't outlast the tab, so it isn't enough to protect someone's own work.
+  if shared != studio.painting and is_own_work(studio.painting) {
+    detail = "It will replace the painting that's saved in this browser."
+    if not await dialog.confirm(
+      "Open the shared painting?",
+      detail: detail,
+      accept: "Open",
+      decline: "Keep mine",
+    ) {
+      return
+    }
+  }
+
+  studio.replace_painting(shared)
+}
+
+fn is_own_work(painting: Painting) -> Bool {
+  painting != Painting {} and not Example.all.any(example => example.painting() == painting)
+}
+
+pub view Sharing() {
+  task watch_address {
+    restart on router.fragment()
+
+    fragment = router.fragment()
+    code = fragment.strip_prefix(prefix) else return
+    open_link(code)
+
+    // Otherwise a reload would open the link again, over whatever had been painted since.
+    if Href.on_this_site(bare_address()) is some(address) { router.replace(address) }
+  }
+
+  <button on.click={copy_link()}><Icon name={icons.link}/>"Copy link"</button>
+  <dialog.ConfirmDialog/>
+}

@@ -1,0 +1,46 @@
+import test_tabs { BrowserTab, open_tab }
+import ../card/painting { sketch }
+import ../helpers { grid_sketch, open_empty, paint_block }
+
+with test_tabs
+
+test "a link opens the painting for a friend, who can go on from it" {
+  tab = open_empty()
+  paint_block(tab, 6, (0, 0), (2, 1))
+  tab.click("Copy link")
+  link = tab.copied() else panic("nothing was copied")
+  expect link.starts_with("http")
+
+  friend = open_tab("/#{link.cut('#').1 else ""}", browser: "phone")
+  expect grid_sketch(friend) == ["666", "666"] and friend.address() == "/"
+  paint_block(friend, 0, (0, 1), (0, 1))
+  friend.reload()
+  expect grid_sketch(friend) == [".66", "666"] and not friend.is_visible("Keep mine")
+}
+
+fn open_own_work() -> BrowserTab {
+  tab = open_empty()
+  paint_block(tab, 2, (0, 0), (1, 0))
+  tab
+}
+
+test "a link asks before it replaces someone's own work" {
+  tab = open_own_work()
+  link = "/#card={encode(sketch(["777"]))}"
+  tab.visit(link)
+  tab.click("Keep mine")
+  expect grid_sketch(tab) == ["22"]
+
+  tab.visit(link)
+  tab.click("Open")
+  expect grid_sketch(tab) == ["777"]
+  tab.click("Undo")
+  expect grid_sketch(tab) == ["22"]
+}
+
+test "a link that has been cut short says so, and changes nothing" {
+  tab = open_own_work()
+  tab.visit("/#card=0012")
+  expect tab.is_visible("That link is incomplete, so its painting can't be opened.")
+  expect grid_sketch(tab) == ["22"]
+}
