@@ -1,13 +1,15 @@
 import widgets/toasts
+import widgets/tooltips
 import ./views/checks { Checks }
 import ./views/grid { Grid }
+import ./views/keys { press_key }
 import ./views/masthead { Masthead }
 import ./views/output { Output }
 import ./views/template { Printout }
 import ./views/tools { Palette, Toolbar }
 
 view Page() {
-  <div class="page">
+  <div class="page" on.keydown={press_key(event)}>
     <Masthead/>
     <main>
       <section class="easel" aria-label="Painting">
@@ -20,5 +22,6 @@ view Page() {
     </main>
     <Printout/>
     <toasts.ToastList/>
+    <tooltips.Tooltips/>
   </div>
 }

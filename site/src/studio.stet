@@ -44,7 +44,7 @@ pub fn finish_stroke() { replace_painting(@painting) }
 pub fn drop_stroke() { @stroke = none }
 
 // It's one step for Undo, unless nothing changes.
-pub fn replace_painting(take next: Painting) {
+pub fn replace_painting(next: Painting) {
   drop_stroke()
   if next == @finished { return }
   @history.record(@finished)

@@ -6,11 +6,14 @@ import ../pictures/facade { cell_at, grid_lines, ink_of, patches_of, tiles_of }
 import ../pictures/tiles { area, outline }
 import ../studio
 
-// The cell that the tool is over.
-pub var cursor: Cell? = none
+type Hand = pointer(id: Int) | keyboard
 
-// Only the pointer that began a stroke can carry it on, so a stray finger does no harm.
-var painting_pointer: Int? = none
+// The cell that the tool is over, or was over last.
+pub var cursor = Cell { column: columns / 2, row: 0 }
+var shows_cursor = false
+
+// Only what began a stroke can carry it on, so a stray finger does no harm.
+var drawing_hand: Hand? = none
 
 live patches = patches_of(studio.painting)
 
@@ -18,38 +21,65 @@ fn cell_under(event: PointerEvent) -> Cell {
   cell_at(event.x / event.width, event.y / event.height)
 }
 
-fn press(event: PointerEvent) {
-  if event.button != 0 or studio.is_drawing { return }
-  @painting_pointer = event.id
-  @cursor = cell_under(event)
-  studio.start_stroke(cell_under(event))
+fn press(hand: Hand, cell: Cell) {
+  if studio.is_drawing { return }
+  move(hand, cell)
+  @drawing_hand = hand
+  studio.start_stroke(cell)
 }
 
-fn move(event: PointerEvent) {
-  if studio.is_drawing and @painting_pointer != event.id { return }
-  cell = cell_under(event)
+fn move(hand: Hand, cell: Cell) {
+  if studio.is_drawing and @drawing_hand != hand { return }
+  @shows_cursor = true
   if @cursor == cell { return }
   @cursor = cell
   studio.continue_stroke(cell)
 }
 
-fn release(event: PointerEvent, is_canceled: Bool) {
-  if @painting_pointer != event.id { return }
-  @painting_pointer = none
+fn release(hand: Hand, is_canceled: Bool = false) {
+  if @drawing_hand != hand { return }
+  @drawing_hand = none
   if is_canceled { studio.drop_stroke() } else { studio.finish_stroke() }
+}
+
+table step_for(key: Str) -> (Int, Int)? {
+  "ArrowLeft"  => (-1, 0)
+  "ArrowRight" => (1, 0)
+  "ArrowUp"    => (0, 1)
+  "ArrowDown"  => (0, -1)
+  else         => none
+}
+
+fn press_key(event: KeyEvent) {
+  if event.ctrl or event.alt or event.meta { return }
+  if step_for(event.key) is some((right, up)) {
+    event.prevent_default()
+    move(:keyboard, @cursor.moved(right, up) else @cursor)
+  } else if event.key == " " {
+    event.prevent_default()
+    if not event.repeat { press(:keyboard, @cursor) }
+  }
 }
 
 pub view Grid() {
   <svg
     class="grid"
     viewBox="0 0 {columns} {rows}"
-    role="img"
-    aria-label="Painting grid"
-    on.pointerdown={press(event)}
-    on.pointermove={move(event)}
-    on.pointerup={release(event, false)}
-    on.pointercancel={release(event, true)}
-    on.pointerleave={if not studio.is_drawing { @cursor = none }}
+    role="application"
+    aria-label="Painting grid. The arrow keys move, and Space paints."
+    tabindex="0"
+    on.pointerdown={if event.button == 0 { press(:pointer(event.id), cell_under(event)) }}
+    on.pointermove={move(:pointer(event.id), cell_under(event))}
+    on.pointerup={release(:pointer(event.id))}
+    on.pointercancel={release(:pointer(event.id), is_canceled: true)}
+    on.pointerleave={@shows_cursor = false}
+    on.keydown={press_key(event)}
+    on.keyup={if event.key == " " { release(:keyboard) }}
+    on.focus={@shows_cursor = true}
+    on.blur={
+      release(:keyboard)
+      @shows_cursor = false
+    }
   >
     for i, patch in @patches key i {
       <path class="drop-shadow" d={patch.area} transform="translate(0.16 0.16)"/>
@@ -66,13 +96,17 @@ pub view Grid() {
     if studio.is_mirrored {
       <path class="mirror-line" d="M{F64(columns) / 2.0} 0v{rows}"/>
     }
-    if @cursor is some(cell) {
-      <path class="cursor" d={outline(tiles_of([cell]))}/>
+    if @shows_cursor {
+      <path class="cursor" d={outline(tiles_of([@cursor]))}/>
       if studio.is_mirrored {
-        <path class="cursor twin" d={outline(tiles_of([mirrored(cell)]))}/>
+        <path class="cursor twin" d={outline(tiles_of([mirrored(@cursor)]))}/>
       }
     }
   </svg>
+  <p class="whereabouts sr-only" aria-live="polite">
+    "Column {@cursor.column + 1}, row {@cursor.row + 1}, depth {studio.painting.depth(@cursor)}"
+    if studio.plan.overhangs.has(@cursor) { ", overhanging" }
+  </p>
 }
 
 // The two kinds are hatched in different directions, so they don't rely on color alone.

@@ -6,6 +6,7 @@ import ../card/measures { columns, rows }
 import ../editing/examples { Example }
 import ../pictures/facade { patches_of }
 import ../studio
+import ./keys { Help }
 import ./sharing { Sharing }
 
 pub view Masthead() {
@@ -24,6 +25,7 @@ pub view Masthead() {
         }
       </menus.Menu>
       <Sharing/>
+      <Help/>
     </div>
   </header>
 }

@@ -21,6 +21,7 @@ pub view Toolbar() {
       <button
         class="ghost icon"
         aria-label="Undo"
+        data-tip="Undo"
         disabled={not studio.can_undo}
         on.click={studio.undo_step()}
       >
@@ -29,6 +30,7 @@ pub view Toolbar() {
       <button
         class="ghost icon"
         aria-label="Redo"
+        data-tip="Redo"
         disabled={not studio.can_redo}
         on.click={studio.redo_step()}
       >
@@ -37,6 +39,7 @@ pub view Toolbar() {
       <button
         class="ghost icon"
         aria-label="Clear"
+        data-tip="Clear the painting"
         disabled={studio.is_blank}
         on.click={studio.replace_painting(Painting {})}
       >
@@ -86,6 +89,7 @@ view InkButton(ink: Ink, label: Str) {
   <button
     class="plain swatch"
     aria-label={label}
+    data-tip={label}
     aria-pressed={studio.paint == :ink(ink)}
     on.click={studio.choose_paint(:ink(ink))}
   >

@@ -1,0 +1,5 @@
+.help {
+  h2, h3, p { margin: 0 0 0.5rem }
+  h3 { margin-top: 1rem }
+  footer { display: flex; justify-content: end; margin-top: 1rem }
+}

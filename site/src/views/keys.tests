@@ -1,0 +1,62 @@
+import test_tabs { css, role }
+import ../helpers { drag, grid, grid_sketch, open_empty, point_at_cell }
+
+with test_tabs
+
+test "keys choose the tool, the depth and the mirror, and undo and redo" {
+  tab = open_empty()
+  for key in ["k", "7", "m"] { tab.press(key) }
+  drag(tab, (14, 0), (15, 1))
+  painted: List<Text> = ["..............777", "..............777"]
+  expect grid_sketch(tab) == painted
+  tab.press("ctrl+z")
+  expect grid_sketch(tab).is_empty()
+  tab.press("ctrl+shift+z")
+  expect grid_sketch(tab) == painted
+}
+
+test "Escape or Undo in mid-stroke takes back just that stroke" {
+  tab = open_empty()
+  drag(tab, (0, 0), (1, 0))
+  for key in ["escape", "ctrl+z"] {
+    point_at_cell(tab, 3, 0)
+    tab.pointer_down()
+    expect grid_sketch(tab) == ["44.4"]
+    tab.press(key)
+    point_at_cell(tab, 5, 0)
+    tab.pointer_up()
+    expect grid_sketch(tab) == ["44"]
+  }
+}
+
+test "the grid can be painted with the keyboard alone" {
+  tab = open_empty()
+  tab.press("k")
+  tab.focus(grid)
+  for _ in 0..16 { tab.press("left") }
+  tab.key_down("space")
+  for key in ["up", "right", "right"] { tab.press(key) }
+  tab.key_up("space")
+  for key in ["up", "2", "space"] { tab.press(key) }
+  expect grid_sketch(tab) == ["..2", "444", "444"]
+  expect tab.texts(css(".whereabouts")) == ["Column 3, row 3, depth 2"]
+}
+
+test "leaving the grid with Space held ends the stroke" {
+  tab = open_empty()
+  tab.focus(grid)
+  tab.key_down("space")
+  tab.press("tab")
+  tab.focus(grid)
+  tab.press("right")
+  expect grid_sketch(tab) == ["...............4"]
+}
+
+test "the help opens by its key, and keys don't reach the painting through it" {
+  tab = open_empty()
+  tab.press("?")
+  expect tab.is_visible(role(:dialog, "How it works"))
+  tab.press("ctrl+z")
+  tab.click("Got it")
+  expect grid_sketch(tab).is_empty() and not tab.is_visible(role(:dialog, "How it works"))
+}
