@@ -5,6 +5,7 @@ import ./views/grid { Grid }
 import ./views/keys { press_key }
 import ./views/masthead { Masthead }
 import ./views/output { Output }
+import ./views/side_view { SideView }
 import ./views/template { Printout }
 import ./views/tools { Palette, Toolbar }
 
@@ -17,6 +18,7 @@ view Page() {
         <Grid/>
         <Palette/>
         <Checks/>
+        <SideView/>
       </section>
       <Output/>
     </main>

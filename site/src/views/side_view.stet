@@ -1,0 +1,62 @@
+// The column that the tool is over, from the side and then unfolded against the sheet.
+import ../card/column { extra_paper }
+import ../card/measures { half_length, sheet_length }
+import ../card/staircase { Point }
+import ../pictures/profile { Stretch, profile_of }
+import ../studio
+import ./grid
+
+pub view SideView() {
+  live column = studio.painting.depths[grid.cursor.column]
+  live stretches = profile_of(@column)
+  live length = sheet_length + extra_paper(@column)
+
+  <figure class="side-view">
+    <Folded stretches={@stretches}/>
+    <figcaption>
+      <h2>"Column {grid.cursor.column + 1}, from the side"</h2>
+      <Unfolded stretches={@stretches} length={@length}/>
+      <p>
+        <span class="amount upright">"{mm_of(@stretches, :upright)} mm upright"</span>
+        <span class="amount level">"{mm_of(@stretches, :level)} mm level"</span>
+        if @length > sheet_length {
+          <span class="amount underside">"{mm_of(@stretches, :underside)} mm of underside"</span>
+        }
+      </p>
+      <p class="total">
+        if @length == sheet_length {
+          "Unfolded, it's exactly the sheet's {mm(sheet_length)} mm."
+        } else {
+          "Unfolded, it needs {mm(@length)} mm, and the sheet has {mm(sheet_length)} mm."
+        }
+      </p>
+    </figcaption>
+  </figure>
+}
+
+fn mm(squares: Int) -> Int { squares * studio.size.square_mm }
+
+fn mm_of(stretches: [Stretch], kind: profile.Kind) -> Int {
+  mm(stretches.filter(stretch => stretch.kind == kind).sum(stretch => stretch.length()))
+}
+
+fn place(point: Point) -> Text { "{point.depth} {half_length - point.height}" }
+
+view Folded(stretches: [Stretch]) {
+  <svg class="folded" viewBox="-3 -3 {half_length + 6} {half_length + 6}" aria-hidden="true">
+    <path class="card" d="M0 0v{half_length}h{half_length}"/>
+    for i, stretch in stretches key i {
+      <path class="stretch {stretch.kind.name}" d="M{place(stretch.from)}L{place(stretch.to)}"/>
+    }
+  </svg>
+}
+
+// The frame is the sheet, so a column that's too long sticks out of it.
+view Unfolded(stretches: [Stretch], length: Int) {
+  <svg class="unfolded" viewBox="0 0 {length} 1" preserveAspectRatio="none" aria-hidden="true">
+    for i, stretch in stretches key i {
+      <rect class={stretch.kind.name} x={stretch.offset} width={stretch.length()} height="1"/>
+    }
+    <rect class="sheet-edge" width={sheet_length} height="1"/>
+  </svg>
+}

@@ -1,0 +1,22 @@
+import test_tabs { css }
+import ../helpers { attributes, open_empty, paint_block, point_at_cell }
+
+with test_tabs
+
+test "the side view follows the pointer, and measures that column" {
+  tab = open_empty()
+  paint_block(tab, 3, (0, 0), (1, 1))
+  paint_block(tab, 1, (1, 0), (1, 0))
+
+  point_at_cell(tab, 0, 9)
+  expect tab.texts(css(".side-view h2")) == ["Column 1, from the side"]
+  expect attributes(tab, ".folded .stretch", "d")
+    == ["M25 25L3 25", "M3 25L3 23", "M3 23L0 23", "M0 23L0 0"]
+  expect attributes(tab, ".unfolded rect:not(.sheet-edge)", "x") == ["0", "22", "24", "27"]
+  expect tab.texts(css(".amount")) == ["125 mm upright", "125 mm level"]
+  expect tab.texts(css(".total")) == ["Unfolded, it's exactly the sheet's 250 mm."]
+
+  point_at_cell(tab, 1, 9)
+  expect tab.texts(css(".amount")) == ["125 mm upright", "135 mm level", "10 mm of underside"]
+  expect tab.texts(css(".total")) == ["Unfolded, it needs 270 mm, and the sheet has 250 mm."]
+}
