@@ -13,6 +13,9 @@
 
 html, body { background: var(--desk) }
 
+/* A warning can make the page scroll, and the grid mustn't shift under a stroke when it does. */
+html { scrollbar-gutter: stable }
+
 /* Nearer is lighter, so the depths can be told apart without their hues. */
 .depth-0 { --paint: var(--night); --on-paint: #fff }
 .depth-1 { --paint: #3b4c86; --on-paint: #fff }
@@ -29,10 +32,14 @@ html, body { background: var(--desk) }
 main {
   display: grid;
   grid-template-columns: minmax(0, 1fr);
-  gap: 1.5rem 2rem;
+  gap: 1rem 2rem;
   align-items: start;
 
-  @media (width >= 60rem) { grid-template-columns: minmax(0, 11fr) minmax(0, 10fr) }
+  @media (width >= 60rem) {
+    grid-template: auto 1fr / minmax(0, 11fr) minmax(0, 10fr);
+
+    > .output { grid-row: span 2 }
+  }
 }
 
 .easel { display: grid; gap: 0.75rem }
@@ -43,7 +50,7 @@ main {
 @page { margin: 8mm }
 
 @media print {
-  html, body { background: none }
+  html, body { background: none; scrollbar-gutter: auto }
   .page { padding: 0 }
   .page > :not(.printout) { display: none !important }
 }

@@ -18,9 +18,9 @@ view Page() {
         <Grid/>
         <Palette/>
         <Checks/>
-        <SideView/>
       </section>
       <Output/>
+      <SideView/>
     </main>
     <Printout/>
     <toasts.ToastList/>

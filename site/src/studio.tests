@@ -8,7 +8,7 @@ test "the painting and its size outlast a reload, and an unfinished stroke doesn
   paint_block(tab, 2, (0, 0), (1, 0))
   paint_block(tab, 3, (2, 0), (2, 0))
   tab.click("Undo")
-  tab.type("Card size", "Small, 111 × 75 mm")
+  tab.type("Card size", "Small, 111 × 75 mm shut")
   point_at_cell(tab, 5, 0)
   tab.pointer_down()
   tab.reload()

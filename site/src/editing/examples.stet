@@ -46,12 +46,12 @@ const cathedral_drawing = """
   .......555553333 ................
   .......555554444 .........o......
   ......2555554444 .............n.n
-  ..1..22555554444 ........n.n..n.n
-  .111222555554444 ..o.....n.n.....
-  3333333555554466 ................
-  3333333666666666 .n.n.n.........n
-  3333333666666666 .n.n.n...n..n..n
-  3333333666777777 .........n......
+  .....22555554444 ........n.n..n.n
+  ..22222555554444 ........n.n..n.n
+  .333333555554466 ................
+  .333333666666666 ...n.n........nn
+  .333333666666666 ...n.n...n....nn
+  .333333666666666 .........n....nn
   4444447777778888 ................
   """
 
@@ -67,10 +67,10 @@ const castle_drawing = """
   .42424...3333333 .............#.#
   .44444...3333333 ..........#.....
   .44444...3335353 ...n............
-  .555553.33335555 ...n............
-  .555554444445555 ...............o
-  .555554444446666 ..#.#...........
-  .555554444446666 .......n.n....nn
+  .55555...3335555 ................
+  .555554444445555 ...n...........o
+  .555554444446666 ...n...#.#......
+  .555554444446666 ..............nn
   .666666666666666 ..............nn
   7777777777777888 ................
   """
@@ -78,11 +78,11 @@ const castle_drawing = """
 const tower_drawing = """
   ...............1 ................
   ...............1 ................
-  ..............22 ...............n
+  ..............22 ...............o
   .............333 ................
   .............333 ..............n.
-  ............4444 ..............n.
-  ...111......4444 ................
+  ............4444 ................
+  ...111......4444 .............#..
   ...111....224455 ....#........#.n
   .11111....224455 ...........#.#.n
   .11111..22224455 ..#.#......#.#.n
@@ -96,20 +96,20 @@ const tower_drawing = """
   """
 
 const harbor_drawing = """
-  ..........................2.... ...............................
-  .........................222... ...............................
-  .........................333... .........................###...
-  ..........1..............333... ...............................
-  .........111.............333... ..........o...............n....
-  .........111.............333... ...............................
-  ..2......111.....2.......444... ..........n....................
-  .222...2.111....222......444... ..o..............o........n....
-  22222.222111.3.22222.....444... .......#.......................
-  222223333311333222221111.444... .#.#.........#..#.#............
-  444443333333333344441111.555... ......#.#............#.#..n....
-  444443333355555344441111.555... .#.#.............##............
-  4444455555555555444433333555... ...........#.#.................
-  44444555555555556666333366666.. ..n...n.n.............#...n....
-  66666666666666666666666666666.. ...............................
-  7777777777777788877777777777777 ..nn..nn..nn.......nn..nn..nn..
+  ...........................2... ...............................
+  ..........................222.. ...............................
+  ..........................333.. ..........................###..
+  ...........1..............333.. ...............................
+  ..........111.............333.. ...........o...............n...
+  ..........111.............333.. ...............................
+  ..2.......111.....2.......444.. ...........n...................
+  .222...3..111....222......444.. ..o........n......o........n...
+  22222.333.111...22222.....444.. ...............................
+  2222233333111333222221111.444.. .#.#...o.........#.#..##.......
+  4444433333111333444441111.555.. ...............................
+  4444433333555555444441111.555.. .#.#..#.#..#.#...#.#.......n...
+  4444455555555555444443333355555 ......................#.#......
+  4444455555555555444443333355555 ..n...n.n...n.....n........n...
+  6666666666666666666666666666666 ...............................
+  7777777777777888887777777777777 ..nn..nn..nn.......nn..nn..nn..
   """

@@ -12,8 +12,12 @@
   h2 { margin: 0; font: 600 0.95rem/1.4 var(--font-sans) }
   p { margin: 0; font-size: 0.85rem }
   .row { margin-top: 0.5rem }
+  button { background: var(--card); box-shadow: inset 0 0 0 1px var(--tone) }
 }
 
 .good { --tone: light-dark(#22794c, #5cc58e) }
 .overhang { --tone: light-dark(#cf2b3d, #ff6b78) }
-.thin { --tone: light-dark(#ad6a00, #ffb627) }
+.thin {
+  --tone: light-dark(#ad6a00, #ffb627);
+  background: color-mix(in srgb, var(--thin) 20%, var(--card));
+}

@@ -19,7 +19,7 @@ view FoldsFlat() {
         <p>"Pick a depth and paint up from the ground. Step back as you go higher."</p>
       } else {
         <h2>"Every column folds flat"</h2>
-        <p>"It's all one sheet, with nothing to glue and nothing left over."</p>
+        <p>"It's all one sheet, with nothing to glue. Keep painting, or print the template."</p>
       }
     </div>
   </div>

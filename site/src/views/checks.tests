@@ -19,7 +19,7 @@ test "an overhang is marked, counted and measured at the card's size" {
   expect headings(tab) == ["2 cells overhang"]
   expect cells_marked(tab, "overhang") == [(2, 2), (3, 2)]
   expect tab.has_text(css(".check"), "up to 20 mm more paper")
-  tab.type("Card size", "Small, 111 × 75 mm")
+  tab.type("Card size", "Small, 111 × 75 mm shut")
   expect tab.has_text(css(".check"), "up to 12 mm more paper")
 }
 
@@ -40,7 +40,7 @@ test "thin strips are marked by the card's size, and go once they're widened" {
   expect headings(tab) == ["Every column folds flat", "1 strip is too thin"]
   expect cells_marked(tab, "thin") == [(2, 0), (2, 1)]
 
-  tab.type("Card size", "Small, 111 × 75 mm")
+  tab.type("Card size", "Small, 111 × 75 mm shut")
   expect headings(tab)[1] == "2 strips are too thin"
   paint_block(tab, 5, (3, 0), (3, 1))
   expect cells_marked(tab, "thin") == [(9, 0)]

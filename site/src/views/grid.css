@@ -6,6 +6,8 @@
   cursor: crosshair;
   touch-action: none;
   user-select: none;
+
+  &:focus:not(:focus-visible) { outline: none }
 }
 
 path { fill: none; stroke-linecap: square; vector-effect: non-scaling-stroke }

@@ -88,11 +88,11 @@ pub view Grid() {
     }
     <path class="grid-lines" d={grid_lines}/>
     <path class="ink" d={ink_of(studio.painting)}/>
+    <Marks/>
     for i, patch in @patches key i {
       (x, y) = patch.label_at else continue
       <text class="depth-{patch.depth}" x={F64(x) + 0.5} y={F64(y) + 0.7}>"{patch.depth}"</text>
     }
-    <Marks/>
     if studio.is_mirrored {
       <path class="mirror-line" d="M{F64(columns) / 2.0} 0v{rows}"/>
     }

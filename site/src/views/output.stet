@@ -23,6 +23,7 @@ pub view Output() {
   <section class="output" aria-label="Card">
     <tabs.Tabs
       id="card"
+      class="sides"
       aria-label="Card"
       items={Side.all}
       selected={@side}
@@ -52,7 +53,7 @@ view SizePicker() {
   <select aria-label="Card size" value={studio.size} on.change={studio.choose_size(value)}>
     for size in CardSize.all {
       <option value={size.name}>
-        "{size.label}, {sheet_width * size.square_mm} × {half_length * size.square_mm} mm"
+        "{size.label}, {sheet_width * size.square_mm} × {half_length * size.square_mm} mm shut"
       </option>
     }
   </select>

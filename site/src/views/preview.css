@@ -17,6 +17,7 @@
   outline-offset: -3px;
 
   &:active { cursor: grabbing }
+  &:focus:not(:focus-visible) { outline: none }
 }
 
 /* --relief is 1 when the card stands square, and falls to 0 as it flattens either way. */
@@ -32,12 +33,12 @@
 .outside .upright :is(.ink, .shadow) { display: none }
 
 /* The stroke hides the seams between the slices of a ledge. */
-.paper { fill: var(--lit); stroke: var(--lit); stroke-width: 0.06 }
-.shadow { fill: var(--shaded); stroke: var(--shaded); stroke-width: 0.06; stroke-linejoin: bevel }
-.edges { fill: none; stroke: #8d7f68; stroke-width: 0.05; stroke-linecap: square }
+.paper { fill: var(--lit); stroke: var(--lit); stroke-width: 0.12 }
+.shadow { fill: var(--shaded); stroke: var(--shaded); stroke-width: 0.12; stroke-linejoin: bevel }
+.edges { fill: none; stroke: #8d7f68; stroke-width: 0.06; stroke-linecap: square }
 .ink { fill: #323d66 }
-.thin { fill: var(--thin); opacity: 0.8 }
-.overhang { fill: var(--overhang); opacity: 0.9 }
+.thin { fill: var(--thin); stroke: var(--thin); stroke-width: 0.12 }
+.overhang { fill: var(--overhang) }
 
 .note {
   position: absolute;

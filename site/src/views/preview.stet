@@ -11,7 +11,7 @@ const standing = 90.0
 const swing_ms = 1400.0
 const degrees_per_pixel = 0.3
 
-var pose = Pose { opening: 0.0, turn: 22.0, tilt: 20.0 }
+var pose = Pose { opening: 0.0, turn: 22.0, tilt: 23.0 }
 var pointers = gestures.Pointers.new()
 
 // Where the card is, or where it's swinging to.

@@ -32,7 +32,7 @@ test "the template shows and counts the cuts, both kinds of fold and the panels"
 
 test "the download has the same lines, at the chosen size" {
   tab = open_box()
-  tab.type("Card size", "Medium, 148 × 100 mm")
+  tab.type("Card size", "Medium, 148 × 100 mm shut")
   tab.click("Download SVG")
   file = tab.downloads()[0].text()
   expect file.contains(`width="150mm" height="208mm"`)

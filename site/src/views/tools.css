@@ -1,4 +1,5 @@
 .toolbar { display: flex; gap: 0.5rem; align-items: center }
+.mirror[aria-pressed="true"] { background: var(--primary); color: var(--primary-foreground) }
 .history { display: flex; margin-inline-start: auto }
 
 /* A phone has room for the icons alone, but a screen reader still needs the words. */

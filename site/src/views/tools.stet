@@ -13,7 +13,11 @@ pub view Toolbar() {
       <ToolButton tool={:block} label="Block" icon={icons.square}/>
       <ToolButton tool={:fill} label="Fill" icon={icons.paint_bucket}/>
     </div>
-    <button class="ghost" aria-pressed={studio.is_mirrored} on.click={studio.toggle_mirror()}>
+    <button
+      class="ghost mirror"
+      aria-pressed={studio.is_mirrored}
+      on.click={studio.toggle_mirror()}
+    >
       <Icon name={icons.flip_vertical_2}/>
       <span class="words">"Mirror"</span>
     </button>
