@@ -80,7 +80,11 @@ pub fn Painting.overhangs(self) -> List<Cell> {
 }
 
 // How many squares the sheet is too short by, for the column that needs the most.
-pub fn Painting.extra_paper(self) -> Int { @depths.map(extra_paper).max() else 0 }
+pub fn Painting.extra_paper(self) -> Int {
+  claim (result == 0) == @folds_flat()
+
+  @depths.map(extra_paper).max() else 0
+}
 
 pub fn Painting.propped(self) -> Painting {
   claim result.folds_flat()

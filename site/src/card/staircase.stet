@@ -38,14 +38,20 @@ pub type Staircase { pub readonly squares: List<Square> }
       and square.end().height + square.end().depth <= half_length
   }
 
-// Whether each cell of the column is an upright square, at the height and depth it was painted.
+// Whether each cell of the column is an upright square, at the height and depth it was painted,
+// and the only other upright paper is the back of the card above it.
 pub spec fn Staircase.shows(self, column: Column) -> Bool {
-  every row in 0..rows {
+  has_cells = every row in 0..rows {
     @squares[cell_slot(row, column[row])] == cell_square(row, column[row])
+  }
+
+  has_cells and every square in @squares {
+    Point { height, depth } = square.start
+    square.facing == :level or depth == (if height < rows { column[height] } else { 0 })
   }
 }
 
-pub fn cell_slot(row: Int, depth: Int) -> Int { half_length + row - depth }
+spec fn cell_slot(row: Int, depth: Int) -> Int { half_length + row - depth }
 
 spec fn cell_square(row: Int, depth: Int) -> Square {
   Square { facing: :upright, start: Point { height: row, depth } }

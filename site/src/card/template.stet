@@ -22,6 +22,8 @@ pub type Template {
 }
   claim @cuts.size == sheet_width
   claim @mountains.size == sheet_length and @valleys.size == sheet_length
+  // Nothing is marked along the sheet's own edges.
+  claim @cuts[0].is_empty() and @mountains[0].is_empty() and @valleys[0].is_empty()
   // No cut reaches the front or the top edge of the card, so nothing can come loose.
   claim every strip in 0..sheet_width {
     not covers(@cuts[strip], 0) and not covers(@cuts[strip], sheet_length - 1)
