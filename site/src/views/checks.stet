@@ -64,9 +64,9 @@ view ThinStrips() {
         "Paper that's cut free on both sides may tear if it's under {flimsy_under_mm} mm wide, or "
         "under {sturdy_from_mm} mm and over {most_widths_long} times as long. "
         if studio.size == :large {
-          "Make the amber parts wider or shorter."
+          "Make the amber parts wider, lower or shallower."
         } else {
-          "Make the amber parts wider or shorter, or try a larger card."
+          "Make the amber parts wider, or try a larger card."
         }
       </p>
     </div>

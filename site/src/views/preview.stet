@@ -47,6 +47,15 @@ fn walk_round(motion: gestures.Motion) {
   @pose.tilt = (@pose.tilt + motion.dy * degrees_per_pixel).clamp(4.0, 80.0)
 }
 
+fn turn_by_key(event: KeyEvent) {
+  motion = gestures.key(event, 200.0, 200.0) else return
+
+  // The picture doesn't zoom, so those keys are left to the rest of the page.
+  if motion.scale != 1.0 { return }
+  event.prevent_default()
+  walk_round(motion)
+}
+
 pub view Preview() {
   live degrees = @pose.opening.round().to_int_clamped(0, 180)
 
@@ -96,7 +105,7 @@ view Picture() {
     on.pointermove={if @pointers.move(event) is some(motion) { walk_round(motion) }}
     on.pointerup={@pointers.lift(event)}
     on.pointercancel={@pointers.cancel(event)}
-    on.keydown={if gestures.key(event, 200.0, 200.0) is some(motion) { walk_round(motion) }}
+    on.keydown={turn_by_key(event)}
   >
     for i, face in @ordered key i {
       <g class={class_for(face.plane)} transform={@camera.transform(face.plane)}>

@@ -1,5 +1,5 @@
 import test_tabs { BrowserTab, css, open_blank_tab, open_tab, wait }
-import ../helpers { attributes, numbers_in, open_empty, paint_block, tiles_in }
+import ../helpers { attributes, drag, numbers_in, open_empty, paint_block, tiles_in }
 
 with test_tabs
 
@@ -70,4 +70,45 @@ test "an overhang is red on the card, which says that it has been propped up" {
   expect tab.is_visible("Shown with its overhangs propped up")
   tab.click("Prop them up")
   expect tab.count(css(".picture .overhang")) == 0 and tab.is_visible("Drag to look around")
+}
+
+test "dragging turns the card, and stops when it's let go" {
+  tab = open_empty()
+  tab.type("Opening angle", "90")
+  (before, _) = drawn_at(tab, 0, 18.5, 50.0)
+  tab.point_at(css(".picture"), 20.0, 20.0)
+  tab.pointer_down()
+  tab.point_at(css(".picture"), 30.0, 20.0)
+  tab.pointer_up()
+  after = drawn_at(tab, 0, 18.5, 50.0)
+  expect after.0 > before + 3.0
+  tab.point_at(css(".picture"), 10.0, 10.0)
+  expect is_near(drawn_at(tab, 0, 18.5, 50.0), after)
+}
+
+test "the arrow keys turn the card without scrolling the page" {
+  tab = open_tab("/")
+  tab.resize(1280, 500)
+  tab.focus(css(".picture"))
+  top = tab.bounding_box(css("h1")).y
+  tab.press("down")
+  wait(500ms)
+  expect tab.bounding_box(css("h1")).y == top
+}
+
+test "ink, shadows and a thin strip are drawn on the paper that they belong to" {
+  tab = open_empty()
+  paint_block(tab, 1, (0, 0), (0, 1))
+  tab.click("Window")
+  drag(tab, (0, 1), (0, 1))
+  tab.type("Card size", "Small, 111 × 75 mm shut")
+  tab.type("Opening angle", "90")
+  window = "M3.26 24.2h0.48v0.6h-0.48z"
+  expect attributes(tab, ".picture .upright .ink", "d") == [window]
+  expect attributes(tab, ".picture .back .shadow", "d") == ["M4 24h1v1h-1zM4 23l1 1h-1z"]
+  expect tiles_in(attributes(tab, ".picture .upright .thin", "d")) == [(3, 24), (3, 25)]
+  expect tiles_in(attributes(tab, ".picture .level .thin", "d")) == [(3, 23)]
+
+  tab.click("Template")
+  expect attributes(tab, ".sheet .ink", "d") == [window]
 }
