@@ -112,3 +112,12 @@ test "ink, shadows and a thin strip are drawn on the paper that they belong to" 
   tab.click("Template")
   expect attributes(tab, ".sheet .ink", "d") == [window]
 }
+
+test "a card that's nearly shut hides the building behind its back" {
+  tab = open_empty()
+  paint_block(tab, 2, (0, 0), (1, 1))
+  tab.type("Opening angle", "90")
+  expect tab.count(css(".picture > .back:last-child")) == 0
+  tab.type("Opening angle", "5")
+  expect tab.count(css(".picture > .back:last-child")) == 1
+}

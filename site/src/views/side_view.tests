@@ -20,3 +20,10 @@ test "the side view follows the pointer, and measures that column" {
   expect tab.texts(css(".amount")) == ["125 mm upright", "135 mm level", "10 mm of underside"]
   expect tab.texts(css(".total")) == ["Unfolded, it needs 270 mm, and the sheet has 250 mm."]
 }
+
+test "the side view measures at the chosen size" {
+  tab = open_empty()
+  tab.type("Card size", "Small, 111 × 75 mm shut")
+  expect tab.texts(css(".amount")) == ["75 mm upright", "75 mm level"]
+  expect tab.texts(css(".total")) == ["Unfolded, it's exactly the sheet's 150 mm."]
+}

@@ -46,7 +46,10 @@ test "a printout is just the template, at its true size" {
   tab.set_printing(true)
   expect not tab.is_visible("Print template")
   expect lines(tab, ".printout svg") == [box_cuts, box_mountains, box_valleys]
-  expect tab.bounding_box(css(".printout svg")).width.is_near(187.0 * 96.0 / 25.4, 0.5)
+
+  (box, pixels_per_mm) = (tab.bounding_box(css(".printout svg")), 96.0 / 25.4)
+  expect box.width.is_near(187.0 * pixels_per_mm, 0.5)
+  expect box.height.is_near(258.0 * pixels_per_mm, 0.5)
 }
 
 test "there's no way to get a template while a cell overhangs" {
@@ -69,4 +72,11 @@ test "a thin strip is shaded on the template, which is still offered" {
   tab.click("Template")
   expect tiles_in(attributes(tab, ".sheet .thin", "d")) == List.filled_by(7, i => (3, 24 + i))
   expect tab.is_enabled("Print template")
+}
+
+test "the template is what's printed, even with the help open" {
+  tab = open_box()
+  tab.click("Help")
+  tab.set_printing(true)
+  expect tab.is_visible(css(".printout svg")) and not tab.is_visible("Got it")
 }
