@@ -62,10 +62,6 @@ pub fn Painting.overhangs(self) -> List<Cell> {
 
   var found = List<Cell>()
   for column in 0..columns {
-    invariant every cell: Cell {
-      found.has(cell) == (cell.column < column and @overhangs_at(cell))
-    }
-
     for row in 0..rows {
       invariant every cell: Cell {
         found.has(cell) == ((cell.column, cell.row) < (column, row) and @overhangs_at(cell))

@@ -21,24 +21,23 @@ const listed: List<Command<Action>> = [
   Command { id: :redo, label: "Redo", keys: "mod+shift+z" },
 ]
 
-const unlisted: List<Command<Action>> = List.filled_by(max_depth + 1, depth => {
-  Command {
-    id: Action.paint(:depth(Depth(depth))),
-    label: "Depth {depth}",
-    keys: shortcuts.Keys("{depth}"),
-  }
-})
-  + [
-    Command { id: :redo, label: "Redo", keys: "mod+y" },
-    Command { id: :help, label: "Help", keys: "?" },
-  ]
+const unlisted: List<Command<Action>> = [
+  Command { id: :redo, label: "Redo", keys: "mod+y" },
+  Command { id: :help, label: "Help", keys: "?" },
+]
+
+const commands = listed + unlisted + List.filled_by(max_depth + 1, n => depth_command(Depth(n)))
+
+fn depth_command(depth: Depth) -> Command<Action> {
+  Command { id: :paint(:depth(depth)), label: "Depth {depth}", keys: shortcuts.Keys("{depth}") }
+}
 
 var listener = shortcuts.Listener()
 var shows_help = false
 
 pub fn press_key(event: KeyEvent) {
   if event.key == "Escape" { studio.drop_stroke() }
-  chosen = @listener.press(event, listed + unlisted) else return
+  chosen = @listener.press(event, commands) else return
   match chosen {
     :tool(tool) => studio.choose_tool(tool)
     :paint(paint) => studio.choose_paint(paint)
@@ -61,8 +60,8 @@ pub view Help() {
       </p>
       <h3>"Keys"</h3>
       <p>
-        "0 to {max_depth} choose a depth. On the grid, the arrows move and Space paints. Hold Space "
-        "while you move to drag, and press Escape to call a stroke off."
+        "0 to {max_depth} choose a depth. On the grid, the arrows move and Space paints. "
+        "Hold Space while you move to drag, and press Escape to cancel a stroke."
       </p>
       <shortcuts.Sheet commands={listed}/>
       <footer><button class="primary" on.click={@shows_help = false}>"Got it"</button></footer>

@@ -13,7 +13,14 @@
 }
 
 footer { display: flex; flex-wrap: wrap; gap: 0.5rem }
-select { flex: 1 1 7rem; min-width: 0; max-width: 14rem; margin-inline-end: auto; text-overflow: ellipsis }
+
+select {
+  flex: 1 1 7rem;
+  min-width: 0;
+  max-width: 14rem;
+  margin-inline-end: auto;
+  text-overflow: ellipsis;
+}
 
 @media (width < 34rem) {
   .stage-preview { height: 24rem }

@@ -31,20 +31,18 @@ action open_link(code: Text) {
     return
   }
 
-  // Undo doesn't outlast the tab, so it isn't enough to protect someone's own work.
-  if shared != studio.painting and is_own_work(studio.painting) {
-    detail = "It will replace the painting that's saved in this browser."
-    if not await dialog.confirm(
-      "Open the shared painting?",
-      detail: detail,
-      accept: "Open",
-      decline: "Keep mine",
-    ) {
-      return
-    }
-  }
+  if shared != studio.painting and await may_replace() { studio.replace_painting(shared) }
+}
 
-  studio.replace_painting(shared)
+// Undo doesn't outlast the tab, so it isn't enough to protect someone's own work.
+fn may_replace() -> Bool {
+  if not is_own_work(studio.painting) { return true }
+  await dialog.confirm(
+    "Open the shared painting?",
+    detail: "It will replace the painting that's saved in this browser.",
+    accept: "Open",
+    decline: "Keep mine",
+  )
 }
 
 fn is_own_work(painting: Painting) -> Bool {
