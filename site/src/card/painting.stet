@@ -85,6 +85,7 @@ pub fn Painting.extra_paper(self) -> Int {
 pub fn Painting.propped(self) -> Painting {
   claim result.folds_flat()
   claim every column in 0..columns { result.depths[column] == propped(@depths[column]) }
+  claim result.inks == @inks
 
   var mended = self
   for column in 0..columns { mended.depths[column] = propped(@depths[column]) }
@@ -95,13 +96,35 @@ pub fn Painting.trimmed(self) -> Painting {
   claim result.folds_flat()
   claim every column in 0..columns { result.depths[column] == trimmed(@depths[column]) }
 
-  var mended = self
-  for column in 0..columns { mended.depths[column] = trimmed(@depths[column]) }
+  // A cell loses its ink just if it loses its wall.
+  claim every column in 0..columns {
+    every row in 0..rows {
+      has_lost_wall = @depths[column][row] > 0 and result.depths[column][row] == 0
+      result.inks[column][row] == if has_lost_wall { :blank } else { @inks[column][row] }
+    }
+  }
 
-  // Windows shouldn't be left in the sky when their wall has gone.
-  for cell in all_cells {
-    if @depth(cell) > 0 and mended.depth(cell) == 0 { mended.set_ink(cell, :blank) }
+  var mended = self
+  for column in 0..columns {
+    mended.depths[column] = trimmed(@depths[column])
+    mended.inks[column] = inks_left(@inks[column], @depths[column], mended.depths[column])
   }
 
   mended
+}
+
+// Windows shouldn't be left in the sky when their wall has gone.
+fn inks_left(inks: [Ink; rows], before: Column, after: Column) -> [Ink; rows] {
+  var left = inks
+  for row in 0..rows {
+    if before[row] > 0 and after[row] == 0 { left[row] = :blank }
+  }
+
+  left
+}
+
+// Neither mend touches a painting that already folds.
+pub proof fn mends_only_overhangs(painting: Painting) {
+  require painting.folds_flat()
+  claim painting.propped() == painting and painting.trimmed() == painting
 }

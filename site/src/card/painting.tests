@@ -32,3 +32,10 @@ test "a wall that's trimmed away takes its window with it" {
   painting.set_ink(Cell { column: 0, row: 1 }, :window)
   expect painting.trimmed() == Painting {}
 }
+
+test "a wall that's only moved keeps its window, and so does the sky" {
+  var painting = sketch(["3", "1"])
+  for row in 0..3 { painting.set_ink(Cell { column: 0, row }, :window) }
+  expect painting.propped() == Painting { ..painting, depths: sketch(["3", "3"]).depths }
+  expect painting.trimmed() == Painting { ..painting, depths: sketch(["1", "1"]).depths }
+}

@@ -1,5 +1,5 @@
 import test_tabs { BrowserTab, css }
-import ../helpers { cells_marked, grid_sketch, open_empty, paint_block }
+import ../helpers { cells_marked, drag, grid_sketch, open_empty, paint_block }
 
 with test_tabs
 
@@ -31,6 +31,17 @@ test "each way of mending an overhang works, and can be undone" {
   tab.click("Undo")
   tab.click("Trim them back")
   expect grid_sketch(tab) == ["331133", "331133", "331133"]
+}
+
+test "a window outlasts either mend" {
+  tab = open_gate()
+  tab.click("Window")
+  drag(tab, (2, 2), (2, 2))
+  for mend in ["Prop them up", "Trim them back"] {
+    tab.click(mend)
+    expect tab.attribute(css(".grid .ink"), "d") == "M2.26 14.2h0.48v0.6h-0.48z"
+    tab.click("Undo")
+  }
 }
 
 test "thin strips are marked by the card's size, and go once they're widened" {
