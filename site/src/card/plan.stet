@@ -1,8 +1,9 @@
 // All that the page says about a painting.
-import ./column { folds_flat, is_overhang }
-import ./measures { CardSize }
+import ./column { folds_flat, is_overhang, steps_back }
+import ./measures { CardSize, columns, margin, sheet_length }
 import ./painting { Cell, Painting }
 import ./panels { Panel, panels_of }
+import ./runs { covers }
 import ./sheet { Sheet, Spot, column_under }
 import ./template { Template }
 import ./thin_strips { ThinStrip, cell_behind, spots_in, thin_strips }
@@ -30,6 +31,24 @@ pub fn Plan.of(painting: Painting, size: CardSize) -> Plan {
     result.sheet.shows(painting) and template.makes(result.sheet)
   }
 
+  // One that can't be offered is previewed with its overhangs propped up.
+  claim Sheet.of(painting.propped()) == result.sheet
+
+  // A card that's offered has a warning for each strip that's too thin, and for no other.
+  claim if result.template is some(template) {
+    every thin: ThinStrip {
+      result.thin_strips.has(thin) == (thin.is_cut_by(template) and thin.may_tear(size))
+    }
+  }
+
+  // Until then, just those that are in or beside a column with an overhang are left out.
+  claim every thin: ThinStrip {
+    is_thin = thin.is_cut_by(Template.of(result.sheet)) and thin.may_tear(size)
+    result.thin_strips.has(thin) == (is_thin and not is_near_overhang(thin, painting))
+  }
+
+  claim result.thin_strips.all_distinct(thin => thin)
+
   overhangs = painting.overhangs()
   standing = if overhangs.is_empty() { painting } else { painting.propped() }
   sheet = Sheet.of(standing) else panic("a painting with no overhangs always folds")
@@ -43,8 +62,17 @@ pub fn Plan.of(painting: Painting, size: CardSize) -> Plan {
   }
 }
 
+spec fn is_near_overhang(thin: ThinStrip, painting: Painting) -> Bool {
+  any column in 0..columns {
+    thin.across.from - 1 <= margin + column <= thin.across.to
+      and not steps_back(painting.depths[column])
+  }
+}
+
 // A strip that's in or beside a column with an overhang may change once that's mended.
 fn is_settled(thin: ThinStrip, painting: Painting) -> Bool {
+  claim result == not is_near_overhang(thin, painting)
+
   for strip in thin.across.from - 1..=thin.across.to {
     if not folds_flat(column_under(painting, strip)) { return false }
   }
@@ -52,7 +80,65 @@ fn is_settled(thin: ThinStrip, painting: Painting) -> Bool {
   true
 }
 
-pub fn Plan.thin_spots(self) -> Set<Spot> { spots_in(@thin_strips) }
+// Nobody is sent to widen a strip that mending the overhangs would have cured. However they're
+// mended, a warning stands as long as the columns that already fold are left alone.
+pub proof fn warnings_outlast_mending(
+  painting: Painting,
+  mended: Painting,
+  size: CardSize,
+  thin: ThinStrip,
+) {
+  require every column in 0..columns {
+    not steps_back(painting.depths[column]) or mended.depths[column] == painting.depths[column]
+  }
+
+  claim if Plan.of(painting, size).thin_strips.has(thin) {
+    Plan.of(mended, size).thin_strips.has(thin)
+  }
+
+  (before, after) = (Plan.of(painting, size), Plan.of(mended, size))
+  if not before.thin_strips.has(thin) { return }
+  prove every strip in thin.across.from - 1..=thin.across.to {
+    column_under(painting.propped(), strip) == column_under(mended.propped(), strip)
+  }
+
+  prove every strip in thin.across.from - 1..=thin.across.to {
+    before.sheet.strips[strip] == after.sheet.strips[strip]
+  }
+
+  cut_alike(thin, before.sheet, after.sheet, Template.of(before.sheet), Template.of(after.sheet))
+  prove not is_near_overhang(thin, mended)
+}
+
+// Whether a strip is cut free depends only on its own columns and the two beside it.
+proof fn cut_alike(
+  thin: ThinStrip,
+  sheet: Sheet,
+  other: Sheet,
+  template: Template,
+  others: Template,
+) {
+  require template.makes(sheet) and others.makes(other) and thin.is_cut_by(template)
+  require every strip in thin.across.from - 1..=thin.across.to {
+    sheet.strips[strip] == other.strips[strip]
+  }
+
+  claim thin.is_cut_by(others)
+
+  prove every side in thin.across.from..=thin.across.to {
+    every slot in 0..sheet_length {
+      covers(template.cuts[side], slot) == covers(others.cuts[side], slot)
+    }
+  }
+}
+
+pub fn Plan.thin_spots(self) -> Set<Spot> {
+  claim every spot: Spot {
+    result.has(spot) == any thin in @thin_strips { thin.takes_in(spot) }
+  }
+
+  spots_in(@thin_strips)
+}
 
 pub fn Plan.thin_cells(self) -> List<Cell> {
   Set.of(@thin_spots().keys().map(spot => cell_behind(@sheet, spot))).keys()

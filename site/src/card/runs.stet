@@ -7,10 +7,20 @@ pub fn Run.size(self) -> Int { @to - @from }
 
 pub fn covers(runs: [Run], at: Int) -> Bool { runs.any(run => run.from <= at < run.to) }
 
+// Whether it's marked all along, and has no mark just past either end.
+pub spec fn Run.is_whole_in(self, marks: [Bool]) -> Bool {
+  0 <= @from < @to <= marks.size
+    and (every at in @from..@to { marks[at] })
+    and (@from == 0 or not marks[@from - 1])
+    and (@to == marks.size or not marks[@to])
+}
+
 pub fn runs_of(marks: [Bool]) -> List<Run> {
   claim every at: Int { covers(result, at) == (0 <= at < marks.size and marks[at]) }
   claim every run in result { 0 <= run.from < run.to <= marks.size }
   claim every i in 1..result.size { result[i - 1].to < result[i].from }
+  claim every run: Run { result.has(run) == run.is_whole_in(marks) }
+  claim result.all_distinct(run => run)
 
   var runs = List<Run>(), from = 0
   for at, is_marked in marks {

@@ -26,6 +26,13 @@ pub fn Sheet.of(painting: Painting) -> Sheet? {
   claim (result is none) == not painting.folds_flat()
   claim if result is some(sheet) { sheet.shows(painting) }
 
+  // Each strip depends only on its own column.
+  claim if result is some(sheet) {
+    every strip in 0..sheet_width {
+      Staircase.of(column_under(painting, strip)) == sheet.strips[strip]
+    }
+  }
+
   var strips = List<Staircase>()
   for strip in 0..sheet_width { strips.push(try Staircase.of(column_under(painting, strip))) }
   Sheet { strips }

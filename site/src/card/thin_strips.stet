@@ -26,17 +26,77 @@ pub proof fn larger_is_safer(width: Int, length: Int, smaller: CardSize, larger:
 
 pub data ThinStrip { across: Run, along: Run }
 
+// Whether it's a whole strip, from where its paper is first cut free to where it's held again.
+pub spec fn ThinStrip.is_cut_by(self, template: Template) -> Bool {
+  (from, to) = (@along.from, @along.to)
+  0 < @across.from < @across.to < sheet_width
+    and 0 < from < to < sheet_length
+    and (every slot in from..to { hangs_free(template, @across, slot) })
+    and not hangs_free(template, @across, from - 1)
+    and not hangs_free(template, @across, to)
+}
+
+// Whether there's a cut on each side of this paper, and none through it.
+spec fn hangs_free(template: Template, across: Run, slot: Int) -> Bool {
+  every side in across.from..=across.to {
+    covers(template.cuts[side], slot) == (side == across.from or side == across.to)
+  }
+}
+
+// The rule in README.md's own figures, so that a slip in the code's can't go unnoticed.
+pub spec fn ThinStrip.may_tear(self, size: CardSize) -> Bool {
+  width_mm = (@across.to - @across.from) * size.square_mm
+  length_mm = (@along.to - @along.from) * size.square_mm
+  width_mm < 4 or (width_mm < 9 and length_mm > 6 * width_mm)
+}
+
 pub fn thin_strips(template: Template, size: CardSize) -> List<ThinStrip> {
+  // Every strip that's too thin is listed, once, and nothing else is.
+  claim every thin: ThinStrip {
+    result.has(thin) == (thin.is_cut_by(template) and thin.may_tear(size))
+  }
+
+  claim result.all_distinct(thin => thin)
+
   var found = List<ThinStrip>()
   for left in 1..sheet_width {
     for right in left + 1..min(left + sturdy_from_mm.ceil_div(size.square_mm), sheet_width) {
-      across = Run { from: left, to: right }
-      for along in runs_of(List.filled_by(sheet_length, slot => is_free(template, across, slot))) {
-        if is_too_thin(across.size(), along.size(), size) {
-          found.push(ThinStrip { across, along })
-        }
+      invariant every thin: ThinStrip {
+        is_done = (thin.across.from, thin.across.to) < (left, right)
+        found.has(thin) == (is_done and thin.is_cut_by(template) and thin.may_tear(size))
       }
+
+      found.append(thin_along(template, Run { from: left, to: right }, size))
     }
+  }
+
+  found
+}
+
+// The thin strips that have just these two sides.
+fn thin_along(template: Template, across: Run, size: CardSize) -> List<ThinStrip> {
+  require 0 < across.from < across.to < sheet_width
+  claim every thin: ThinStrip {
+    result.has(thin) == (thin.across == across and thin.is_cut_by(template) and thin.may_tear(size))
+  }
+
+  claim result.all_distinct(thin => thin)
+
+  free = List.filled_by(sheet_length, slot => is_free(template, across, slot))
+  prove not free[0] and not free[sheet_length - 1]
+  prove every thin: ThinStrip {
+    if thin.across == across { thin.along.is_whole_in(free) == thin.is_cut_by(template) }
+  }
+
+  runs = runs_of(free)
+  var found = List<ThinStrip>()
+  for at, along in runs {
+    invariant every thin: ThinStrip {
+      found.has(thin)
+        == (thin.across == across and runs[..at].has(thin.along) and thin.may_tear(size))
+    }
+
+    if is_too_thin(across.size(), along.size(), size) { found.push(ThinStrip { across, along }) }
   }
 
   found
@@ -44,12 +104,23 @@ pub fn thin_strips(template: Template, size: CardSize) -> List<ThinStrip> {
 
 // Whether the paper is cut on both sides here, and is in one piece between them.
 fn is_free(template: Template, across: Run, slot: Int) -> Bool {
+  require 0 <= across.from < across.to < sheet_width
+  claim result == hangs_free(template, across, slot)
+
   covers(template.cuts[across.from], slot)
     and covers(template.cuts[across.to], slot)
     and not template.cuts[across.from + 1..across.to].any(cuts => covers(cuts, slot))
 }
 
+pub spec fn ThinStrip.takes_in(self, spot: Spot) -> Bool {
+  @across.from <= spot.strip < @across.to and @along.from <= spot.slot < @along.to
+}
+
 pub fn spots_in(strips: [ThinStrip]) -> Set<Spot> {
+  claim every spot: Spot {
+    result.has(spot) == any thin in strips { thin.takes_in(spot) }
+  }
+
   var spots = Set<Spot>()
   for thin in strips {
     for strip in thin.across.from..thin.across.to {

@@ -31,6 +31,12 @@ test "a smaller card needs wider strips" {
   expect found_in(tower, :large).is_empty() and found_in(tower, :medium) == [(2, 13)]
 }
 
+test "a strip that's 9 mm wide is sturdy, however long it is" {
+  expect found_in(["888"; 17], :small).is_empty() and found_in(["88"; 17], :large).is_empty()
+  expect found_in(["88"; 17], :medium) == [(2, 25)]
+  expect not is_too_thin(3, 25, :small)
+}
+
 test "the gap between two towers is a strip too" {
   towers = ["555.555", "555.555"]
   expect found_in(towers, :large) == [(1, 7)]
