@@ -6,7 +6,9 @@ import ./panels { Panel, panels_of }
 import ./runs { covers }
 import ./sheet { Sheet, Spot, column_under }
 import ./template { Template }
-import ./thin_strips { ThinStrip, cell_behind, spots_in, thin_strips }
+import ./thin_strips {
+  ThinStrip, cell_behind, is_on_building, spots_in, strips_are_on_building, thin_strips,
+}
 
 pub type Plan {
   // If there are overhangs, they're propped up here, so that there's always a card to look at.
@@ -16,6 +18,9 @@ pub type Plan {
   pub readonly thin_strips: List<ThinStrip>,
   pub readonly template: Template?,
 }
+  claim every thin in @thin_strips {
+    every spot: Spot { not thin.takes_in(spot) or is_on_building(@sheet, spot) }
+  }
 
 pub fn Plan.of(painting: Painting, size: CardSize) -> Plan {
   // A template is offered just when every column folds flat, and the cells at fault are marked
@@ -53,6 +58,14 @@ pub fn Plan.of(painting: Painting, size: CardSize) -> Plan {
   standing = if overhangs.is_empty() { painting } else { painting.propped() }
   sheet = Sheet.of(standing) else panic("a painting with no overhangs always folds")
   template = Template.of(sheet)
+  prove every thin: ThinStrip {
+    every spot: Spot {
+      if thin.is_cut_by(template) and thin.takes_in(spot) { is_on_building(sheet, spot) }
+    }
+  } by {
+    strips_are_on_building(standing, sheet, template, thin, spot)
+  }
+
   Plan {
     panels: panels_of(sheet),
     thin_strips: thin_strips(template, size).filter(thin => is_settled(thin, painting)),
@@ -141,5 +154,11 @@ pub fn Plan.thin_spots(self) -> Set<Spot> {
 }
 
 pub fn Plan.thin_cells(self) -> List<Cell> {
+  claim every cell: Cell {
+    result.has(cell) == any spot in @thin_spots() { cell_behind(@sheet, spot) == cell }
+  }
+
+  claim never panics
+
   Set.of(@thin_spots().keys().map(spot => cell_behind(@sheet, spot))).keys()
 }

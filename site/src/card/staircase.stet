@@ -37,6 +37,10 @@ pub type Staircase { pub readonly squares: List<Square> }
       and square.end().depth >= 0
       and square.end().height + square.end().depth <= half_length
   }
+  // Above the painting there's only the back of the card.
+  claim every square in @squares {
+    square.end().height <= rows or (square.facing == :upright and square.start.depth == 0)
+  }
 
 // Whether each cell of the column is an upright square, at the height and depth it was painted,
 // and the only other upright paper is the back of the card above it.

@@ -1,6 +1,6 @@
 // Finds paper that's cut free on both sides, and is too thin to survive being folded.
-import ./measures { CardSize, margin, sheet_length, sheet_width }
-import ./painting { Cell }
+import ./measures { CardSize, columns, half_length, margin, rows, sheet_length, sheet_width }
+import ./painting { Cell, Painting }
 import ./runs { Run, covers, runs_of }
 import ./sheet { Sheet, Spot }
 import ./template { Template }
@@ -25,6 +25,7 @@ pub proof fn larger_is_safer(width: Int, length: Int, smaller: CardSize, larger:
 }
 
 pub data ThinStrip { across: Run, along: Run }
+  where 0 <= across.from < across.to <= sheet_width and 0 <= along.from < along.to <= sheet_length
 
 // Whether it's a whole strip, from where its paper is first cut free to where it's held again.
 pub spec fn ThinStrip.is_cut_by(self, template: Template) -> Bool {
@@ -131,9 +132,38 @@ pub fn spots_in(strips: [ThinStrip]) -> Set<Spot> {
   spots
 }
 
+// Whether it's in one of the painting's columns, and no higher than its top.
+pub spec fn is_on_building(sheet: Sheet, spot: Spot) -> Bool {
+  margin <= spot.strip < margin + columns
+    and sheet.square(spot.strip, spot.slot).end().height <= rows
+}
+
+// So every warning has cells to mark on the grid.
+pub proof fn strips_are_on_building(
+  painting: Painting,
+  sheet: Sheet,
+  template: Template,
+  thin: ThinStrip,
+  spot: Spot,
+) {
+  require Sheet.of(painting) == sheet and template.makes(sheet)
+  require thin.is_cut_by(template) and thin.takes_in(spot)
+  claim is_on_building(sheet, spot)
+
+  (left, right) = (thin.across.from, thin.across.to)
+  prove hangs_free(template, thin.across, spot.slot)
+  prove sheet.square(left - 1, spot.slot) != sheet.square(left, spot.slot)
+  prove sheet.square(right - 1, spot.slot) != sheet.square(right, spot.slot)
+  prove left >= margin and right <= margin + columns
+  prove spot.slot < half_length + rows
+}
+
 // The painting doesn't show level paper, so a ledge is blamed on the cell under it, and the floor
 // on the cell that stands on it.
 pub fn cell_behind(sheet: Sheet, spot: Spot) -> Cell {
+  proved require is_on_building(sheet, spot)
+  claim never panics
+
   square = sheet.square(spot.strip, spot.slot)
   row = if square.facing == :upright {
     square.start.height
