@@ -2,7 +2,7 @@
 import ./column { folds_flat, is_overhang, steps_back }
 import ./measures { CardSize, columns, margin, sheet_length }
 import ./painting { Cell, Painting }
-import ./panels { Panel, panels_of }
+import ./panels { Panel, are_panels_of, panels_of }
 import ./runs { covers }
 import ./sheet { Sheet, Spot, column_under }
 import ./template { Template }
@@ -18,6 +18,8 @@ pub type Plan {
   pub readonly thin_strips: List<ThinStrip>,
   pub readonly template: Template?,
 }
+  claim are_panels_of(@panels, @sheet)
+  // Every warning has cells to mark on the grid.
   claim every thin in @thin_strips {
     every spot: Spot { not thin.takes_in(spot) or is_on_building(@sheet, spot) }
   }

@@ -18,6 +18,13 @@ pub fn number_regions<T: Equal>(values: [T], width: Int) -> List<Int> {
   // A region's number is a place that has its value, so different values never share a region.
   claim every at, number in result { 0 <= number < values.size and values[number] == values[at] }
 
+  // A region is in one piece: a wall that parts no matching neighbors can't divide it.
+  claim every sides: List<Bool> {
+    if parts_no_match(sides, values, width) {
+      every at, number in result { sides[number] == sides[at] }
+    }
+  }
+
   var numbers = List<Int>()
   for at in 0..values.size {
     joins_before = at % width > 0 and values[at - 1] == values[at]
@@ -29,6 +36,14 @@ pub fn number_regions<T: Equal>(values: [T], width: Int) -> List<Int> {
   }
 
   numbers
+}
+
+// `sides` says which side of a wall each place is on.
+pub spec fn parts_no_match<T: Equal>(sides: [Bool], values: [T], width: Int) -> Bool {
+  width > 0 and sides.size == values.size and every at in 0..values.size {
+    (if at >= width and values[at - width] == values[at] { sides[at - width] == sides[at] })
+      and (if at % width > 0 and values[at - 1] == values[at] { sides[at - 1] == sides[at] })
+  }
 }
 
 fn renumber(edit numbers: List<Int>, from: Int, to: Int) {
