@@ -56,6 +56,9 @@ pub fn Plan.of(painting: Painting, size: CardSize) -> Plan {
 
   claim result.thin_strips.all_distinct(thin => thin)
 
+  // The other claims say nothing of a call that panics.
+  claim never panics
+
   overhangs = painting.overhangs()
   standing = if overhangs.is_empty() { painting } else { painting.propped() }
   sheet = Sheet.of(standing) else panic("a painting with no overhangs always folds")
@@ -151,6 +154,8 @@ pub fn Plan.thin_spots(self) -> Set<Spot> {
   claim every spot: Spot {
     result.has(spot) == any thin in @thin_strips { thin.takes_in(spot) }
   }
+
+  claim never panics
 
   spots_in(@thin_strips)
 }
