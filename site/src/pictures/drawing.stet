@@ -15,6 +15,13 @@ pub table Line | label: Str      | color: Literal | dashes: Str {
   valley       | "Valley fold"   | "#1f63d0"      | "0.2 0.1333"
 }
 
+// Only a cut is solid, and no two kinds of line look alike, in color or without it.
+claim every line: Line { (line.dashes == "none") == (line == :cut) }
+
+claim every a: Line {
+  every b: Line { a == b or (a.dashes != b.dashes and a.color != b.color) }
+}
+
 pub const ink_color: Literal = "#56618c"
 pub const line_mm = 0.3
 pub const text_mm = 2.4
@@ -29,6 +36,7 @@ pub data Drawing { size: CardSize, template: Template, ink: Text }
 pub fn Drawing.of(plan: Plan, painting: Painting, size: CardSize) -> Drawing? {
   claim (result is none) == (plan.template is none)
   claim if result is some(drawing) { plan.template == some(drawing.template) }
+  claim if result is some(drawing) { drawing.size == size }
 
   template = try plan.template
   ink = plan.panels.map(panel => ink_on(panel.spots, plan.sheet, painting)).join("")

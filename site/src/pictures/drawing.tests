@@ -6,10 +6,43 @@ fn drawing_of(painting: Painting, size: CardSize) -> Drawing {
   Drawing.of(Plan.of(painting, size), painting, size) else panic("the painting doesn't fold")
 }
 
-pub fn path_in(file: Str, id: Str) -> Text {
-  (_, some(rest)) = file.cut_text("id=\"{id}\" d=\"") else panic("the file has no {id}")
-  rest.cut('"').0
+// `text` is whatever comes before the next tag.
+pub data Tag { name: Text, attributes: Map<Text, Text>, text: Text }
+
+pub fn Tag.get(self, name: Str) -> Text { @attributes.get(name) else panic("there's no {name}") }
+
+pub fn tags_in(file: Str) -> List<Tag> {
+  var tags = List<Tag>()
+  for piece in file.split('<') {
+    (inside, some(text)) = piece.cut('>') else continue
+    (name, some(rest)) = inside.cut(' ') else continue
+    var attributes = Map<Text, Text>()
+    for pair in rest.split('"').list().chunks(2) {
+      if pair is [label, value] { attributes[label.trim().cut('=').0] = value }
+    }
+
+    tags.push(Tag { name, attributes, text })
+  }
+
+  tags
 }
+
+pub fn tag_in(file: Str, id: Str) -> Tag {
+  tags_in(file).first_where(tag => tag.attributes.get("id") == id) else panic("there's no {id}")
+}
+
+pub fn path_in(file: Str, id: Str) -> Text { tag_in(file, id).get("d") }
+
+// The color and dashes of a cut, a mountain and a valley.
+pub const looks: List<(Text, Text)> = [
+  ("#111111", "none"),
+  ("#d02b2b", "0.34 0.12 0.08 0.12 0.34 0"),
+  ("#1f63d0", "0.2 0.1333"),
+]
+
+pub const labels: List<Text> = ["Cut", "Mountain fold", "Valley fold"]
+
+fn look_of(path: Tag) -> (Text, Text) { (path.get("stroke"), path.get("stroke-dasharray")) }
 
 // Each stroke's x, y and length.
 fn strokes(path: Str) -> List<(Int, Int, Int)> {
@@ -62,4 +95,44 @@ test "a square prints at its true size, and the page fits A4 and Letter" (size: 
   expect (F64(drawing.width_mm()) / box[2]).is_near(F64(size.square_mm), 0.001)
   expect (F64(drawing.height_mm()) / box[3]).is_near(F64(size.square_mm), 0.001)
   expect drawing.width_mm() <= 210 - 20 and drawing.height_mm() <= 279 - 20
+}
+
+test "even the shortest fold has gaps that can be seen, so it can't pass for a cut" (
+  size: CardSize,
+) {
+  for line in [Line.mountain, :valley] {
+    pattern = numbers_in(line.dashes)
+    expect pattern.size % 2 == 0 and pattern.sum() < 1.001
+    expect pattern[0] > 0.0 and pattern[1] * F64(size.square_mm) >= line_mm
+  }
+}
+
+test "the file's cuts are solid, and each kind of fold has its own dashes" {
+  file = drawing_of(sketch(["33"]), :large).svg_file()
+  expect ["cut", "mountain", "valley"].map(id => look_of(tag_in(file, id))) == looks
+}
+
+test "each label in the file's key is beside a sample of the line that it names" (size: CardSize) {
+  tags = tags_in(drawing_of(sketch(["33"]), size).svg_file())
+  samples = tags.filter(tag => tag.name == "path" and not tag.attributes.has("id"))
+  texts = tags.filter(tag => tag.name == "text")
+  expect samples.map(look_of) == looks and texts.map(tag => tag.text) == labels
+
+  // They take turns along one line, which is under the sheet and inside the picture.
+  box = numbers_in(tags[0].get("viewBox"))
+  var right = box[0]
+  for i, sample in samples {
+    [x, y, length] = numbers_in(sample.get("d")) else panic("a sample isn't one stroke")
+    [label_x, label_y] = numbers_in("{texts[i].get("x")} {texts[i].get("y")}") else {
+      panic("a label has no place")
+    }
+
+    expect right < x and length >= 1.0 and x + length < label_x < x + length + 1.0
+    expect F64(sheet_length) < y < label_y < min(y + 0.5, box[1] + box[3])
+
+    // This is about where the label ends.
+    right = label_x + F64(texts[i].text.size) * text_mm * 0.6 / F64(size.square_mm)
+  }
+
+  expect right < box[0] + box[2]
 }

@@ -1,6 +1,6 @@
 import test_tabs { BrowserTab, css }
 import ../helpers { attributes, open_empty, paint_block, tiles_in }
-import ../pictures/drawing { path_in }
+import ../pictures/drawing { labels, looks, path_in }
 
 with test_tabs
 
@@ -22,12 +22,34 @@ fn lines(tab: BrowserTab, within: Str) -> List<Text> {
   })
 }
 
+fn look_of(tab: BrowserTab, selector: Str) -> (Text, Text) {
+  path = css(selector)
+  (tab.attribute(path, "stroke") else "", tab.attribute(path, "stroke-dasharray") else "")
+}
+
 test "the template shows and counts the cuts, both kinds of fold and the panels" {
   tab = open_box()
   expect lines(tab, ".sheet") == [box_cuts, box_mountains, box_valleys]
   expect tab.texts(css(".key ul li")) == ["2 cuts", "1 mountain fold", "4 valley folds", "4 panels"]
   expect attributes(tab, ".sheet .walls", "d") == ["M3 28h3v1h-3zM3 27h3v1h-3z"]
   expect tiles_in(attributes(tab, ".sheet .ledges", "d")).size == 12
+}
+
+test "cuts are solid and folds are dashed, on the screen and on paper" {
+  tab = open_box()
+  for within in [".sheet", ".printout svg"] {
+    expect ["cut", "mountain", "valley"].map(name => look_of(tab, "{within} > .line-{name}"))
+      == looks
+  }
+}
+
+test "both keys show each line as it's drawn" {
+  tab = open_box()
+  expect [1, 2, 3].map(n => look_of(tab, ".key li:nth-child({n}) path")) == looks
+
+  tab.set_printing(true)
+  expect [1, 2, 3].map(n => look_of(tab, ".printout g path:nth-of-type({n})")) == looks
+  expect tab.texts(css(".printout g text")) == labels
 }
 
 test "the download has the same lines, at the chosen size" {
