@@ -1,6 +1,7 @@
 import ../card/measures { columns, half_length, margin, rows }
 import ../card/painting { Cell, all_cells, sketch }
 import ../helpers { numbers_in }
+import ./ink { ink_path }
 
 fn drawing_of(painting: Painting, size: CardSize) -> Drawing {
   Drawing.of(Plan.of(painting, size), painting, size) else panic("the painting doesn't fold")
@@ -87,6 +88,32 @@ test "a window is printed where its wall is cut from" {
   var painting = sketch(["33", "33"])
   painting.set_ink(Cell { column: 1, row: 1 }, :window)
   expect path_in(drawing_of(painting, :large).svg_file(), "ink") == "M4.26 26.2h0.48v0.6h-0.48z"
+}
+
+test "each cell's ink, and no other, is on the square that folds up into it" (rough: Painting) {
+  painting = rough.propped()
+  file = drawing_of(painting, :large).svg_file()
+  strips = List.filled_by(sheet_width, x => fold_by_hand(file, x))
+  shapes = all_cells.map(cell => {
+    x = margin + cell.column
+    slot = strips[x].find((cell.row, painting.depth(cell), true)) else panic("a cell is missing")
+    ink_path(painting, cell, (x, sheet_length - 1 - slot))
+  })
+
+  expect path_in(file, "ink").split('z').list().sorted()
+    == shapes.join("").split('z').list().sorted()
+}
+
+test "the file has the whole sheet at its true size, in fine lines" {
+  for (size, square_mm) in [(CardSize.small, 3.0), (:medium, 4.0), (:large, 5.0)] {
+    svg = tags_in(drawing_of(Painting {}, size).svg_file())[0]
+    [left, top, width, height] = numbers_in(svg.get("viewBox")) else panic("the viewBox is wrong")
+    expect svg.get("width") == "{(width * square_mm).round().to_int_clamped()}mm"
+    expect svg.get("height") == "{(height * square_mm).round().to_int_clamped()}mm"
+    expect left < 0.0 and left + width > 37.0 and top < 0.0 and top + height > 50.0
+    expect (numbers_in(svg.get("stroke-width"))[0] * square_mm).is_near(0.3, 0.001)
+    expect svg.get("fill") == "none"
+  }
 }
 
 test "a square prints at its true size, and the page fits A4 and Letter" (size: CardSize) {

@@ -1,9 +1,10 @@
-import test_tabs { BrowserTab, css }
-import ../helpers { attributes, open_empty, paint_block, tiles_in }
-import ../pictures/drawing { labels, looks, path_in }
+import test_tabs { BrowserTab, css, open_tab }
+import ../helpers { attributes, drag, open_empty, paint_block, tiles_in }
+import ../pictures/drawing { Tag, labels, looks, path_in, tag_in, tags_in }
 
 with test_tabs
 
+const pixels_per_mm = 96.0 / 25.4
 const box_cuts = "M0 0h37v50h-37zM3 23v6M6 23v6"
 const box_mountains = "M3 27h3"
 const box_valleys = "M3 29h3M0 25h3M6 25h31M3 23h3"
@@ -69,9 +70,66 @@ test "a printout is just the template, at its true size" {
   expect not tab.is_visible("Print template")
   expect lines(tab, ".printout svg") == [box_cuts, box_mountains, box_valleys]
 
-  (box, pixels_per_mm) = (tab.bounding_box(css(".printout svg")), 96.0 / 25.4)
+  box = tab.bounding_box(css(".printout svg"))
   expect box.width.is_near(187.0 * pixels_per_mm, 0.5)
   expect box.height.is_near(258.0 * pixels_per_mm, 0.5)
+}
+
+test "the card's printed edge measures what the size picker says" {
+  tab = open_box()
+  for (choice, width_mm, length_mm) in [
+    ("Small, 111 × 75 mm shut", 111.0, 150.0),
+    ("Medium, 148 × 100 mm shut", 148.0, 200.0),
+    ("Large, 185 × 125 mm shut", 185.0, 250.0),
+  ] {
+    tab.type("Card size", choice)
+    tab.set_printing(true)
+    edge = tab.bounding_box(css(".printout svg > .line-cut"))
+    expect (edge.width / pixels_per_mm).is_near(width_mm, 0.1)
+    expect (edge.height / pixels_per_mm).is_near(length_mm, 0.1)
+    tab.set_printing(false)
+  }
+}
+
+test "a window is printed on its wall, and is in the download too" {
+  tab = open_box()
+  tab.click("Window")
+  drag(tab, (1, 1), (1, 1))
+  tab.click("Download SVG")
+  window = "M4.26 27.2h0.48v0.6h-0.48z"
+  expect path_in(tab.downloads()[0].text(), "ink") == window
+
+  tab.set_printing(true)
+  expect tab.attribute(css(".printout .ink"), "d") == window
+    and tab.is_visible(css(".printout .ink"))
+}
+
+fn expect_same(tab: BrowserTab, selector: Str, tag: Tag, names: [Str]) {
+  for name in names { expect tab.attribute(css(selector), name) == tag.get(name) }
+}
+
+// So what drawing.tests finds by folding and measuring the file is true of the printout too.
+test "the printout is the same picture as the download" {
+  tab = open_tab("/")
+  tab.type("Card size", "Small, 111 × 75 mm shut")
+  tab.click("Download SVG")
+  file = tab.downloads()[0].text()
+  tags = tags_in(file)
+
+  expect_same(tab, ".printout svg", tags[0], ["width", "height", "viewBox"])
+  expect_same(tab, ".printout .ink", tag_in(file, "ink"), ["d", "fill"])
+  expect_same(tab, ".printout g", tag_in(file, "key"), ["font-size"])
+  for name in ["cut", "mountain", "valley"] {
+    line = ".printout svg > .line-{name}"
+    expect_same(tab, line, tag_in(file, name), ["d"])
+    expect_same(tab, line, tags[0], ["fill", "stroke-width"])
+  }
+
+  key = tags[tags.size - 6..]
+  for n in 1..=3 {
+    expect_same(tab, ".printout g path:nth-of-type({n})", key[2 * n - 2], ["d"])
+    expect_same(tab, ".printout g text:nth-of-type({n})", key[2 * n - 1], ["x", "y"])
+  }
 }
 
 test "there's no way to get a template while a cell overhangs" {
