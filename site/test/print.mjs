@@ -1,0 +1,86 @@
+#!/usr/bin/env node
+// Checks what a page test can't see: the styles that the lines end up with, the sheets that come
+// out of the printer, and that the Print button starts a print.
+import assert from "node:assert/strict"
+import { withPage } from "./support/chromium.mjs"
+import { firstStrokeMm, pageCount } from "./support/pdf.mjs"
+
+const cardsMm = { small: [111, 150], medium: [148, 200], large: [185, 250] }
+const papersInches = { A4: [8.27, 11.69], Letter: [8.5, 11] }
+
+// It presses where the button is, as a person would.
+async function click(page, label) {
+  const place = await page.run(label => {
+    const button = [...document.querySelectorAll("button")].find(b => b.textContent === label)
+    button.scrollIntoView({ block: "center", behavior: "instant" })
+    const box = button.getBoundingClientRect()
+    return { x: box.x + box.width / 2, y: box.y + box.height / 2 }
+  }, label)
+
+  for (const type of ["mousePressed", "mouseReleased"]) {
+    await page.send("Input.dispatchMouseEvent", { type, ...place, button: "left", clickCount: 1 })
+  }
+}
+
+async function chooseSize(page, size) {
+  await page.run(size => {
+    const picker = document.querySelector("select")
+    picker.value = size
+    picker.dispatchEvent(new Event("change", { bubbles: true }))
+    return new Promise(resolve => requestAnimationFrame(() => setTimeout(resolve)))
+  }, size)
+}
+
+// A style sheet can overrule a line's attributes, and make a fold solid or hide it.
+async function checkLooks(page, media, within) {
+  await page.send("Emulation.setEmulatedMedia", { media })
+  const looks = await page.run(within => {
+    return [...document.querySelectorAll(`${within} path[class*="line-"]`)].map(path => {
+      const { stroke, strokeDasharray, fill } = getComputedStyle(path)
+      const shows = path.checkVisibility({ opacityProperty: true, visibilityProperty: true })
+      return { stroke, dashes: strokeDasharray.replaceAll(/px|,/g, ""), fill, shows }
+    })
+  }, within)
+
+  const lines = [
+    { stroke: "rgb(17, 17, 17)", dashes: "none" },
+    { stroke: "rgb(208, 43, 43)", dashes: "0.34 0.12 0.08 0.12 0.34 0" },
+    { stroke: "rgb(31, 99, 208)", dashes: "0.2 0.1333" },
+  ].map(line => ({ ...line, fill: "none", shows: true }))
+  assert.deepEqual(looks, [...lines, ...lines], `the lines and their key, for ${media}`)
+  await page.send("Emulation.setEmulatedMedia", { media: "" })
+}
+
+// The browser shrinks a page that's too wide and splits one that's too long, without a word.
+async function checkSheets(page) {
+  for (const [size, expectedMm] of Object.entries(cardsMm)) {
+    await chooseSize(page, size)
+    for (const [paper, [paperWidth, paperHeight]] of Object.entries(papersInches)) {
+      const { data } = await page.send("Page.printToPDF", { paperWidth, paperHeight })
+      const pdf = Buffer.from(data, "base64")
+      assert.equal(pageCount(pdf), 1, `A ${size} card takes more than one sheet of ${paper}.`)
+
+      const edgeMm = firstStrokeMm(pdf)
+      const isTrue = edgeMm.every((mm, axis) => Math.abs(mm - expectedMm[axis]) < 0.1)
+      assert.ok(isTrue, `A ${size} card measures ${edgeMm.join(" by ")} mm on ${paper}.`)
+    }
+  }
+}
+
+async function checkButton(page) {
+  await page.run(() => addEventListener("beforeprint", () => (window.hasBegunPrinting = true)))
+  await click(page, "Print template")
+  await page.waitFor("the Print button to print", () => window.hasBegunPrinting)
+}
+
+await withPage(process.env.SITE, async page => {
+  await page.waitFor("the page", () => document.querySelector(".printout svg") !== null)
+  await click(page, "Template")
+  await page.waitFor("the template", () => document.querySelector(".mat .sheet") !== null)
+  await checkLooks(page, "screen", ".mat")
+  await checkLooks(page, "print", ".printout")
+  await checkSheets(page)
+
+  // This comes last, because nothing closes the print dialog.
+  await checkButton(page)
+})
