@@ -12,6 +12,13 @@ table first_letter(ink: Ink) -> u8 {
 }
 
 fn read_letter(letter: u8) -> (Depth, Ink)? {
+  claim if result is some((depth, ink)) { letter == first_letter(ink) + depth }
+  claim every ink: Ink {
+    every depth: Depth {
+      if letter == first_letter(ink) + depth { result == (depth, ink) }
+    }
+  }
+
   for ink in Ink.all {
     if Depth.of(Int(letter) - first_letter(ink)) is some(depth) { return (depth, ink) }
   }
@@ -19,7 +26,22 @@ fn read_letter(letter: u8) -> (Depth, Ink)? {
   none
 }
 
+spec fn spells(code: Str, painting: Painting) -> Bool {
+  code.size == columns * rows and every column in 0..columns {
+    every row in 0..rows { spells_cell(code, painting, column, row) }
+  }
+}
+
+spec fn spells_cell(code: Str, painting: Painting, column: Int, row: Int) -> Bool {
+  require code.size == columns * rows and 0 <= column < columns and 0 <= row < rows
+
+  code[column * rows + row]
+    == first_letter(painting.inks[column][row]) + painting.depths[column][row]
+}
+
 pub fn encode(painting: Painting) -> Text {
+  claim spells(result, painting)
+
   var code = ""
   for column in 0..columns {
     for row in 0..rows {
@@ -31,14 +53,51 @@ pub fn encode(painting: Painting) -> Text {
 }
 
 pub fn decode(code: Str) -> Painting? {
+  claim if result is some(painting) { spells(code, painting) }
+  claim every painting: Painting {
+    if spells(code, painting) { result == painting }
+  }
+
   if code.size != columns * rows { return none }
 
   var painting = Painting {}
   for at, letter in code.bytes {
+    invariant every column in 0..columns {
+      every row in 0..rows {
+        column * rows + row >= at or spells_cell(code, painting, column, row)
+      }
+    }
+
+    prove every meant: Painting {
+      if spells(code, meant) { spells_cell(code, meant, at / rows, at % rows) }
+    }
+
     (depth, ink) = try read_letter(letter)
     painting.depths[at / rows][at % rows] = depth
     painting.inks[at / rows][at % rows] = ink
   }
 
+  prove every meant: Painting {
+    if spells(code, meant) { meant == painting }
+  } by {
+    spells_one(code, meant, painting)
+  }
+
   painting
 }
+
+proof fn spells_one(code: Str, a: Painting, b: Painting) {
+  require spells(code, a) and spells(code, b)
+  claim a == b
+
+  prove every column in 0..columns {
+    every row in 0..rows {
+      a.depths[column][row] == b.depths[column][row] and a.inks[column][row] == b.inks[column][row]
+    }
+  } by {
+    prove spells_cell(code, a, column, row) and spells_cell(code, b, column, row)
+  }
+}
+
+// Saving a painting, or sharing it, loses nothing.
+pub proof fn reads_back(painting: Painting) { claim decode(encode(painting)) == painting }
