@@ -1,5 +1,9 @@
+import random
 import test_tabs { css, open_tab }
-import ./helpers { paint_block }
+import ./card/measures { Depth, max_depth }
+import ./card/painting { Cell, Painting, all_cells }
+import ./editing/code { encode }
+import ./helpers { cells_marked, paint_block }
 
 with test_tabs
 
@@ -15,6 +19,45 @@ test "the page fits a phone, with the template or with both warnings" {
   expect tab.texts(css(".check h2")) == ["1 cell overhangs", "1 strip is too thin"]
   expect not tab.overflows_horizontally(css("html"))
 }
+
+// Hardly any random painting folds, so each column is sorted, and then a few cells are repainted.
+fn random_painting(seed: u64, daubs: Int) -> Painting {
+  var rng = random.new(seed), painting = Painting {}
+  for edit column in painting.depths {
+    for edit depth in column { depth = Depth(rng.below(max_depth + 1)) }
+    column.sort_by(depth => -depth)
+  }
+
+  for _ in 0..daubs {
+    painting.set_depth(all_cells[rng.below(all_cells.size)], Depth(rng.below(max_depth + 1)))
+  }
+
+  painting
+}
+
+test "the page marks each overhang, and offers a template just if there's none" {
+  set_time_limit(120s)
+  tab = open_tab("/")
+  for seed, daubs in [0, 1, 40, 0, 1, 3, 500, 0] {
+    painting = random_painting(u64(seed), daubs)
+    tab.store(:local, "painting", "\"{encode(painting)}\"")
+    for depth in 1..=max_depth {
+      expect cells_marked(tab, "depth-{depth}")
+        == places(all_cells.filter(cell => painting.depth(cell) == depth))
+    }
+
+    overhangs = all_cells.filter(cell => {
+      painting.depths[cell.column][..cell.row].any(lower => lower < painting.depth(cell))
+    })
+
+    expect cells_marked(tab, "overhang") == places(overhangs)
+    expect tab.is_enabled("Download SVG") == overhangs.is_empty()
+    expect tab.is_enabled("Print template") == overhangs.is_empty()
+    expect (tab.count(css(".printout svg")) == 1) == overhangs.is_empty()
+  }
+}
+
+fn places(cells: [Cell]) -> List<(Int, Int)> { cells.map(cell => (cell.column, cell.row)).sorted() }
 
 test "the page stands up to random use" {
   set_time_limit(120s)

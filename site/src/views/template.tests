@@ -146,6 +146,15 @@ test "there's no way to get a template while a cell overhangs" {
   expect lines(tab, ".sheet") == [box_cuts, box_mountains, box_valleys]
 }
 
+test "an overhang that another tab paints withdraws the template here too" {
+  tab = open_box()
+  other = open_tab("/")
+  paint_block(other, 5, (0, 1), (0, 1))
+  expect tab.is_disabled("Download SVG") and tab.count(css(".line-cut")) == 0
+  other.click("Undo")
+  expect lines(tab, ".sheet") == [box_cuts, box_mountains, box_valleys]
+}
+
 test "a thin strip is shaded on the template, which is still offered" {
   tab = open_empty()
   paint_block(tab, 6, (0, 0), (0, 0))
