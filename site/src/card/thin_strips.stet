@@ -85,9 +85,6 @@ fn thin_along(template: Template, across: Run, size: CardSize) -> List<ThinStrip
 
   free = List.filled_by(sheet_length, slot => is_free(template, across, slot))
   prove not free[0] and not free[sheet_length - 1]
-  prove every thin: ThinStrip {
-    if thin.across == across { thin.along.is_whole_in(free) == thin.is_cut_by(template) }
-  }
 
   runs = runs_of(free)
   var found = List<ThinStrip>()

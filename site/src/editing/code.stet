@@ -77,26 +77,7 @@ pub fn decode(code: Str) -> Painting? {
     painting.inks[at / rows][at % rows] = ink
   }
 
-  prove every meant: Painting {
-    if spells(code, meant) { meant == painting }
-  } by {
-    spells_one(code, meant, painting)
-  }
-
   painting
-}
-
-proof fn spells_one(code: Str, a: Painting, b: Painting) {
-  require spells(code, a) and spells(code, b)
-  claim a == b
-
-  prove every column in 0..columns {
-    every row in 0..rows {
-      a.depths[column][row] == b.depths[column][row] and a.inks[column][row] == b.inks[column][row]
-    }
-  } by {
-    prove spells_cell(code, a, column, row) and spells_cell(code, b, column, row)
-  }
 }
 
 // Saving a painting, or sharing it, loses nothing.

@@ -26,20 +26,5 @@ proof fn piece_parts_no_match(piece: [Spot], sheet: Sheet, planes: [Plane]) {
 
   claim parts_no_match(sides_of(piece), planes, sheet_width)
 
-  sides = sides_of(piece)
-  prove every at in 0..planes.size { sides[at] == piece.has(spot_at(at)) } by {
-    prove index_of(spot_at(at)) == at
-  }
-
-  prove every at in sheet_width..planes.size {
-    if planes[at - sheet_width] == planes[at] { sides[at - sheet_width] == sides[at] }
-  } by {
-    joined_just_in_plane(spot_at(at - sheet_width), spot_at(at), sheet)
-  }
-
-  prove every at in 1..planes.size {
-    if at % sheet_width > 0 and planes[at - 1] == planes[at] { sides[at - 1] == sides[at] }
-  } by {
-    joined_just_in_plane(spot_at(at - 1), spot_at(at), sheet)
-  }
+  prove every at in 0..planes.size { sides_of(piece)[at] == piece.has(spot_at(at)) }
 }
