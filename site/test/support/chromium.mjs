@@ -42,7 +42,13 @@ function launch(profile) {
 
   // This is the setting that Stet's own page tests go by.
   if (process.env.STET_NO_BROWSER_SANDBOX) flags.push("--no-sandbox")
-  return spawn(findChromium(), flags, { stdio: ["ignore", "ignore", "ignore", "pipe", "pipe"] })
+
+  // Its helpers go on writing to the profile after it exits. They share its standard error, so with
+  // a pipe for that, "close" comes only when the last of them has gone.
+  const stdio = ["ignore", "ignore", "pipe", "pipe", "pipe"]
+  const chromium = spawn(findChromium(), flags, { stdio })
+  chromium.stderr.resume()
+  return chromium
 }
 
 // Gives a function that sends one DevTools command, and waits for its result.
@@ -73,7 +79,7 @@ export async function withPage(site, steps) {
   const server = await serve(site)
   const profile = mkdtempSync(join(tmpdir(), "card-"))
   const chromium = launch(profile)
-  const stopped = once(chromium, "exit")
+  const stopped = once(chromium, "close")
   const watchdog = setTimeout(() => chromium.kill("SIGKILL"), timeLimitMs)
   try {
     const command = connect(chromium)
@@ -105,6 +111,6 @@ export async function withPage(site, steps) {
     await stopped
     clearTimeout(watchdog)
     server.close()
-    rmSync(profile, { recursive: true, force: true, maxRetries: 10 })
+    rmSync(profile, { recursive: true, force: true })
   }
 }
