@@ -1,8 +1,10 @@
 #!/usr/bin/env node
-// Checks what a page test can't see: the styles that the lines end up with, the sheets that come
-// out of the printer, and that the Print button starts a print.
+// Checks what a page test can't see: the styles that the lines and marks end up with, that the
+// download opens, the sheets that come out of the printer, and that the Print button prints.
 import assert from "node:assert/strict"
-import { withPage } from "./support/chromium.mjs"
+import { existsSync, readFileSync } from "node:fs"
+import { join } from "node:path"
+import { until, withPage } from "./support/chromium.mjs"
 import { firstStrokeMm, pageCount } from "./support/pdf.mjs"
 
 const cardsMm = { small: [111, 150], medium: [148, 200], large: [185, 250] }
@@ -51,6 +53,33 @@ async function checkLooks(page, media, within) {
   await page.send("Emulation.setEmulatedMedia", { media: "" })
 }
 
+async function checkFills(page) {
+  const fillOf = selector => {
+    return page.run(selector => getComputedStyle(document.querySelector(selector)).fill, selector)
+  }
+
+  assert.equal(await fillOf(".grid path.overhang"), 'url("#overhang-hatch")')
+  assert.equal(await fillOf("#overhang-hatch rect"), "rgb(255, 74, 92)")
+  assert.equal(await fillOf(".grid path.thin"), 'url("#thin-hatch")')
+  assert.equal(await fillOf("#thin-hatch rect"), "rgb(255, 182, 39)")
+
+  await page.send("Emulation.setEmulatedMedia", { media: "print" })
+  assert.equal(await fillOf(".printout .ink"), "rgb(86, 97, 140)")
+  await page.send("Emulation.setEmulatedMedia", { media: "" })
+}
+
+// A browser shows nothing of an SVG file that's malformed, or that lacks its namespace.
+async function checkDownload(page) {
+  await click(page, "Download SVG")
+  const file = join(page.downloads, "pop-up-card.svg")
+  await until("the download", () => existsSync(file))
+  await page.run(async base64 => {
+    const image = new Image()
+    image.src = `data:image/svg+xml;base64,${base64}`
+    await image.decode()
+  }, readFileSync(file, "base64"))
+}
+
 // The browser shrinks a page that's too wide and splits one that's too long, without a word.
 async function checkSheets(page) {
   for (const [size, expectedMm] of Object.entries(cardsMm)) {
@@ -79,6 +108,8 @@ await withPage(process.env.SITE, async page => {
   await page.waitFor("the template", () => document.querySelector(".mat .sheet") !== null)
   await checkLooks(page, "screen", ".mat")
   await checkLooks(page, "print", ".printout")
+  await checkFills(page)
+  await checkDownload(page)
   await checkSheets(page)
 
   // This comes last, because nothing closes the print dialog.

@@ -144,6 +144,7 @@ test "each label in the file's key is beside a sample of the line that it names"
   samples = tags.filter(tag => tag.name == "path" and not tag.attributes.has("id"))
   texts = tags.filter(tag => tag.name == "text")
   expect samples.map(look_of) == looks and texts.map(tag => tag.text) == labels
+  expect texts.all(tag => tag.get("fill") == "black")
 
   // They take turns along one line, which is under the sheet and inside the picture.
   box = numbers_in(tags[0].get("viewBox"))

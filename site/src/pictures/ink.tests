@@ -1,4 +1,5 @@
 import ../card/painting { sketch }
+import ../helpers { numbers_in }
 
 fn with_arches(lines: [Str], cells: [(Int, Int)]) -> Painting {
   var painting = sketch(lines)
@@ -16,4 +17,25 @@ test "an arch has a round top, and a sill unless it's a door" {
 test "arches join up on one wall, but not across a cut" {
   painting = with_arches(["122", "222"], [(0, 1), (1, 1), (2, 1)])
   expect joins_of(painting, Cell { column: 1, row: 1 }) == Joins { right: true }
+}
+
+// Otherwise it would be printed across a cut or a fold, on some other part of the building.
+test "a shape stays inside its own square" (ink: Ink, joins: Joins) {
+  var x = 0.0, y = 0.0, path = shape(ink, joins, 5.0, 9.0)
+  expect path.is_empty() == (ink == :blank)
+  for letter in ["M", "L", "A", "h", "v"] { path = path.replace(letter, ";{letter}") }
+  for step in path.split(';') {
+    numbers = numbers_in(step)
+    last = numbers.last() else continue
+    match step[0] {
+      'h' => x += last
+      'v' => y += last
+      else => {
+        x = numbers[numbers.size - 2]
+        y = last
+      }
+    }
+
+    expect 5.0 <= x <= 6.0 and 9.0 <= y <= 10.0
+  }
 }

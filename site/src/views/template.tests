@@ -36,6 +36,12 @@ test "the template shows and counts the cuts, both kinds of fold and the panels"
   expect tiles_in(attributes(tab, ".sheet .ledges", "d")).size == 12
 }
 
+test "the screen has the whole sheet, in lines that are thick enough to see" {
+  tab = open_box()
+  expect tab.attribute(css(".sheet"), "viewBox") == "-1 -1 39 52"
+  expect attributes(tab, ".sheet > [class*=line-]", "stroke-width") == ["0.11", "0.11", "0.11"]
+}
+
 test "cuts are solid and folds are dashed, on the screen and on paper" {
   tab = open_box()
   for within in [".sheet", ".printout svg"] {

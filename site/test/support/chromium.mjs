@@ -74,6 +74,14 @@ function connect(chromium) {
   }
 }
 
+export async function until(what, condition) {
+  const deadline = Date.now() + 30_000
+  while (!(await condition())) {
+    if (Date.now() > deadline) throw new Error(`Gave up waiting for ${what}.`)
+    await new Promise(resolve => setTimeout(resolve, 50))
+  }
+}
+
 // Opens the site in a tab, runs `steps` with it, and then stops everything that it started.
 export async function withPage(site, steps) {
   const server = await serve(site)
@@ -96,16 +104,11 @@ export async function withPage(site, steps) {
       return reply.result.value
     }
 
-    const waitFor = async (what, condition, ...args) => {
-      const deadline = Date.now() + 30_000
-      while (!(await run(condition, ...args))) {
-        if (Date.now() > deadline) throw new Error(`Gave up waiting for ${what}.`)
-        await new Promise(resolve => setTimeout(resolve, 50))
-      }
-    }
-
+    const waitFor = (what, condition) => until(what, () => run(condition))
+    const downloads = join(profile, "downloads")
+    await command("Browser.setDownloadBehavior", { behavior: "allow", downloadPath: downloads })
     await send("Page.navigate", { url: `http://127.0.0.1:${server.address().port}/` })
-    await steps({ send, run, waitFor })
+    await steps({ send, run, waitFor, downloads })
   } finally {
     chromium.kill()
     await stopped
