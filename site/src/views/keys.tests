@@ -29,6 +29,17 @@ test "Escape or Undo in mid-stroke takes back just that stroke" {
   }
 }
 
+test "Redo in mid-stroke does nothing" {
+  tab = open_empty()
+  drag(tab, (0, 0), (1, 0))
+  tab.press("ctrl+z")
+  point_at_cell(tab, 3, 0)
+  tab.pointer_down()
+  tab.press("ctrl+shift+z")
+  tab.pointer_up()
+  expect grid_sketch(tab) == ["...4"]
+}
+
 test "the grid can be painted with the keyboard alone" {
   tab = open_empty()
   tab.press("k")
@@ -40,6 +51,8 @@ test "the grid can be painted with the keyboard alone" {
   for key in ["up", "2", "space"] { tab.press(key) }
   expect grid_sketch(tab) == ["..2", "444", "444"]
   expect tab.texts(css(".whereabouts")) == ["Column 3, row 3, depth 2"]
+  tab.press("down")
+  expect tab.texts(css(".whereabouts")) == ["Column 3, row 2, depth 4"]
 }
 
 test "leaving the grid with Space held ends the stroke" {

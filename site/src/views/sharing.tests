@@ -1,6 +1,6 @@
-import test_tabs { BrowserTab, open_tab }
+import test_tabs { BrowserTab, css, open_tab }
 import ../card/painting { sketch }
-import ../helpers { grid_sketch, open_empty, paint_block }
+import ../helpers { drag, grid_sketch, open_empty, paint_block }
 
 with test_tabs
 
@@ -43,4 +43,13 @@ test "a link that has been cut short says so, and changes nothing" {
   tab.visit("/#card=0012")
   expect tab.is_visible("That link is incomplete, so its painting can't be opened.")
   expect grid_sketch(tab) == ["22"]
+}
+
+test "ink alone counts as someone's own work" {
+  tab = open_empty()
+  tab.click("Window")
+  drag(tab, (0, 0), (0, 0))
+  tab.visit("/#card={encode(sketch(["777"]))}")
+  tab.click("Keep mine")
+  expect tab.attribute(css(".grid .ink"), "d") == "M0.26 16.2h0.48v0.6h-0.48z"
 }
