@@ -48,6 +48,11 @@ test "only the part of a spire that stands free of its wall counts" {
   expect marked_in([".4.", ".4.", ".4.", "444"]) == [(1, 1), (1, 2), (1, 3)]
 }
 
+test "a slit in a thin tower doesn't make it sturdy" {
+  lines = List.filled(5, "77") + ["87"] + List.filled(11, "88")
+  expect found_in(lines.map(line => line[..]), :medium) == [(2, 25)]
+}
+
 // The columns on either side of a square that stand in the same place as it does.
 fn span_round(sheet: Sheet, strip: Int, slot: Int) -> (Int, Int) {
   square = sheet.square(strip, slot)
