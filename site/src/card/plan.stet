@@ -1,9 +1,9 @@
 // All that the page says about a painting.
 import ./column { folds_flat, is_overhang, steps_back }
-import ./measures { CardSize, columns, margin, sheet_length }
+import ./measures { CardSize, columns, margin, sheet_length, sheet_width }
 import ./painting { Cell, Painting }
 import ./panels { Panel, are_panels_of, panels_of }
-import ./runs { covers }
+import ./runs { Run, covers }
 import ./sheet { Sheet, Spot, column_under }
 import ./template { Template }
 import ./thin_strips {
@@ -96,6 +96,38 @@ fn is_settled(thin: ThinStrip, painting: Painting) -> Bool {
   }
 
   true
+}
+
+// Nobody cuts out paper that may tear without seeing it marked. This asks only that both of its
+// sides are cut, so no way of dividing the sheet into strips can hide it.
+pub proof fn thin_paper_is_marked(
+  painting: Painting,
+  size: CardSize,
+  template: Template,
+  paper: ThinStrip,
+  spot: Spot,
+) {
+  require Plan.of(painting, size).template == template
+  require paper.may_tear(size) and paper.takes_in(spot) and paper.across.to < sheet_width
+  require every slot in paper.along.from..paper.along.to {
+    covers(template.cuts[paper.across.from], slot) and covers(template.cuts[paper.across.to], slot)
+  }
+
+  claim Plan.of(painting, size).thin_spots().has(spot)
+  decreases sheet_length - (paper.along.to - paper.along.from)
+
+  // Lengthen it until one of its cuts ends each way.
+  (left, right) = (template.cuts[paper.across.from], template.cuts[paper.across.to])
+  Run { from, to } = paper.along
+  if covers(left, from - 1) and covers(right, from - 1) and from > 0 {
+    longer = ThinStrip { ..paper, along: Run { from: from - 1, to } }
+    thin_paper_is_marked(painting, size, template, longer, spot)
+  } else if covers(left, to) and covers(right, to) and to < sheet_length {
+    longer = ThinStrip { ..paper, along: Run { from, to: to + 1 } }
+    thin_paper_is_marked(painting, size, template, longer, spot)
+  } else {
+    prove Plan.of(painting, size).thin_strips.has(paper)
+  }
 }
 
 // Nobody is sent to widen a strip that mending the overhangs would have cured. However they're
