@@ -25,7 +25,7 @@ These are **proved** for every painting, in site/src/card unless another place i
 - **Every panel stays attached.** Uncut paper leads from every square to the corner of the card. That's about the cuts, and not about how strong the paper is.
 - **There's a template just when every column folds flat,** which is when no cell stands out past one below it. Otherwise the list of offending cells has all of those, and no others.
 - **The template makes the building that was painted.** Each cell stands at its own height and depth. Neighboring squares are cut apart just where they stand in different places, and there's a valley or a mountain just where a strip turns that way.
-- **Each strip that's too thin is listed once, and no other is,** by the figures below. The only ones held back are in or beside a column with an overhang. A strip that's listed is still listed after any mend that leaves the other columns alone, and it always has cells to mark. That those are the right cells is only tested.
+- **Each strip that's too thin is listed once, and no other is,** by the figures below. So on a card that's offered, any stretch of paper with a cut along each side is marked if it's too thin. The only ones held back are in or beside a column with an overhang. A strip that's listed is still listed after any mend that leaves the other columns alone, and it always has cells to mark. That those are the right cells, and the count that the page gives, are only tested.
 - **Both ways of mending give a card that folds,** and move no cell farther than they have to. They keep all the ink, except on a cell that's trimmed right back to the card, and they leave a painting that already folds as it is.
 - **Working out the panels, the warnings and the template never panics.**
 - **A painting's text reads back as the same painting,** and any text that isn't some painting's is refused (editing/code.stet). There's no checksum, so a link with one letter swapped for another valid one opens a different painting.
@@ -42,7 +42,7 @@ None of these rules relies on a check at run time. Nothing checks the wording of
 
 ## What the brief left open
 
-- **A thin strip is a warning, and doesn't withhold the template,** since the card still folds. A strip is paper that's cut free on both sides. It's too thin if it's under 4 mm wide, or under 9 mm and more than 6 times as long as it's wide. Those figures are rules of thumb. Where either side of a strip steps in or out, the parts are measured separately. One that's in or beside a column with an overhang isn't reported until that's mended.
+- **A thin strip is a warning, and doesn't withhold the template,** since the card still folds. A strip is paper that's cut free on both sides. It's too thin if it's under 4 mm wide, or under 9 mm and more than 6 times as long as it's wide. Those figures are rules of thumb. A strip runs for as long as both of its sides are cut, whatever slits it has, and ends where either side is joined to the paper beside it. If it has thinner strips in it, the page counts just those. One that's in or beside a column with an overhang isn't reported until that's mended.
 - **A card with overhangs is previewed with them propped up,** and says so, since the one that was painted can't be made.
 - **The grid is 31 by 17,** and the card is long enough to hide any building on it when it's shut.
 - **Mountains and valleys are as seen from the printed side,** which is the inside of the card.

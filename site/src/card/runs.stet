@@ -5,6 +5,8 @@ pub data Run { from: Int, to: Int }
 
 pub fn Run.size(self) -> Int { @to - @from }
 
+pub fn Run.overlaps(self, other: Run) -> Bool { @from < other.to and other.from < @to }
+
 pub fn covers(runs: [Run], at: Int) -> Bool { runs.any(run => run.from <= at < run.to) }
 
 // Whether it's marked all along, and has no mark just past either end.

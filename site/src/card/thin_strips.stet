@@ -37,11 +37,10 @@ pub spec fn ThinStrip.is_cut_by(self, template: Template) -> Bool {
     and not hangs_free(template, @across, to)
 }
 
-// Whether there's a cut on each side of this paper, and none through it.
+// Whether there's a cut on each side of this paper. A slit between them holds nothing up, so it
+// doesn't end a strip, and one strip can have narrower ones in it.
 spec fn hangs_free(template: Template, across: Run, slot: Int) -> Bool {
-  every side in across.from..=across.to {
-    covers(template.cuts[side], slot) == (side == across.from or side == across.to)
-  }
+  every side in [across.from, across.to] { covers(template.cuts[side], slot) }
 }
 
 // The rule in README.md's own figures, so that a slip in the code's can't go unnoticed.
@@ -83,7 +82,8 @@ fn thin_along(template: Template, across: Run, size: CardSize) -> List<ThinStrip
 
   claim result.all_distinct(thin => thin)
 
-  free = List.filled_by(sheet_length, slot => is_free(template, across, slot))
+  (left, right) = (template.cuts[across.from], template.cuts[across.to])
+  free = List.filled_by(sheet_length, slot => covers(left, slot) and covers(right, slot))
   prove not free[0] and not free[sheet_length - 1]
 
   runs = runs_of(free)
@@ -100,14 +100,15 @@ fn thin_along(template: Template, across: Run, size: CardSize) -> List<ThinStrip
   found
 }
 
-// Whether the paper is cut on both sides here, and is in one piece between them.
-fn is_free(template: Template, across: Run, slot: Int) -> Bool {
-  require 0 <= across.from < across.to < sheet_width
-  claim result == hangs_free(template, across, slot)
+// Two posts that stand side by side are two strips to widen, and not three with the pair.
+pub fn count_narrowest(strips: [ThinStrip]) -> Int {
+  strips.count(thin => not strips.any(other => other.is_slit_from(thin)))
+}
 
-  covers(template.cuts[across.from], slot)
-    and covers(template.cuts[across.to], slot)
-    and not template.cuts[across.from + 1..across.to].any(cuts => covers(cuts, slot))
+fn ThinStrip.is_slit_from(self, wider: ThinStrip) -> Bool {
+  @across.size() < wider.across.size()
+    and @across.overlaps(wider.across)
+    and @along.overlaps(wider.along)
 }
 
 pub spec fn ThinStrip.takes_in(self, spot: Spot) -> Bool {

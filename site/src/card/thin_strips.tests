@@ -53,26 +53,53 @@ test "a slit in a thin tower doesn't make it sturdy" {
   expect found_in(lines.map(line => line[..]), :medium) == [(2, 25)]
 }
 
-// The columns on either side of a square that stand in the same place as it does.
-fn span_round(sheet: Sheet, strip: Int, slot: Int) -> (Int, Int) {
-  square = sheet.square(strip, slot)
-  var left = strip, right = strip + 1
-  while left > 0 and sheet.square(left - 1, slot) == square { left -= 1 }
-  while right < sheet_width and sheet.square(right, slot) == square { right += 1 }
-  (left, right)
+test "a strip ends where one of its sides is joined to the wall beside it" {
+  lines = List.filled(9, "88...") + List.filled(8, "88888")
+  expect found_in(lines.map(line => line[..]), :medium) == [(2, 17)]
+}
+
+fn counted_in(lines: [Str], size: CardSize) -> Int {
+  count_narrowest(thin_strips(Template.of(sheet_of(lines)), size))
+}
+
+test "a strip with thinner ones in it is counted by those" {
+  expect found_in(["87"; 17], :medium) == [(1, 18), (2, 24), (1, 17)]
+  expect counted_in(["87"; 17], :medium) == 2
+  expect counted_in(["88...8"; 17], :medium) == 2
+}
+
+// Whether the squares on each side of this line stand in different places.
+fn is_parted(sheet: Sheet, side: Int, slot: Int) -> Bool {
+  sheet.square(side - 1, slot) != sheet.square(side, slot)
+}
+
+// It tries every width, and measures out both ways from each square.
+fn measured_thin(sheet: Sheet, size: CardSize) -> Set<Spot> {
+  var spots = Set<Spot>()
+  for left in 1..sheet_width {
+    for right in left + 1..sheet_width {
+      free = List.filled_by(sheet_length, slot => {
+        is_parted(sheet, left, slot) and is_parted(sheet, right, slot)
+      })
+
+      for slot in 0..sheet_length {
+        if not free[slot] { continue }
+        var from = slot, to = slot
+        while free[from - 1] { from -= 1 }
+        while free[to] { to += 1 }
+        if not is_too_thin(right - left, to - from, size) { continue }
+        for strip in left..right { spots.add(Spot { strip, slot }) }
+      }
+    }
+  }
+
+  spots
 }
 
 test "the strips agree with measuring out from each square" (painting: Painting, size: CardSize) {
   sheet = Sheet.of(painting.propped()) else panic("a propped painting was refused")
-  spots = spots_in(thin_strips(Template.of(sheet), size))
-  for spot in spots { _ = cell_behind(sheet, spot) }
-  for strip in 0..sheet_width {
-    spans = List.filled_by(sheet_length, slot => span_round(sheet, strip, slot))
-    for slot, span in spans {
-      var from = slot, to = slot
-      while from > 0 and spans[from - 1] == span { from -= 1 }
-      while to < sheet_length and spans[to] == span { to += 1 }
-      expect spots.has(Spot { strip, slot }) == is_too_thin(span.1 - span.0, to - from, size)
-    }
-  }
+  strips = thin_strips(Template.of(sheet), size)
+  for spot in spots_in(strips) { _ = cell_behind(sheet, spot) }
+  expect spots_in(strips) == measured_thin(sheet, size)
+  expect (count_narrowest(strips) == 0) == strips.is_empty()
 }

@@ -1,6 +1,6 @@
 // Says whether the painting can be made, and offers to mend it if it can't.
 import icons { Icon }
-import ../card/thin_strips { flimsy_under_mm, most_widths_long, sturdy_from_mm }
+import ../card/thin_strips { count_narrowest, flimsy_under_mm, most_widths_long, sturdy_from_mm }
 import ../studio
 
 pub view Checks() {
@@ -54,7 +54,7 @@ pub view MendButtons() {
 }
 
 view ThinStrips() {
-  live count = studio.plan.thin_strips.size
+  live count = count_narrowest(studio.plan.thin_strips)
 
   <div class="check thin">
     <Icon name={icons.triangle_alert}/>

@@ -44,6 +44,14 @@ test "a window outlasts either mend" {
   }
 }
 
+test "two thin posts that stand side by side count as two strips" {
+  tab = open_empty()
+  tab.type("Card size", "Medium, 148 × 100 mm shut")
+  paint_block(tab, 8, (0, 0), (0, 16))
+  paint_block(tab, 7, (1, 0), (1, 16))
+  expect headings(tab)[1] == "2 strips are too thin" and cells_marked(tab, "thin").size == 34
+}
+
 test "thin strips are marked by the card's size, and go once they're widened" {
   tab = open_empty()
   paint_block(tab, 5, (2, 0), (2, 1))
