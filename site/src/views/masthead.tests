@@ -18,3 +18,12 @@ test "an example replaces the painting, and Undo brings that back" {
   tab.click("Undo")
   expect grid_sketch(tab) == ["22"]
 }
+
+test "a look at an example doesn't cost someone their painting" {
+  tab = open_empty()
+  paint_block(tab, 2, (0, 0), (1, 0))
+  tab.click("Examples")
+  tab.click(role(:menuitem, "Castle"))
+  tab.reload()
+  expect grid_sketch(tab) == ["22"]
+}
