@@ -1,5 +1,7 @@
+import widgets/dialog
 import widgets/toasts
 import widgets/tooltips
+import ./studio
 import ./views/checks { Checks }
 import ./views/grid { Grid }
 import ./views/keys { press_key }
@@ -8,6 +10,19 @@ import ./views/output { Output }
 import ./views/side_view { SideView }
 import ./views/template { Printout }
 import ./views/tools { Palette, Toolbar }
+
+// Undo doesn't outlast the tab, so no other painting replaces someone's own without their consent.
+claim before studio.replace_painting(_) {
+  studio.has_own_work returned false or dialog.confirm returned true
+}
+
+claim never uses studio.save_step except [
+  studio.finish_stroke,
+  studio.prop_up,
+  studio.trim_back,
+  studio.clear,
+  studio.replace_painting,
+]
 
 view Page() {
   <div class="page" on.keydown={press_key(event)}>

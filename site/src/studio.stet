@@ -40,11 +40,22 @@ pub fn continue_stroke(cell: Cell) {
   if edit @stroke is some(stroke) { stroke.move_to(cell) }
 }
 
-pub fn finish_stroke() { replace_painting(@painting) }
+pub fn finish_stroke() { save_step(@painting) }
 pub fn drop_stroke() { @stroke = none }
 
+pub fn prop_up() { save_step(@painting.propped()) }
+pub fn trim_back() { save_step(@painting.trimmed()) }
+pub fn clear() { save_step(Painting {}) }
+
+// app.stet says when this may be called.
+pub fn replace_painting(next: Painting) { save_step(next) }
+
+pub fn has_own_work() -> Bool {
+  not @is_blank and not Example.all.any(example => example.painting() == @painting)
+}
+
 // It's one step for Undo, unless nothing changes.
-pub fn replace_painting(next: Painting) {
+fn save_step(next: Painting) {
   drop_stroke()
   if next == @finished { return }
   @history.record(@finished)

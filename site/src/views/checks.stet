@@ -44,10 +44,10 @@ view Overhangs() {
 
 pub view MendButtons() {
   <div class="row">
-    <button class="small" on.click={studio.replace_painting(studio.painting.propped())}>
+    <button class="small" on.click={studio.prop_up()}>
       <Icon name={icons.arrow_up_from_line}/>"Prop them up"
     </button>
-    <button class="small" on.click={studio.replace_painting(studio.painting.trimmed())}>
+    <button class="small" on.click={studio.trim_back()}>
       <Icon name={icons.scissors}/>"Trim them back"
     </button>
   </div>

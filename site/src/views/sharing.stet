@@ -4,9 +4,7 @@ import icons { Icon }
 import router
 import widgets/dialog
 import widgets/toasts
-import ../card/painting { Painting }
 import ../editing/code { decode, encode }
-import ../editing/examples { Example }
 import ../studio
 
 const prefix = "card="
@@ -36,17 +34,13 @@ action open_link(code: Text) {
 
 // Undo doesn't outlast the tab, so it isn't enough to protect someone's own work.
 fn may_replace() -> Bool {
-  if not is_own_work(studio.painting) { return true }
+  if not studio.has_own_work() { return true }
   await dialog.confirm(
     "Open the shared painting?",
     detail: "It will replace the painting that's saved in this browser.",
     accept: "Open",
     decline: "Keep mine",
   )
-}
-
-fn is_own_work(painting: Painting) -> Bool {
-  painting != Painting {} and not Example.all.any(example => example.painting() == painting)
 }
 
 pub view Sharing() {

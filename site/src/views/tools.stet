@@ -1,7 +1,7 @@
 // The toolbar above the grid, and the palette below it.
 import icons { Icon }
 import ../card/measures { max_depth }
-import ../card/painting { Ink, Painting }
+import ../card/painting { Ink }
 import ../editing/stroke { Tool }
 import ../pictures/ink { Joins, shape }
 import ../studio
@@ -45,7 +45,7 @@ pub view Toolbar() {
         aria-label="Clear"
         data-tip="Clear the painting"
         disabled={studio.is_blank}
-        on.click={studio.replace_painting(Painting {})}
+        on.click={studio.clear()}
       >
         <Icon name={icons.trash_2}/>
       </button>
