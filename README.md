@@ -29,6 +29,7 @@ These are **proved** for every painting, in site/src/card unless another place i
 - **Both ways of mending give a card that folds,** and move no cell farther than they have to. They keep all the ink, except on a cell that's trimmed right back to the card, and they leave a painting that already folds as it is.
 - **Working out the panels, the warnings and the template never panics.**
 - **A painting's text reads back as the same painting,** and any text that isn't some painting's is refused (editing/code.stet). There's no checksum, so a link with one letter swapped for another valid one opens a different painting.
+- **No example or link replaces your own painting unless you've agreed** (app.stet). Telling your own painting from a blank card or an example is only tested.
 
 The proofs stop at these values. They don't say what's drawn from them, or that the page passes in the right painting and size. So these are only **tested**.
 
@@ -46,7 +47,7 @@ None of these rules relies on a check at run time. Nothing checks the wording of
 - **A card with overhangs is previewed with them propped up,** and says so, since the one that was painted can't be made.
 - **The grid is 31 by 17,** and the card is long enough to hide any building on it when it's shut.
 - **Mountains and valleys are as seen from the printed side,** which is the inside of the card.
-- **A browser keeps one painting.** An example replaces it, and Undo brings it back until the page is reloaded or another tab paints. A link asks before it replaces your own work.
+- **A browser keeps one painting.** An example or a link asks before it replaces your own work, and Clear doesn't ask. After any of them, Undo brings it back until the page is reloaded or another tab paints.
 
 ## The code
 

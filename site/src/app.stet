@@ -38,6 +38,7 @@ view Page() {
       <SideView/>
     </main>
     <Printout/>
+    <dialog.ConfirmDialog/>
     <toasts.ToastList/>
     <tooltips.Tooltips/>
   </div>

@@ -6,6 +6,7 @@ import ../card/measures { columns, rows }
 import ../editing/examples { Example }
 import ../pictures/facade { patches_of }
 import ../studio
+import ./consent { may_replace }
 import ./keys { Help }
 import ./sharing { Sharing }
 
@@ -30,8 +31,11 @@ pub view Masthead() {
   </header>
 }
 
-fn open_example(example: Example) {
+action open_example(example: Example) {
+  skip if running
+
   if example.painting() == studio.painting { return }
+  if not await may_replace("Open the {example.label} example?") { return }
   studio.replace_painting(example.painting())
   toasts.show("{example.label} opened. Undo brings back what you had.")
 }

@@ -14,6 +14,7 @@ test "an example replaces the painting, and Undo brings that back" {
   paint_block(tab, 2, (0, 0), (1, 0))
   tab.click("Examples")
   tab.click(role(:menuitem, "Castle"))
+  tab.click("Open")
   expect grid_sketch(tab).last() == "7777777777777888887777777777777"
   tab.click("Undo")
   expect grid_sketch(tab) == ["22"]
@@ -26,4 +27,18 @@ test "a look at an example doesn't cost someone their painting" {
   tab.click(role(:menuitem, "Castle"))
   tab.reload()
   expect grid_sketch(tab) == ["22"]
+}
+
+test "an example asks only if there's work to lose, and takes no for an answer" {
+  tab = open_tab("/")
+  tab.click("Examples")
+  tab.click(role(:menuitem, "Deco tower"))
+  expect grid_sketch(tab).last() == "3333366666667777777666666633333"
+
+  paint_block(tab, 8, (0, 0), (0, 0))
+  tab.click("Examples")
+  tab.click(role(:menuitem, "Castle"))
+  tab.click("Keep mine")
+  expect grid_sketch(tab).last() == "8333366666667777777666666633333"
+  expect tab.is_focused("Examples")
 }

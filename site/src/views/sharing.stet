@@ -2,10 +2,10 @@
 import browser
 import icons { Icon }
 import router
-import widgets/dialog
 import widgets/toasts
 import ../editing/code { decode, encode }
 import ../studio
+import ./consent { may_replace }
 
 const prefix = "card="
 
@@ -29,18 +29,8 @@ action open_link(code: Text) {
     return
   }
 
-  if shared != studio.painting and await may_replace() { studio.replace_painting(shared) }
-}
-
-// Undo doesn't outlast the tab, so it isn't enough to protect someone's own work.
-fn may_replace() -> Bool {
-  if not studio.has_own_work() { return true }
-  await dialog.confirm(
-    "Open the shared painting?",
-    detail: "It will replace the painting that's saved in this browser.",
-    accept: "Open",
-    decline: "Keep mine",
-  )
+  if shared == studio.painting { return }
+  if await may_replace("Open the shared painting?") { studio.replace_painting(shared) }
 }
 
 pub view Sharing() {
@@ -56,5 +46,4 @@ pub view Sharing() {
   }
 
   <button on.click={copy_link()}><Icon name={icons.link}/>"Copy link"</button>
-  <dialog.ConfirmDialog/>
 }

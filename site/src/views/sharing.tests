@@ -53,3 +53,11 @@ test "ink alone counts as someone's own work" {
   tab.click("Keep mine")
   expect tab.attribute(css(".grid .ink"), "d") == "M0.26 16.2h0.48v0.6h-0.48z"
 }
+
+test "a link that opens a new tab asks too" {
+  first = open_own_work()
+  second = open_tab("/#card={encode(sketch(["777"]))}")
+  expect grid_sketch(first) == ["22"]
+  second.click("Open")
+  expect grid_sketch(first) == ["777"]
+}
