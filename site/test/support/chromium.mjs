@@ -82,10 +82,22 @@ export async function until(what, condition) {
   }
 }
 
-// Opens the site in a tab, runs `steps` with it, and then stops everything that it started.
-export async function withPage(site, steps) {
+// Opens the site in a tab, runs `steps` with it, and then stops everything that it started. Given
+// `afterCrash` too, it kills the browser, opens the site again and runs those.
+export async function withPage(site, steps, afterCrash) {
   const server = await serve(site)
   const profile = mkdtempSync(join(tmpdir(), "card-"))
+  const url = `http://127.0.0.1:${server.address().port}/`
+  try {
+    await visit(url, profile, steps, afterCrash ? "SIGKILL" : "SIGTERM")
+    if (afterCrash) await visit(url, profile, afterCrash, "SIGTERM")
+  } finally {
+    server.close()
+    rmSync(profile, { recursive: true, force: true })
+  }
+}
+
+async function visit(url, profile, steps, endingSignal) {
   const chromium = launch(profile)
   const stopped = once(chromium, "close")
   const watchdog = setTimeout(() => chromium.kill("SIGKILL"), timeLimitMs)
@@ -107,13 +119,11 @@ export async function withPage(site, steps) {
     const waitFor = (what, condition) => until(what, () => run(condition))
     const downloads = join(profile, "downloads")
     await command("Browser.setDownloadBehavior", { behavior: "allow", downloadPath: downloads })
-    await send("Page.navigate", { url: `http://127.0.0.1:${server.address().port}/` })
+    await send("Page.navigate", { url })
     await steps({ send, run, waitFor, downloads })
   } finally {
-    chromium.kill()
+    chromium.kill(endingSignal)
     await stopped
     clearTimeout(watchdog)
-    server.close()
-    rmSync(profile, { recursive: true, force: true })
   }
 }
