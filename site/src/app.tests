@@ -40,7 +40,7 @@ test "the page marks each overhang, and offers a template just if there's none" 
   tab = open_tab("/")
   for seed, daubs in [0, 1, 40, 0, 1, 3, 500, 0] {
     painting = random_painting(u64(seed), daubs)
-    tab.store(:local, "painting", "\"{encode(painting)}\"")
+    tab.store(:unsent, "painting", "\"{encode(painting)}\"")
     for depth in 1..=max_depth {
       expect cells_marked(tab, "depth-{depth}")
         == places(all_cells.filter(cell => painting.depth(cell) == depth))

@@ -13,13 +13,19 @@ pub var tool = Tool.brush
 pub var paint = Paint.depth(4)
 pub var is_mirrored = false
 
-// Undo would erase another tab's work, so the history ends when that tab saves.
-live saved_painting = storage.slot("painting", "", on.outside_change: @history.clear())
+// This area outlasts a crash. Undo would erase another tab's work, so the history ends when that
+// tab saves.
+live saved_painting =
+  storage.slot("painting", "", area: :unsent, on.outside_change: @history.clear())
+
+// Earlier versions of the page saved here. It's shown until there's something newer.
+live older_painting = storage.slot("painting", "")
 live saved_size = storage.slot("size", "")
 var history = undo.History<Painting>.new(200)
 var stroke: Stroke? = none
 
-live finished = decode(@saved_painting.value) else Example.cathedral.painting()
+live saved_code = @saved_painting.found else @older_painting.value
+live finished = decode(@saved_code) else Example.cathedral.painting()
 pub live size = CardSize.from_name(@saved_size.value) else :large
 pub live painting = if @stroke is some(stroke) { stroke.applied_to(@finished) } else { @finished }
 pub live plan = Plan.of(@painting, @size)

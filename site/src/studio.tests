@@ -1,4 +1,5 @@
-import test_tabs { open_blank_tab, open_tab }
+import test_tabs { TabStorageArea, css, open_blank_tab, open_tab }
+import ./card/painting { sketch }
 import ./helpers { grid_sketch, open_empty, paint_block, point_at_cell }
 
 with test_tabs
@@ -33,10 +34,24 @@ test "a stroke that's under way is added to what another tab has just painted" {
 }
 
 test "a saved painting that can't be read gives way to the example" {
+  for area in [TabStorageArea.local, :unsent] {
+    tab = open_tab("/", browser: area.name)
+    tab.store(area, "painting", `"nonsense"`)
+    tab.reload()
+    expect grid_sketch(tab).size == 17
+  }
+}
+
+test "a painting that an earlier version saved is opened, and can be carried on or cleared" {
   tab = open_blank_tab()
-  tab.store(:local, "painting", `"nonsense"`)
+  tab.store(:local, "painting", "\"{encode(sketch(["22"]))}\"")
   tab.visit("/")
-  expect grid_sketch(tab).size == 17
+  paint_block(tab, 3, (2, 0), (2, 0))
+  tab.reload()
+  expect grid_sketch(tab) == ["223"]
+  tab.click("Clear")
+  tab.reload()
+  expect grid_sketch(tab).is_empty()
 }
 
 test "painting goes on when the browser has no room to save it" {
@@ -45,4 +60,5 @@ test "painting goes on when the browser has no room to save it" {
   paint_block(tab, 2, (0, 0), (1, 0))
   paint_block(tab, 3, (2, 0), (2, 0))
   expect grid_sketch(tab) == ["223"]
+  expect tab.has_text(css("body"), "Your changes couldn't be saved on this device.")
 }
