@@ -1,4 +1,4 @@
-import test_tabs { css }
+import test_tabs { css, wait }
 import ../helpers { drag, grid, grid_sketch, open_empty, paint_block, point_at_cell }
 
 with test_tabs
@@ -78,4 +78,22 @@ test "ink leaves the depths alone, and goes when its cell is erased" {
   tab.click("Remove ink")
   drag(tab, (2, 0), (2, 0))
   expect tab.attribute(css(".grid .ink"), "d") == "M1.26 16.2h0.48v0.6h-0.48z"
+}
+
+test "a click that clears a warning paints one cell, on a page that's scrolled to its end" {
+  tab = open_empty()
+  tab.resize(1280, 720)
+  paint_block(tab, 4, (0, 1), (0, 1))
+  tab.click("Brush")
+  tab.scroll_by(grid, 0.0, 2000.0)
+  wait(1s)
+  before = tab.bounding_box(grid)
+  point_at_cell(tab, 0, 0)
+  tab.pointer_down()
+
+  // The hand shakes a little, at the same height on the screen.
+  cells_moved = (tab.bounding_box(grid).y - before.y) / before.height * 17.0
+  tab.point_at(grid, 0.6, 16.5 - cells_moved)
+  tab.pointer_up()
+  expect grid_sketch(tab) == ["4", "4"]
 }
