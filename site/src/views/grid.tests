@@ -1,4 +1,4 @@
-import test_tabs { css, wait }
+import test_tabs { BrowserTab, css, wait }
 import ../helpers { drag, grid, grid_sketch, open_empty, paint_block, point_at_cell }
 
 with test_tabs
@@ -96,4 +96,36 @@ test "a click that clears a warning paints one cell, on a page that's scrolled t
   tab.point_at(grid, 0.6, 16.5 - cells_moved)
   tab.pointer_up()
   expect grid_sketch(tab) == ["4", "4"]
+}
+
+fn expect_still_in_drag(tab: BrowserTab, path: [(Int, Int)]) {
+  tab.scroll_by(grid, 0.0, 2000.0)
+  wait(1s)
+  point_at_cell(tab, path[0].0, path[0].1)
+  before = tab.bounding_box(grid)
+  tab.pointer_down()
+  for (column, row) in path {
+    point_at_cell(tab, column, row)
+    expect tab.bounding_box(grid) == before
+  }
+
+  tab.pointer_up()
+}
+
+test "the grid holds still under a stroke, whichever warnings come and go" {
+  set_time_limit(120s)
+  tab = open_empty()
+  for (width, height) in [(1280, 720), (1000, 640), (390, 1250)] {
+    tab.resize(width, height)
+    for side in ["Preview", "Template"] {
+      tab.click(side)
+      paint_block(tab, 8, (5, 0), (5, 0))
+      expect_still_in_drag(tab, [(0, 1), (3, 3), (0, 0), (0, 1)])
+      expect tab.count(css(".check.overhang")) == 1 and tab.count(css(".check.thin")) == 1
+
+      tab.click("Erase")
+      expect_still_in_drag(tab, [(0, 0), (5, 0), (0, 1), (5, 1)])
+      expect tab.is_visible("A blank card")
+    }
+  }
 }
