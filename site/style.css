@@ -33,6 +33,7 @@ main {
   display: grid;
   grid-template-columns: minmax(0, 1fr);
   gap: 1rem 2rem;
+  align-content: start;
   align-items: start;
 
   @media (width >= 60rem) {

@@ -27,7 +27,7 @@ claim never uses studio.save_step except [
 view Page() {
   <div class="page" on.keydown={press_key(event)}>
     <Masthead/>
-    <main>
+    <main style.min-height="{grid.held_height}px">
       <section class="easel" aria-label="Painting">
         <Toolbar/>
         <Grid/>

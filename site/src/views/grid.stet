@@ -1,4 +1,5 @@
 // The grid that's painted on.
+import page
 import ../card/measures { columns, rows }
 import ../card/painting { Cell }
 import ../editing/stroke { mirrored }
@@ -15,6 +16,11 @@ var shows_cursor = false
 // Only what began a stroke can carry it on, so a stray finger does no harm.
 var drawing_hand: Hand? = none
 
+// If a page that's scrolled to its end got shorter, as it does when a warning goes, the grid would
+// slide under the pointer. So <main> keeps its height until the stroke is over.
+var height_at_press = 0.0
+pub live held_height = if studio.is_drawing { @height_at_press } else { 0.0 }
+
 live patches = patches_of(studio.painting)
 
 fn cell_under(event: PointerEvent) -> Cell {
@@ -25,6 +31,7 @@ fn press(hand: Hand, cell: Cell) {
   if studio.is_drawing { return }
   move(hand, cell)
   @drawing_hand = hand
+  @height_at_press = page.rect("main")?.height else panic("the grid is always in <main>")
   studio.start_stroke(cell)
 }
 
