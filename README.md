@@ -12,7 +12,7 @@ The painting is saved in the browser, and Copy link puts all of it in an address
 It's written in Stet, whose pages are experimental. It has been tried only in Chromium, and no card from it has been cut from real paper.
 
     stet run --watch    # serves it at http://127.0.0.1:8080, with Node 22.15 or later
-    stet test           # add --scripts to check printing and crashes in Chromium
+    stet test           # add --scripts for the checks that drive Chromium themselves
     stet prove
     stet release        # writes the site to site/dist
 
@@ -37,7 +37,7 @@ The proofs stop at these values. They don't say what's drawn from them, or that 
 - **The printout.** It's compared with the file, and measured at each size. site/test/print.mjs checks in Chromium that the Print button starts a print, that each size makes one true-size page of PDF on A4 and on Letter, that no style sheet changes the lines' colors or dashes, and that the download opens as a picture.
 - **The rest of what's drawn:** the marks on the grid, the buttons that are withheld, the preview and the side view.
 - **The figure for extra paper,** which is compared with measuring the outline. It's only proved to be zero just when the card folds.
-- **The tools, undo, storage, the address bar and the keys.** site/test/crash.mjs kills Chromium a few seconds after a stroke, and checks that the painting comes back.
+- **The tools, undo, storage, the address bar and the keys.** site/test/crash.mjs kills Chromium a few seconds after a stroke, and checks that the painting comes back. site/test/pointer.mjs checks that a stroke ends even if its release never reaches the page.
 
 None of these rules relies on a check at run time. Nothing checks the wording of the instructions, the message for a link that the browser won't copy, or what a real printer does.
 

@@ -79,6 +79,8 @@ pub view Grid() {
     on.pointermove={move(:pointer(event.id), cell_under(event))}
     on.pointerup={release(:pointer(event.id))}
     on.pointercancel={release(:pointer(event.id), is_canceled: true)}
+    // This is all that comes if something else takes the release, as a context menu can.
+    on.lostpointercapture={release(:pointer(event.id))}
     on.pointerleave={@shows_cursor = false}
     on.keydown={press_key(event)}
     on.keyup={if event.key == " " { release(:keyboard) }}
