@@ -5,6 +5,7 @@ import assert from "node:assert/strict"
 import { existsSync, readFileSync } from "node:fs"
 import { join } from "node:path"
 import { until, withPage } from "./support/chromium.mjs"
+import { paintCell } from "./support/grid.mjs"
 import { firstStrokeMm, pageCount } from "./support/pdf.mjs"
 
 const cardsMm = { small: [111, 150], medium: [148, 200], large: [185, 250] }
@@ -96,6 +97,18 @@ async function checkSheets(page) {
   }
 }
 
+async function failToSave(page) {
+  await page.run(() => {
+    scrollTo(0, 0)
+    Storage.prototype.setItem = () => {
+      throw new DOMException("There's no room.", "QuotaExceededError")
+    }
+  })
+
+  await paintCell(page, 0, 1)
+  await page.waitFor("the notice", () => document.body.innerText.includes("couldn't be saved"))
+}
+
 async function checkButton(page) {
   await page.run(() => addEventListener("beforeprint", () => (window.hasBegunPrinting = true)))
   await click(page, "Print template")
@@ -110,6 +123,8 @@ await withPage(process.env.SITE, async page => {
   await checkLooks(page, "print", ".printout")
   await checkFills(page)
   await checkDownload(page)
+  await checkSheets(page)
+  await failToSave(page)
   await checkSheets(page)
 
   // This comes last, because nothing closes the print dialog.
