@@ -82,17 +82,18 @@ async function checkDownload(page) {
 }
 
 // The browser shrinks a page that's too wide and splits one that's too long, without a word.
-async function checkSheets(page) {
+async function checkSheets(page, when, settings = {}) {
   for (const [size, expectedMm] of Object.entries(cardsMm)) {
     await chooseSize(page, size)
     for (const [paper, [paperWidth, paperHeight]] of Object.entries(papersInches)) {
-      const { data } = await page.send("Page.printToPDF", { paperWidth, paperHeight })
+      const { data } = await page.send("Page.printToPDF", { paperWidth, paperHeight, ...settings })
       const pdf = Buffer.from(data, "base64")
-      assert.equal(pageCount(pdf), 1, `A ${size} card takes more than one sheet of ${paper}.`)
+      const card = `With ${when}, a ${size} card`
+      assert.equal(pageCount(pdf), 1, `${card} takes more than one sheet of ${paper}.`)
 
       const edgeMm = firstStrokeMm(pdf)
       const isTrue = edgeMm.every((mm, axis) => Math.abs(mm - expectedMm[axis]) < 0.1)
-      assert.ok(isTrue, `A ${size} card measures ${edgeMm.join(" by ")} mm on ${paper}.`)
+      assert.ok(isTrue, `${card} measures ${edgeMm.join(" by ")} mm on ${paper}.`)
     }
   }
 }
@@ -109,6 +110,23 @@ async function failToSave(page) {
   await page.waitFor("the notice", () => document.body.innerText.includes("couldn't be saved"))
 }
 
+// Nothing that's on the screen, or left over from the last print, may change what comes out.
+async function checkSheetsAlways(page) {
+  await checkSheets(page, "a fresh page")
+  await checkSheets(page, "headers and footers", { displayHeaderFooter: true })
+  await checkSheets(page, "landscape chosen", { landscape: true, preferCSSPageSize: true })
+  for (const [opener, closer] of [["Help", "Got it"], ["Examples", "Examples"]]) {
+    await click(page, opener)
+    await checkSheets(page, `${opener} open`)
+    await click(page, closer)
+  }
+
+  await click(page, "Copy link")
+  await checkSheets(page, "a toast up")
+  await failToSave(page)
+  await checkSheets(page, "a notice up")
+}
+
 async function checkButton(page) {
   await page.run(() => addEventListener("beforeprint", () => (window.hasBegunPrinting = true)))
   await click(page, "Print template")
@@ -123,9 +141,7 @@ await withPage(process.env.SITE, async page => {
   await checkLooks(page, "print", ".printout")
   await checkFills(page)
   await checkDownload(page)
-  await checkSheets(page)
-  await failToSave(page)
-  await checkSheets(page)
+  await checkSheetsAlways(page)
 
   // This comes last, because nothing closes the print dialog.
   await checkButton(page)
