@@ -34,7 +34,7 @@ These are **proved** for every painting, in site/src/card unless another place i
 The proofs stop at these values. They don't say what's drawn from them, or that the page passes in the right painting and size. So these are only **tested**.
 
 - **The SVG file.** For generated paintings, tests fold the file's own lines and get the painting back, with each cell's ink on its own square. Others check its scale, its dashes and its key. All that's proved of the lines is that their table gives each kind its own color and pattern, and that only a cut's is "none".
-- **The printout.** It's compared with the file, and measured at each size. site/test/print.mjs checks in Chromium that the Print button starts a print, that each size makes one true-size page of PDF on A4 and on Letter, that no style sheet changes the lines' colors or dashes, and that the download opens as a picture.
+- **The printout.** It's compared with the file, and measured at each size. site/test/print.mjs checks in Chromium that the Print button starts a print, that each size makes one true-size page of PDF on A4 and on Letter whatever is on the screen, that no style sheet changes the lines' colors or dashes, and that the download opens as a picture.
 - **The rest of what's drawn:** the marks on the grid, the buttons that are withheld, the preview and the side view.
 - **The figure for extra paper,** which is compared with measuring the outline. It's only proved to be zero just when the card folds.
 - **The tools, undo, storage, the address bar and the keys.** site/test/crash.mjs kills Chromium a few seconds after a stroke, and checks that the painting comes back. site/test/pointer.mjs checks that a stroke ends even if its release never reaches the page.

@@ -48,10 +48,12 @@ main {
 /* On the right, they'd cover the buttons for printing. */
 .toasts { --toasts-inset: auto auto 1rem 1rem }
 
-@page { margin: 8mm }
+@page { size: portrait; margin: 8mm }
 
 @media print {
   html, body { background: none; scrollbar-gutter: auto }
-  .page { padding: 0 }
+
+  /* Stet pads the body to make room for its notices, which aren't printed. */
+  body, .page { padding: 0 !important }
   .page > :not(.printout) { display: none !important }
 }
