@@ -14,6 +14,12 @@ test "an arch has a round top, and a sill unless it's a door" {
   expect ink_path(painting, Cell { column: 0, row: 0 }, (0, 0)) == "{top}L0.8 1L0.2 1z"
 }
 
+test "a wide, low arch curves down to its sill, and no farther" {
+  painting = with_arches(["22", "22"], [(0, 1), (1, 1)])
+  expect ink_path(painting, Cell { column: 0, row: 1 }, (0, 0))
+    == "M0.2 0.8A0.8 0.6 0 0 1 1 0.2L1 0.2L1 0.8L0.2 0.8z"
+}
+
 test "arches join up on one wall, but not across a cut" {
   painting = with_arches(["122", "222"], [(0, 1), (1, 1), (2, 1)])
   expect joins_of(painting, Cell { column: 1, row: 1 }) == Joins { right: true }
