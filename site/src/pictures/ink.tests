@@ -25,8 +25,12 @@ test "arches join up on one wall, but not across a cut" {
   expect joins_of(painting, Cell { column: 1, row: 1 }) == Joins { right: true }
 }
 
-// Otherwise it would be printed across a cut or a fold, on some other part of the building.
-test "a shape stays inside its own square" (ink: Ink, joins: Joins) {
+fn clearance(is_joined: Bool) -> F64 {
+  if is_joined { 0.0 } else { 0.19 }
+}
+
+// Otherwise it would be printed across a cut or a fold, or leave a stray mark in its own frame.
+test "a shape stays in its square, and off each side that isn't joined" (ink: Ink, joins: Joins) {
   var x = 0.0, y = 0.0, path = shape(ink, joins, 5.0, 9.0)
   expect path.is_empty() == (ink == :blank)
   for letter in ["M", "L", "A", "h", "v"] { path = path.replace(letter, ";{letter}") }
@@ -42,6 +46,7 @@ test "a shape stays inside its own square" (ink: Ink, joins: Joins) {
       }
     }
 
-    expect 5.0 <= x <= 6.0 and 9.0 <= y <= 10.0
+    expect 5.0 + clearance(joins.left) <= x <= 6.0 - clearance(joins.right)
+    expect 9.0 + clearance(joins.above) <= y <= 10.0 - clearance(joins.below)
   }
 }
