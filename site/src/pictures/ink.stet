@@ -33,7 +33,10 @@ pub fn shape(ink: Ink, joins: Joins, x: F64, y: F64) -> Text {
   match ink {
     :blank => ""
     :window => "M{at(x + 0.26, y + inset)}h0.48v0.6h-0.48z"
-    :arch => rounded_box(joins, x, y, (across, across), (0.0, 0.0))
+    :arch => {
+      height = 1.0 - inset - gap(joins.below)
+      rounded_box(joins, x, y, (across, min(across, height)), (0.0, 0.0))
+    }
     :round => {
       radii = (across, corner_radius(joins.above or joins.below))
       rounded_box(joins, x, y, radii, radii)
