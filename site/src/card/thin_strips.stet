@@ -152,8 +152,6 @@ pub proof fn strips_are_on_building(
   prove hangs_free(template, thin.across, spot.slot)
   prove sheet.square(left - 1, spot.slot) != sheet.square(left, spot.slot)
   prove sheet.square(right - 1, spot.slot) != sheet.square(right, spot.slot)
-  prove left >= margin and right <= margin + columns
-  prove spot.slot < half_length + rows
 }
 
 // The painting doesn't show level paper, so a ledge is blamed on the cell under it, and the floor
