@@ -7,7 +7,7 @@ Paint the front of a building in depths, and get the cuts and folds for a single
 3. **Look.** The preview opens, shuts and turns. The side view unfolds the column under the pointer and measures it against the sheet.
 4. **Make it.** Print the template at 100%, or download it as an SVG. Each of the three sizes fits A4 and US Letter.
 
-The painting is saved in the browser, and Copy link puts all of it in an address. There's no server.
+The painting is saved in the browser after each stroke, and Copy link puts all of it in an address. There's no server.
 
 It's written in Stet, whose pages are experimental. It has been tried only in Chromium, and no card from it has been cut from real paper.
 
@@ -15,6 +15,12 @@ It's written in Stet, whose pages are experimental. It has been tried only in Ch
     stet test           # add --scripts for the checks that drive Chromium themselves
     stet prove
     stet release        # writes the site to site/dist
+
+## Questions for the owner
+
+- **Should a thin strip withhold the template?** Today it's only a warning, and the printout and the file don't show it. The figures for "too thin" need a trial with real card.
+- **Should Clear ask first?** Today it erases at one click, and the painting is gone for good once the tab is closed. It could ask, or the browser could keep more than one painting.
+- **Should a link have a checksum?** Today a link that's cut short is refused, but one with a letter changed opens a slightly different painting. Links that are already out couldn't be checked.
 
 ## The rules that it keeps
 
@@ -25,11 +31,11 @@ These are **proved** for every painting, in site/src/card unless another place i
 - **Every panel stays attached.** Uncut paper leads from every square to the corner of the card. That's about the cuts, and not about how strong the paper is.
 - **There's a template just when every column folds flat,** which is when no cell stands out past one below it. Otherwise the list of offending cells has all of those, and no others.
 - **The template makes the building that was painted.** Each cell stands at its own height and depth. Neighboring squares are cut apart just where they stand in different places, and there's a valley or a mountain just where a strip turns that way.
-- **Each strip that's too thin is listed once, and no other is,** by the figures below. So on a card that's offered, any stretch of paper with a cut along each side is marked if it's too thin. The only ones held back are in or beside a column with an overhang. A strip that's listed is still listed after any mend that leaves the other columns alone, and it always has cells to mark. That those are the right cells, and the count that the page gives, are only tested.
+- **Each strip that's too thin is listed once, and no other is,** by the figures below. The only ones held back are in or beside a column with an overhang. So on a card that's offered, every stretch of too-thin paper with a cut along each side is in a listed strip. A strip that's listed is still listed after any mend that leaves the other columns alone, and it always has cells to mark. That those are the right cells, and the count that the page gives, are only tested.
 - **Both ways of mending give a card that folds,** and move no cell farther than they have to. They keep all the ink, except on a cell that's trimmed right back to the card, and they leave a painting that already folds as it is.
 - **Working out the panels, the warnings and the template never panics.**
-- **A painting's text reads back as the same painting,** and any text that isn't some painting's is refused (editing/code.stet). There's no checksum, so a link with one letter swapped for another valid one opens a different painting.
-- **No example or link replaces your own painting unless you've agreed** (app.stet). Telling your own painting from a blank card or an example is only tested.
+- **A painting's text reads back as the same painting,** and any text that isn't some painting's is refused (editing/code.stet).
+- **No example or link replaces your own painting unless you've agreed** (app.stet). Telling your own painting from a blank card or an example, and what the question says, are only tested.
 
 The proofs stop at these values. They don't say what's drawn from them, or that the page passes in the right painting and size. So these are only **tested**.
 
