@@ -2,10 +2,10 @@
 
 Paint the front of a building in depths, and get the cuts and folds for a single sheet that stands up when it's opened and closes flat.
 
-1. **Paint.** Pick a depth from 1 to 8, and paint with the brush, the block or the fill. Ink adds windows and doors, which are printed and not cut. Help lists the keys.
-2. **Mend.** Red cells overhang, and can be propped up or trimmed back with one button. Amber ones make a strip that's too thin.
+1. **Paint.** Pick a depth from 1 to 8, and paint with the brush, the block or the fill. Ink adds windows and doors that are printed, and Cut out makes real ones. Help lists the keys.
+2. **Mend.** Red cells overhang, and can be propped up, trimmed back or cut under with one button. Violet ones aren't held, and would flap or fall out. Amber ones make a strip that's too thin.
 3. **Look.** The preview opens, shuts and turns. The side view unfolds the column under the pointer and measures it against the sheet.
-4. **Make it.** Print the template at 100%, or download it as an SVG. Each of the three sizes fits A4 and US Letter.
+4. **Make it.** Print the template at 100%, or download it as an SVG. The gray parts are waste. Each of the three sizes fits A4 and US Letter.
 
 The painting is saved in the browser after each stroke, and Copy link puts all of it in an address. There's no server.
 
@@ -16,11 +16,22 @@ It's written in Stet, whose pages are experimental. It has been tried only in Ch
     stet prove
     stet release        # writes the site to site/dist
 
-## Questions for the owner
+## The owner's decisions
 
-- **Should a thin strip withhold the template?** Today it's only a warning, and the printout and the file don't show it. The figures for "too thin" need a trial with real card.
-- **Should Clear ask first?** Today it erases at one click, and the painting is gone for good once the tab is closed. It could ask, or the browser could keep more than one painting.
-- **Should a link have a checksum?** Today a link that's cut short is refused, but one with a letter changed opens a slightly different painting. Links that are already out couldn't be checked.
+- **A thin strip stays a warning, shown on screen alone.** It doesn't withhold the template, and the printout and the file don't show it.
+- **Clear doesn't ask,** since Undo is beside it.
+- **Links get no checksum.** One that's cut short is refused, but one with a letter changed may open a slightly different painting.
+
+## Openings
+
+- **Cut out makes any cell an opening,** even at depth 0. Its whole upright square is waste, and ledges and floor are never removed. It keeps its depth, which can be repainted and counts for overhangs.
+- **Ink and an opening replace each other,** and whatever removes ink closes an opening: Remove ink, Erase, Clear, and being trimmed right back to the card.
+- **Each edge between an opening and paper is a cut, and never a fold.** Openings that share an edge on the flat sheet are one hole, whatever their depths. The waste is gray, and is in the key whenever there is some.
+- **A panel is held** if folds lead from it to the floor, each crossed toward the sheet's front edge, and also to the back, each crossed toward its top edge. Touching at a corner joins nothing. Any other panel withholds the template. The page marks and counts its cells, once there are no overhangs. For a ledge that's the cell right under it, even if that's an opening.
+- **The preview says when it shows paper that isn't held,** even while it's showing overhangs propped up.
+- **An opening's edge counts as a cut for thin strips,** which can now run across the sheet as well as along it. An opening or a cut inside a strip ends it only by going straight across all of it.
+- **Only paper is marked amber.** The grid doesn't show ledges or floor, so if a strip has no other cell to mark, the openings that its ledge or floor meets are marked for it.
+- **"Cut under them"** props up the overhangs, and makes an opening of each cell that it brought forward. It's offered just when the result would have a template.
 
 ## The rules that it keeps
 
@@ -49,11 +60,11 @@ None of these rules relies on a check at run time. Nothing checks the wording of
 
 ## What the brief left open
 
-- **A thin strip is a warning, and doesn't withhold the template,** since the card still folds. A strip is paper that's cut free on both sides. It's too thin if it's under 4 mm wide, or under 9 mm and more than 6 times as long as it's wide. Those figures are rules of thumb. A strip runs for as long as both of its sides are cut, whatever slits it has, and ends where either side is joined to the paper beside it. If it has thinner strips in it, the page counts just those. One that's in or beside a column with an overhang isn't reported until that's mended.
+- **A strip is paper that's cut free on both sides.** It's too thin if it's under 4 mm wide, or under 9 mm and more than 6 times as long as it's wide. Those figures are rules of thumb, and need a trial with real card. A strip runs for as long as both of its sides are cut, whatever slits it has, and ends where either side is joined to the paper beside it. If it has thinner strips in it, the page counts just those. One that's in or beside a column with an overhang isn't reported until that's mended.
 - **A card with overhangs is previewed with them propped up,** and says so, since the one that was painted can't be made.
 - **The grid is 31 by 17,** and the card is long enough to hide any building on it when it's shut.
 - **Mountains and valleys are as seen from the printed side,** which is the inside of the card.
-- **A browser keeps one painting.** An example or a link asks before it replaces your own work, and Clear doesn't ask. After any of them, Undo brings it back until the page is reloaded or another tab paints.
+- **A browser keeps one painting.** An example or a link asks before it replaces your own work. After either, or Clear, Undo brings it back until the page is reloaded or another tab paints.
 
 ## The code
 
