@@ -27,6 +27,12 @@ pub fn paint_block(tab: BrowserTab, depth: Int, from: (Int, Int), to: (Int, Int)
   drag(tab, from, to)
 }
 
+pub fn cut_block(tab: BrowserTab, from: (Int, Int), to: (Int, Int)) {
+  tab.click("Block")
+  tab.click("Cut out")
+  drag(tab, from, to)
+}
+
 pub fn numbers_in(text: Str) -> List<F64> {
   var spaced = ""
   for c in text.chars {

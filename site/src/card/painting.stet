@@ -16,8 +16,9 @@ pub fn Cell.moved(self, right: Int, up: Int) -> Cell? {
 pub const all_cells: List<Cell> =
   List.filled_by(columns * rows, at => { Cell { column: at % columns, row: at / columns } })
 
-// Ink is printed on the paper, and has no effect on the cuts or the folds.
-pub type Ink = blank | window | arch | round
+// Ink is printed on the paper, and has no effect on the cuts or the folds. An opening is cut out
+// instead. It takes the place of a cell's ink, so it goes whenever that would.
+pub type Ink = blank | window | arch | round | opening
 
 pub data Painting {
   depths: [Column; columns] = [[0; rows]; columns],
@@ -27,6 +28,8 @@ pub data Painting {
 pub fn Painting.depth(self, cell: Cell) -> Depth { @depths[cell.column][cell.row] }
 
 pub fn Painting.ink(self, cell: Cell) -> Ink { @inks[cell.column][cell.row] }
+
+pub fn Painting.is_open(self, cell: Cell) -> Bool { @ink(cell) == :opening }
 
 // A cell that's erased loses its ink too.
 pub fn Painting.set_depth(edit self, cell: Cell, depth: Depth) {

@@ -11,6 +11,18 @@ pub fn sketch(lines: [Str]) -> Painting {
   painting
 }
 
+// Cuts out the cells that are marked x, in lines that are laid out as a sketch's are.
+pub fn pierced(painting: Painting, lines: [Str]) -> Painting {
+  var opened = painting
+  for row, line in lines.reversed() {
+    for column, mark in line.bytes {
+      if mark == 'x' { opened.set_ink(Cell { column, row }, :opening) }
+    }
+  }
+
+  opened
+}
+
 test "a lintel over a doorway is marked" {
   gate = sketch(["333", "3.3", "3.3"])
   expect gate.overhangs() == [Cell { column: 1, row: 2 }]
@@ -38,4 +50,11 @@ test "a wall that's only moved keeps its window, and so does the sky" {
   for row in 0..3 { painting.set_ink(Cell { column: 0, row }, :window) }
   expect painting.propped() == Painting { ..painting, depths: sketch(["3", "3"]).depths }
   expect painting.trimmed() == Painting { ..painting, depths: sketch(["1", "1"]).depths }
+}
+
+test "an opening overhangs as paper would, and closes if it's trimmed right back" {
+  painting = pierced(sketch(["33", ".1"]), ["xx", ".."])
+  expect painting.overhangs().size == 2
+  expect painting.propped() == pierced(sketch(["33", "33"]), ["xx", ".."])
+  expect painting.trimmed() == pierced(sketch([".1", ".1"]), [".x", ".."])
 }

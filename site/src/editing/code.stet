@@ -5,10 +5,11 @@ import ../card/painting { Ink, Painting }
 
 // Saved paintings and old links depend on these letters.
 table first_letter(ink: Ink) -> u8 {
-  :blank  => '0'
-  :window => 'a'
-  :arch   => 'j'
-  :round  => 'A'
+  :blank   => '0'
+  :window  => 'a'
+  :arch    => 'j'
+  :round   => 'A'
+  :opening => 'J'
 }
 
 fn read_letter(letter: u8) -> (Depth, Ink)? {

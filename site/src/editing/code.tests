@@ -12,6 +12,13 @@ test "the format stays as it is, so that old links go on working" {
   expect encode(painting) == "mc1".pad_end(17, fill: '0') + "I".pad_end(510, fill: '0')
 }
 
+test "an opening has letters of its own, which keep its depth" {
+  var painting = sketch(["8"])
+  for row in 0..2 { painting.set_ink(Cell { column: 0, row }, :opening) }
+  expect encode(painting) == "RJ".pad_end(527, fill: '0')
+  expect decode("S".pad_end(527, fill: '0')) is none
+}
+
 test "a code that's cut short or has a stray letter is refused" {
   expect decode("") is none and decode("0".repeat(526)) is none
   expect decode("0".repeat(526) + "9") is none and decode("0".repeat(525) + "é") is none

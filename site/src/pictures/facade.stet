@@ -25,11 +25,12 @@ pub fn patches_of(painting: Painting) -> List<Patch> {
     depth = painting.depth(cells[0])
     if depth == 0 { continue }
     tiles = tiles_of(cells)
+    uninked = cells.first_where(cell => painting.ink(cell) == :blank)
     patches.push(Patch {
       depth,
       area: area(tiles),
       outline: outline(tiles),
-      label_at: cells.first_where(cell => painting.ink(cell) == :blank).map(tile_of),
+      label_at: (uninked else cells.first_where(cell => painting.is_open(cell))).map(tile_of),
     })
   }
 
@@ -38,6 +39,10 @@ pub fn patches_of(painting: Painting) -> List<Patch> {
 
 pub fn ink_of(painting: Painting) -> Text {
   all_cells.map(cell => ink_path(painting, cell, tile_of(cell))).join("")
+}
+
+pub fn openings_of(painting: Painting) -> Tiles {
+  tiles_of(all_cells.filter(cell => painting.is_open(cell)))
 }
 
 pub const grid_lines: Text = List.filled_by(columns - 1, x => "M{x + 1} 0v{rows}").join("")

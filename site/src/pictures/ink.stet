@@ -31,7 +31,7 @@ fn matches(painting: Painting, cell: Cell, right: Int, up: Int) -> Bool {
 pub fn shape(ink: Ink, joins: Joins, x: F64, y: F64) -> Text {
   across = corner_radius(joins.left or joins.right)
   match ink {
-    :blank => ""
+    :blank | :opening => ""
     :window => "M{at(x + 0.26, y + inset)}h0.48v0.6h-0.48z"
     :arch => {
       height = 1.0 - inset - gap(joins.below)

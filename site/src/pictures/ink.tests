@@ -32,7 +32,7 @@ fn clearance(is_joined: Bool) -> F64 {
 // Otherwise it would be printed across a cut or a fold, or leave a stray mark in its own frame.
 test "a shape stays in its square, and off each side that isn't joined" (ink: Ink, joins: Joins) {
   var x = 0.0, y = 0.0, path = shape(ink, joins, 5.0, 9.0)
-  expect path.is_empty() == (ink == :blank)
+  expect path.is_empty() == (ink is :blank | :opening)
   for letter in ["M", "L", "A", "h", "v"] { path = path.replace(letter, ";{letter}") }
   for step in path.split(';') {
     numbers = numbers_in(step)

@@ -21,7 +21,24 @@ path { fill: none; stroke-linecap: square; vector-effect: non-scaling-stroke }
 .cursor { stroke: #fff; stroke-width: 2; filter: drop-shadow(0 0 0.06px #000) }
 .twin { opacity: 0.5 }
 
-text { fill: var(--on-paint); font-size: 0.55px; font-weight: 600; text-anchor: middle }
+/* The stroke keeps a number clear of an opening's cross. */
+text {
+  fill: var(--on-paint);
+  stroke: var(--paint);
+  stroke-width: 0.22;
+  stroke-linejoin: round;
+  paint-order: stroke;
+  font-size: 0.55px;
+  font-weight: 600;
+  text-anchor: middle;
+}
+
+/* White lines with dark rims show up on every depth. */
+.opening { fill: url(#opening-cross) }
+.cross { stroke: #fff; stroke-width: 0.04; vector-effect: none }
+.cross-rim { stroke: var(--ink); stroke-width: 0.12; vector-effect: none }
+.opening-edge { stroke: #fff }
+.opening-rim { stroke: var(--ink); stroke-width: 3 }
 
 .overhang { fill: url(#overhang-hatch) }
 .overhang-hatch { fill: var(--overhang) }

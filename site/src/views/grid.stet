@@ -3,7 +3,7 @@ import page
 import ../card/measures { columns, rows }
 import ../card/painting { Cell }
 import ../editing/stroke { mirrored }
-import ../pictures/facade { cell_at, grid_lines, ink_of, patches_of, tiles_of }
+import ../pictures/facade { cell_at, grid_lines, ink_of, openings_of, patches_of, tiles_of }
 import ../pictures/tiles { area, outline }
 import ../studio
 
@@ -97,6 +97,7 @@ pub view Grid() {
     }
     <path class="grid-lines" d={grid_lines}/>
     <path class="ink" d={ink_of(studio.painting)}/>
+    <Openings/>
     <Marks/>
     for i, patch in @patches key i {
       (x, y) = patch.label_at else continue
@@ -114,8 +115,24 @@ pub view Grid() {
   </svg>
   <p class="whereabouts sr-only" aria-live="polite">
     "Column {@cursor.column + 1}, row {@cursor.row + 1}, depth {studio.painting.depth(@cursor)}"
+    if studio.painting.is_open(@cursor) { ", cut out" }
     if studio.plan.overhangs.has(@cursor) { ", overhanging" }
   </p>
+}
+
+// Each is crossed out, so that the color of its depth still shows.
+view Openings() {
+  live openings = openings_of(studio.painting)
+
+  <defs>
+    <pattern id="opening-cross" width="1" height="1" patternUnits="userSpaceOnUse">
+      <path class="cross-rim" d="M0 0l1 1M1 0l-1 1"/>
+      <path class="cross" d="M0 0l1 1M1 0l-1 1"/>
+    </pattern>
+  </defs>
+  <path class="opening" d={area(@openings)}/>
+  <path class="opening-rim" d={outline(@openings)}/>
+  <path class="opening-edge" d={outline(@openings)}/>
 }
 
 // The two kinds are hatched in different directions, so they don't rely on color alone.

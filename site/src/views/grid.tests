@@ -1,5 +1,7 @@
 import test_tabs { BrowserTab, css, wait }
-import ../helpers { drag, grid, grid_sketch, open_empty, paint_block, point_at_cell }
+import ../helpers {
+  cells_marked, cut_block, drag, grid, grid_sketch, open_empty, paint_block, point_at_cell,
+}
 
 with test_tabs
 
@@ -78,6 +80,48 @@ test "ink leaves the depths alone, and goes when its cell is erased" {
   tab.click("Remove ink")
   drag(tab, (2, 0), (2, 0))
   expect tab.attribute(css(".grid .ink"), "d") == "M1.26 16.2h0.48v0.6h-0.48z"
+}
+
+test "every tool cuts out, at any depth, with the mirror and Undo" {
+  tab = open_empty()
+  paint_block(tab, 3, (0, 0), (1, 0))
+  cut_block(tab, (4, 4), (4, 5))
+  tab.click("Fill")
+  drag(tab, (0, 0), (0, 0))
+  for key in ["4", "b", "m", "c"] { tab.press(key) }
+  drag(tab, (9, 9), (9, 9))
+  expect cells_marked(tab, "opening") == [(0, 0), (1, 0), (4, 4), (4, 5), (9, 9), (21, 9)]
+  expect tab.texts(css(".whereabouts")) == ["Column 10, row 10, depth 0, cut out"]
+  tab.click("Undo")
+  expect cells_marked(tab, "opening") == [(0, 0), (1, 0), (4, 4), (4, 5)]
+}
+
+test "an opening shows its depth, and stays open when that's repainted" {
+  tab = open_empty()
+  paint_block(tab, 3, (0, 0), (1, 0))
+  cut_block(tab, (0, 0), (1, 0))
+  paint_block(tab, 6, (1, 0), (1, 0))
+  expect grid_sketch(tab) == ["36"] and tab.texts(css(".grid text")) == ["3", "6"]
+  expect cells_marked(tab, "opening") == [(0, 0), (1, 0)]
+}
+
+test "an opening replaces ink, and is closed by ink or by whatever removes it" {
+  tab = open_empty()
+  paint_block(tab, 3, (0, 0), (3, 0))
+  tab.click("Window")
+  drag(tab, (0, 0), (3, 0))
+  cut_block(tab, (0, 0), (3, 0))
+  expect tab.attribute(css(".grid .ink"), "d") == ""
+
+  for column, paint in ["Erase", "Window", "Remove ink"] {
+    tab.click(paint)
+    drag(tab, (column, 0), (column, 0))
+  }
+
+  expect cells_marked(tab, "opening") == [(3, 0)]
+  expect tab.attribute(css(".grid .ink"), "d") == "M1.26 16.2h0.48v0.6h-0.48z"
+  tab.click("Clear")
+  expect cells_marked(tab, "opening").is_empty()
 }
 
 test "a click that clears a warning paints one cell, on a page that's scrolled to its end" {

@@ -16,6 +16,7 @@ const listed: List<Command<Action>> = [
   Command { id: :paint(:ink(:window)), label: "Window", keys: "w" },
   Command { id: :paint(:ink(:arch)), label: "Arch", keys: "a" },
   Command { id: :paint(:ink(:round)), label: "Round window", keys: "r" },
+  Command { id: :paint(:ink(:opening)), label: "Cut out", keys: "c" },
   Command { id: :paint(:ink(:blank)), label: "Remove ink", keys: "x" },
   Command { id: :undo, label: "Undo", keys: "mod+z" },
   Command { id: :redo, label: "Redo", keys: "mod+shift+z" },

@@ -1,6 +1,6 @@
 import test_tabs { BrowserTab, css, open_tab }
 import ../card/painting { sketch }
-import ../helpers { drag, grid_sketch, open_empty, paint_block }
+import ../helpers { cells_marked, cut_block, drag, grid_sketch, open_empty, paint_block }
 
 with test_tabs
 
@@ -16,6 +16,18 @@ test "a link opens the painting for a friend, who can go on from it" {
   paint_block(friend, 0, (0, 1), (0, 1))
   friend.reload()
   expect grid_sketch(friend) == [".66", "666"] and not friend.is_visible("Keep mine")
+}
+
+test "openings outlast a reload, and travel in a link" {
+  tab = open_empty()
+  paint_block(tab, 6, (0, 0), (2, 1))
+  cut_block(tab, (1, 1), (1, 2))
+  tab.reload()
+  tab.click("Copy link")
+  friend = open_tab("/#{tab.copied()?.cut('#').1 else ""}", browser: "phone")
+  for page in [tab, friend] {
+    expect grid_sketch(page) == ["666", "666"] and cells_marked(page, "opening") == [(1, 1), (1, 2)]
+  }
 }
 
 fn open_own_work() -> BrowserTab {

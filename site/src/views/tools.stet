@@ -86,6 +86,10 @@ pub view Palette() {
       </div>
       <p class="caption">"Ink is printed, not cut"</p>
     </div>
+    <div class="openings">
+      <div class="swatches"><InkButton ink={:opening} label="Cut out"/></div>
+      <p class="caption">"Cut out"</p>
+    </div>
   </div>
 }
 
@@ -99,6 +103,8 @@ view InkButton(ink: Ink, label: Str) {
   >
     if ink == :blank {
       <Icon name={icons.droplet_off}/>
+    } else if ink == :opening {
+      <Icon name={icons.scissors}/>
     } else {
       <svg class="ink" viewBox="0 0 1 1" aria-hidden="true">
         <path d={shape(ink, Joins {}, 0.0, 0.0)}/>
