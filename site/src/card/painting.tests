@@ -23,6 +23,15 @@ pub fn pierced(painting: Painting, lines: [Str]) -> Painting {
   opened
 }
 
+pub fn closed_up(painting: Painting) -> Painting {
+  var closed = painting
+  for cell in all_cells {
+    if painting.is_open(cell) { closed.set_ink(cell, :blank) }
+  }
+
+  closed
+}
+
 test "a lintel over a doorway is marked" {
   gate = sketch(["333", "3.3", "3.3"])
   expect gate.overhangs() == [Cell { column: 1, row: 2 }]

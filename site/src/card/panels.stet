@@ -18,15 +18,15 @@ pub fn plane_of(square: Square) -> Plane {
 pub data Panel { plane: Plane, spots: List<Spot> }
 
 pub spec fn are_panels_of(panels: [Panel], sheet: Sheet) -> Bool {
-  share_out_squares(panels) and every panel in panels {
+  share_out_paper(panels, sheet) and every panel in panels {
     panel.lies_flat(sheet) and ends_at_lines(panel.spots, sheet) and panel.is_one_piece(sheet)
   }
 }
 
-// Each square of the sheet is in just one panel.
-spec fn share_out_squares(panels: [Panel]) -> Bool {
+// Each square of paper is in just one panel, and waste is in none.
+spec fn share_out_paper(panels: [Panel], sheet: Sheet) -> Bool {
   has_all = every spot: Spot {
-    any panel in panels { panel.spots.has(spot) }
+    (any panel in panels { panel.spots.has(spot) }) == not sheet.is_waste(spot.strip, spot.slot)
   }
 
   has_all and every i, panel in panels {
@@ -46,8 +46,9 @@ spec fn Panel.lies_flat(self, sheet: Sheet) -> Bool {
   }
 }
 
-// Whether b is just past a, with no cut or fold between them.
+// Whether both are paper and b is just past a, with no cut or fold between them.
 spec fn are_joined(a: Spot, b: Spot, sheet: Sheet) -> Bool {
+  if sheet.is_waste(a.strip, a.slot) or sheet.is_waste(b.strip, b.slot) { return false }
   (first, second) = (sheet.square(a.strip, a.slot), sheet.square(b.strip, b.slot))
   (b.strip == a.strip + 1 and b.slot == a.slot and first == second)
     or (b.strip == a.strip and b.slot == a.slot + 1 and first.facing == second.facing)
@@ -75,9 +76,10 @@ spec fn Panel.is_one_piece(self, sheet: Sheet) -> Bool {
 pub fn panels_of(sheet: Sheet) -> List<Panel> {
   claim are_panels_of(result, sheet)
 
-  planes = List.filled_by(sheet_width * sheet_length, at => {
-    plane_of(sheet.square(at % sheet_width, at / sheet_width))
-  })
+  planes = List.filled_by(
+    sheet_width * sheet_length,
+    at => plane_at(sheet, at % sheet_width, at / sheet_width),
+  )
 
   numbers = number_regions(planes, sheet_width)
   prove every a: Spot {
@@ -91,24 +93,29 @@ pub fn panels_of(sheet: Sheet) -> List<Panel> {
 
   prove every piece: List<Spot> {
     if ends_at_lines(piece, sheet) {
-      every spot: Spot { piece.has(spot) == sides_of(piece)[numbers[index_of(spot)]] }
+      every spot: Spot {
+        sheet.is_waste(spot.strip, spot.slot)
+          or piece.has(spot) == sides_of(piece, sheet)[numbers[index_of(spot)]]
+      }
     }
   } by {
     piece_parts_no_match(piece, sheet, planes)
     prove every spot: Spot {
-      sides_of(piece)[numbers[index_of(spot)]] == sides_of(piece)[index_of(spot)]
+      sides_of(piece, sheet)[numbers[index_of(spot)]] == sides_of(piece, sheet)[index_of(spot)]
     }
   }
 
   var panels = Map<Int, Panel>()
   for at, number in numbers {
     invariant every spot: Spot {
-      if index_of(spot) < at { panels.has(numbers[index_of(spot)]) }
+      if index_of(spot) < at and planes[index_of(spot)] is not none {
+        panels.has(numbers[index_of(spot)])
+      }
     }
 
     invariant every key, panel in panels {
       0 <= key < planes.size
-        and panel.plane == planes[key]
+        and planes[key] == panel.plane
         and not panel.spots.is_empty()
         and every spot: Spot {
           panel.spots.has(spot) == (index_of(spot) < at and numbers[index_of(spot)] == key)
@@ -117,11 +124,17 @@ pub fn panels_of(sheet: Sheet) -> List<Panel> {
 
     invariant every _, panel in panels { panel.spots.all_distinct(spot => spot) }
 
-    edit panel = panels.get_or_insert(number, Panel { plane: planes[at], spots: [] })
+    plane = planes[at] else continue
+    edit panel = panels.get_or_insert(number, Panel { plane, spots: [] })
     panel.spots.push(spot_at(at))
   }
 
   panels.values()
+}
+
+// Waste has none.
+fn plane_at(sheet: Sheet, strip: Int, slot: Int) -> Plane? {
+  if sheet.is_waste(strip, slot) { none } else { plane_of(sheet.square(strip, slot)) }
 }
 
 fn spot_at(at: Int) -> Spot { Spot { strip: at % sheet_width, slot: at / sheet_width } }

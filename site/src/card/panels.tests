@@ -1,4 +1,4 @@
-import ./painting { Painting }
+import ./painting { Painting, all_cells }
 import ./runs { covers }
 import ./sheet { sheet_of }
 import ./template { Template }
@@ -19,7 +19,13 @@ test "two towers share a front if a wall joins them, but each has its own roof" 
     == [(:upright(2), 5), (:level(1), 2), (:level(2), 2), (:level(2), 2)]
 }
 
-test "each square is in one panel, and panels end just at the cuts and folds" (painting: Painting) {
+test "openings can divide a panel, and its parts don't join at a corner" {
+  panels = panels_of(sheet_of(["22", "22"], openings: ["x.", ".x"]))
+  expect panels.filter(panel => panel.plane == :upright(2)).map(panel => Int(panel.spots.size))
+    == [1, 1]
+}
+
+test "paper is in one panel, and panels end just at the cuts and folds" (painting: Painting) {
   sheet = Sheet.of(painting.propped()) else panic("a propped painting was refused")
   template = Template.of(sheet)
   var owners = Map<(Int, Int), Int>()
@@ -30,8 +36,9 @@ test "each square is in one panel, and panels end just at the cuts and folds" (p
     }
   }
 
-  expect owners.size == sheet_width * sheet_length
+  expect owners.size == sheet_width * sheet_length - all_cells.count(cell => painting.is_open(cell))
   for (strip, slot), owner in owners {
+    expect not covers(template.waste[strip], slot)
     if owners.get((strip - 1, slot)) is some(left) {
       expect (left != owner) == covers(template.cuts[strip], slot)
     }

@@ -35,7 +35,7 @@ pub fn Plan.of(painting: Painting, size: CardSize) -> Plan {
 
   // What's offered is the building as it was painted, and never a mended one.
   claim if result.template is some(template) {
-    result.sheet.shows(painting) and template.makes(result.sheet)
+    result.sheet.shows(painting) and result.sheet.opens(painting) and template.makes(result.sheet)
   }
 
   // One that can't be offered is previewed with its overhangs propped up.

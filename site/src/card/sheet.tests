@@ -1,8 +1,8 @@
-import ./painting { sketch }
+import ./painting { pierced, sketch }
 import ./staircase { Point }
 
-pub fn sheet_of(lines: [Str]) -> Sheet {
-  Sheet.of(sketch(lines)) else panic("the sketch has an overhang")
+pub fn sheet_of(lines: [Str], openings: [Str] = []) -> Sheet {
+  Sheet.of(pierced(sketch(lines), openings)) else panic("the sketch has an overhang")
 }
 
 test "the painting starts inside the margin" {
@@ -15,4 +15,10 @@ test "the painting starts inside the margin" {
 test "one overhang is enough to refuse the sheet" {
   expect Sheet.of(sketch(["2222", "2221"])) is none
   expect Sheet.of(sketch(["2221", "2221"])) is not none
+}
+
+test "an opening's waste is its upright square, and not the ledge or the floor beside it" {
+  sheet = sheet_of(["3"], openings: ["x", "x"])
+  expect List.filled_by(sheet_length, slot => slot).filter(slot => sheet.is_waste(3, slot))
+    == [22, 26]
 }

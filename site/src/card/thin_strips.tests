@@ -1,4 +1,4 @@
-import ./painting { Painting }
+import ./painting { Painting, closed_up }
 import ./sheet { sheet_of }
 
 // Each thin strip's width and length.
@@ -97,7 +97,7 @@ fn measured_thin(sheet: Sheet, size: CardSize) -> Set<Spot> {
 }
 
 test "the strips agree with measuring out from each square" (painting: Painting, size: CardSize) {
-  sheet = Sheet.of(painting.propped()) else panic("a propped painting was refused")
+  sheet = Sheet.of(closed_up(painting.propped())) else panic("a propped painting was refused")
   strips = thin_strips(Template.of(sheet), size)
   for spot in spots_in(strips) { _ = cell_behind(sheet, spot) }
   expect spots_in(strips) == measured_thin(sheet, size)

@@ -45,28 +45,30 @@ pub fn Drawing.of(plan: Plan, painting: Painting, size: CardSize) -> Drawing? {
 
 // The card's own edge is one of the cuts.
 pub fn Drawing.path(self, line: Line) -> Text {
-  var path = if line == :cut { "M0 0h{sheet_width}v{sheet_length}h-{sheet_width}z" } else { "" }
-  for at, runs in @runs(line) {
-    for run in runs {
-      path.add(
-        if line == :cut {
-          "M{at} {sheet_length - run.to}v{run.size()}"
-        } else {
-          "M{run.from} {sheet_length - at}h{run.size()}"
-        }
-      )
+  var path = ""
+  if line == :cut {
+    path.add("M0 0h{sheet_width}v{sheet_length}h-{sheet_width}z")
+    for strip, runs in @template.cuts {
+      for run in runs { path.add("M{strip} {sheet_length - run.to}v{run.size()}") }
     }
+  }
+
+  for slot, runs in @runs_across(line) {
+    for run in runs { path.add("M{run.from} {sheet_length - slot}h{run.size()}") }
   }
 
   path
 }
 
 // The card's own edge isn't counted.
-pub fn Drawing.count(self, line: Line) -> Int { @runs(line).sum(runs => Int(runs.size)) }
+pub fn Drawing.count(self, line: Line) -> Int {
+  along = if line == :cut { @template.cuts.sum(runs => Int(runs.size)) } else { 0 }
+  along + @runs_across(line).sum(runs => Int(runs.size))
+}
 
-fn Drawing.runs(self, line: Line) -> read List<List<Run>> {
+fn Drawing.runs_across(self, line: Line) -> read List<List<Run>> {
   match line {
-    :cut => @template.cuts
+    :cut => @template.cross_cuts
     :mountain => @template.mountains
     :valley => @template.valleys
   }

@@ -1,5 +1,5 @@
 import ../card/measures { columns, half_length, margin, rows }
-import ../card/painting { Cell, all_cells, sketch }
+import ../card/painting { Cell, all_cells, closed_up, sketch }
 import ../helpers { numbers_in }
 import ./ink { ink_path }
 
@@ -50,6 +50,12 @@ fn strokes(path: Str) -> List<(Int, Int, Int)> {
   numbers_in(path).map(n => n.to_int_clamped()).chunks(3).list().map(n => (n[0], n[1], n[2]))
 }
 
+// The cuts that run along the sheet, which are drawn with v, or across it, with h.
+fn cuts_in(file: Str, letter: Str) -> List<(Int, Int, Int)> {
+  path = path_in(file, "cut").cut('z').1 else panic("the card's edge isn't cut")
+  path.split('M').list().filter(cut => cut.contains(letter)).flat_map(cut => strokes(cut))
+}
+
 // Folds one strip as a person would, knowing only the lines in the file. It gives the height and
 // depth of each square, from the bottom of the page up, and whether that's upright.
 fn fold_by_hand(file: Str, x: Int) -> List<(Int, Int, Bool)> {
@@ -68,14 +74,15 @@ fn fold_by_hand(file: Str, x: Int) -> List<(Int, Int, Bool)> {
 }
 
 test "cutting and folding the file gives back the painting" (rough: Painting, size: CardSize) {
-  painting = rough.propped()
+  painting = closed_up(rough.propped())
   file = drawing_of(painting, size).svg_file()
   strips = List.filled_by(sheet_width, x => fold_by_hand(file, x))
   for cell in all_cells {
     expect strips[margin + cell.column].has((cell.row, painting.depth(cell), true))
   }
 
-  cuts = strokes(path_in(file, "cut").cut('z').1 else "")
+  cuts = cuts_in(file, "v")
+  expect cuts_in(file, "h").is_empty()
   for x in 1..sheet_width {
     for slot in 0..sheet_length {
       is_cut = cuts.any(cut => cut.0 == x and cut.1 <= sheet_length - 1 - slot < cut.1 + cut.2)
@@ -91,7 +98,7 @@ test "a window is printed where its wall is cut from" {
 }
 
 test "each cell's ink, and no other, is on the square that folds up into it" (rough: Painting) {
-  painting = rough.propped()
+  painting = closed_up(rough.propped())
   file = drawing_of(painting, :large).svg_file()
   strips = List.filled_by(sheet_width, x => fold_by_hand(file, x))
   shapes = all_cells.map(cell => {

@@ -1,5 +1,5 @@
 import test_tabs { BrowserTab, css, open_tab }
-import ../helpers { attributes, drag, open_empty, paint_block, tiles_in }
+import ../helpers { attributes, cut_block, drag, open_empty, paint_block, tiles_in }
 import ../pictures/drawing { Tag, labels, looks, path_in, tag_in, tags_in }
 
 with test_tabs
@@ -34,6 +34,20 @@ test "the template shows and counts the cuts, both kinds of fold and the panels"
   expect tab.texts(css(".key ul li")) == ["2 cuts", "1 mountain fold", "4 valley folds", "4 panels"]
   expect attributes(tab, ".sheet .walls", "d") == ["M3 28h3v1h-3zM3 27h3v1h-3z"]
   expect tiles_in(attributes(tab, ".sheet .ledges", "d")).size == 12
+}
+
+test "a doorway is cut out on the screen, on paper and in the file, and is counted" {
+  tab = open_box()
+  cut_block(tab, (1, 0), (1, 0))
+  expected: List<Text> = [
+    "M0 0h37v50h-37zM3 23v6M4 28v1M5 28v1M6 23v6M4 29h1M4 28h1",
+    box_mountains,
+    "M3 29h1M5 29h1M0 25h3M6 25h31M3 23h3",
+  ]
+  expect lines(tab, ".sheet") == expected and lines(tab, ".printout svg") == expected
+  expect tab.texts(css(".key ul li")) == ["6 cuts", "1 mountain fold", "5 valley folds", "4 panels"]
+  tab.click("Download SVG")
+  expect ["cut", "mountain", "valley"].map(id => path_in(tab.downloads()[0].text(), id)) == expected
 }
 
 test "the screen has the whole sheet, in lines that are thick enough to see" {
