@@ -8,6 +8,7 @@
   --night: #19203a;
   --ink: #0c1226;
   --overhang: #ff4a5c;
+  --unheld: #b266ff;
   --thin: #ffb627;
 }
 

@@ -29,6 +29,7 @@ live finished = decode(@saved_code) else Example.cathedral.painting()
 pub live size = CardSize.from_name(@saved_size.value) else :large
 pub live painting = if @stroke is some(stroke) { stroke.applied_to(@finished) } else { @finished }
 pub live plan = Plan.of(@painting, @size)
+pub live unheld_cells = @plan.unheld_cells()
 pub live drawing = Drawing.of(@plan, @painting, @size)
 pub live is_blank = @painting == Painting {}
 pub live is_drawing = @stroke is not none

@@ -61,6 +61,9 @@ async function checkFills(page) {
 
   assert.equal(await fillOf(".grid path.overhang"), 'url("#overhang-hatch")')
   assert.equal(await fillOf("#overhang-hatch rect"), "rgb(255, 74, 92)")
+  assert.equal(await fillOf(".grid path.unheld"), 'url("#unheld-dots")')
+  assert.equal(await fillOf("#unheld-dots circle"), "rgb(178, 102, 255)")
+  assert.equal(await fillOf(".grid path.opening"), 'url("#opening-cross")')
   assert.equal(await fillOf(".grid path.thin"), 'url("#thin-hatch")')
   assert.equal(await fillOf("#thin-hatch rect"), "rgb(255, 182, 39)")
 

@@ -1,3 +1,5 @@
+import random
+
 // A painting that's drawn as lines of depths, with the ground last. It starts at the left edge.
 pub fn sketch(lines: [Str]) -> Painting {
   var painting = Painting {}
@@ -30,6 +32,31 @@ pub fn closed_up(painting: Painting) -> Painting {
   }
 
   closed
+}
+
+// Generated cells hardly ever match their neighbors. So this lays walls one over another, and cuts
+// slots in them, which often come in close pairs.
+pub fn random_building(seed: u64) -> Painting {
+  var rng = random.new(seed), painting = Painting {}
+  for _ in 0..rng.below(9) {
+    (left, height, depth) = (rng.below(columns), 1 + rng.below(rows), Depth(1 + rng.below(8)))
+    for column in left..min(left + 1 + rng.below(if rng.below(3) == 0 { 3 } else { 25 }), columns) {
+      for row in 0..height { painting.set_depth(Cell { column, row }, depth) }
+    }
+  }
+
+  for _ in 0..rng.below(20) {
+    start = all_cells[rng.below(all_cells.size)]
+    (is_upright, length, gap) = (rng.below(2) == 0, 1 + rng.below(2) * rng.below(17), rng.below(4))
+    for step in 0..length {
+      for side in [0, gap] {
+        place = if is_upright { start.moved(side, step) } else { start.moved(step, side) }
+        if place is some(cell) { painting.set_ink(cell, :opening) }
+      }
+    }
+  }
+
+  painting.propped()
 }
 
 test "a lintel over a doorway is marked" {

@@ -47,7 +47,7 @@ spec fn Panel.lies_flat(self, sheet: Sheet) -> Bool {
 }
 
 // Whether both are paper and b is just past a, with no cut or fold between them.
-spec fn are_joined(a: Spot, b: Spot, sheet: Sheet) -> Bool {
+pub spec fn are_joined(a: Spot, b: Spot, sheet: Sheet) -> Bool {
   if sheet.is_waste(a.strip, a.slot) or sheet.is_waste(b.strip, b.slot) { return false }
   (first, second) = (sheet.square(a.strip, a.slot), sheet.square(b.strip, b.slot))
   (b.strip == a.strip + 1 and b.slot == a.slot and first == second)

@@ -1,5 +1,6 @@
 // All that the page says about a painting.
 import ./column { folds_flat, is_overhang, steps_back }
+import ./held { is_held, unheld_paper }
 import ./measures { CardSize, columns, margin, sheet_length, sheet_width }
 import ./painting { Cell, Painting }
 import ./panels { Panel, are_panels_of, panels_of }
@@ -15,20 +16,25 @@ pub type Plan {
   pub readonly sheet: Sheet,
   pub readonly panels: List<Panel>,
   pub readonly overhangs: List<Cell>,
+  pub readonly unheld: List<Spot>,
   pub readonly thin_strips: List<ThinStrip>,
   pub readonly template: Template?,
 }
   claim are_panels_of(@panels, @sheet)
+  claim every spot: Spot {
+    @unheld.has(spot) == (not @sheet.is_waste(spot.strip, spot.slot) and not is_held(@sheet, spot))
+  }
   // Every warning has cells to mark on the grid.
+  claim every spot in @unheld { is_on_building(@sheet, spot) }
   claim every thin in @thin_strips {
     every spot: Spot { not thin.takes_in(spot) or is_on_building(@sheet, spot) }
   }
 
 pub fn Plan.of(painting: Painting, size: CardSize) -> Plan {
-  // A template is offered just when every column folds flat, and the cells at fault are marked
-  // otherwise.
-  claim (result.template is not none) == painting.folds_flat()
-  claim (result.template is none) == not result.overhangs.is_empty()
+  // A template is offered just when every column folds flat and all the paper is held, and the
+  // cells at fault are marked otherwise.
+  claim (result.template is not none) == (painting.folds_flat() and result.unheld.is_empty())
+  claim result.overhangs.is_empty() == painting.folds_flat()
   claim every cell: Cell {
     result.overhangs.has(cell) == is_overhang(painting.depths[cell.column], cell.row)
   }
@@ -63,6 +69,7 @@ pub fn Plan.of(painting: Painting, size: CardSize) -> Plan {
   standing = if overhangs.is_empty() { painting } else { painting.propped() }
   sheet = Sheet.of(standing) else panic("a painting with no overhangs always folds")
   template = Template.of(sheet)
+  unheld = unheld_paper(sheet)
   prove every thin: ThinStrip {
     every spot: Spot {
       if thin.is_cut_by(template) and thin.takes_in(spot) { is_on_building(sheet, spot) }
@@ -74,9 +81,10 @@ pub fn Plan.of(painting: Painting, size: CardSize) -> Plan {
   Plan {
     panels: panels_of(sheet),
     thin_strips: thin_strips(template, size).filter(thin => is_settled(thin, painting)),
-    template: if overhangs.is_empty() { template } else { none },
+    template: if overhangs.is_empty() and unheld.is_empty() { template } else { none },
     sheet,
     overhangs,
+    unheld,
   }
 }
 
@@ -96,6 +104,20 @@ fn is_settled(thin: ThinStrip, painting: Painting) -> Bool {
   }
 
   true
+}
+
+// Only the openings fall out. Whatever piece comes away once the template's cuts are made, it has
+// either all of the card's paper, or none.
+pub proof fn stays_attached(
+  painting: Painting,
+  size: CardSize,
+  template: Template,
+  piece: List<Spot>,
+  spot: Spot,
+) {
+  require Plan.of(painting, size).template == template and template.cuts_round(piece)
+  require not covers(template.waste[spot.strip], spot.slot)
+  claim piece.has(spot) == piece.has(Spot { strip: 0, slot: 0 })
 }
 
 // Nobody cuts out paper that may tear without seeing it marked. This asks only that both of its
@@ -200,4 +222,21 @@ pub fn Plan.thin_cells(self) -> List<Cell> {
   claim never panics
 
   Set.of(@thin_spots().keys().map(spot => cell_behind(@sheet, spot))).keys()
+}
+
+// Nothing is marked until the overhangs are mended, since that may change what's held.
+pub fn Plan.unheld_spots(self) -> List<Spot> {
+  if @overhangs.is_empty() { @unheld } else { [] }
+}
+
+pub fn Plan.unheld_cells(self) -> List<Cell> {
+  claim every cell: Cell {
+    result.has(cell)
+      == (@overhangs.is_empty() and any spot in @unheld { cell_behind(@sheet, spot) == cell })
+  }
+
+  claim result.all_distinct(cell => cell)
+  claim never panics
+
+  Set.of(@unheld_spots().map(spot => cell_behind(@sheet, spot))).keys()
 }

@@ -1,7 +1,7 @@
 // Where to cut and fold the flat sheet.
 import ./measures { sheet_length, sheet_width }
 import ./runs { Run, covers, runs_of }
-import ./sheet { Sheet }
+import ./sheet { Sheet, Spot }
 import ./staircase { Facing }
 
 // Seen from inside the card, a mountain points at you and a valley points away.
@@ -124,26 +124,14 @@ fn folds_before(sheet: Sheet, slot: Int, fold: Fold) -> List<Run> {
   }))
 }
 
-// Whether uncut paper leads from a square to the front left corner of the card, by way of the
-// squares in front of it and to its left.
-spec fn Template.holds(self, strip: Int, slot: Int) -> Bool {
-  decreases max(strip + slot + 1, 0)
-
-  if strip < 0 or strip >= @cuts.size or slot < 0 { return false }
-  (strip == 0 and slot == 0)
-    or @holds(strip, slot - 1)
-    or (not covers(@cuts[strip], slot) and @holds(strip - 1, slot))
-}
-
-// Every square stays attached to the card, and so every panel does.
-pub proof fn stays_attached(template: Template, strip: Int, slot: Int) {
-  require 0 <= strip < sheet_width and 0 <= slot < sheet_length
-  claim template.holds(strip, slot)
-  decreases strip + slot
-
-  if slot > 0 {
-    stays_attached(template, strip, slot - 1)
-  } else if strip > 0 {
-    stays_attached(template, strip - 1, slot)
+// Whether these squares are bounded only by cuts and the sheet's edges.
+pub spec fn Template.cuts_round(self, piece: [Spot]) -> Bool {
+  every a: Spot {
+    every b: Spot {
+      is_beside = (b.strip, b.slot) == (a.strip + 1, a.slot) and not covers(@cuts[b.strip], b.slot)
+      is_beyond =
+        (b.strip, b.slot) == (a.strip, a.slot + 1) and not covers(@cross_cuts[b.slot], b.strip)
+      if is_beside or is_beyond { piece.has(a) == piece.has(b) }
+    }
   }
 }

@@ -17,6 +17,7 @@
 
 .good { --tone: light-dark(#22794c, #5cc58e) }
 .overhang { --tone: light-dark(#cf2b3d, #ff6b78) }
+.unheld { --tone: light-dark(#7b35c9, #c79bff) }
 .thin {
   --tone: light-dark(#ad6a00, #ffb627);
   background: color-mix(in srgb, var(--thin) 20%, var(--card));

@@ -5,7 +5,13 @@ import ../studio
 
 pub view Checks() {
   <div class="checks" role="status">
-    if studio.plan.overhangs.is_empty() { <FoldsFlat/> } else { <Overhangs/> }
+    if not studio.plan.overhangs.is_empty() {
+      <Overhangs/>
+    } else if not studio.unheld_cells.is_empty() {
+      <Unheld/>
+    } else {
+      <FoldsFlat/>
+    }
     if not studio.plan.thin_strips.is_empty() { <ThinStrips/> }
   </div>
 }
@@ -50,6 +56,20 @@ pub view MendButtons() {
     <button class="small" on.click={studio.trim_back()}>
       <Icon name={icons.scissors}/>"Trim them back"
     </button>
+  </div>
+}
+
+view Unheld() {
+  <div class="check unheld">
+    <Icon name={icons.unlink}/>
+    <div>
+      <h2>"{studio.unheld_cells.size.with_noun("cell isn't", "cells aren't")} held"</h2>
+      <p>
+        "The violet cells, or the ledges on them, would flap or fall out, so there's no template yet. "
+        "Close openings with Remove ink until folds lead from them down to the floor and up to the "
+        "back, or cut out a loose piece of wall too."
+      </p>
+    </div>
   </div>
 }
 

@@ -43,6 +43,9 @@ text {
 .overhang { fill: url(#overhang-hatch) }
 .overhang-hatch { fill: var(--overhang) }
 .overhang-edge { stroke: var(--overhang); stroke-width: 2 }
+.unheld { fill: url(#unheld-dots) }
+.unheld-dots { fill: var(--unheld); stroke: var(--ink); stroke-width: 0.03 }
+.unheld-edge { stroke: var(--unheld); stroke-width: 2 }
 .thin { fill: url(#thin-hatch) }
 .thin-hatch { fill: var(--thin) }
 .thin-edge { stroke: var(--thin); stroke-width: 2 }

@@ -117,6 +117,7 @@ pub view Grid() {
     "Column {@cursor.column + 1}, row {@cursor.row + 1}, depth {studio.painting.depth(@cursor)}"
     if studio.painting.is_open(@cursor) { ", cut out" }
     if studio.plan.overhangs.has(@cursor) { ", overhanging" }
+    if studio.unheld_cells.has(@cursor) { ", not held" }
   </p>
 }
 
@@ -135,9 +136,10 @@ view Openings() {
   <path class="opening-edge" d={outline(@openings)}/>
 }
 
-// The two kinds are hatched in different directions, so they don't rely on color alone.
+// Each kind has its own pattern, so they don't rely on color alone.
 view Marks() {
   live overhangs = tiles_of(studio.plan.overhangs)
+  live unheld_cells = tiles_of(studio.unheld_cells)
   live thin_cells = tiles_of(studio.plan.thin_cells())
 
   <defs>
@@ -159,9 +161,14 @@ view Marks() {
     >
       <rect class="thin-hatch" width="0.14" height="1"/>
     </pattern>
+    <pattern id="unheld-dots" width="0.5" height="0.5" patternUnits="userSpaceOnUse">
+      <circle class="unheld-dots" cx="0.25" cy="0.25" r="0.17"/>
+    </pattern>
   </defs>
   <path class="thin" d={area(@thin_cells)}/>
   <path class="thin-edge" d={outline(@thin_cells)}/>
+  <path class="unheld" d={area(@unheld_cells)}/>
+  <path class="unheld-edge" d={outline(@unheld_cells)}/>
   <path class="overhang" d={area(@overhangs)}/>
   <path class="overhang-edge" d={outline(@overhangs)}/>
 }

@@ -61,7 +61,7 @@ pub view Preview() {
 
   <div class="preview">
     <Picture/>
-    if studio.plan.template is none {
+    if not studio.plan.overhangs.is_empty() {
       <p class="note warning-note">"Shown with its overhangs propped up"</p>
     } else {
       <p class="note">"Drag to look around"</p>

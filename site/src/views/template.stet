@@ -20,8 +20,12 @@ pub view TemplatePanel() {
     <div class="withheld">
       <Icon name={icons.octagon_alert}/>
       <h2>"No template yet"</h2>
-      <p>"This card wouldn't fold flat. Mend the red cells in the painting first."</p>
-      <MendButtons/>
+      if studio.plan.overhangs.is_empty() {
+        <p>"Some of this card isn't held. Mend the violet cells in the painting first."</p>
+      } else {
+        <p>"This card wouldn't fold flat. Mend the red cells in the painting first."</p>
+        <MendButtons/>
+      }
     </div>
   }
 }
@@ -107,6 +111,8 @@ pub view Printout() {
           }
         </g>
       </svg>
+    } else if studio.plan.overhangs.is_empty() {
+      <p>"There's no template to print, because some of this card isn't held."</p>
     } else {
       <p>"There's no template to print, because this card wouldn't fold flat."</p>
     }

@@ -1,0 +1,101 @@
+// Finds paper that openings have left to flap, or to fall out.
+import ./measures { sheet_length, sheet_width }
+import ./panels { are_joined }
+import ./sheet { Sheet, Spot }
+
+// The floor is the panel that has the sheet's front edge, and the back is the one with its top
+// edge.
+table Edge | slot: Int        | heading: Int {
+  front    | 0                | -1
+  top      | sheet_length - 1 | 1
+}
+
+// Some of the sheet's squares, by strip and then by slot.
+type Marks = [[Bool; sheet_length]; sheet_width]
+
+// Paper that lacks either way is only hinged, and nothing makes it stand up as the card opens.
+pub spec fn is_held(sheet: Sheet, spot: Spot) -> Bool {
+  leads_to(sheet, spot, :front) and leads_to(sheet, spot, :top)
+}
+
+// Whether some walk gets from here to the edge, so that tracing every walk back can't miss it.
+spec fn leads_to(sheet: Sheet, spot: Spot, edge: Edge) -> Bool {
+  every marks: Marks {
+    if has_every_walk(marks, sheet, edge) { marks[spot.strip][spot.slot] }
+  }
+}
+
+spec fn has_every_walk(marks: Marks, sheet: Sheet, edge: Edge) -> Bool {
+  (every strip in 0..sheet_width { marks[strip][edge.slot] }) and every from: Spot {
+    every to: Spot {
+      if may_step(sheet, from, to, edge) and marks[to.strip][to.slot] {
+        marks[from.strip][from.slot]
+      }
+    }
+  }
+}
+
+// A walk goes anywhere within a panel, and crosses a fold only toward its edge.
+spec fn may_step(sheet: Sheet, from: Spot, to: Spot, edge: Edge) -> Bool {
+  is_paper = not sheet.is_waste(from.strip, from.slot) and not sheet.is_waste(to.strip, to.slot)
+  is_onward =
+    to.strip == from.strip and to.slot == from.slot + (if edge == :front { -1 } else { 1 })
+  are_joined(from, to, sheet) or are_joined(to, from, sheet) or (is_paper and is_onward)
+}
+
+pub fn unheld_paper(sheet: Sheet) -> List<Spot> {
+  claim every spot: Spot {
+    result.has(spot) == (not sheet.is_waste(spot.strip, spot.slot) and not is_held(sheet, spot))
+  }
+
+  // Most paintings have no openings, and this runs at every move of a stroke.
+  if not sheet.openings.any(open => open.has(true)) { return [] }
+
+  (to_floor, to_back) = (trace_back(sheet, :front), trace_back(sheet, :top))
+  var unheld = List<Spot>()
+  for strip in 0..sheet_width {
+    for slot in 0..sheet_length {
+      if to_floor[strip][slot] and to_back[strip][slot] { continue }
+      if not sheet.is_waste(strip, slot) { unheld.push(Spot { strip, slot }) }
+    }
+  }
+
+  unheld
+}
+
+fn trace_back(sheet: Sheet, edge: Edge) -> Marks {
+  claim every spot: Spot { result[spot.strip][spot.slot] == leads_to(sheet, spot, edge) }
+
+  var marks: Marks = [[false; sheet_length]; sheet_width]
+  var pending = List.filled_by(sheet_width, strip => Spot { strip, slot: edge.slot })
+  while pending.pop() is some(spot) {
+    if marks[spot.strip][spot.slot] { continue }
+    marks[spot.strip][spot.slot] = true
+    pending.append(steps_onto(sheet, spot, edge))
+  }
+
+  marks
+}
+
+// The squares that a walk to this edge can step here from.
+fn steps_onto(sheet: Sheet, to: Spot, edge: Edge) -> List<Spot> {
+  require not sheet.is_waste(to.strip, to.slot)
+  claim every from: Spot { result.has(from) == may_step(sheet, from, to, edge) }
+
+  Spot { strip, slot } = to
+  here = sheet.square(strip, slot)
+  var found = List<Spot>()
+  for beside in [strip - 1, strip + 1] {
+    if not (0 <= beside < sheet_width) or sheet.is_waste(beside, slot) { continue }
+    if sheet.square(beside, slot) == here { found.push(Spot { strip: beside, slot }) }
+  }
+
+  for next in [slot - 1, slot + 1] {
+    if not (0 <= next < sheet_length) or sheet.is_waste(strip, next) { continue }
+    if next + edge.heading == slot or sheet.square(strip, next).facing == here.facing {
+      found.push(Spot { strip, slot: next })
+    }
+  }
+
+  found
+}
