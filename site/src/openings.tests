@@ -1,7 +1,8 @@
 // The owner's cases for openings. As in the ticket, columns and rows count from 1 here, and each
 // pair is a first and a last.
-import test_tabs { BrowserTab, css }
+import test_tabs { BrowserTab, css, open_tab }
 import ./helpers { cells_marked, cut_block, drag, open_empty, paint_block }
+import ./pictures/drawing { waste_in }
 
 with test_tabs
 
@@ -43,6 +44,41 @@ fn has_template(tab: BrowserTab) -> Bool {
   is_offered
 }
 
+// The squares of the flat sheet that the file marks as waste, from its top left corner.
+fn waste(tab: BrowserTab) -> List<(Int, Int)> {
+  tab.click("Download SVG")
+  file = tab.downloads().last()?.text() else panic("nothing was downloaded")
+  waste_in(file).keys().sorted()
+}
+
+test "a doorway is one hole, which a reload and a link both bring back" {
+  tab = open_wall()
+  expect counts(tab) == ["2 cuts", "1 mountain fold", "4 valley folds", "4 panels"]
+  cut_out(tab, (15, 17), (1, 4))
+  tab.click("Copy link")
+  friend = open_tab("/#{tab.copied()?.cut('#').1 else ""}", browser: "phone")
+  tab.reload()
+  for page in [tab, friend] {
+    page.click("Template")
+    expect headings(page) == [folds_flat] and has_template(page)
+    expect counts(page) == ["6 cuts", "1 mountain fold", "5 valley folds", "4 panels"]
+    expect waste(page) == cells((18, 20), (26, 29))
+    expect page.attribute(css(".sheet .line-valley"), "d")
+      == "M13 29h4M20 29h4M0 25h13M24 25h13M13 17h11"
+  }
+}
+
+test "openings at two depths that lie side by side on the sheet are one hole" {
+  tab = open_wall()
+  paint(tab, 3, (16, 21), (1, 8))
+  cut_out(tab, (15, 15), (4, 4))
+  cut_out(tab, (16, 16), (3, 3))
+  expect waste(tab) == [(17, 25), (18, 25)]
+  expect counts(tab) == ["8 cuts", "2 mountain folds", "5 valley folds", "5 panels"]
+  expect tab.attribute(css(".sheet .line-cut"), "d")
+    == "M0 0h37v50h-37zM13 17v12M17 25v1M18 26v3M18 20v5M19 25v1M24 17v11M17 26h2M17 25h2"
+}
+
 test "a wall with no foot isn't held, until one cell of that is closed" {
   tab = open_wall()
   cut_out(tab, (11, 21), (1, 1))
@@ -77,6 +113,7 @@ test "a cell that's cut all round isn't held, and can be cut out too" {
   expect cells_marked(tab, "unheld") == cells((16, 16), (4, 4))
   cut_out(tab, (16, 16), (4, 4))
   expect has_template(tab) and counts(tab)[0] == "14 cuts"
+  expect waste(tab) == [(17, 25), (18, 24), (18, 25), (18, 26), (19, 25)]
 }
 
 test "the check for paper that isn't held waits until there are no overhangs" {

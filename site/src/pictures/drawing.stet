@@ -23,6 +23,8 @@ claim every a: Line {
 }
 
 pub const ink_color: Literal = "#56618c"
+pub const waste_color: Literal = "#bdbdbd"
+pub const waste_label = "Waste"
 pub const line_mm = 0.3
 pub const text_mm = 2.4
 const border_mm = 1
@@ -30,6 +32,9 @@ const key_mm = 6
 
 // The key that's under the sheet has a sample of each line, and then its label.
 pub data Sample { line: Line, path: Text, label_x: F64, label_y: F64 }
+
+// After those comes a patch of waste, if the card has any.
+pub data Swatch { path: Text, label_x: F64, label_y: F64 }
 
 pub data Drawing { size: CardSize, template: Template, ink: Text }
 
@@ -74,12 +79,40 @@ fn Drawing.runs_across(self, line: Line) -> read List<List<Run>> {
   }
 }
 
+// Waste is filled in and not hatched, so that nothing in it can be taken for a line.
+pub fn Drawing.waste(self) -> Text {
+  var path = ""
+  for strip, runs in @template.waste {
+    for run in runs {
+      path.add("M{strip} {sheet_length - run.to}h1v{run.size()}h-1z")
+    }
+  }
+
+  path
+}
+
+pub fn Drawing.has_waste(self) -> Bool { @template.waste.any(runs => not runs.is_empty()) }
+
+fn Drawing.key_y(self) -> F64 { F64(sheet_length) + @squares(4.5) }
+
 pub fn Drawing.key(self) -> List<Sample> {
-  y = F64(sheet_length) + @squares(4.5)
+  y = @key_y()
   Line.all.map(line => {
     x = @squares(F64(Int(line)) * 36.0)
     Sample { line, path: "M{x} {y}h2", label_x: x + 2.5, label_y: y + @squares(0.8) }
   })
+}
+
+pub fn Drawing.waste_key(self) -> Swatch? {
+  if not @has_waste() { return none }
+
+  // The last line's label starts 2.5 squares past 72 mm, and takes less than 19 mm.
+  (x, side) = (2.5 + @squares(91.0), @squares(text_mm))
+  Swatch {
+    path: "M{x.round_to(4)} {(@key_y() - side / 2.0).round_to(4)}h{side}v{side}h-{side}z",
+    label_x: (x + side + 0.5).round_to(4),
+    label_y: @key_y() + @squares(0.8),
+  }
 }
 
 pub fn Drawing.squares(self, mm: F64) -> F64 { (mm / F64(@size.square_mm)).round_to(4) }
@@ -102,12 +135,25 @@ pub fn Drawing.svg_file(self) -> Text {
     <text x="{sample.label_x}" y="{sample.label_y}" fill="black">{sample.line.label}</text>
 
     """)
+  var waste: Html = "", waste_key: Html = ""
+  if @waste_key() is some(swatch) {
+    waste = """
+      <path id="waste" d="{@waste()}" fill="{waste_color}"/>
+
+      """
+    waste_key = """
+      <path d="{swatch.path}" fill="{waste_color}"/>
+      <text x="{swatch.label_x}" y="{swatch.label_y}" fill="black">{waste_label}</text>
+
+      """
+  }
+
   file: Html = """
     <svg xmlns="http://www.w3.org/2000/svg" width="{@width_mm()}mm" height="{@height_mm()}mm"
       viewBox="{@view_box()}" fill="none" stroke-width="{@squares(line_mm)}">
     <path id="ink" d="{@ink}" fill="{ink_color}"/>
-    {lines}<g id="key" font-family="sans-serif" font-size="{@squares(text_mm)}">
-    {key}</g>
+    {waste}{lines}<g id="key" font-family="sans-serif" font-size="{@squares(text_mm)}">
+    {key}{waste_key}</g>
     </svg>
 
     """

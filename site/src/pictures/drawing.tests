@@ -1,5 +1,5 @@
 import ../card/measures { columns, half_length, margin, rows }
-import ../card/painting { Cell, all_cells, closed_up, sketch }
+import ../card/painting { Cell, all_cells, closed_up, pierced, random_building, sketch }
 import ../helpers { numbers_in }
 import ./ink { ink_path }
 
@@ -89,6 +89,80 @@ test "cutting and folding the file gives back the painting" (rough: Painting, si
       expect is_cut == (strips[x - 1][slot] != strips[x][slot])
     }
   }
+}
+
+// The squares that the file marks as waste, by their top left corners.
+pub fn waste_in(file: Str) -> Set<(Int, Int)> {
+  var waste = Set<(Int, Int)>()
+  if not file.contains(`id="waste"`) { return waste }
+  for box in numbers_in(path_in(file, "waste")).map(n => n.to_int_clamped()).chunks(5) {
+    for x in box[0]..box[0] + box[2] {
+      for y in box[1]..box[1] + box[3] { expect waste.add((x, y)) }
+    }
+  }
+
+  waste
+}
+
+// Each edge of a square that these strokes run along, by its left or upper end.
+fn edges_of(lines: [(Int, Int, Int)], right: Int, down: Int) -> Set<(Int, Int)> {
+  Set.of(
+    lines.flat_map(((x, y, length)) => List.filled_by(length, i => (x + i * right, y + i * down)))
+  )
+}
+
+// The file for the same card with its openings closed is the one that the last test folds.
+test "openings change a file just at their own edges, and only they fall out" (seed: u64) {
+  painting = random_building(seed)
+  file = Drawing.of(Plan.of(painting, :large), painting, :large)?.svg_file() else return
+  closed = drawing_of(closed_up(painting), :large).svg_file()
+  waste = Set.of(all_cells.filter(cell => painting.is_open(cell)).map(cell => {
+    (margin + cell.column, half_length - 1 - cell.row + painting.depth(cell))
+  }))
+
+  expect waste_in(file) == waste
+
+  (along, across) = (edges_of(cuts_in(file, "v"), 0, 1), edges_of(cuts_in(file, "h"), 1, 0))
+  closed_along = edges_of(cuts_in(closed, "v"), 0, 1)
+  for x in 0..sheet_width {
+    for y in 0..sheet_length {
+      (here, left, above) = (waste.has((x, y)), waste.has((x - 1, y)), waste.has((x, y - 1)))
+      expect along.has((x, y)) == if here or left { here != left } else { closed_along.has((x, y)) }
+      expect across.has((x, y)) == (here != above)
+    }
+  }
+
+  for id in ["mountain", "valley"] {
+    folds = edges_of(strokes(path_in(closed, id)), 1, 0)
+    expect edges_of(strokes(path_in(file, id)), 1, 0)
+      == folds.filter(((x, y)) => not waste.has((x, y)) and not waste.has((x, y - 1)))
+  }
+
+  var kept = Set<(Int, Int)>(), pending: List<(Int, Int)> = [(0, 0)]
+  while pending.pop() is some((x, y)) {
+    if not (0 <= x < sheet_width and 0 <= y < sheet_length) or not kept.add((x, y)) { continue }
+    if not along.has((x, y)) { pending.push((x - 1, y)) }
+    if not along.has((x + 1, y)) { pending.push((x + 1, y)) }
+    if not across.has((x, y)) { pending.push((x, y - 1)) }
+    if not across.has((x, y + 1)) { pending.push((x, y + 1)) }
+  }
+
+  expect not kept.has_any(waste) and kept.size + waste.size == sheet_width * sheet_length
+}
+
+test "the file's key ends with the waste's gray, clear of the last label" (size: CardSize) {
+  file = drawing_of(pierced(sketch(["33", "33"]), ["x."]), size).svg_file()
+  tags = tags_in(file)
+  [last, swatch, label] = tags[tags.size - 3..] else panic("the key is too short")
+  expect (last.text, label.text) == ("Valley fold", "Waste")
+  expect swatch.get("fill") == "#bdbdbd" and tag_in(file, "waste").get("fill") == "#bdbdbd"
+
+  [x, y, width, height, _] = numbers_in(swatch.get("d")) else panic("the swatch isn't a box")
+  (box, letter) = (numbers_in(tags[0].get("viewBox")), text_mm * 0.6 / F64(size.square_mm))
+  label_x = numbers_in(label.get("x"))[0]
+  expect numbers_in(last.get("x"))[0] + 11.0 * letter < x and x + width < label_x
+  expect label_x + 5.0 * letter < box[0] + box[2] and label.get("y") == last.get("y")
+  expect F64(sheet_length) < y and y + height < box[1] + box[3]
 }
 
 test "a window is printed where its wall is cut from" {

@@ -2,7 +2,7 @@
 import icons { Icon }
 import extra/zoomable { Zoomable }
 import ../card/measures { sheet_length, sheet_width }
-import ../pictures/drawing { Drawing, Line, ink_color, line_mm, text_mm }
+import ../pictures/drawing { Drawing, Line, ink_color, line_mm, text_mm, waste_color, waste_label }
 import ../pictures/flat { tiles_of }
 import ../pictures/tiles { area }
 import ../studio
@@ -50,6 +50,7 @@ view Sheet(drawing: Drawing) {
 
 view Lines(drawing: Drawing, width: F64) {
   <path class="ink" d={drawing.ink} fill={ink_color}/>
+  if drawing.has_waste() { <Waste path={drawing.waste()}/> }
   for line in Line.all {
     <Stroke line={line} path={drawing.path(line)} width={width}/>
   }
@@ -65,6 +66,8 @@ view Stroke(line: Line, path: Str, width: F64) {
     stroke-dasharray={line.dashes}
   />
 }
+
+view Waste(path: Str) { <path class="waste" d={path} fill={waste_color}/> }
 
 view Key(drawing: Drawing) {
   <div class="key">
@@ -84,6 +87,12 @@ view Key(drawing: Drawing) {
         </svg>
         "{studio.plan.panels.size} panels"
       </li>
+      if drawing.has_waste() {
+        <li>
+          <svg viewBox="0 0 2.4 1" aria-hidden="true"><Waste path="M0 0h2.4v1h-2.4z"/></svg>
+          {waste_label}
+        </li>
+      }
     </ul>
     <ol>
       <li>"Print at 100% on thin card."</li>
@@ -108,6 +117,10 @@ pub view Printout() {
           for sample in drawing.key() key sample.line {
             <Stroke line={sample.line} path={sample.path} width={drawing.squares(line_mm)}/>
             <text x={sample.label_x} y={sample.label_y}>{sample.line.label}</text>
+          }
+          if drawing.waste_key() is some(swatch) {
+            <Waste path={swatch.path}/>
+            <text x={swatch.label_x} y={swatch.label_y}>{waste_label}</text>
           }
         </g>
       </svg>

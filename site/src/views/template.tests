@@ -45,9 +45,28 @@ test "a doorway is cut out on the screen, on paper and in the file, and is count
     "M3 29h1M5 29h1M0 25h3M6 25h31M3 23h3",
   ]
   expect lines(tab, ".sheet") == expected and lines(tab, ".printout svg") == expected
-  expect tab.texts(css(".key ul li")) == ["6 cuts", "1 mountain fold", "5 valley folds", "4 panels"]
+  expect tab.texts(css(".key ul li"))
+    == ["6 cuts", "1 mountain fold", "5 valley folds", "4 panels", "Waste"]
   tab.click("Download SVG")
   expect ["cut", "mountain", "valley"].map(id => path_in(tab.downloads()[0].text(), id)) == expected
+}
+
+test "waste has one mark on the screen, on paper and in the file, and it's in each key" {
+  tab = open_box()
+  cut_block(tab, (1, 0), (1, 0))
+  tab.click("Download SVG")
+  file = tab.downloads()[0].text()
+  expect path_in(file, "waste") == "M4 28h1v1h-1z"
+  for within in [".sheet", ".printout svg"] {
+    expect_same(tab, "{within} > .waste", tag_in(file, "waste"), ["d", "fill"])
+  }
+
+  expect_same(tab, ".key .waste", tag_in(file, "waste"), ["fill"])
+  tags = tags_in(file)
+  expect_same(tab, ".printout g .waste", tags[tags.size - 2], ["d", "fill"])
+  expect_same(tab, ".printout g text:last-child", tags[tags.size - 1], ["x", "y"])
+  tab.set_printing(true)
+  expect tab.texts(css(".printout g text")) == labels + ["Waste"]
 }
 
 test "the screen has the whole sheet, in lines that are thick enough to see" {
