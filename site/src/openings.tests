@@ -1,7 +1,7 @@
 // The owner's cases for openings. As in the ticket, columns and rows count from 1 here, and each
 // pair is a first and a last.
 import test_tabs { BrowserTab, css, open_tab }
-import ./helpers { cells_marked, cut_block, drag, open_empty, paint_block }
+import ./helpers { attributes, cells_marked, cut_block, drag, open_empty, paint_block, tiles_in }
 import ./pictures/drawing { waste_in }
 
 with test_tabs
@@ -123,4 +123,35 @@ test "the check for paper that isn't held waits until there are no overhangs" {
   expect headings(tab) == ["2 cells overhang"] and cells_marked(tab, "unheld").is_empty()
   tab.click(css(".check button", text: "Trim them back"))
   expect headings(tab) == ["77 cells aren't held"]
+}
+
+test "a post between two openings is a thin strip, once it's long enough" {
+  tab = open_wall()
+  for column in [14, 16] { cut_out(tab, (column, column), (1, 6)) }
+  expect headings(tab) == [folds_flat]
+  for column in [14, 16] { cut_out(tab, (column, column), (1, 7)) }
+  expect headings(tab) == [folds_flat, "1 strip is too thin"] and has_template(tab)
+  expect cells_marked(tab, "thin") == cells((15, 15), (1, 7))
+}
+
+test "a bar between two openings is a thin strip, once it's long enough" {
+  tab = open_wall()
+  for row in [3, 5] { cut_out(tab, (13, 18), (row, row)) }
+  expect headings(tab) == [folds_flat]
+  for row in [3, 5] { cut_out(tab, (13, 19), (row, row)) }
+  expect headings(tab) == [folds_flat, "1 strip is too thin"] and has_template(tab)
+  expect cells_marked(tab, "thin") == cells((13, 19), (4, 4))
+}
+
+test "a thin tower with a window is still one strip, and only its paper is marked" {
+  tab = open_empty()
+  tab.click("Template")
+  tab.type("Card size", "Medium, 148 × 100 mm shut")
+  paint(tab, 8, (15, 16), (1, 17))
+  expect headings(tab) == [folds_flat, "1 strip is too thin"]
+  cut_out(tab, (15, 15), (13, 13))
+  expect headings(tab) == [folds_flat, "1 strip is too thin"] and has_template(tab)
+  expect cells_marked(tab, "thin") == cells((15, 16), (1, 17)).filter(cell => cell != (14, 12))
+  expect tiles_in(attributes(tab, ".sheet .thin", "d"))
+    == cells((18, 19), (9, 33)).filter(tile => tile != (17, 20))
 }

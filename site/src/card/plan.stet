@@ -8,7 +8,7 @@ import ./runs { Run, covers }
 import ./sheet { Sheet, Spot, column_under }
 import ./template { Template }
 import ./thin_strips {
-  ThinStrip, cell_behind, is_on_building, spots_in, strips_are_on_building, thin_strips,
+  ThinStrip, cell_behind, is_on_building, paper_in, strips_are_on_building, thin_strips,
 }
 
 pub type Plan {
@@ -90,7 +90,7 @@ pub fn Plan.of(painting: Painting, size: CardSize) -> Plan {
 
 spec fn is_near_overhang(thin: ThinStrip, painting: Painting) -> Bool {
   any column in 0..columns {
-    thin.across.from - 1 <= margin + column <= thin.across.to
+    thin.strips().from - 1 <= margin + column <= thin.strips().to
       and not steps_back(painting.depths[column])
   }
 }
@@ -99,7 +99,7 @@ spec fn is_near_overhang(thin: ThinStrip, painting: Painting) -> Bool {
 fn is_settled(thin: ThinStrip, painting: Painting) -> Bool {
   claim result == not is_near_overhang(thin, painting)
 
-  for strip in thin.across.from - 1..=thin.across.to {
+  for strip in thin.strips().from - 1..=thin.strips().to {
     if not folds_flat(column_under(painting, strip)) { return false }
   }
 
@@ -121,7 +121,8 @@ pub proof fn stays_attached(
 }
 
 // Nobody cuts out paper that may tear without seeing it marked. This asks only that both of its
-// sides are cut, so no way of dividing the sheet into strips can hide it.
+// sides are free and that it's not cut through, so no way of dividing the sheet into strips can
+// hide it.
 pub proof fn thin_paper_is_marked(
   painting: Painting,
   size: CardSize,
@@ -130,21 +131,23 @@ pub proof fn thin_paper_is_marked(
   spot: Spot,
 ) {
   require Plan.of(painting, size).template == template
-  require paper.may_tear(size) and paper.takes_in(spot) and paper.across.to < sheet_width
-  require every slot in paper.along.from..paper.along.to {
-    covers(template.cuts[paper.across.from], slot) and covers(template.cuts[paper.across.to], slot)
+  require paper.may_tear(size) and 0 < paper.across.from and paper.across.to < paper.course.lanes
+  require paper.takes_in(spot) and not covers(template.waste[spot.strip], spot.slot)
+  require every step in paper.along.from..paper.along.to {
+    paper.hangs_free(template, step) and (step == paper.along.from or paper.goes_on(template, step))
   }
 
   claim Plan.of(painting, size).thin_spots().has(spot)
-  decreases sheet_length - (paper.along.to - paper.along.from)
+  decreases paper.course.steps - (paper.along.to - paper.along.from)
 
-  // Lengthen it until one of its cuts ends each way.
-  (left, right) = (template.cuts[paper.across.from], template.cuts[paper.across.to])
+  // Lengthen it until it ends each way.
   Run { from, to } = paper.along
-  if covers(left, from - 1) and covers(right, from - 1) and from > 0 {
+  if from > 0 and paper.hangs_free(template, from - 1) and paper.goes_on(template, from) {
     longer = ThinStrip { ..paper, along: Run { from: from - 1, to } }
     thin_paper_is_marked(painting, size, template, longer, spot)
-  } else if covers(left, to) and covers(right, to) and to < sheet_length {
+  } else if to < paper.course.steps
+      and paper.hangs_free(template, to)
+      and paper.goes_on(template, to) {
     longer = ThinStrip { ..paper, along: Run { from, to: to + 1 } }
     thin_paper_is_marked(painting, size, template, longer, spot)
   } else {
@@ -161,7 +164,9 @@ pub proof fn warnings_outlast_mending(
   thin: ThinStrip,
 ) {
   require every column in 0..columns {
-    not steps_back(painting.depths[column]) or mended.depths[column] == painting.depths[column]
+    not steps_back(painting.depths[column])
+      or (mended.depths[column] == painting.depths[column]
+        and mended.inks[column] == painting.inks[column])
   }
 
   claim if Plan.of(painting, size).thin_strips.has(thin) {
@@ -170,12 +175,13 @@ pub proof fn warnings_outlast_mending(
 
   (before, after) = (Plan.of(painting, size), Plan.of(mended, size))
   if not before.thin_strips.has(thin) { return }
-  prove every strip in thin.across.from - 1..=thin.across.to {
+  prove every strip in thin.strips().from - 1..=thin.strips().to {
     column_under(painting.propped(), strip) == column_under(mended.propped(), strip)
   }
 
-  prove every strip in thin.across.from - 1..=thin.across.to {
+  prove every strip in thin.strips().from - 1..=thin.strips().to {
     before.sheet.strips[strip] == after.sheet.strips[strip]
+      and before.sheet.openings[strip] == after.sheet.openings[strip]
   }
 
   cut_alike(thin, before.sheet, after.sheet, Template.of(before.sheet), Template.of(after.sheet))
@@ -191,13 +197,13 @@ proof fn cut_alike(
   others: Template,
 ) {
   require template.makes(sheet) and others.makes(other) and thin.is_cut_by(template)
-  require every strip in thin.across.from - 1..=thin.across.to {
-    sheet.strips[strip] == other.strips[strip]
+  require every strip in thin.strips().from - 1..=thin.strips().to {
+    sheet.strips[strip] == other.strips[strip] and sheet.openings[strip] == other.openings[strip]
   }
 
   claim thin.is_cut_by(others)
 
-  prove every side in thin.across.from..=thin.across.to {
+  prove every side in thin.strips().from..=thin.strips().to {
     every slot in 0..sheet_length {
       covers(template.cuts[side], slot) == covers(others.cuts[side], slot)
     }
@@ -206,23 +212,51 @@ proof fn cut_alike(
 
 pub fn Plan.thin_spots(self) -> Set<Spot> {
   claim every spot: Spot {
-    result.has(spot) == any thin in @thin_strips { thin.takes_in(spot) }
+    result.has(spot)
+      == (not @sheet.is_waste(spot.strip, spot.slot)
+        and any thin in @thin_strips { thin.takes_in(spot) })
   }
 
   claim never panics
 
-  spots_in(@thin_strips)
+  paper_in(@thin_strips, @sheet)
 }
 
 pub fn Plan.thin_cells(self) -> List<Cell> {
   claim every cell: Cell {
-    result.has(cell) == any spot in @thin_spots() { cell_behind(@sheet, spot) == cell }
+    result.has(cell) == any thin in @thin_strips { is_marked_for(thin, @sheet, cell) }
   }
 
   claim never panics
 
-  Set.of(@thin_spots().keys().map(spot => cell_behind(@sheet, spot))).keys()
+  var cells = Set<Cell>()
+  for thin in @thin_strips {
+    blamed = paper_in([thin], @sheet).keys().map(spot => cell_behind(@sheet, spot))
+    closed = blamed.filter(cell => not @sheet.openings[margin + cell.column][cell.row])
+    cells.extend(if closed.is_empty() { blamed } else { closed })
+  }
+
+  cells.keys()
 }
+
+// An opening isn't paper, so it's only marked for a ledge or floor that has no other cell to show
+// it.
+spec fn is_marked_for(thin: ThinStrip, sheet: Sheet, cell: Cell) -> Bool {
+  is_blamed(thin, sheet, cell)
+    and (not is_open(sheet, cell)
+      or every other: Cell { not is_blamed(thin, sheet, other) or is_open(sheet, other) })
+}
+
+spec fn is_blamed(thin: ThinStrip, sheet: Sheet, cell: Cell) -> Bool {
+  any spot: Spot {
+    thin.takes_in(spot)
+      and not sheet.is_waste(spot.strip, spot.slot)
+      and is_on_building(sheet, spot)
+      and cell_behind(sheet, spot) == cell
+  }
+}
+
+spec fn is_open(sheet: Sheet, cell: Cell) -> Bool { sheet.openings[margin + cell.column][cell.row] }
 
 // Nothing is marked until the overhangs are mended, since that may change what's held.
 pub fn Plan.unheld_spots(self) -> List<Spot> {

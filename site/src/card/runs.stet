@@ -35,5 +35,31 @@ pub fn runs_of(marks: [Bool]) -> List<Run> {
   runs
 }
 
+// Like `runs_of`, but a run also ends before any place that isn't linked to the one before it.
+pub fn linked_runs_of(marks: [Bool], links: [Bool]) -> List<Run> {
+  require links.size == marks.size
+  claim every run: Run { result.has(run) == run.is_whole_by(marks, links) }
+  claim result.all_distinct(run => run)
+
+  var runs = List<Run>(), from = 0
+  for at in 1..=marks.size {
+    if at < marks.size and marks[at - 1] and marks[at] and links[at] { continue }
+    if marks[from] { runs.push(Run { from, to: at }) }
+    from = at
+  }
+
+  runs
+}
+
+pub spec fn Run.is_whole_by(self, marks: [Bool], links: [Bool]) -> Bool {
+  0 <= @from < @to <= marks.size == links.size
+    and (every at in @from..@to { marks[at] and (at == @from or links[at]) })
+    and (@from == 0 or not (marks[@from - 1] and links[@from]))
+    and (@to == marks.size or not (marks[@to] and links[@to]))
+}
+
 expect runs_of([false]).is_empty()
 expect runs_of([true, true, false, true]) == [Run { from: 0, to: 2 }, Run { from: 3, to: 4 }]
+
+expect linked_runs_of([true, true, true, false], [true, true, false, true])
+  == [Run { from: 0, to: 2 }, Run { from: 2, to: 3 }]

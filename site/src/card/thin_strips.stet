@@ -1,7 +1,7 @@
 // Finds paper that's cut free on both sides, and is too thin to survive being folded.
 import ./measures { CardSize, columns, half_length, margin, rows, sheet_length, sheet_width }
 import ./painting { Cell, Painting }
-import ./runs { Run, covers, runs_of }
+import ./runs { Run, covers, linked_runs_of }
 import ./sheet { Sheet, Spot }
 import ./template { Template }
 
@@ -24,23 +24,63 @@ pub proof fn larger_is_safer(width: Int, length: Int, smaller: CardSize, larger:
   claim if is_too_thin(width, length, larger) { is_too_thin(width, length, smaller) }
 }
 
-pub data ThinStrip { across: Run, along: Run }
-  where 0 <= across.from < across.to <= sheet_width and 0 <= along.from < along.to <= sheet_length
-
-// Whether it's a whole strip, from where its paper is first cut free to where it's held again.
-pub spec fn ThinStrip.is_cut_by(self, template: Template) -> Bool {
-  (from, to) = (@along.from, @along.to)
-  0 < @across.from < @across.to < sheet_width
-    and 0 < from < to < sheet_length
-    and (every slot in from..to { hangs_free(template, @across, slot) })
-    and not hangs_free(template, @across, from - 1)
-    and not hangs_free(template, @across, to)
+// A post runs along the sheet, and a bar runs across it. Either takes up some lanes for some steps.
+// A post's lanes are strips and its steps are slots, and a bar's are the other way round.
+pub table Course | lanes: Int   | steps: Int {
+  post           | sheet_width  | sheet_length
+  bar            | sheet_length | sheet_width
 }
 
-// Whether there's a cut on each side of this paper. A slit between them holds nothing up, so it
-// doesn't end a strip, and one strip can have narrower ones in it.
-spec fn hangs_free(template: Template, across: Run, slot: Int) -> Bool {
-  every side in [across.from, across.to] { covers(template.cuts[side], slot) }
+pub data ThinStrip { course: Course, across: Run, along: Run }
+  where 0 <= across.from < across.to <= course.lanes and 0 <= along.from < along.to <= course.steps
+
+pub fn ThinStrip.strips(self) -> Run {
+  if @course == :post { @across } else { @along }
+}
+
+pub fn ThinStrip.slots(self) -> Run {
+  if @course == :post { @along } else { @across }
+}
+
+// Whether it's a whole strip, from where its paper is first cut free to where it's held again or
+// is cut right across.
+pub spec fn ThinStrip.is_cut_by(self, template: Template) -> Bool {
+  (from, to) = (@along.from, @along.to)
+  0 < @across.from < @across.to < @course.lanes
+    and (every step in from..to {
+      @hangs_free(template, step) and (step == from or @goes_on(template, step))
+    })
+    and (from == 0 or not (@hangs_free(template, from - 1) and @goes_on(template, from)))
+    and (to == @course.steps or not (@hangs_free(template, to) and @goes_on(template, to)))
+}
+
+// Whether there's paper here, with a cut or an opening on each side. A slit between them holds
+// nothing up, so it doesn't end a strip, and one strip can have narrower ones in it.
+pub spec fn ThinStrip.hangs_free(self, template: Template, step: Int) -> Bool {
+  (@is_cut_along(template, @across.from, step) or not @has_paper(template, @across.from, step))
+    and (@is_cut_along(template, @across.to, step)
+      or not @has_paper(template, @across.to - 1, step))
+    and any lane in @across.from..@across.to { @has_paper(template, lane, step) }
+}
+
+// Whether any of its paper comes uncut from the step before.
+pub spec fn ThinStrip.goes_on(self, template: Template, step: Int) -> Bool {
+  any lane in @across.from..@across.to {
+    ends = if @course == :post { template.cross_cuts[step] } else { template.cuts[step] }
+    @has_paper(template, lane, step) and not covers(ends, lane)
+  }
+}
+
+pub spec fn ThinStrip.is_cut_along(self, template: Template, side: Int, step: Int) -> Bool {
+  covers(if @course == :post { template.cuts[side] } else { template.cross_cuts[side] }, step)
+}
+
+pub spec fn ThinStrip.has_paper(self, template: Template, lane: Int, step: Int) -> Bool {
+  if @course == :post {
+    not covers(template.waste[lane], step)
+  } else {
+    not covers(template.waste[step], lane)
+  }
 }
 
 // The rule in README.md's own figures, so that a slip in the code's can't go unnoticed.
@@ -58,15 +98,25 @@ pub fn thin_strips(template: Template, size: CardSize) -> List<ThinStrip> {
 
   claim result.all_distinct(thin => thin)
 
+  thin_on(template, :post, size) + thin_on(template, :bar, size)
+}
+
+fn thin_on(template: Template, course: Course, size: CardSize) -> List<ThinStrip> {
+  claim every thin: ThinStrip {
+    result.has(thin) == (thin.course == course and thin.is_cut_by(template) and thin.may_tear(size))
+  }
+
+  claim result.all_distinct(thin => thin)
+
   var found = List<ThinStrip>()
-  for left in 1..sheet_width {
-    for right in left + 1..min(left + sturdy_from_mm.ceil_div(size.square_mm), sheet_width) {
+  for left in 1..course.lanes {
+    for right in left + 1..min(left + sturdy_from_mm.ceil_div(size.square_mm), course.lanes) {
       invariant every thin: ThinStrip {
-        is_done = (thin.across.from, thin.across.to) < (left, right)
+        is_done = thin.course == course and (thin.across.from, thin.across.to) < (left, right)
         found.has(thin) == (is_done and thin.is_cut_by(template) and thin.may_tear(size))
       }
 
-      found.append(thin_along(template, Run { from: left, to: right }, size))
+      found.append(thin_along(template, course, Run { from: left, to: right }, size))
     }
   }
 
@@ -74,56 +124,108 @@ pub fn thin_strips(template: Template, size: CardSize) -> List<ThinStrip> {
 }
 
 // The thin strips that have just these two sides.
-fn thin_along(template: Template, across: Run, size: CardSize) -> List<ThinStrip> {
-  require 0 < across.from < across.to < sheet_width
+fn thin_along(template: Template, course: Course, across: Run, size: CardSize) -> List<ThinStrip> {
+  require 0 < across.from < across.to < course.lanes
   claim every thin: ThinStrip {
-    result.has(thin) == (thin.across == across and thin.is_cut_by(template) and thin.may_tear(size))
+    result.has(thin)
+      == (thin.course == course
+        and thin.across == across
+        and thin.is_cut_by(template)
+        and thin.may_tear(size))
   }
 
   claim result.all_distinct(thin => thin)
 
-  (left, right) = (template.cuts[across.from], template.cuts[across.to])
-  free = List.filled_by(sheet_length, slot => covers(left, slot) and covers(right, slot))
-  prove not free[0] and not free[sheet_length - 1]
-
-  runs = runs_of(free)
+  free = List.filled_by(course.steps, step => is_free(template, course, across, step))
+  links =
+    List.filled_by(course.steps, step => free[step] and is_linked(template, course, across, step))
+  runs = linked_runs_of(free, links)
   var found = List<ThinStrip>()
   for at, along in runs {
     invariant every thin: ThinStrip {
       found.has(thin)
-        == (thin.across == across and runs[..at].has(thin.along) and thin.may_tear(size))
+        == (thin.course == course
+          and thin.across == across
+          and runs[..at].has(thin.along)
+          and thin.may_tear(size))
     }
 
-    if is_too_thin(across.size(), along.size(), size) { found.push(ThinStrip { across, along }) }
+    if is_too_thin(across.size(), along.size(), size) {
+      found.push(ThinStrip { course, across, along })
+    }
   }
 
   found
 }
 
-// Two posts that stand side by side are two strips to widen, and not three with the pair.
-pub fn count_narrowest(strips: [ThinStrip]) -> Int {
-  strips.count(thin => not strips.any(other => other.is_slit_from(thin)))
+fn is_free(template: Template, course: Course, across: Run, step: Int) -> Bool {
+  sides = if course == :post { template.cuts } else { template.cross_cuts }
+  if not covers(sides[across.from], step) and not is_waste(template, course, across.from, step) {
+    return false
+  }
+
+  if not covers(sides[across.to], step) and not is_waste(template, course, across.to - 1, step) {
+    return false
+  }
+
+  for lane in across.from..across.to {
+    if not is_waste(template, course, lane, step) { return true }
+  }
+
+  false
 }
 
-fn ThinStrip.is_slit_from(self, wider: ThinStrip) -> Bool {
-  @across.size() < wider.across.size()
-    and @across.overlaps(wider.across)
-    and @along.overlaps(wider.along)
+fn is_linked(template: Template, course: Course, across: Run, step: Int) -> Bool {
+  ends = if course == :post { template.cross_cuts } else { template.cuts }
+  for lane in across.from..across.to {
+    if not is_waste(template, course, lane, step) and not covers(ends[step], lane) { return true }
+  }
+
+  false
+}
+
+fn is_waste(template: Template, course: Course, lane: Int, step: Int) -> Bool {
+  match course {
+    :post => covers(template.waste[lane], step)
+    :bar => covers(template.waste[step], lane)
+  }
+}
+
+// Two posts that stand side by side are two strips to widen, and not three with the pair.
+pub fn count_narrowest(strips: [ThinStrip]) -> Int {
+  strips.count(thin => not strips.any(other => other.stands_for(thin)))
+}
+
+// A square that's cut all round is both a post and a bar, and it's counted as the post.
+fn ThinStrip.stands_for(self, other: ThinStrip) -> Bool {
+  if @strips() == other.strips()
+      and @slots() == other.slots()
+      and @across.size() == other.across.size() {
+    return @course == :post and other.course == :bar
+  }
+
+  @across.size() < other.across.size()
+    and @strips().overlaps(other.strips())
+    and @slots().overlaps(other.slots())
 }
 
 pub spec fn ThinStrip.takes_in(self, spot: Spot) -> Bool {
-  @across.from <= spot.strip < @across.to and @along.from <= spot.slot < @along.to
+  (lane, step) = if @course == :post { (spot.strip, spot.slot) } else { (spot.slot, spot.strip) }
+  @across.from <= lane < @across.to and @along.from <= step < @along.to
 }
 
-pub fn spots_in(strips: [ThinStrip]) -> Set<Spot> {
+pub fn paper_in(strips: [ThinStrip], sheet: Sheet) -> Set<Spot> {
   claim every spot: Spot {
-    result.has(spot) == any thin in strips { thin.takes_in(spot) }
+    result.has(spot)
+      == (not sheet.is_waste(spot.strip, spot.slot) and any thin in strips { thin.takes_in(spot) })
   }
 
   var spots = Set<Spot>()
   for thin in strips {
-    for strip in thin.across.from..thin.across.to {
-      for slot in thin.along.from..thin.along.to { spots.add(Spot { strip, slot }) }
+    for strip in thin.strips().from..thin.strips().to {
+      for slot in thin.slots().from..thin.slots().to {
+        if not sheet.is_waste(strip, slot) { spots.add(Spot { strip, slot }) }
+      }
     }
   }
 
@@ -148,10 +250,7 @@ pub proof fn strips_are_on_building(
   require thin.is_cut_by(template) and thin.takes_in(spot)
   claim is_on_building(sheet, spot)
 
-  (left, right) = (thin.across.from, thin.across.to)
-  prove hangs_free(template, thin.across, spot.slot)
-  prove sheet.square(left - 1, spot.slot) != sheet.square(left, spot.slot)
-  prove sheet.square(right - 1, spot.slot) != sheet.square(right, spot.slot)
+  prove thin.hangs_free(template, if thin.course == :post { spot.slot } else { spot.strip })
 }
 
 // The painting doesn't show level paper, so a ledge is blamed on the cell under it, and the floor

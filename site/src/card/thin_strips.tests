@@ -1,16 +1,16 @@
-import ./painting { Painting, closed_up }
+import ./painting { Painting, closed_up, random_building }
 import ./sheet { sheet_of }
 
 // Each thin strip's width and length.
-fn found_in(lines: [Str], size: CardSize) -> List<(Int, Int)> {
-  thin_strips(Template.of(sheet_of(lines)), size)
+fn found_in(lines: [Str], size: CardSize, openings: [Str] = []) -> List<(Int, Int)> {
+  thin_strips(Template.of(sheet_of(lines, openings: openings)), size)
     .map(thin => (thin.across.size(), thin.along.size()))
 }
 
 fn marked_in(lines: [Str]) -> List<(Int, Int)> {
   sheet = sheet_of(lines)
   var cells = Set<(Int, Int)>()
-  for spot in spots_in(thin_strips(Template.of(sheet), :large)) {
+  for spot in paper_in(thin_strips(Template.of(sheet), :large), sheet) {
     cell = cell_behind(sheet, spot)
     cells.add((cell.column, cell.row))
   }
@@ -58,14 +58,49 @@ test "a strip ends where one of its sides is joined to the wall beside it" {
   expect found_in(lines.map(line => line[..]), :medium) == [(2, 17)]
 }
 
-fn counted_in(lines: [Str], size: CardSize) -> Int {
-  count_narrowest(thin_strips(Template.of(sheet_of(lines)), size))
+fn counted_in(lines: [Str], size: CardSize, openings: [Str] = []) -> Int {
+  count_narrowest(thin_strips(Template.of(sheet_of(lines, openings: openings)), size))
 }
 
 test "a strip with thinner ones in it is counted by those" {
   expect found_in(["87"; 17], :medium) == [(1, 18), (2, 24), (1, 17)]
   expect counted_in(["87"; 17], :medium) == 2
   expect counted_in(["88...8"; 17], :medium) == 2
+}
+
+test "an opening ends a strip only by going right across it" {
+  (tower, below) = (["88"; 17], ["..", "..", ".."])
+  expect found_in(tower, :medium, openings: ["x."] + below) == [(2, 25)]
+  expect found_in(tower, :medium, openings: ["xx"] + below) == [(2, 21)]
+
+  // These two only touch at a corner, but their edges make one cut from side to side.
+  expect found_in(tower, :medium, openings: [".x", "x."] + below) == [(2, 21)]
+}
+
+test "a notch doesn't end a post, even where it opens into the hole beside it" {
+  holes = List.filled(6, ".x..x.") + [".xx.x."] + List.filled(6, ".x..x.")
+  expect found_in(["111111"; 15], :medium, openings: holes.map(line => line[..])).has((2, 13))
+}
+
+test "a cut ends a bar only by going right across it" {
+  (hole, solid) = ("xxxxxxxxxxxxxx", "..............")
+  holes = [hole, solid, solid, hole]
+  expect found_in(["11111111111111"; 4], :medium, openings: holes) == [(2, 14)]
+
+  // The right half of the bar's top row is a ledge, but its bottom row is whole.
+  stepped = ["1111111.......", "1111111.......", "11111111111111", "11111111111111"]
+  expect found_in(stepped, :medium, openings: ["xxxxxxx.......", ".......xxxxxxx", solid, hole])
+    == [(2, 14)]
+
+  // Here the halves lie in line on the sheet, but stand at different depths.
+  halves = ["11111112222222"; 5]
+  shifted = [".......xxxxxxx", "xxxxxxx.......", solid, ".......xxxxxxx", "xxxxxxx......."]
+  expect found_in(halves, :medium, openings: shifted).is_empty()
+}
+
+test "a square that's cut all round is one strip, and not two" {
+  cross = ["..x..", ".x.x.", "..x.."]
+  expect counted_in([], :small, openings: cross) == 1
 }
 
 // Whether the squares on each side of this line stand in different places.
@@ -99,7 +134,82 @@ fn measured_thin(sheet: Sheet, size: CardSize) -> Set<Spot> {
 test "the strips agree with measuring out from each square" (painting: Painting, size: CardSize) {
   sheet = Sheet.of(closed_up(painting.propped())) else panic("a propped painting was refused")
   strips = thin_strips(Template.of(sheet), size)
-  for spot in spots_in(strips) { _ = cell_behind(sheet, spot) }
-  expect spots_in(strips) == measured_thin(sheet, size)
+  for spot in paper_in(strips, sheet) { _ = cell_behind(sheet, spot) }
+  expect paper_in(strips, sheet) == measured_thin(sheet, size)
+  expect (count_narrowest(strips) == 0) == strips.is_empty()
+}
+
+// The rest is a model for sheets with openings, which knows nothing of the template. Its places are
+// a strip and a slot.
+fn is_paper(sheet: Sheet, place: (Int, Int)) -> Bool {
+  0 <= place.0 < sheet_width
+    and 0 <= place.1 < sheet_length
+    and not sheet.is_waste(place.0, place.1)
+}
+
+fn are_uncut(sheet: Sheet, a: (Int, Int), b: (Int, Int)) -> Bool {
+  is_paper(sheet, a)
+    and is_paper(sheet, b)
+    and (a.0 == b.0 or sheet.square(a.0, a.1) == sheet.square(b.0, b.1))
+}
+
+fn moved(place: (Int, Int), by: (Int, Int), times: Int) -> (Int, Int) {
+  (place.0 + by.0 * times, place.1 + by.1 * times)
+}
+
+// Whether neither end of this row of squares is joined to what's beyond it.
+fn is_loose(sheet: Sheet, row: [(Int, Int)], sideways: (Int, Int)) -> Bool {
+  (first, last) = (row[0], row[row.size - 1])
+  not are_uncut(sheet, first, moved(first, sideways, -1))
+    and not are_uncut(sheet, last, moved(last, sideways, 1))
+}
+
+// It lays a ruler across the paper at this corner, and slides it each way until it's stopped.
+fn slide_from(sheet: Sheet, corner: (Int, Int), width: Int, onward: (Int, Int)) -> Int {
+  sideways = (onward.1, onward.0)
+  start = List.filled_by(width, lane => moved(corner, sideways, lane))
+  if not is_loose(sheet, start, sideways) { return 0 }
+  var length = 1
+  for way in [-1, 1] {
+    var row = start
+    loop {
+      next = row.map(place => moved(place, onward, way))
+      is_joined = row.any(place => are_uncut(sheet, place, moved(place, onward, way)))
+      if not is_joined or not is_loose(sheet, next, sideways) { break }
+      row = next
+      length += 1
+    }
+  }
+
+  length
+}
+
+fn slid_thin(sheet: Sheet, size: CardSize) -> Set<Spot> {
+  var spots = Set<Spot>()
+  for strip in 2..sheet_width - 2 {
+    for slot in 2..sheet_length - 2 {
+      if sheet.is_waste(strip, slot) { continue }
+      for (width, lane) in [(1, 0), (2, 0), (2, 1), (3, 0), (3, 1), (3, 2)] {
+        for onward in [(0, 1), (1, 0)] {
+          corner = moved((strip, slot), (onward.1, onward.0), -lane)
+          (length, mm) = (slide_from(sheet, corner, width, onward), width * size.square_mm)
+          is_thin = length > 0 and (mm < 4 or (mm < 9 and length > 6 * width))
+          if is_thin { spots.add(Spot { strip, slot }) }
+        }
+      }
+    }
+  }
+
+  spots
+}
+
+test "with openings, the strips agree with sliding a ruler along the paper" (
+  seed: u64,
+  size: CardSize,
+) {
+  sheet = Sheet.of(random_building(seed)) else panic("a propped painting was refused")
+  strips = thin_strips(Template.of(sheet), size)
+  for spot in paper_in(strips, sheet) { _ = cell_behind(sheet, spot) }
+  expect paper_in(strips, sheet) == slid_thin(sheet, size)
   expect (count_narrowest(strips) == 0) == strips.is_empty()
 }
