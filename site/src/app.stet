@@ -20,6 +20,7 @@ claim never uses studio.save_step except [
   studio.finish_stroke,
   studio.prop_up,
   studio.trim_back,
+  studio.cut_under,
   studio.clear,
   studio.replace_painting,
 ]

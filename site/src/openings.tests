@@ -1,7 +1,9 @@
 // The owner's cases for openings. As in the ticket, columns and rows count from 1 here, and each
 // pair is a first and a last.
 import test_tabs { BrowserTab, css, open_tab }
-import ./helpers { attributes, cells_marked, cut_block, drag, open_empty, paint_block, tiles_in }
+import ./helpers {
+  attributes, cells_marked, cut_block, drag, grid_sketch, open_empty, paint_block, tiles_in,
+}
 import ./pictures/drawing { waste_in }
 
 with test_tabs
@@ -77,6 +79,29 @@ test "openings at two depths that lie side by side on the sheet are one hole" {
   expect counts(tab) == ["8 cuts", "2 mountain folds", "5 valley folds", "5 panels"]
   expect tab.attribute(css(".sheet .line-cut"), "d")
     == "M0 0h37v50h-37zM13 17v12M17 25v1M18 26v3M18 20v5M19 25v1M24 17v11M17 26h2M17 25h2"
+}
+
+test "cutting under a lintel leaves a doorway, in one step" {
+  tab = open_wall()
+  wall = grid_sketch(tab)
+  paint(tab, 0, (15, 17), (1, 4))
+  expect headings(tab) == ["12 cells overhang"]
+  for place in [".check", ".withheld"] {
+    tab.click(css("{place} button", text: "Cut under them"))
+    expect grid_sketch(tab) == wall and cells_marked(tab, "opening") == cells((15, 17), (1, 4))
+    expect headings(tab) == [folds_flat] and has_template(tab)
+    tab.click("Undo")
+    expect headings(tab) == ["12 cells overhang"] and cells_marked(tab, "opening").is_empty()
+  }
+}
+
+test "cutting under isn't offered if it would leave paper that isn't held" {
+  tab = open_empty()
+  tab.click("Template")
+  paint(tab, 4, (11, 13), (5, 6))
+  for place in [".check", ".withheld"] {
+    expect tab.texts(css("{place} button")) == ["Prop them up", "Trim them back"]
+  }
 }
 
 test "a wall with no foot isn't held, until one cell of that is closed" {

@@ -52,6 +52,7 @@ pub fn drop_stroke() { @stroke = none }
 
 pub fn prop_up() { save_step(@painting.propped()) }
 pub fn trim_back() { save_step(@painting.trimmed()) }
+pub fn cut_under() { save_step(@painting.cut_under()) }
 pub fn clear() { save_step(Painting {}) }
 
 // app.stet says when this may be called.

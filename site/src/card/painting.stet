@@ -126,8 +126,29 @@ fn inks_left(inks: [Ink; rows], before: Column, after: Column) -> [Ink; rows] {
   left
 }
 
-// Neither mend touches a painting that already folds.
+// Props up the overhangs, and makes an opening of each cell that's brought forward.
+pub fn Painting.cut_under(self) -> Painting {
+  claim result.folds_flat() and result.depths == @propped().depths
+  claim every column in 0..columns {
+    every row in 0..rows {
+      has_moved = result.depths[column][row] != @depths[column][row]
+      result.inks[column][row] == if has_moved { :opening } else { @inks[column][row] }
+    }
+  }
+
+  var mended = @propped()
+  for column in 0..columns {
+    for row in 0..rows {
+      if mended.depths[column][row] > @depths[column][row] { mended.inks[column][row] = :opening }
+    }
+  }
+
+  mended
+}
+
+// No mend touches a painting that already folds.
 pub proof fn mends_only_overhangs(painting: Painting) {
   require painting.folds_flat()
   claim painting.propped() == painting and painting.trimmed() == painting
+  claim painting.cut_under() == painting
 }

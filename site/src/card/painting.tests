@@ -94,3 +94,11 @@ test "an opening overhangs as paper would, and closes if it's trimmed right back
   expect painting.propped() == pierced(sketch(["33", "33"]), ["xx", ".."])
   expect painting.trimmed() == pierced(sketch([".1", ".1"]), [".x", ".."])
 }
+
+test "cutting under opens just the cells that come forward, and replaces their ink" {
+  var painting = pierced(sketch(["333", "313", "3.3"]), ["x..", "...", "..."])
+  for row in 1..3 { painting.set_ink(Cell { column: 1, row }, :window) }
+  var expected = pierced(sketch(["333", "333", "333"]), ["x..", ".x.", ".x."])
+  expected.set_ink(Cell { column: 1, row: 2 }, :window)
+  expect painting.cut_under() == expected
+}

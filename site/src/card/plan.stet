@@ -88,6 +88,18 @@ pub fn Plan.of(painting: Painting, size: CardSize) -> Plan {
   }
 }
 
+// It leaves out the rest of the plan, since it's asked at every move of a stroke.
+pub fn can_cut_under(painting: Painting) -> Bool {
+  claim every size: CardSize {
+    result == (Plan.of(painting.cut_under(), size).template is not none)
+  }
+
+  claim never panics
+
+  sheet = Sheet.of(painting.cut_under()) else panic("a painting that's propped up always folds")
+  unheld_paper(sheet).is_empty()
+}
+
 spec fn is_near_overhang(thin: ThinStrip, painting: Painting) -> Bool {
   any column in 0..columns {
     thin.strips().from - 1 <= margin + column <= thin.strips().to

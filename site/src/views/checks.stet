@@ -1,7 +1,10 @@
 // Says whether the painting can be made, and offers to mend it if it can't.
 import icons { Icon }
+import ../card/plan { can_cut_under }
 import ../card/thin_strips { count_narrowest, flimsy_under_mm, most_widths_long, sturdy_from_mm }
 import ../studio
+
+live offers_cut_under = not studio.plan.overhangs.is_empty() and can_cut_under(studio.painting)
 
 pub view Checks() {
   <div class="checks" role="status">
@@ -56,6 +59,11 @@ pub view MendButtons() {
     <button class="small" on.click={studio.trim_back()}>
       <Icon name={icons.scissors}/>"Trim them back"
     </button>
+    if @offers_cut_under {
+      <button class="small" on.click={studio.cut_under()}>
+        <Icon name={icons.door_open}/>"Cut under them"
+      </button>
+    }
   </div>
 }
 
