@@ -18,11 +18,13 @@ pub data Face {
   edges: Text,
   ink: Text,
   overhangs: Text,
+  unheld: Text,
   thin: Text,
 }
 
 pub fn faces_of(plan: Plan, painting: Painting) -> List<Face> {
   (thin_spots, overhangs) = (plan.thin_spots(), Set.of(plan.overhangs))
+  unheld = Set.of(plan.unheld_spots())
   var faces = List<Face>()
   for panel in plan.panels {
     whole = tiles_of(panel.spots)
@@ -36,6 +38,7 @@ pub fn faces_of(plan: Plan, painting: Painting) -> List<Face> {
         edges: outline_of_part(tiles, whole),
         ink: ink_on(spots, plan.sheet, painting),
         overhangs: area(tiles_of(spots.filter(spot => shows_any(plan.sheet, spot, overhangs)))),
+        unheld: area(tiles_of(spots.filter(spot => unheld.has(spot)))),
         thin: area(tiles_of(spots.filter(spot => thin_spots.has(spot)))),
       })
     }

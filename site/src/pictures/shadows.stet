@@ -36,6 +36,7 @@ table halves(is_upright: Bool, left: Bool, right: Bool) -> Str {
 fn is_shaded(sheet: Sheet, spot: Spot, across: Int, along: Int) -> Bool {
   height = height_in_thirds(sheet.square(spot.strip, spot.slot), along)
   for strip in max(spot.strip - max_depth - 1, 0)..spot.strip {
+    if sheet.is_waste(strip, spot.slot) { continue }
     rise = height_in_thirds(sheet.square(strip, spot.slot), along) - height
     if (3 * spot.strip + across - rise).floor_div(3) == strip { return true }
   }

@@ -38,17 +38,18 @@
 .edges { fill: none; stroke: #8d7f68; stroke-width: 0.06; stroke-linecap: square }
 .ink { fill: #323d66 }
 .thin { fill: var(--thin); stroke: var(--thin); stroke-width: 0.12 }
+.unheld { fill: var(--unheld); stroke: var(--unheld); stroke-width: 0.12 }
 .overhang { fill: var(--overhang) }
 
-.note {
+.notes {
   position: absolute;
-  inset: 0.625rem auto auto 0.875rem;
-  margin: 0;
+  inset: 0.625rem 0.875rem auto;
   font-size: 0.8rem;
   color: #c3c9e2;
   pointer-events: none;
 }
 
+.note { margin: 0 }
 .warning-note { color: #ffb9c0 }
 
 .hinge {

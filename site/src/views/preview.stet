@@ -61,11 +61,17 @@ pub view Preview() {
 
   <div class="preview">
     <Picture/>
-    if not studio.plan.overhangs.is_empty() {
-      <p class="note warning-note">"Shown with its overhangs propped up"</p>
-    } else {
-      <p class="note">"Drag to look around"</p>
-    }
+    <div class="notes">
+      if not studio.plan.overhangs.is_empty() {
+        <p class="note warning-note">"Shown with its overhangs propped up"</p>
+      }
+      if not studio.plan.unheld.is_empty() {
+        <p class="note warning-note">
+          "Shown with paper that isn't held, and would flap or fall out"
+        </p>
+      }
+      if studio.plan.template is not none { <p class="note">"Drag to look around"</p> }
+    </div>
     <div class="hinge">
       <button class="small" on.click={swing_to(if @goal == 0.0 { standing } else { 0.0 })}>
         if @goal == 0.0 {
@@ -125,6 +131,7 @@ view Paper(face: Face) {
   <path class="paper" d={face.paper}/>
   if face.shadows != "" { <path class="shadow" d={face.shadows}/> }
   if face.thin != "" { <path class="thin" d={face.thin}/> }
+  if face.unheld != "" { <path class="unheld" d={face.unheld}/> }
   if face.overhangs != "" { <path class="overhang" d={face.overhangs}/> }
   if face.ink != "" { <path class="ink" d={face.ink}/> }
   <path class="edges" d={face.edges}/>

@@ -1,5 +1,5 @@
 import test_tabs { BrowserTab, css, open_blank_tab, open_tab, wait }
-import ../helpers { attributes, drag, numbers_in, open_empty, paint_block, tiles_in }
+import ../helpers { attributes, cut_block, drag, numbers_in, open_empty, paint_block, tiles_in }
 
 with test_tabs
 
@@ -120,4 +120,53 @@ test "a card that's nearly shut hides the building behind its back" {
   expect tab.count(css(".picture > .back:last-child")) == 0
   tab.type("Opening angle", "5")
   expect tab.count(css(".picture > .back:last-child")) == 1
+}
+
+// The turns in which the faces are painted whose paper is drawn over this point of the picture.
+fn faces_over(tab: BrowserTab, point: (F64, F64)) -> List<Int> {
+  var faces = List<Int>()
+  for face, transform in attributes(tab, ".picture > g", "transform") {
+    [a, b, c, d, e, f] = numbers_in(transform) else panic("a face has no matrix")
+    (x, y, scale) = (point.0 - e, point.1 - f, a * d - b * c)
+    tile = (
+      ((d * x - c * y) / scale).floor().to_int_clamped(),
+      ((a * y - b * x) / scale).floor().to_int_clamped(),
+    )
+    if tiles_in(attributes(tab, ".picture > g:nth-child({face + 1}) > .paper", "d")).has(tile) {
+      faces.push(face)
+    }
+  }
+
+  faces
+}
+
+test "what's behind a doorway shows through it, however far the card is open" {
+  tab = open_empty()
+  paint_block(tab, 1, (0, 0), (2, 2))
+  for opening in ["10", "60", "90", "180"] {
+    tab.type("Opening angle", opening)
+    wall = if opening == "10" { 1 } else { 3 }
+    middle = drawn_at(tab, wall, 4.5, 25.5)
+    before = faces_over(tab, middle)
+    expect before.has(wall)
+
+    cut_block(tab, (1, 0), (1, 0))
+    expect faces_over(tab, middle) == before.filter(face => face != wall)
+    tab.click("Undo")
+  }
+}
+
+test "paper that isn't held is violet on the card, which says so" {
+  tab = open_empty()
+  paint_block(tab, 1, (0, 0), (0, 1))
+  cut_block(tab, (0, 0), (0, 0))
+  warning = "Shown with paper that isn't held, and would flap or fall out"
+  expect tab.texts(css(".note")) == [warning]
+  expect tiles_in(attributes(tab, ".picture .upright .unheld", "d")) == [(3, 24)]
+  expect tiles_in(attributes(tab, ".picture .level .unheld", "d")) == [(3, 23)]
+
+  // The marks wait for an overhang to be mended, but the picture still has that paper in it.
+  paint_block(tab, 1, (9, 1), (9, 1))
+  expect tab.texts(css(".note")) == ["Shown with its overhangs propped up", warning]
+  expect tab.count(css(".picture .unheld")) == 0
 }
