@@ -3,8 +3,8 @@ import ../card/column { Column }
 import ../card/measures { half_length, rows }
 import ../card/staircase { Point }
 
-// An underside is the bottom of an overhang.
-pub type Kind = level | upright | underside
+// An underside is the bottom of an overhang, and waste is what's cut out for an opening.
+pub type Kind = level | upright | underside | waste
 
 // `offset` is how much paper comes before it.
 pub data Stretch { kind: Kind, from: Point, to: Point, offset: Int }
@@ -12,10 +12,10 @@ pub data Stretch { kind: Kind, from: Point, to: Point, offset: Int }
 pub fn Stretch.length(self) -> Int { @to.height - @from.height + (@to.depth - @from.depth).abs() }
 
 // From the card's front edge to its top edge.
-pub fn profile_of(column: Column) -> List<Stretch> {
+pub fn profile_of(column: Column, openings: [Bool; rows]) -> List<Stretch> {
   var stretches = List<Stretch>(), from = Point { height: 0, depth: half_length }, offset = 0
-  for to in corners_of(column) {
-    stretch = Stretch { kind: kind_between(from, to), from, to, offset }
+  for to in corners_of(column, openings) {
+    stretch = Stretch { kind: kind_between(from, to, openings), from, to, offset }
     if stretch.length() > 0 { stretches.push(stretch) }
     offset += stretch.length()
     from = to
@@ -24,11 +24,12 @@ pub fn profile_of(column: Column) -> List<Stretch> {
   stretches
 }
 
-fn corners_of(column: Column) -> List<Point> {
+// The ends of an opening count as corners.
+fn corners_of(column: Column, openings: [Bool; rows]) -> List<Point> {
   var corners = List<Point>(), depth = half_length
   for height in 0..=rows {
     next = if height < rows { column[height] } else { 0 }
-    if next != depth {
+    if next != depth or is_open(openings, height) != is_open(openings, height - 1) {
       corners.extend([Point { height, depth }, Point { height, depth: next }])
     }
 
@@ -38,9 +39,11 @@ fn corners_of(column: Column) -> List<Point> {
   corners + [Point { height: half_length, depth: 0 }]
 }
 
-fn kind_between(from: Point, to: Point) -> Kind {
+fn is_open(openings: [Bool; rows], height: Int) -> Bool { 0 <= height < rows and openings[height] }
+
+fn kind_between(from: Point, to: Point, openings: [Bool; rows]) -> Kind {
   if to.depth == from.depth {
-    :upright
+    if is_open(openings, from.height) { :waste } else { :upright }
   } else if to.depth < from.depth {
     :level
   } else {

@@ -5,11 +5,15 @@ p { display: flex; flex-wrap: wrap; gap: 0 1rem; margin: 0; font-size: 0.85rem }
 
 .upright { --tone: #e0b45c }
 .level { --tone: #6fb4dd }
+.waste { --tone: #bdbdbd }
 .underside { --tone: var(--overhang) }
 
 .folded { width: 100%; background: var(--night); border-radius: 6px; fill: none }
 .card { stroke: rgb(255 255 255 / 0.3); stroke-width: 0.3; stroke-dasharray: 0.6 0.6 }
 .stretch { stroke: var(--tone); stroke-width: 0.6; stroke-linecap: round }
+
+/* Round ends would fill most of an opening's gap. The level paper still rounds the corners. */
+.stretch.upright { stroke-linecap: butt }
 
 .unfolded { width: 100%; height: 0.875rem; overflow: visible }
 .unfolded rect { fill: var(--tone, none) }

@@ -1,6 +1,7 @@
 // The column that the tool is over, from the side and then unfolded against the sheet.
 import ../card/column { extra_paper }
-import ../card/measures { half_length, sheet_length }
+import ../card/measures { half_length, margin, sheet_length }
+import ../card/sheet { openings_under }
 import ../card/staircase { Point }
 import ../pictures/profile { Stretch, profile_of }
 import ../studio
@@ -8,7 +9,8 @@ import ./grid
 
 pub view SideView() {
   live column = studio.painting.depths[grid.cursor.column]
-  live stretches = profile_of(@column)
+  live openings = openings_under(studio.painting, margin + grid.cursor.column)
+  live stretches = profile_of(@column, @openings)
   live length = sheet_length + extra_paper(@column)
 
   <figure class="side-view">
@@ -19,6 +21,9 @@ pub view SideView() {
       <p>
         <span class="amount upright">"{mm_of(@stretches, :upright)} mm upright"</span>
         <span class="amount level">"{mm_of(@stretches, :level)} mm level"</span>
+        if @openings.has(true) {
+          <span class="amount waste">"{mm_of(@stretches, :waste)} mm of waste"</span>
+        }
         if @length > sheet_length {
           <span class="amount underside">"{mm_of(@stretches, :underside)} mm of underside"</span>
         }
@@ -46,6 +51,7 @@ view Folded(stretches: [Stretch]) {
   <svg class="folded" viewBox="-3 -3 {half_length + 6} {half_length + 6}" aria-hidden="true">
     <path class="card" d="M0 0v{half_length}h{half_length}"/>
     for i, stretch in stretches key i {
+      if stretch.kind == :waste { continue }
       <path class="stretch {stretch.kind.name}" d="M{place(stretch.from)}L{place(stretch.to)}"/>
     }
   </svg>

@@ -1,5 +1,5 @@
 import test_tabs { css }
-import ../helpers { attributes, open_empty, paint_block, point_at_cell }
+import ../helpers { attributes, cut_block, open_empty, paint_block, point_at_cell }
 
 with test_tabs
 
@@ -26,4 +26,19 @@ test "the side view measures at the chosen size" {
   tab.type("Card size", "Small, 111 × 75 mm shut")
   expect tab.texts(css(".amount")) == ["75 mm upright", "75 mm level"]
   expect tab.texts(css(".total")) == ["Unfolded, it's exactly the sheet's 150 mm."]
+}
+
+test "an opening is a gap from the side, and its waste is part of the sheet's length" {
+  tab = open_empty()
+  paint_block(tab, 3, (0, 0), (1, 3))
+  cut_block(tab, (0, 1), (0, 2))
+  expect attributes(tab, ".folded .stretch", "d")
+    == ["M25 25L3 25", "M3 25L3 24", "M3 22L3 21", "M3 21L0 21", "M0 21L0 0"]
+  expect attributes(tab, ".unfolded .waste", "x") == ["23"]
+  expect attributes(tab, ".unfolded .waste", "width") == ["2"]
+  expect tab.texts(css(".amount")) == ["115 mm upright", "125 mm level", "10 mm of waste"]
+  expect tab.texts(css(".total")) == ["Unfolded, it's exactly the sheet's 250 mm."]
+
+  point_at_cell(tab, 1, 1)
+  expect tab.texts(css(".amount")) == ["125 mm upright", "125 mm level"]
 }
