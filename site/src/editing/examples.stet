@@ -8,6 +8,7 @@ pub table Example | label: Str    | drawing: Str {
   castle          | "Castle"      | castle_drawing
   tower           | "Deco tower"  | tower_drawing
   harbor          | "Harbor town" | harbor_drawing
+  gatehouse       | "Gatehouse"   | gatehouse_drawing
 }
 
 // Each line of a drawing has a row's depths and then its ink. If it's narrower than the grid, it's
@@ -32,6 +33,7 @@ table ink_for(mark: u8) -> Ink {
   '#'  => :window
   'n'  => :arch
   'o'  => :round
+  'x'  => :opening
   else => :blank
 }
 
@@ -112,4 +114,24 @@ const harbor_drawing = """
   4444455555555555444443333355555 ..n...n.n...n.....n........n...
   6666666666666666666666666666666 ...............................
   7777777777777888887777777777777 ..nn..nn..nn.......nn..nn..nn..
+  """
+
+const gatehouse_drawing = """
+  ................ ................
+  ................ ................
+  .....33.33...... ................
+  .....33333...... ................
+  .....33333...... .......x........
+  .....33333.22.22 .......x........
+  .....33333222222 ................
+  .....55555222222 ............x..x
+  .....55555222222 .......x....x..x
+  .....55555444444 .......x........
+  22.2255555444444 ................
+  2222255555444444 ..............xx
+  2222255555444444 .......x.....xxx
+  2222255555444444 ..x....x.....xxx
+  2222255555444444 ..x..........xxx
+  2222266666444444 .............xxx
+  3333366666444444 .............xxx
   """

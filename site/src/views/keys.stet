@@ -57,7 +57,12 @@ pub view Help() {
       <p>
         "Each column of your painting becomes a strip of the sheet, folded into a staircase. A "
         "strip has just enough paper to step back as it climbs, so no cell can stand out farther "
-        "than those below it. For a door or a window, use ink."
+        "than those below it. For a door or a window, use ink to print it, or Cut out to open it."
+      </p>
+      <p>
+        "An opening keeps its depth, so paint the wall first and then cut it. Remove ink closes it. "
+        "Leave every piece of paper with folds that lead down to the floor and up to the back, or it "
+        "isn't held. If you've left a gap under a lintel, Cut under them makes it an opening."
       </p>
       <h3>"Keys"</h3>
       <p>

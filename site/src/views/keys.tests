@@ -69,6 +69,7 @@ test "the help opens by its key, and keys don't reach the painting through it" {
   tab = open_empty()
   tab.press("?")
   expect tab.is_visible(role(:dialog, "How it works"))
+  expect tab.has_text(css(".help"), "Cut out") and tab.has_text(css(".help"), "isn't held")
   tab.press("ctrl+z")
   tab.click("Got it")
   expect grid_sketch(tab).is_empty() and not tab.is_visible(role(:dialog, "How it works"))

@@ -4,7 +4,8 @@ import widgets/menus
 import widgets/toasts
 import ../card/measures { columns, rows }
 import ../editing/examples { Example }
-import ../pictures/facade { patches_of }
+import ../pictures/facade { openings_of, patches_of }
+import ../pictures/tiles { area }
 import ../studio
 import ./consent { may_replace }
 import ./keys { Help }
@@ -45,5 +46,6 @@ view Thumbnail(example: Example) {
     for i, patch in patches_of(example.painting()) key i {
       <path class="depth-{patch.depth}" d={patch.area}/>
     }
+    <path class="depth-0" d={area(openings_of(example.painting()))}/>
   </svg>
 }

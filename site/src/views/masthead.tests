@@ -1,5 +1,5 @@
-import test_tabs { open_tab, role }
-import ../helpers { grid_sketch, open_empty, paint_block }
+import test_tabs { css, open_tab, role }
+import ../helpers { cells_marked, grid_sketch, open_empty, paint_block }
 
 with test_tabs
 
@@ -41,4 +41,12 @@ test "an example asks only if there's work to lose, and takes no for an answer" 
   tab.click("Keep mine")
   expect grid_sketch(tab).last() == "8333366666667777777666666633333"
   expect tab.is_focused("Examples")
+}
+
+test "the gatehouse opens with its passage cut out, and is ready to print" {
+  tab = open_tab("/")
+  tab.click("Examples")
+  tab.click(role(:menuitem, "Gatehouse"))
+  expect cells_marked(tab, "opening").has((15, 0)) and tab.is_enabled("Print template")
+  expect tab.texts(css(".check h2")) == ["Every column folds flat"]
 }

@@ -97,6 +97,9 @@ view Key(drawing: Drawing) {
     <ol>
       <li>"Print at 100% on thin card."</li>
       <li>"Cut the solid lines, and score the others."</li>
+      if drawing.has_waste() {
+        <li>"Lift out the gray waste. Nothing else should come loose."</li>
+      }
       <li>"With the print facing you, push mountains toward you and valleys away."</li>
       <li>"Shut the card slowly, and press it flat."</li>
     </ol>

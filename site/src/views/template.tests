@@ -69,6 +69,14 @@ test "waste has one mark on the screen, on paper and in the file, and it's in ea
   expect tab.texts(css(".printout g text")) == labels + ["Waste"]
 }
 
+test "the making steps say to lift out the waste, if there is any" {
+  tab = open_box()
+  expect tab.count(css(".key ol li")) == 4
+  cut_block(tab, (1, 0), (1, 0))
+  expect tab.texts(css(".key ol li"))[2]
+    == "Lift out the gray waste. Nothing else should come loose."
+}
+
 test "the screen has the whole sheet, in lines that are thick enough to see" {
   tab = open_box()
   expect tab.attribute(css(".sheet"), "viewBox") == "-1 -1 39 52"
