@@ -3,7 +3,7 @@ import test_tabs { css, open_tab }
 import ./card/measures { Depth, max_depth }
 import ./card/painting { Cell, Painting, all_cells }
 import ./editing/code { encode }
-import ./helpers { cells_marked, paint_block }
+import ./helpers { cells_marked, cut_block, open_empty, paint_block }
 
 with test_tabs
 
@@ -18,6 +18,28 @@ test "the page fits a phone, with the template or with both warnings" {
   paint_block(tab, 8, (15, 15), (15, 15))
   expect tab.texts(css(".check h2")) == ["1 cell overhangs", "1 strip is too thin"]
   expect not tab.overflows_horizontally(css("html"))
+}
+
+test "the page fits a phone, with all three mends or with paper that isn't held" {
+  tab = open_empty()
+  tab.resize(360, 740)
+  tab.click("Template")
+  paint_block(tab, 4, (0, 0), (8, 4))
+  paint_block(tab, 0, (3, 0), (5, 2))
+  expect tab.count(css(".withheld button")) == 3 and not tab.overflows_horizontally(css("html"))
+  expect not tab.overflows_horizontally(css(".stage"))
+
+  paint_block(tab, 4, (3, 0), (5, 2))
+  cut_block(tab, (0, 0), (8, 0))
+  expect tab.count(css(".check.unheld")) == 1 and not tab.overflows_horizontally(css("html"))
+}
+
+test "Cut out stays beside the inks, however the palette wraps" {
+  tab = open_tab("/")
+  for width in [360, 520, 1000, 1280] {
+    tab.resize(width, 740)
+    expect tab.bounding_box("Cut out").y == tab.bounding_box("Window").y
+  }
 }
 
 // Hardly any random painting folds, so each column is sorted, and then a few cells are repainted.

@@ -53,12 +53,14 @@ pub view Help() {
   <button on.click={@shows_help = true}><Icon name={icons.circle_question_mark}/>"Help"</button>
   if @shows_help {
     <dialog.Dialog class="help" aria-label="How it works" on.close={@shows_help = false}>
-      <h2>"How it works"</h2>
+      // Otherwise the focus goes to the button, and scrolls the start out of a short window.
+      <h2 tabindex="-1" autofocus>"How it works"</h2>
       <p>
         "Each column of your painting becomes a strip of the sheet, folded into a staircase. A "
         "strip has just enough paper to step back as it climbs, so no cell can stand out farther "
         "than those below it. For a door or a window, use ink to print it, or Cut out to open it."
       </p>
+      <h3>"Openings"</h3>
       <p>
         "An opening keeps its depth, so paint the wall first and then cut it. Remove ink closes it. "
         "Leave every piece of paper with folds that lead down to the floor and up to the back, or it "

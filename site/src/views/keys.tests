@@ -74,3 +74,10 @@ test "the help opens by its key, and keys don't reach the painting through it" {
   tab.click("Got it")
   expect grid_sketch(tab).is_empty() and not tab.is_visible(role(:dialog, "How it works"))
 }
+
+test "the help opens at its start, in a window that's too short for it" {
+  tab = open_empty()
+  tab.resize(1000, 500)
+  tab.click("Help")
+  expect tab.bounding_box(css(".help h2")).y > tab.bounding_box(css(".help")).y
+}

@@ -9,9 +9,9 @@
 
 .paints { display: flex; flex-wrap: wrap; gap: 0.5rem 1.25rem }
 .depths { flex: 9 1 19rem }
-.inks { flex: 4 1 8.5rem }
+.details { flex: 5 1 auto; display: flex; gap: 0.75rem; --paint: #fffaf0; --on-paint: var(--ink) }
+.inks { flex: 4 1 auto; min-width: 8.5rem }
 .openings { flex: 1 0 auto }
-.inks, .openings { --paint: #fffaf0; --on-paint: var(--ink) }
 .ink { width: 1.6rem; fill: currentColor }
 .swatches { display: flex; gap: 4px }
 

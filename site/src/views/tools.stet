@@ -77,18 +77,20 @@ pub view Palette() {
       </div>
       <p class="caption"><span>"Back of the card"</span><span>"Stands out farthest"</span></p>
     </div>
-    <div class="inks" role="group" aria-label="Ink">
-      <div class="swatches">
-        <InkButton ink={:window} label="Window"/>
-        <InkButton ink={:arch} label="Arch"/>
-        <InkButton ink={:round} label="Round window"/>
-        <InkButton ink={:blank} label="Remove ink"/>
+    <div class="details">
+      <div class="inks" role="group" aria-label="Ink">
+        <div class="swatches">
+          <InkButton ink={:window} label="Window"/>
+          <InkButton ink={:arch} label="Arch"/>
+          <InkButton ink={:round} label="Round window"/>
+          <InkButton ink={:blank} label="Remove ink"/>
+        </div>
+        <p class="caption">"Ink is printed, not cut"</p>
       </div>
-      <p class="caption">"Ink is printed, not cut"</p>
-    </div>
-    <div class="openings">
-      <div class="swatches"><InkButton ink={:opening} label="Cut out"/></div>
-      <p class="caption">"Cut out"</p>
+      <div class="openings">
+        <div class="swatches"><InkButton ink={:opening} label="Cut out"/></div>
+        <p class="caption">"Cut out"</p>
+      </div>
     </div>
   </div>
 }
