@@ -1,7 +1,11 @@
 // Finds paper that openings have left to flap, or to fall out.
-import ./measures { sheet_length, sheet_width }
+import ./measures { columns, half_length, margin, rows, sheet_length, sheet_width }
 import ./panels { are_joined }
 import ./sheet { Sheet, Spot }
+import ./template { Template }
+import ./thin_strips { is_on_building }
+
+part proofs/held
 
 // The floor is the panel that has the sheet's front edge, and the back is the one with its top
 // edge.
@@ -49,12 +53,22 @@ pub fn unheld_paper(sheet: Sheet) -> List<Spot> {
   }
 
   // Most paintings have no openings, and this runs at every move of a stroke.
-  if not sheet.openings.any(open => open.has(true)) { return [] }
+  if not sheet.openings.any(open => open.has(true)) {
+    prove every spot: Spot { is_held(sheet, spot) } by { whole_strip_is_held(sheet, spot) }
+    return []
+  }
 
   (to_floor, to_back) = (trace_back(sheet, :front), trace_back(sheet, :top))
   var unheld = List<Spot>()
   for strip in 0..sheet_width {
     for slot in 0..sheet_length {
+      invariant every spot: Spot {
+        is_done = (spot.strip, spot.slot) < (strip, slot)
+        is_marked = to_floor[spot.strip][spot.slot] and to_back[spot.strip][spot.slot]
+        unheld.has(spot)
+          == (is_done and not is_marked and not sheet.is_waste(spot.strip, spot.slot))
+      }
+
       if to_floor[strip][slot] and to_back[strip][slot] { continue }
       if not sheet.is_waste(strip, slot) { unheld.push(Spot { strip, slot }) }
     }
@@ -69,11 +83,30 @@ fn trace_back(sheet: Sheet, edge: Edge) -> Marks {
   var marks: Marks = [[false; sheet_length]; sheet_width]
   var pending = List.filled_by(sheet_width, strip => Spot { strip, slot: edge.slot })
   while pending.pop() is some(spot) {
+    invariant every known: Spot {
+      if marks[known.strip][known.slot] or pending.has(known) {
+        leads_to(sheet, known, edge) and not sheet.is_waste(known.strip, known.slot)
+      }
+    }
+
+    invariant every strip in 0..sheet_width {
+      marks[strip][edge.slot] or pending.has(Spot { strip, slot: edge.slot })
+    }
+
+    invariant every from: Spot {
+      every to: Spot {
+        if may_step(sheet, from, to, edge) and marks[to.strip][to.slot] {
+          marks[from.strip][from.slot] or pending.has(from)
+        }
+      }
+    }
+
     if marks[spot.strip][spot.slot] { continue }
     marks[spot.strip][spot.slot] = true
     pending.append(steps_onto(sheet, spot, edge))
   }
 
+  prove has_every_walk(marks, sheet, edge)
   marks
 }
 

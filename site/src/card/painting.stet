@@ -138,12 +138,19 @@ pub fn Painting.cut_under(self) -> Painting {
 
   var mended = @propped()
   for column in 0..columns {
-    for row in 0..rows {
-      if mended.depths[column][row] > @depths[column][row] { mended.inks[column][row] = :opening }
-    }
+    mended.inks[column] = opened_where_moved(@inks[column], @depths[column], mended.depths[column])
   }
 
   mended
+}
+
+fn opened_where_moved(inks: [Ink; rows], before: Column, after: Column) -> [Ink; rows] {
+  var opened = inks
+  for row in 0..rows {
+    if after[row] > before[row] { opened[row] = :opening }
+  }
+
+  opened
 }
 
 // No mend touches a painting that already folds.

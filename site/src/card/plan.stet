@@ -1,6 +1,8 @@
 // All that the page says about a painting.
 import ./column { folds_flat, is_overhang, steps_back }
-import ./held { is_held, unheld_paper }
+import ./held {
+  held_is_attached, held_unless_on_building, is_held, unheld_paper, whole_strip_is_held,
+}
 import ./measures { CardSize, columns, margin, sheet_length, sheet_width }
 import ./painting { Cell, Painting }
 import ./panels { Panel, are_panels_of, panels_of }
@@ -8,7 +10,8 @@ import ./runs { Run, covers }
 import ./sheet { Sheet, Spot, column_under }
 import ./template { Template }
 import ./thin_strips {
-  ThinStrip, cell_behind, is_on_building, paper_in, strips_are_on_building, thin_strips,
+  ThinStrip, cell_behind, is_on_building, is_unpierced, paper_in, strips_are_inside,
+  strips_are_on_building, strips_have_paper, unpierced_without_openings, thin_strips,
 }
 
 pub type Plan {
@@ -29,6 +32,11 @@ pub type Plan {
   claim every thin in @thin_strips {
     every spot: Spot { not thin.takes_in(spot) or is_on_building(@sheet, spot) }
   }
+  claim every thin in @thin_strips {
+    any spot: Spot {
+      thin.takes_in(spot) and not @sheet.is_waste(spot.strip, spot.slot)
+    }
+  }
 
 pub fn Plan.of(painting: Painting, size: CardSize) -> Plan {
   // A template is offered just when every column folds flat and all the paper is held, and the
@@ -42,6 +50,10 @@ pub fn Plan.of(painting: Painting, size: CardSize) -> Plan {
   // What's offered is the building as it was painted, and never a mended one.
   claim if result.template is some(template) {
     result.sheet.shows(painting) and result.sheet.opens(painting) and template.makes(result.sheet)
+  }
+
+  claim result.template is none or every panel in result.panels {
+    every spot in panel.spots { is_held(result.sheet, spot) }
   }
 
   // One that can't be offered is previewed with its overhangs propped up.
@@ -70,12 +82,24 @@ pub fn Plan.of(painting: Painting, size: CardSize) -> Plan {
   sheet = Sheet.of(standing) else panic("a painting with no overhangs always folds")
   template = Template.of(sheet)
   unheld = unheld_paper(sheet)
+  prove every spot in unheld { is_on_building(sheet, spot) } by {
+    held_unless_on_building(sheet, spot)
+  }
+
   prove every thin: ThinStrip {
     every spot: Spot {
       if thin.is_cut_by(template) and thin.takes_in(spot) { is_on_building(sheet, spot) }
     }
   } by {
     strips_are_on_building(standing, sheet, template, thin, spot)
+  }
+
+  prove every thin: ThinStrip {
+    not thin.is_cut_by(template) or any spot: Spot {
+      thin.takes_in(spot) and not sheet.is_waste(spot.strip, spot.slot)
+    }
+  } by {
+    strips_have_paper(sheet, template, thin)
   }
 
   Plan {
@@ -118,6 +142,21 @@ fn is_settled(thin: ThinStrip, painting: Painting) -> Bool {
   true
 }
 
+// A painting with no openings is refused only for an overhang. It has no waste and no cut across
+// the sheet, so its strips are just those that run between two cuts for as long as both do.
+pub proof fn nothing_new_without_openings(painting: Painting, size: CardSize) {
+  require every column in 0..columns { not painting.inks[column].has(:opening) }
+  claim (Plan.of(painting, size).template is not none) == painting.folds_flat()
+  claim Plan.of(painting, size).unheld.is_empty()
+  claim is_unpierced(Template.of(Plan.of(painting, size).sheet))
+
+  plan = Plan.of(painting, size)
+  prove every strip in 0..sheet_width { not plan.sheet.openings[strip].has(true) }
+  prove every spot: Spot { is_held(plan.sheet, spot) } by { whole_strip_is_held(plan.sheet, spot) }
+  prove plan.unheld.is_empty() or plan.unheld.has(plan.unheld[0])
+  unpierced_without_openings(plan.sheet, Template.of(plan.sheet))
+}
+
 // Only the openings fall out. Whatever piece comes away once the template's cuts are made, it has
 // either all of the card's paper, or none.
 pub proof fn stays_attached(
@@ -130,6 +169,8 @@ pub proof fn stays_attached(
   require Plan.of(painting, size).template == template and template.cuts_round(piece)
   require not covers(template.waste[spot.strip], spot.slot)
   claim piece.has(spot) == piece.has(Spot { strip: 0, slot: 0 })
+
+  held_is_attached(Plan.of(painting, size).sheet, template, piece, spot)
 }
 
 // Nobody cuts out paper that may tear without seeing it marked. This asks only that both of its
@@ -187,6 +228,7 @@ pub proof fn warnings_outlast_mending(
 
   (before, after) = (Plan.of(painting, size), Plan.of(mended, size))
   if not before.thin_strips.has(thin) { return }
+  strips_are_inside(before.sheet, Template.of(before.sheet), thin)
   prove every strip in thin.strips().from - 1..=thin.strips().to {
     column_under(painting.propped(), strip) == column_under(mended.propped(), strip)
   }
@@ -209,6 +251,7 @@ proof fn cut_alike(
   others: Template,
 ) {
   require template.makes(sheet) and others.makes(other) and thin.is_cut_by(template)
+  require 0 < thin.strips().from and thin.strips().to < sheet_width
   require every strip in thin.strips().from - 1..=thin.strips().to {
     sheet.strips[strip] == other.strips[strip] and sheet.openings[strip] == other.openings[strip]
   }
@@ -219,6 +262,21 @@ proof fn cut_alike(
     every slot in 0..sheet_length {
       covers(template.cuts[side], slot) == covers(others.cuts[side], slot)
     }
+  }
+
+  prove every strip in thin.strips().from - 1..=thin.strips().to {
+    every slot in 0..sheet_length {
+      covers(template.waste[strip], slot) == covers(others.waste[strip], slot)
+        and covers(template.cross_cuts[slot], strip) == covers(others.cross_cuts[slot], strip)
+    }
+  }
+
+  prove every step in max(thin.along.from - 1, 0)..min(thin.along.to + 1, thin.course.steps) {
+    thin.hangs_free(template, step) == thin.hangs_free(others, step)
+  }
+
+  prove every step in thin.along.from..min(thin.along.to + 1, thin.course.steps) {
+    thin.goes_on(template, step) == thin.goes_on(others, step)
   }
 }
 
@@ -239,16 +297,41 @@ pub fn Plan.thin_cells(self) -> List<Cell> {
     result.has(cell) == any thin in @thin_strips { is_marked_for(thin, @sheet, cell) }
   }
 
+  claim every thin in @thin_strips {
+    any cell: Cell { is_marked_for(thin, @sheet, cell) }
+  }
+
   claim never panics
 
   var cells = Set<Cell>()
-  for thin in @thin_strips {
-    blamed = paper_in([thin], @sheet).keys().map(spot => cell_behind(@sheet, spot))
-    closed = blamed.filter(cell => not @sheet.openings[margin + cell.column][cell.row])
-    cells.extend(if closed.is_empty() { blamed } else { closed })
+  for at, thin in @thin_strips {
+    invariant every cell: Cell {
+      cells.has(cell) == any earlier in @thin_strips[..at] { is_marked_for(earlier, @sheet, cell) }
+    }
+
+    invariant every earlier in @thin_strips[..at] {
+      any cell: Cell { is_marked_for(earlier, @sheet, cell) }
+    }
+
+    cells.extend(cells_to_mark(thin, @sheet))
   }
 
   cells.keys()
+}
+
+fn cells_to_mark(thin: ThinStrip, sheet: Sheet) -> List<Cell> {
+  proved require every spot: Spot { not thin.takes_in(spot) or is_on_building(sheet, spot) }
+  proved require any spot: Spot {
+    thin.takes_in(spot) and not sheet.is_waste(spot.strip, spot.slot)
+  }
+
+  claim every cell: Cell { result.has(cell) == is_marked_for(thin, sheet, cell) }
+  claim not result.is_empty() and is_marked_for(thin, sheet, result[0])
+
+  blamed = paper_in([thin], sheet).keys().map(spot => cell_behind(sheet, spot))
+  prove every cell: Cell { blamed.has(cell) == is_blamed(thin, sheet, cell) }
+  closed = blamed.filter(cell => not sheet.openings[margin + cell.column][cell.row])
+  if closed.is_empty() { blamed } else { closed }
 }
 
 // An opening isn't paper, so it's only marked for a ledge or floor that has no other cell to show

@@ -43,6 +43,15 @@ pub fn linked_runs_of(marks: [Bool], links: [Bool]) -> List<Run> {
 
   var runs = List<Run>(), from = 0
   for at in 1..=marks.size {
+    invariant 0 <= from < at and (at > marks.size) == (from == marks.size)
+    invariant every place in from + 1..at { marks[place - 1] and marks[place] and links[place] }
+    invariant from == 0
+      or from == marks.size
+      or not (marks[from - 1] and marks[from] and links[from])
+    invariant every run: Run {
+      runs.has(run) == (run.to <= from and run.is_whole_by(marks, links))
+    }
+
     if at < marks.size and marks[at - 1] and marks[at] and links[at] { continue }
     if marks[from] { runs.push(Run { from, to: at }) }
     from = at

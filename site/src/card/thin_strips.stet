@@ -5,6 +5,8 @@ import ./runs { Run, covers, linked_runs_of }
 import ./sheet { Sheet, Spot }
 import ./template { Template }
 
+part proofs/thin_strips
+
 // These are rules of thumb for card stock and a craft knife.
 pub const flimsy_under_mm = 4
 pub const sturdy_from_mm = 9
@@ -80,6 +82,26 @@ pub spec fn ThinStrip.has_paper(self, template: Template, lane: Int, step: Int) 
     not covers(template.waste[lane], step)
   } else {
     not covers(template.waste[step], lane)
+  }
+}
+
+// Whether nothing is cut out or across, so that every strip is a post between two cuts.
+pub spec fn is_unpierced(template: Template) -> Bool {
+  is_whole = every spot: Spot {
+    not covers(template.waste[spot.strip], spot.slot)
+      and not covers(template.cross_cuts[spot.slot], spot.strip)
+  }
+
+  is_whole and every thin: ThinStrip {
+    thin.is_cut_by(template) == (thin.course == :post and is_between_cuts(thin, template))
+  }
+}
+
+spec fn is_between_cuts(thin: ThinStrip, template: Template) -> Bool {
+  (left, right, from, to) = (thin.across.from, thin.across.to, thin.along.from, thin.along.to)
+  0 < left < right < sheet_width and 0 < from < to < sheet_length and every slot in from - 1..=to {
+    (covers(template.cuts[left], slot) and covers(template.cuts[right], slot))
+      == (from <= slot < to)
   }
 }
 
@@ -221,36 +243,30 @@ pub fn paper_in(strips: [ThinStrip], sheet: Sheet) -> Set<Spot> {
   }
 
   var spots = Set<Spot>()
-  for thin in strips {
-    for strip in thin.strips().from..thin.strips().to {
-      for slot in thin.slots().from..thin.slots().to {
-        if not sheet.is_waste(strip, slot) { spots.add(Spot { strip, slot }) }
-      }
-    }
+  for thin in strips { add_paper(edit spots, thin.strips(), thin.slots(), sheet) }
+  spots
+}
+
+fn add_paper(edit spots: Set<Spot>, strips: Run, slots: Run, sheet: Sheet) {
+  require 0 <= strips.from <= strips.to <= sheet_width
+    and 0 <= slots.from <= slots.to <= sheet_length
+  claim every spot: Spot {
+    is_within = strips.from <= spot.strip < strips.to and slots.from <= spot.slot < slots.to
+    spots.has(spot)
+      == ((old spots).has(spot) or (is_within and not sheet.is_waste(spot.strip, spot.slot)))
   }
 
-  spots
+  for strip in strips.from..strips.to {
+    for slot in slots.from..slots.to {
+      if not sheet.is_waste(strip, slot) { spots.add(Spot { strip, slot }) }
+    }
+  }
 }
 
 // Whether it's in one of the painting's columns, and no higher than its top.
 pub spec fn is_on_building(sheet: Sheet, spot: Spot) -> Bool {
   margin <= spot.strip < margin + columns
     and sheet.square(spot.strip, spot.slot).end().height <= rows
-}
-
-// So every warning has cells to mark on the grid.
-pub proof fn strips_are_on_building(
-  painting: Painting,
-  sheet: Sheet,
-  template: Template,
-  thin: ThinStrip,
-  spot: Spot,
-) {
-  require Sheet.of(painting) == sheet and template.makes(sheet)
-  require thin.is_cut_by(template) and thin.takes_in(spot)
-  claim is_on_building(sheet, spot)
-
-  prove thin.hangs_free(template, if thin.course == :post { spot.slot } else { spot.strip })
 }
 
 // The painting doesn't show level paper, so a ledge is blamed on the cell under it, and the floor

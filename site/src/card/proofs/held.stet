@@ -1,0 +1,85 @@
+// Lemmas about the paper that's always held, and about what being held is worth.
+part of held
+
+// A strip with no opening is a walk to each edge.
+proof fn whole_strip_leads(sheet: Sheet, spot: Spot, edge: Edge) {
+  require not sheet.openings[spot.strip].has(true)
+  claim leads_to(sheet, spot, edge)
+  decreases (spot.slot - edge.slot).abs()
+
+  if spot.slot == edge.slot { return }
+  next = Spot { ..spot, slot: spot.slot + edge.heading }
+  whole_strip_leads(sheet, next, edge)
+  prove may_step(sheet, spot, next, edge)
+}
+
+pub proof fn whole_strip_is_held(sheet: Sheet, spot: Spot) {
+  require not sheet.openings[spot.strip].has(true)
+  claim is_held(sheet, spot)
+
+  whole_strip_leads(sheet, spot, :front)
+  whole_strip_leads(sheet, spot, :top)
+}
+
+// Above the painting, the back is in one piece with the margin.
+proof fn upper_back_leads(sheet: Sheet, spot: Spot, edge: Edge) {
+  require spot.slot >= half_length + rows
+  claim leads_to(sheet, spot, edge)
+  decreases spot.strip
+
+  if spot.strip == 0 {
+    whole_strip_leads(sheet, spot, edge)
+  } else {
+    next = Spot { ..spot, strip: spot.strip - 1 }
+    upper_back_leads(sheet, next, edge)
+    prove may_step(sheet, spot, next, edge)
+  }
+}
+
+pub proof fn held_unless_on_building(sheet: Sheet, spot: Spot) {
+  claim is_held(sheet, spot) or is_on_building(sheet, spot)
+
+  if not (margin <= spot.strip < margin + columns) {
+    whole_strip_is_held(sheet, spot)
+  } else if spot.slot >= half_length + rows {
+    upper_back_leads(sheet, spot, :front)
+    upper_back_leads(sheet, spot, :top)
+  }
+}
+
+// No walk crosses a cut, so paper that's held is in one piece with the card's front edge.
+pub proof fn held_is_attached(sheet: Sheet, template: Template, piece: List<Spot>, spot: Spot) {
+  require template.makes(sheet) and template.cuts_round(piece) and is_held(sheet, spot)
+  claim piece.has(spot) == piece.has(Spot { strip: 0, slot: 0 })
+
+  marks = marks_for(piece, piece.has(Spot { strip: 0, slot: 0 }))
+  prove every strip in 0..sheet_width { marks[strip][0] } by {
+    front_edge_is_whole(template, piece, strip)
+  }
+
+  prove every from: Spot {
+    every to: Spot {
+      if may_step(sheet, from, to, :front) { piece.has(from) == piece.has(to) }
+    }
+  }
+
+  prove has_every_walk(marks, sheet, :front)
+}
+
+proof fn front_edge_is_whole(template: Template, piece: List<Spot>, strip: Int) {
+  require template.cuts_round(piece) and 0 <= strip < sheet_width
+  claim piece.has(Spot { strip, slot: 0 }) == piece.has(Spot { strip: 0, slot: 0 })
+  decreases strip
+
+  if strip > 0 { front_edge_is_whole(template, piece, strip - 1) }
+}
+
+// The squares that are in this piece, or else those that aren't.
+spec fn marks_for(piece: [Spot], is_in: Bool) -> Marks {
+  claim every spot: Spot { result[spot.strip][spot.slot] == (piece.has(spot) == is_in) }
+
+  spot = piece.first() else return [[not is_in; sheet_length]; sheet_width]
+  var marks = marks_for(piece[1..], is_in)
+  marks[spot.strip][spot.slot] = is_in
+  marks
+}
