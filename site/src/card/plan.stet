@@ -203,8 +203,6 @@ pub proof fn thin_paper_is_marked(
       and paper.goes_on(template, to) {
     longer = ThinStrip { ..paper, along: Run { from, to: to + 1 } }
     thin_paper_is_marked(painting, size, template, longer, spot)
-  } else {
-    prove Plan.of(painting, size).thin_strips.has(paper)
   }
 }
 
@@ -307,10 +305,6 @@ pub fn Plan.thin_cells(self) -> List<Cell> {
   for at, thin in @thin_strips {
     invariant every cell: Cell {
       cells.has(cell) == any earlier in @thin_strips[..at] { is_marked_for(earlier, @sheet, cell) }
-    }
-
-    invariant every earlier in @thin_strips[..at] {
-      any cell: Cell { is_marked_for(earlier, @sheet, cell) }
     }
 
     cells.extend(cells_to_mark(thin, @sheet))

@@ -10,13 +10,13 @@ proof fn whole_strip_leads(sheet: Sheet, spot: Spot, edge: Edge) {
   if spot.slot == edge.slot { return }
   next = Spot { ..spot, slot: spot.slot + edge.heading }
   whole_strip_leads(sheet, next, edge)
-  prove may_step(sheet, spot, next, edge)
 }
 
 pub proof fn whole_strip_is_held(sheet: Sheet, spot: Spot) {
   require not sheet.openings[spot.strip].has(true)
   claim is_held(sheet, spot)
 
+  // The prover could find the second walk by itself, but the reader needs both.
   whole_strip_leads(sheet, spot, :front)
   whole_strip_leads(sheet, spot, :top)
 }
@@ -32,13 +32,13 @@ proof fn upper_back_leads(sheet: Sheet, spot: Spot, edge: Edge) {
   } else {
     next = Spot { ..spot, strip: spot.strip - 1 }
     upper_back_leads(sheet, next, edge)
-    prove may_step(sheet, spot, next, edge)
   }
 }
 
 pub proof fn held_unless_on_building(sheet: Sheet, spot: Spot) {
   claim is_held(sheet, spot) or is_on_building(sheet, spot)
 
+  // What's off the building is either in a margin, which has no openings, or above the painting.
   if not (margin <= spot.strip < margin + columns) {
     whole_strip_is_held(sheet, spot)
   } else if spot.slot >= half_length + rows {
@@ -55,12 +55,6 @@ pub proof fn held_is_attached(sheet: Sheet, template: Template, piece: List<Spot
   marks = marks_for(piece, piece.has(Spot { strip: 0, slot: 0 }))
   prove every strip in 0..sheet_width { marks[strip][0] } by {
     front_edge_is_whole(template, piece, strip)
-  }
-
-  prove every from: Spot {
-    every to: Spot {
-      if may_step(sheet, from, to, :front) { piece.has(from) == piece.has(to) }
-    }
   }
 
   prove has_every_walk(marks, sheet, :front)

@@ -20,10 +20,7 @@ pub proof fn strips_are_on_building(
     side_is_on_building(painting, sheet, to, spot.slot)
   } else {
     prove thin.hangs_free(template, spot.strip)
-    prove sheet.is_waste(spot.strip, to - 1) or sheet.is_waste(spot.strip, to)
   }
-
-  prove spot.slot < half_length + rows
 }
 
 proof fn side_is_on_building(painting: Painting, sheet: Sheet, side: Int, slot: Int) {
@@ -49,16 +46,6 @@ pub proof fn strips_have_paper(sheet: Sheet, template: Template, thin: ThinStrip
 
   step = thin.along.from
   prove thin.hangs_free(template, step)
-  prove every lane in thin.across.from..thin.across.to {
-    spot = if thin.course == :post {
-      Spot { strip: lane, slot: step }
-    } else {
-      Spot { strip: step, slot: lane }
-    }
-
-    thin.takes_in(spot)
-      and thin.has_paper(template, lane, step) != sheet.is_waste(spot.strip, spot.slot)
-  }
 }
 
 pub proof fn unpierced_without_openings(sheet: Sheet, template: Template) {
@@ -85,15 +72,6 @@ proof fn strips_without_openings(sheet: Sheet, template: Template, thin: ThinStr
   }
 
   if thin.across.from == 0 or thin.across.to == thin.course.lanes { return }
-  prove every step in 0..thin.course.steps {
-    thin.hangs_free(template, step)
-      == (thin.is_cut_along(template, thin.across.from, step)
-        and thin.is_cut_along(template, thin.across.to, step))
-  }
 
-  if thin.course == :bar {
-    prove not thin.hangs_free(template, thin.along.from)
-  } else {
-    prove every step in 0..sheet_length { thin.goes_on(template, step) }
-  }
+  if thin.course == :bar { prove not thin.hangs_free(template, thin.along.from) }
 }
