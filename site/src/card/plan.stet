@@ -7,11 +7,11 @@ import ./measures { CardSize, columns, margin, sheet_length, sheet_width }
 import ./painting { Cell, Painting }
 import ./panels { Panel, are_panels_of, panels_of }
 import ./runs { Run, covers }
-import ./sheet { Sheet, Spot, column_under }
+import ./sheet { Sheet, Spot, column_under, openings_under }
 import ./template { Template }
 import ./thin_strips {
   ThinStrip, cell_behind, is_on_building, is_unpierced, paper_in, strips_are_inside,
-  strips_are_on_building, strips_have_paper, unpierced_without_openings, thin_strips,
+  strips_are_on_building, strips_have_paper, thin_strips, unpierced_without_openings,
 }
 
 pub type Plan {
@@ -206,6 +206,38 @@ pub proof fn thin_paper_is_marked(
   }
 }
 
+// The plainest case of that, which doesn't rest on what a strip is: solid paper between two cuts.
+pub proof fn paper_between_cuts_is_marked(
+  painting: Painting,
+  size: CardSize,
+  template: Template,
+  paper: ThinStrip,
+  spot: Spot,
+) {
+  require Plan.of(painting, size).template == template
+  require paper.may_tear(size) and paper.takes_in(spot) and paper.across.to < paper.course.lanes
+  require every step in paper.along.from..paper.along.to {
+    paper.is_cut_along(template, paper.across.from, step)
+      and paper.is_cut_along(template, paper.across.to, step)
+  }
+
+  require every strip in paper.strips().from..paper.strips().to {
+    every slot in paper.slots().from..paper.slots().to {
+      is_slit =
+        paper.course == :bar and strip > paper.along.from and covers(template.cuts[strip], slot)
+      not covers(template.waste[strip], slot) and not is_slit
+    }
+  }
+
+  claim Plan.of(painting, size).thin_spots().has(spot)
+
+  prove every step in paper.along.from..paper.along.to {
+    paper.has_paper(template, paper.across.from, step)
+  }
+
+  thin_paper_is_marked(painting, size, template, paper, spot)
+}
+
 // Nobody is sent to widen a strip that mending the overhangs would have cured. However they're
 // mended, a warning stands as long as the columns that already fold are left alone.
 pub proof fn warnings_outlast_mending(
@@ -217,7 +249,7 @@ pub proof fn warnings_outlast_mending(
   require every column in 0..columns {
     not steps_back(painting.depths[column])
       or (mended.depths[column] == painting.depths[column]
-        and mended.inks[column] == painting.inks[column])
+        and openings_under(mended, margin + column) == openings_under(painting, margin + column))
   }
 
   claim if Plan.of(painting, size).thin_strips.has(thin) {
