@@ -34,6 +34,17 @@ async function chooseSize(page, size) {
   }, size)
 }
 
+// So that the printout and the file have waste, and its place in their key.
+async function cutWindow(page) {
+  const choose = label => {
+    return page.run(label => document.querySelector(`[aria-label="${label}"]`).click(), label)
+  }
+
+  await choose("Cut out")
+  await paintCell(page, 9, 7)
+  await choose("Depth 4")
+}
+
 // A style sheet can overrule a line's attributes, and make a fold solid or hide it.
 async function checkLooks(page, media, within) {
   await page.send("Emulation.setEmulatedMedia", { media })
@@ -69,6 +80,7 @@ async function checkFills(page) {
 
   await page.send("Emulation.setEmulatedMedia", { media: "print" })
   assert.equal(await fillOf(".printout .ink"), "rgb(86, 97, 140)")
+  assert.equal(await fillOf(".printout .waste"), "rgb(189, 189, 189)")
   await page.send("Emulation.setEmulatedMedia", { media: "" })
 }
 
@@ -138,6 +150,7 @@ async function checkButton(page) {
 
 await withPage(process.env.SITE, async page => {
   await page.waitFor("the page", () => document.querySelector(".printout svg") !== null)
+  await cutWindow(page)
   await click(page, "Template")
   await page.waitFor("the template", () => document.querySelector(".mat .sheet") !== null)
   await checkLooks(page, "screen", ".mat")

@@ -34,8 +34,8 @@ pub fn closed_up(painting: Painting) -> Painting {
   closed
 }
 
-// Generated cells hardly ever match their neighbors. So this lays walls one over another, and cuts
-// slots in them, which often come in close pairs.
+// Generated cells hardly ever match their neighbors. So this lays walls one over another, inks a
+// few cells, and cuts slots, which often come in close pairs.
 pub fn random_building(seed: u64) -> Painting {
   var rng = random.new(seed), painting = Painting {}
   for _ in 0..rng.below(9) {
@@ -43,6 +43,10 @@ pub fn random_building(seed: u64) -> Painting {
     for column in left..min(left + 1 + rng.below(if rng.below(3) == 0 { 3 } else { 25 }), columns) {
       for row in 0..height { painting.set_depth(Cell { column, row }, depth) }
     }
+  }
+
+  for _ in 0..20 {
+    painting.set_ink(all_cells[rng.below(all_cells.size)], Ink.all[1 + rng.below(3)])
   }
 
   for _ in 0..rng.below(20) {

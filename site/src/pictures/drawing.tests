@@ -121,6 +121,8 @@ test "openings change a file just at their own edges, and only they fall out" (s
   }))
 
   expect waste_in(file) == waste
+  expect path_in(file, "ink").split('z').list().sorted()
+    == path_in(closed, "ink").split('z').list().sorted()
 
   (along, across) = (edges_of(cuts_in(file, "v"), 0, 1), edges_of(cuts_in(file, "h"), 1, 0))
   closed_along = edges_of(cuts_in(closed, "v"), 0, 1)
