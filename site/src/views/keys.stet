@@ -62,9 +62,9 @@ pub view Help() {
       </p>
       <h3>"Openings"</h3>
       <p>
-        "An opening keeps its depth, so paint the wall first and then cut it. Remove ink closes it. "
-        "Leave every piece of paper with folds that lead down to the floor and up to the back, or it "
-        "isn't held. If you've left a gap under a lintel, Cut under them makes it an opening."
+        "An opening keeps its depth, so paint the wall first and then cut it. Remove ink closes "
+        "it. Leave every piece of paper with folds that lead down to the floor and up to the back, "
+        "or it isn't held. If you've left a gap under a lintel, Cut under them makes it an opening."
       </p>
       <h3>"Keys"</h3>
       <p>
