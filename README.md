@@ -37,22 +37,23 @@ It's written in Stet, whose pages are experimental. It has been tried only in Ch
 
 These are **proved** for every painting, in site/src/card unless another place is named.
 
-- **Each column uses exactly the sheet's length, and no paper is used twice.** A column's staircase is one unbroken strip from the card's front edge to its top edge, and each of its squares comes from a different place on the flat sheet. None of it pokes out of the shut card.
-- **Matching neighbors are joined into panels.** Each square is in just one panel. A panel is flat, is in one piece, and ends only at a cut, a fold or the sheet's edge.
-- **Every panel stays attached.** Uncut paper leads from every square to the corner of the card. That's about the cuts, and not about how strong the paper is.
-- **There's a template just when every column folds flat,** which is when no cell stands out past one below it. Otherwise the list of offending cells has all of those, and no others.
-- **The template makes the building that was painted.** Each cell stands at its own height and depth. Neighboring squares are cut apart just where they stand in different places, and there's a valley or a mountain just where a strip turns that way.
-- **Each strip that's too thin is listed once, and no other is,** by the figures below. The only ones held back are in or beside a column with an overhang. So on a card that's offered, every stretch of too-thin paper with a cut along each side is in a listed strip. A strip that's listed is still listed after any mend that leaves the other columns alone, and it always has cells to mark. That those are the right cells, and the count that the page gives, are only tested.
-- **Both ways of mending give a card that folds,** and move no cell farther than they have to. They keep all the ink, except on a cell that's trimmed right back to the card, and they leave a painting that already folds as it is.
+- **Each column uses exactly the sheet's length, counting its waste, and no paper is used twice.** A column's staircase is one unbroken strip from the card's front edge to its top edge, and each of its squares comes from a different place on the flat sheet. None of it pokes out of the shut card.
+- **Matching neighbors are joined into panels.** Each square of paper is in just one panel, and waste is in none. A panel is flat, is in one piece, and ends only at a cut, a fold or the sheet's edge.
+- **On a card that's offered, only the openings fall out, and every panel is held.** Uncut paper leads from every other square to the corner of the card. That's about the cuts and folds, and not about how strong the paper is.
+- **There's a template just when every column folds flat and all the paper is held.** A column folds when no cell stands out past one below it. Otherwise the list of overhanging cells has all of those and no others, and so does the list of squares that aren't held. Those always have cells to mark, once there are no overhangs. That they're the right cells is only tested.
+- **The template makes the building that was painted.** Each cell stands at its own height and depth, and the waste is just the openings' upright squares. Waste is cut from paper on every side, and has no line through it. Paper is cut from paper just where the two stand in different places, and there's a valley or a mountain just where paper turns that way.
+- **Each strip that's too thin is listed once, and no other is,** by the figures below. The only ones held back are in or beside a column with an overhang. So on a card that's offered, every stretch of too-thin paper with a cut along each side is in a listed strip, whichever way it runs. A strip that's listed is still listed after any mend that leaves the other columns' depths and openings alone, and it always has cells to mark. That those are the right cells, and the count that the page gives, are only tested.
+- **A painting without openings gets nothing new.** It's refused only for an overhang, it has no waste and no cut across the sheet, and its strips are just those between two cuts.
+- **All three mends give columns that fold,** and move no cell farther than they have to. They keep all the ink and openings, except on a cell that's trimmed right back to the card, or one that "Cut under them" brings forward and opens. They leave a painting that already folds as it is. The test for offering "Cut under them" passes just when the result has a template. The other two can leave paper that isn't held.
 - **Working out the panels, the warnings and the template never panics.**
 - **A painting's text reads back as the same painting,** and any text that isn't some painting's is refused (editing/code.stet).
 - **No example or link replaces your own painting unless you've agreed** (app.stet). Telling your own painting from a blank card or an example, and what the question says, are only tested.
 
 The proofs stop at these values. They don't say what's drawn from them, or that the page passes in the right painting and size. So these are only **tested**.
 
-- **The SVG file.** For generated paintings, tests fold the file's own lines and get the painting back, with each cell's ink on its own square. Others check its scale, its dashes and its key. All that's proved of the lines is that their table gives each kind its own color and pattern, and that only a cut's is "none".
+- **The SVG file.** For generated paintings, tests fold the file's own lines and get the painting back, with each cell's ink on its own square. With openings, they check that the file differs just at their edges, and that only they come away. Others check its scale, its dashes and its key. All that's proved of the lines is that their table gives each kind its own color and pattern, and that only a cut's is "none".
 - **The printout.** It's compared with the file, and measured at each size. site/test/print.mjs checks in Chromium that the Print button starts a print, that each size makes one true-size page of PDF on A4 and on Letter whatever is on the screen, that no style sheet changes the lines' colors or dashes, and that the download opens as a picture.
-- **The rest of what's drawn:** the marks on the grid, the buttons that are withheld, the preview and the side view.
+- **The rest of what's drawn:** the marks on the grid, the buttons that are withheld, the counts, the preview with its holes and shadows, and the side view. site/src/openings.tests has the owner's eight cases for openings.
 - **The figure for extra paper,** which is compared with measuring the outline. It's only proved to be zero just when the card folds.
 - **The tools, undo, storage, the address bar and the keys.** site/test/crash.mjs kills Chromium a few seconds after a stroke, and checks that the painting comes back. site/test/pointer.mjs checks that a stroke ends even if its release never reaches the page.
 
@@ -60,7 +61,7 @@ None of these rules relies on a check at run time. Nothing checks the wording of
 
 ## What the brief left open
 
-- **A strip is paper that's cut free on both sides.** It's too thin if it's under 4 mm wide, or under 9 mm and more than 6 times as long as it's wide. Those figures are rules of thumb, and need a trial with real card. A strip runs for as long as both of its sides are cut, whatever slits it has, and ends where either side is joined to the paper beside it. If it has thinner strips in it, the page counts just those. One that's in or beside a column with an overhang isn't reported until that's mended.
+- **A strip is paper that's cut free on both sides.** It's too thin if it's under 4 mm wide, or under 9 mm and more than 6 times as long as it's wide. Those figures are rules of thumb, and need a trial with real card. A strip runs for as long as both of its sides are cut, whatever slits it has, and ends where either side is joined to the paper beside it, or where it's cut right across. If it has thinner strips in it, the page counts just those. One that's in or beside a column with an overhang isn't reported until that's mended.
 - **A card with overhangs is previewed with them propped up,** and says so, since the one that was painted can't be made.
 - **The grid is 31 by 17,** and the card is long enough to hide any building on it when it's shut.
 - **Mountains and valleys are as seen from the printed side,** which is the inside of the card.
@@ -70,7 +71,7 @@ None of these rules relies on a check at run time. Nothing checks the wording of
 
 | In site/src | |
 |-|-|
-| card/ | The rules and their claims. Read column, staircase, sheet, template and plan, in that order. The panels' lemmas are in card/proofs/. |
+| card/ | The rules and their claims. Read column, staircase, sheet, template, held and plan, in that order. Most lemmas are in card/proofs/. |
 | editing/ | Strokes, the examples, and the text that's saved or shared. |
 | pictures/ | Pure functions that work out the SVG paths, the camera and the shadows. |
 | studio.stet | The painting that's being worked on, with its history. |
