@@ -39,7 +39,7 @@ These are **proved** for every painting, in site/src/card unless another place i
 
 - **Each column uses exactly the sheet's length, counting its waste, and no paper is used twice.** A column's staircase is one unbroken strip from the card's front edge to its top edge, and each of its squares comes from a different place on the flat sheet. None of it pokes out of the shut card.
 - **Matching neighbors are joined into panels.** Each square of paper is in just one panel, and waste is in none. A panel is flat, is in one piece, and ends only at a cut, a fold or the sheet's edge.
-- **On a card that's offered, only the openings fall out, and every panel is held.** Uncut paper leads from every other square to the corner of the card. That's about the cuts and folds, and not about how strong the paper is.
+- **On a card that's offered, only the openings fall out, and every panel is held.** Uncut paper leads from each square that isn't waste to the corner of the card. That's about the cuts and folds, and not about how strong the paper is.
 - **There's a template just when every column folds flat and all the paper is held.** A column folds when no cell stands out past one below it. Otherwise the list of overhanging cells has all of those and no others, and so does the list of squares that aren't held. Those always have cells to mark, once there are no overhangs. That they're the right cells is only tested.
 - **The template makes the building that was painted.** Each cell stands at its own height and depth, and the waste is just the openings' upright squares. Waste is cut from paper on every side, and has no line through it. Paper is cut from paper just where the two stand in different places, and there's a valley or a mountain just where paper turns that way.
 - **Each strip that's too thin is listed once, and no other is,** by the figures below. The only ones held back are in or beside a column with an overhang. So on a card that's offered, every stretch of too-thin paper with a cut along each side is in a listed strip, whichever way it runs. A strip that's listed is still listed after any mend that leaves the other columns' depths and openings alone, and it always has cells to mark. That those are the right cells, and the count that the page gives, are only tested.
