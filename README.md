@@ -33,6 +33,15 @@ It's written in Stet, whose pages are experimental. It has been tried only in Ch
 - **Only paper is marked amber.** The grid doesn't show ledges or floor, so if a strip has no other cell to mark, the openings that its ledge or floor meets are marked for it.
 - **"Cut under them"** props up the overhangs, and makes an opening of each cell that it brought forward. It's offered just when the result would have a template.
 
+## Fit to building
+
+- **The switch starts off.** Like the size, it's remembered, isn't in links, and isn't a step for Undo.
+- **With it on, the card loses the blank paper that it doesn't need.** A cell is painted if it has a depth, ink or an opening. The card keeps three squares on each side of the painted cells, and at least three above them. The floor is as long as the back, and a blank card stays full size.
+- **The back is no taller than it has to be,** but two older rules can make it taller than those three squares. The shut card still hides the building, so it's as tall as any cell's height and depth together. And the floor between the card's front edge and a doorway is never left as a thin strip, so a low, deep building may get one or two squares more, depending on the size.
+- **Nothing else changes:** not the painting, the squares' size, the building's cuts and folds, or the warnings.
+- **Everything that shows or measures the card follows it,** even in mid-stroke or while there's no template. The side view says when a column is off the card.
+- **The key is never shrunk.** Under a narrow card, the printout and the file are as wide as the key.
+
 ## The rules that it keeps
 
 These are **proved** for every painting, in site/src/card unless another place is named.
