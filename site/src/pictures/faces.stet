@@ -6,7 +6,7 @@ import ../card/plan { Plan }
 import ../card/sheet { Sheet, Spot }
 import ./flat { cell_shown, ink_on, tiles_of }
 import ./shadows { shadows_on }
-import ./tiles { area, outline_of_part }
+import ./tiles { mosaic, outline_of_part }
 
 // Each Text is a path on the flat sheet.
 pub data Face {
@@ -33,13 +33,13 @@ pub fn faces_of(plan: Plan, painting: Painting) -> List<Face> {
       faces.push(Face {
         plane: panel.plane,
         layer,
-        paper: area(tiles),
+        paper: mosaic(tiles),
         shadows: shadows_on(spots, plan.sheet),
         edges: outline_of_part(tiles, whole),
         ink: ink_on(spots, plan.sheet, painting),
-        overhangs: area(tiles_of(spots.filter(spot => shows_any(plan.sheet, spot, overhangs)))),
-        unheld: area(tiles_of(spots.filter(spot => unheld.has(spot)))),
-        thin: area(tiles_of(spots.filter(spot => thin_spots.has(spot)))),
+        overhangs: mosaic(tiles_of(spots.filter(spot => shows_any(plan.sheet, spot, overhangs)))),
+        unheld: mosaic(tiles_of(spots.filter(spot => unheld.has(spot)))),
+        thin: mosaic(tiles_of(spots.filter(spot => thin_spots.has(spot)))),
       })
     }
   }

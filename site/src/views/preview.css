@@ -32,14 +32,24 @@
 .outside .upright { --lit: #e6d8bd }
 .outside .upright :is(.ink, .shadow) { display: none }
 
-/* The stroke hides the seams between the slices of a ledge. */
-.paper { fill: var(--lit); stroke: var(--lit); stroke-width: 0.12 }
-.shadow { fill: var(--shaded); stroke: var(--shaded); stroke-width: 0.12; stroke-linejoin: bevel }
-.edges { fill: none; stroke: #8d7f68; stroke-width: 0.06; stroke-linecap: square }
+/* A ledge is painted in slices. If they were smoothed, what's behind would show between them. */
+.paper, .shadow, .thin, .unheld, .overhang { shape-rendering: crispEdges }
+
+.paper { fill: var(--lit) }
+.shadow { fill: var(--shaded) }
 .ink { fill: #323d66 }
-.thin { fill: var(--thin); stroke: var(--thin); stroke-width: 0.12 }
-.unheld { fill: var(--unheld); stroke: var(--unheld); stroke-width: 0.12 }
+.thin { fill: var(--thin) }
+.unheld { fill: var(--unheld) }
 .overhang { fill: var(--overhang) }
+
+/* It's wide enough to cover the paper's jagged edge, however that's turned. */
+.edges {
+  fill: none;
+  stroke: #a3967f;
+  stroke-width: 1.2px;
+  stroke-linecap: round;
+  vector-effect: non-scaling-stroke;
+}
 
 .notes {
   position: absolute;
