@@ -1,0 +1,119 @@
+// The part of the whole sheet that the card is made from.
+import ./measures { CardSize, columns, half_length, margin, rows, sheet_width }
+import ./painting { Cell, Painting }
+import ./sheet { Spot }
+import ./thin_strips { is_too_thin }
+
+// The card has the strips from `left` up to `right`, and `half` slots on each side of the spine. So
+// the floor is as long as the back.
+pub data Bounds { left: Int, right: Int, half: Int }
+  where 0 <= left < right <= sheet_width and 0 < half <= half_length
+
+pub const whole_sheet = Bounds { left: 0, right: sheet_width, half: half_length }
+
+pub fn Bounds.width(self) -> Int { @right - @left }
+pub fn Bounds.length(self) -> Int { 2 * @half }
+
+// The card's first slot, and the one just past its last.
+pub fn Bounds.front(self) -> Int { half_length - @half }
+pub fn Bounds.top(self) -> Int { half_length + @half }
+
+pub fn Bounds.has_strip(self, strip: Int) -> Bool { @left <= strip < @right }
+
+pub fn Bounds.has(self, spot: Spot) -> Bool {
+  @has_strip(spot.strip) and @front() <= spot.slot < @top()
+}
+
+// Whether it's the card that the README describes for this painting.
+pub spec fn Bounds.fits(self, painting: Painting, size: CardSize) -> Bool {
+  if every cell: Cell { not is_painted(painting, cell) } { return self == whole_sheet }
+  has_margins = every cell: Cell {
+    if is_painted(painting, cell) { @left + 3 <= margin + cell.column < @right - 3 }
+  }
+
+  has_margins
+    and (any cell: Cell {
+      is_painted(painting, cell) and margin + cell.column == @left + 3
+    })
+    and (any cell: Cell {
+      is_painted(painting, cell) and margin + cell.column == @right - 4
+    })
+    and is_tall_enough(@half, painting, size)
+    and every shorter in 0..@half { not is_tall_enough(shorter, painting, size) }
+}
+
+spec fn is_painted(painting: Painting, cell: Cell) -> Bool {
+  painting.depths[cell.column][cell.row] > 0 or painting.inks[cell.column][cell.row] != :blank
+}
+
+spec fn is_tall_enough(half: Int, painting: Painting, size: CardSize) -> Bool {
+  has_room = every cell: Cell {
+    (height, depth) = (cell.row + 1, painting.depths[cell.column][cell.row])
+    if is_painted(painting, cell) { height + 3 <= half and height + depth <= half }
+  }
+
+  has_room and every width in 1..margin { has_sturdy_floor(half, width, painting, size) }
+}
+
+// Whether every row of doorways that comes this near to the front edge leaves a strong enough bar.
+spec fn has_sturdy_floor(half: Int, width: Int, painting: Painting, size: CardSize) -> Bool {
+  every to in 0..=columns {
+    every from in 0..to {
+      is_bar = every column in from..to {
+        painting.inks[column][0] == :opening and half - painting.depths[column][0] <= width
+      }
+
+      if is_bar { not is_too_thin(width, to - from, size) }
+    }
+  }
+}
+
+pub fn Bounds.fitting(painting: Painting, size: CardSize) -> Bounds {
+  claim result.fits(painting, size)
+  claim never panics
+
+  var left = sheet_width, right = 0, half = 0
+  for column in 0..columns {
+    needed = half_for(painting, column) else continue
+    left = min(left, column)
+    right = column + 1 + 2 * margin
+    half = max(half, needed)
+  }
+
+  if half == 0 { return whole_sheet }
+  while leaves_thin_floor(half, painting, size) { half += 1 }
+  Bounds { left, right, half }
+}
+
+// It's none if the column is blank. A cell ends up at its height plus its depth from the spine when
+// the card is shut, and mustn't poke out.
+fn half_for(painting: Painting, column: Int) -> Int? {
+  var half: Int? = none
+  for row in 0..rows {
+    cell = Cell { column, row }
+    if painting.depth(cell) == 0 and painting.ink(cell) == :blank { continue }
+    half = max(half else 0, row + 1 + max(painting.depth(cell), margin))
+  }
+
+  half
+}
+
+// The card's edge is a cut too, so the floor between it and a doorway is a strip. No other opening
+// can come nearer to an edge than the margin.
+fn leaves_thin_floor(half: Int, painting: Painting, size: CardSize) -> Bool {
+  for width in 1..margin {
+    var length = 0
+    for column in 0..columns {
+      foot = Cell { column, row: 0 }
+      length = if painting.is_open(foot) and half - painting.depth(foot) <= width {
+        length + 1
+      } else {
+        0
+      }
+
+      if length > 0 and is_too_thin(width, length, size) { return true }
+    }
+  }
+
+  false
+}
