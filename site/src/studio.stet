@@ -1,6 +1,7 @@
 // The painting that's being worked on, and the tools in hand.
 import storage
 import extra/undo
+import ./card/bounds { whole_sheet }
 import ./card/measures { CardSize }
 import ./card/painting { Cell, Painting }
 import ./card/plan { Plan }
@@ -28,6 +29,7 @@ live saved_code = @saved_painting.found else @older_painting.value
 live finished = decode(@saved_code) else Example.cathedral.painting()
 pub live size = CardSize.from_name(@saved_size.value) else :large
 pub live painting = if @stroke is some(stroke) { stroke.applied_to(@finished) } else { @finished }
+pub live bounds = whole_sheet
 pub live plan = Plan.of(@painting, @size)
 pub live unheld_cells = @plan.unheld_cells()
 pub live drawing = Drawing.of(@plan, @painting, @size)

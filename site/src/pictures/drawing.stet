@@ -1,5 +1,6 @@
 // The template as it's printed and downloaded. Its measures are in squares.
 import markup
+import ../card/bounds { whole_sheet }
 import ../card/measures { CardSize, sheet_length, sheet_width }
 import ../card/painting { Painting }
 import ../card/plan { Plan }
@@ -44,7 +45,7 @@ pub fn Drawing.of(plan: Plan, painting: Painting, size: CardSize) -> Drawing? {
   claim if result is some(drawing) { drawing.size == size }
 
   template = try plan.template
-  ink = plan.panels.map(panel => ink_on(panel.spots, plan.sheet, painting)).join("")
+  ink = plan.panels.map(panel => ink_on(panel.spots, plan.sheet, painting, whole_sheet)).join("")
   Drawing { size, template, ink }
 }
 

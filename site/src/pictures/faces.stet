@@ -1,5 +1,6 @@
 // Cuts the panels into faces that can be painted one over another, from the farthest to the
 // nearest.
+import ../card/bounds { Bounds }
 import ../card/painting { Cell, Painting }
 import ../card/panels { Panel, Plane }
 import ../card/plan { Plan }
@@ -8,7 +9,7 @@ import ./flat { cell_shown, ink_on, tiles_of }
 import ./shadows { shadows_on }
 import ./tiles { mosaic, outline_of_part }
 
-// Each Text is a path on the flat sheet.
+// Each Text is a path on the flat card.
 pub data Face {
   plane: Plane,
   // Walls have even layers, and the ledges between them have odd ones. The floor has none.
@@ -22,24 +23,26 @@ pub data Face {
   thin: Text,
 }
 
-pub fn faces_of(plan: Plan, painting: Painting) -> List<Face> {
+pub fn faces_of(plan: Plan, painting: Painting, bounds: Bounds) -> List<Face> {
   (thin_spots, overhangs) = (plan.thin_spots(), Set.of(plan.overhangs))
   unheld = Set.of(plan.unheld_spots())
   var faces = List<Face>()
   for panel in plan.panels {
-    whole = tiles_of(panel.spots)
-    for layer, spots in slices_of(panel, plan.sheet) {
-      tiles = tiles_of(spots)
+    kept = Panel { plane: panel.plane, spots: panel.spots.filter(spot => bounds.has(spot)) }
+    whole = tiles_of(kept.spots, bounds)
+    for layer, spots in slices_of(kept, plan.sheet) {
+      tiles = tiles_of(spots, bounds)
+      overhanging = spots.filter(spot => shows_any(plan.sheet, spot, overhangs))
       faces.push(Face {
         plane: panel.plane,
         layer,
         paper: mosaic(tiles),
-        shadows: shadows_on(spots, plan.sheet),
+        shadows: shadows_on(spots, plan.sheet, bounds),
         edges: outline_of_part(tiles, whole),
-        ink: ink_on(spots, plan.sheet, painting),
-        overhangs: mosaic(tiles_of(spots.filter(spot => shows_any(plan.sheet, spot, overhangs)))),
-        unheld: mosaic(tiles_of(spots.filter(spot => unheld.has(spot)))),
-        thin: mosaic(tiles_of(spots.filter(spot => thin_spots.has(spot)))),
+        ink: ink_on(spots, plan.sheet, painting, bounds),
+        overhangs: mosaic(tiles_of(overhanging, bounds)),
+        unheld: mosaic(tiles_of(spots.filter(spot => unheld.has(spot)), bounds)),
+        thin: mosaic(tiles_of(spots.filter(spot => thin_spots.has(spot)), bounds)),
       })
     }
   }

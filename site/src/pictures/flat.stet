@@ -1,13 +1,19 @@
-// Draws on the flat sheet, with the back of the card at the top and the floor at the bottom.
-import ../card/measures { columns, margin, rows, sheet_length }
+// Draws on the flat card, from its top left corner. The back is at the top, and the floor is at the
+// bottom.
+import ../card/bounds { Bounds }
+import ../card/measures { columns, margin, rows }
 import ../card/painting { Cell, Painting }
 import ../card/sheet { Sheet, Spot }
 import ./ink { ink_path }
 import ./tiles { Tiles }
 
-pub fn tile_of(spot: Spot) -> (Int, Int) { (spot.strip, sheet_length - 1 - spot.slot) }
+pub fn tile_of(spot: Spot, bounds: Bounds) -> (Int, Int) {
+  (spot.strip - bounds.left, bounds.top() - 1 - spot.slot)
+}
 
-pub fn tiles_of(spots: [Spot]) -> Tiles { Set.of(spots.map(tile_of)) }
+pub fn tiles_of(spots: [Spot], bounds: Bounds) -> Tiles {
+  Set.of(spots.map(spot => tile_of(spot, bounds)))
+}
 
 // It's none for level paper, and for the plain paper round the painting.
 pub fn cell_shown(sheet: Sheet, spot: Spot) -> Cell? {
@@ -17,10 +23,10 @@ pub fn cell_shown(sheet: Sheet, spot: Spot) -> Cell? {
   Cell { column, row }
 }
 
-pub fn ink_on(spots: [Spot], sheet: Sheet, painting: Painting) -> Text {
+pub fn ink_on(spots: [Spot], sheet: Sheet, painting: Painting, bounds: Bounds) -> Text {
   var path = ""
   for spot in spots {
-    if cell_shown(sheet, spot) is some(cell) { path.add(ink_path(painting, cell, tile_of(spot))) }
+    if cell_shown(sheet, spot) is some(cell) { path.add(ink_path(painting, cell, tile_of(spot, bounds))) }
   }
 
   path

@@ -3,16 +3,17 @@
 // The light comes from the upper left at 45 degrees each way, as in an architect's drawing. A ray
 // like that keeps to one slot of the sheet, and drops by one square for each that it crosses, so a
 // shadow always covers whole halves of squares.
+import ../card/bounds { Bounds }
 import ../card/measures { max_depth }
 import ../card/sheet { Sheet, Spot }
 import ../card/staircase { Square }
 import ./flat { tile_of }
 
-// A path on the flat sheet for the shadows that fall on these squares.
-pub fn shadows_on(spots: [Spot], sheet: Sheet) -> Text {
+// A path on the flat card for the shadows that fall on these squares.
+pub fn shadows_on(spots: [Spot], sheet: Sheet, bounds: Bounds) -> Text {
   var path = ""
   for spot in spots {
-    (x, y) = tile_of(spot)
+    (x, y) = tile_of(spot, bounds)
     is_upright = sheet.square(spot.strip, spot.slot).facing == :upright
 
     // A shadow's edge slopes one way across a wall, and the other way across a ledge.

@@ -1,3 +1,4 @@
+import ../card/bounds { whole_sheet }
 import ../card/measures { sheet_length, sheet_width }
 import ../card/sheet { sheet_of }
 
@@ -6,7 +7,7 @@ fn all_shadows(lines: [Str], openings: [Str] = []) -> Text {
     Spot { strip: at % sheet_width, slot: at / sheet_width }
   })
 
-  shadows_on(spots, sheet_of(lines, openings: openings))
+  shadows_on(spots, sheet_of(lines, openings: openings), whole_sheet)
 }
 
 test "an empty card has no shadows" { expect all_shadows([]) == "" }

@@ -3,15 +3,15 @@ import icons { Icon }
 import math { pi }
 import extra/gestures
 import ../card/panels { Plane }
-import ../pictures/camera { Camera, Pose, picture_height, picture_width }
+import ../pictures/camera { Camera, Pose, picture_height, picture_width, standing_pose }
 import ../pictures/faces { Face, faces_of, farthest_first }
 import ../studio
 
-const standing = 90.0
+const standing = standing_pose.opening
 const swing_ms = 1400.0
 const degrees_per_pixel = 0.3
 
-var pose = Pose { opening: 0.0, turn: 22.0, tilt: 23.0 }
+var pose = Pose { ..standing_pose, opening: 0.0 }
 var pointers = gestures.Pointers.new()
 
 // Where the card is, or where it's swinging to.
@@ -94,9 +94,9 @@ pub view Preview() {
 }
 
 view Picture() {
-  live camera = Camera.of(@pose)
+  live camera = Camera.of(@pose, studio.bounds)
   live sees_inside = @camera.sees_inside
-  live faces = faces_of(studio.plan, studio.painting)
+  live faces = faces_of(studio.plan, studio.painting, studio.bounds)
   live ordered = farthest_first(@faces, @sees_inside)
 
   <svg

@@ -41,9 +41,9 @@ view Sheet(drawing: Drawing) {
     aria-label="The cuts and folds"
   >
     <rect class="paper" width={sheet_width} height={sheet_length}/>
-    <path class="walls" d={area(tiles_of(@walls.flat_map(panel => panel.spots)))}/>
-    <path class="ledges" d={area(tiles_of(@ledges.flat_map(panel => panel.spots)))}/>
-    <path class="thin" d={area(tiles_of(studio.plan.thin_spots().keys()))}/>
+    <path class="walls" d={area(tiles_of(@walls.flat_map(panel => panel.spots), studio.bounds))}/>
+    <path class="ledges" d={area(tiles_of(@ledges.flat_map(panel => panel.spots), studio.bounds))}/>
+    <path class="thin" d={area(tiles_of(studio.plan.thin_spots().keys(), studio.bounds))}/>
     <Lines drawing={drawing} width={0.11}/>
   </svg>
 }
