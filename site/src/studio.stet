@@ -32,7 +32,7 @@ pub live painting = if @stroke is some(stroke) { stroke.applied_to(@finished) } 
 pub live bounds = whole_sheet
 pub live plan = Plan.of(@painting, @size)
 pub live unheld_cells = @plan.unheld_cells()
-pub live drawing = Drawing.of(@plan, @painting, @size)
+pub live drawing = Drawing.of(@plan, @painting, @size, @bounds)
 pub live is_blank = @painting == Painting {}
 pub live is_drawing = @stroke is not none
 pub live can_undo = @history.can_undo()

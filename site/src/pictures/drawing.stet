@@ -1,7 +1,8 @@
-// The template as it's printed and downloaded. Its measures are in squares.
+// The template as it's printed and downloaded. Its measures are in squares, from the card's top
+// left corner.
 import markup
-import ../card/bounds { whole_sheet }
-import ../card/measures { CardSize, sheet_length, sheet_width }
+import ../card/bounds { Bounds }
+import ../card/measures { CardSize }
 import ../card/painting { Painting }
 import ../card/plan { Plan }
 import ../card/runs { Run }
@@ -37,30 +38,38 @@ pub data Sample { line: Line, path: Text, label_x: F64, label_y: F64 }
 // After those comes a patch of waste, if the card has any.
 pub data Swatch { path: Text, label_x: F64, label_y: F64 }
 
-pub data Drawing { size: CardSize, template: Template, ink: Text }
+pub data Drawing { size: CardSize, bounds: Bounds, template: Template, ink: Text }
 
-pub fn Drawing.of(plan: Plan, painting: Painting, size: CardSize) -> Drawing? {
+pub fn Drawing.of(plan: Plan, painting: Painting, size: CardSize, bounds: Bounds) -> Drawing? {
   claim (result is none) == (plan.template is none)
   claim if result is some(drawing) { plan.template == some(drawing.template) }
-  claim if result is some(drawing) { drawing.size == size }
+  claim if result is some(drawing) { drawing.size == size and drawing.bounds == bounds }
 
   template = try plan.template
-  ink = plan.panels.map(panel => ink_on(panel.spots, plan.sheet, painting, whole_sheet)).join("")
-  Drawing { size, template, ink }
+  ink = plan.panels.map(panel => ink_on(panel.spots, plan.sheet, painting, bounds)).join("")
+  Drawing { size, bounds, template, ink }
+}
+
+fn Drawing.move_to(self, strip: Int, slot: Int) -> Text {
+  "M{strip - @bounds.left} {@bounds.top() - slot}"
 }
 
 // The card's own edge is one of the cuts.
 pub fn Drawing.path(self, line: Line) -> Text {
   var path = ""
   if line == :cut {
-    path.add("M0 0h{sheet_width}v{sheet_length}h-{sheet_width}z")
+    path.add("M0 0h{@bounds.width()}v{@bounds.length()}h-{@bounds.width()}z")
     for strip, runs in @template.cuts {
-      for run in runs { path.add("M{strip} {sheet_length - run.to}v{run.size()}") }
+      for run in runs { path.add("{@move_to(strip, run.to)}v{run.size()}") }
     }
   }
 
   for slot, runs in @runs_across(line) {
-    for run in runs { path.add("M{run.from} {sheet_length - slot}h{run.size()}") }
+    for run in runs {
+      // The spine's fold goes on to the sides of the whole sheet.
+      (from, to) = (max(run.from, @bounds.left), min(run.to, @bounds.right))
+      path.add("{@move_to(from, slot)}h{to - from}")
+    }
   }
 
   path
@@ -84,9 +93,7 @@ fn Drawing.runs_across(self, line: Line) -> read List<List<Run>> {
 pub fn Drawing.waste(self) -> Text {
   var path = ""
   for strip, runs in @template.waste {
-    for run in runs {
-      path.add("M{strip} {sheet_length - run.to}h1v{run.size()}h-1z")
-    }
+    for run in runs { path.add("{@move_to(strip, run.to)}h1v{run.size()}h-1z") }
   }
 
   path
@@ -94,7 +101,7 @@ pub fn Drawing.waste(self) -> Text {
 
 pub fn Drawing.has_waste(self) -> Bool { @template.waste.any(runs => not runs.is_empty()) }
 
-fn Drawing.key_y(self) -> F64 { F64(sheet_length) + @squares(4.5) }
+fn Drawing.key_y(self) -> F64 { F64(@bounds.length()) + @squares(4.5) }
 
 pub fn Drawing.key(self) -> List<Sample> {
   y = @key_y()
@@ -118,8 +125,17 @@ pub fn Drawing.waste_key(self) -> Swatch? {
 
 pub fn Drawing.squares(self, mm: F64) -> F64 { (mm / F64(@size.square_mm)).round_to(4) }
 
-pub fn Drawing.width_mm(self) -> Int { sheet_width * @size.square_mm + 2 * border_mm }
-pub fn Drawing.height_mm(self) -> Int { sheet_length * @size.square_mm + 2 * border_mm + key_mm }
+// The waste's label starts 3 squares past 93.4 mm, and takes less than 8.6 mm.
+fn Drawing.key_width_mm(self) -> Int { 3 * @size.square_mm + 102 }
+
+// These measure the whole picture, which is wider than a card that's narrower than its key.
+pub fn Drawing.width_mm(self) -> Int {
+  max(@bounds.width() * @size.square_mm, @key_width_mm()) + 2 * border_mm
+}
+
+pub fn Drawing.height_mm(self) -> Int {
+  @bounds.length() * @size.square_mm + 2 * border_mm + key_mm
+}
 
 pub fn Drawing.view_box(self) -> Text {
   [-border_mm, -border_mm, @width_mm(), @height_mm()].map(mm => "{@squares(F64(mm))}").join(" ")

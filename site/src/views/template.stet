@@ -1,7 +1,6 @@
 // The template, on the screen and on paper.
 import icons { Icon }
 import extra/zoomable { Zoomable }
-import ../card/measures { sheet_length, sheet_width }
 import ../pictures/drawing { Drawing, Line, ink_color, line_mm, text_mm, waste_color, waste_label }
 import ../pictures/flat { tiles_of }
 import ../pictures/tiles { area }
@@ -31,19 +30,20 @@ pub view TemplatePanel() {
 }
 
 view Sheet(drawing: Drawing) {
+  live bounds = drawing.bounds
   live ledges = studio.plan.panels.filter(panel => panel.plane is :level(height) and height > 0)
   live walls = studio.plan.panels.filter(panel => panel.plane is :upright(depth) and depth > 0)
 
   <svg
     class="sheet"
-    viewBox="-1 -1 {sheet_width + 2} {sheet_length + 2}"
+    viewBox="-1 -1 {@bounds.width() + 2} {@bounds.length() + 2}"
     role="img"
     aria-label="The cuts and folds"
   >
-    <rect class="paper" width={sheet_width} height={sheet_length}/>
-    <path class="walls" d={area(tiles_of(@walls.flat_map(panel => panel.spots), studio.bounds))}/>
-    <path class="ledges" d={area(tiles_of(@ledges.flat_map(panel => panel.spots), studio.bounds))}/>
-    <path class="thin" d={area(tiles_of(studio.plan.thin_spots().keys(), studio.bounds))}/>
+    <rect class="paper" width={@bounds.width()} height={@bounds.length()}/>
+    <path class="walls" d={area(tiles_of(@walls.flat_map(panel => panel.spots), @bounds))}/>
+    <path class="ledges" d={area(tiles_of(@ledges.flat_map(panel => panel.spots), @bounds))}/>
+    <path class="thin" d={area(tiles_of(studio.plan.thin_spots().keys(), @bounds))}/>
     <Lines drawing={drawing} width={0.11}/>
   </svg>
 }
