@@ -8,13 +8,13 @@ import ./pictures/drawing { waste_in }
 
 with test_tabs
 
-const folds_flat = "Every column folds flat"
+pub const folds_flat = "Every column folds flat"
 
-fn paint(tab: BrowserTab, depth: Int, columns: (Int, Int), rows: (Int, Int)) {
+pub fn paint(tab: BrowserTab, depth: Int, columns: (Int, Int), rows: (Int, Int)) {
   paint_block(tab, depth, (columns.0 - 1, rows.0 - 1), (columns.1 - 1, rows.1 - 1))
 }
 
-fn cut_out(tab: BrowserTab, columns: (Int, Int), rows: (Int, Int)) {
+pub fn cut_out(tab: BrowserTab, columns: (Int, Int), rows: (Int, Int)) {
   cut_block(tab, (columns.0 - 1, rows.0 - 1), (columns.1 - 1, rows.1 - 1))
 }
 
@@ -35,11 +35,11 @@ fn open_wall() -> BrowserTab {
   tab
 }
 
-fn headings(tab: BrowserTab) -> List<Text> { tab.texts(css(".check h2")) }
+pub fn headings(tab: BrowserTab) -> List<Text> { tab.texts(css(".check h2")) }
 
-fn counts(tab: BrowserTab) -> List<Text> { tab.texts(css(".key ul li"))[..4].list() }
+pub fn counts(tab: BrowserTab) -> List<Text> { tab.texts(css(".key ul li"))[..4].list() }
 
-fn has_template(tab: BrowserTab) -> Bool {
+pub fn has_template(tab: BrowserTab) -> Bool {
   is_offered = tab.is_enabled("Print template")
   expect tab.is_enabled("Download SVG") == is_offered
   expect tab.count(css(".sheet, .printout svg")) == if is_offered { 2 } else { 0 }

@@ -1,7 +1,7 @@
 // The painting that's being worked on, and the tools in hand.
 import storage
 import extra/undo
-import ./card/bounds { whole_sheet }
+import ./card/bounds { Bounds, whole_sheet }
 import ./card/measures { CardSize }
 import ./card/painting { Cell, Painting }
 import ./card/plan { Plan }
@@ -22,14 +22,16 @@ live saved_painting =
 // Earlier versions of the page saved here. It's shown until there's something newer.
 live older_painting = storage.slot("painting", "")
 live saved_size = storage.slot("size", "")
+live saved_fit = storage.slot("fit", false)
 var history = undo.History<Painting>.new(200)
 var stroke: Stroke? = none
 
 live saved_code = @saved_painting.found else @older_painting.value
 live finished = decode(@saved_code) else Example.cathedral.painting()
 pub live size = CardSize.from_name(@saved_size.value) else :large
+pub live is_fitted = @saved_fit.value
 pub live painting = if @stroke is some(stroke) { stroke.applied_to(@finished) } else { @finished }
-pub live bounds = whole_sheet
+pub live bounds = bounds_at(@size)
 pub live plan = Plan.of(@painting, @size)
 pub live unheld_cells = @plan.unheld_cells()
 pub live drawing = Drawing.of(@plan, @painting, @size, @bounds)
@@ -38,9 +40,14 @@ pub live is_drawing = @stroke is not none
 pub live can_undo = @history.can_undo()
 pub live can_redo = @history.can_redo()
 
+pub fn bounds_at(card_size: CardSize) -> Bounds {
+  if @is_fitted { Bounds.fitting(@painting, card_size) } else { whole_sheet }
+}
+
 pub fn choose_tool(chosen: Tool) { @tool = chosen }
 pub fn choose_paint(chosen: Paint) { @paint = chosen }
 pub fn choose_size(chosen: CardSize) { @saved_size.set(chosen.name) }
+pub fn choose_fit(chosen: Bool) { @saved_fit.set(chosen) }
 pub fn toggle_mirror() { @is_mirrored = not @is_mirrored }
 
 pub fn start_stroke(cell: Cell) { @stroke = Stroke(@tool, @paint, @is_mirrored, cell) }

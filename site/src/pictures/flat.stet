@@ -26,7 +26,9 @@ pub fn cell_shown(sheet: Sheet, spot: Spot) -> Cell? {
 pub fn ink_on(spots: [Spot], sheet: Sheet, painting: Painting, bounds: Bounds) -> Text {
   var path = ""
   for spot in spots {
-    if cell_shown(sheet, spot) is some(cell) { path.add(ink_path(painting, cell, tile_of(spot, bounds))) }
+    if cell_shown(sheet, spot) is some(cell) {
+      path.add(ink_path(painting, cell, tile_of(spot, bounds)))
+    }
   }
 
   path

@@ -66,6 +66,12 @@ pub view Help() {
         "it. Leave every piece of paper with folds that lead down to the floor and up to the back, "
         "or it isn't held. If you've left a gap under a lintel, Cut under them makes it an opening."
       </p>
+      <h3>"The card's size"</h3>
+      <p>
+        "Fit to building trims the card to three squares beside and above what you've painted. A "
+        "deep building gets a taller card, which hides it when it's shut. The building stays the "
+        "same size."
+      </p>
       <h3>"Keys"</h3>
       <p>
         "0 to {max_depth} choose a depth. On the grid, the arrows move and Space paints. "

@@ -70,6 +70,7 @@ test "the help opens by its key, and keys don't reach the painting through it" {
   tab.press("?")
   expect tab.is_visible(role(:dialog, "How it works"))
   expect tab.has_text(css(".help"), "Cut out") and tab.has_text(css(".help"), "isn't held")
+  expect tab.has_text(css(".help"), "Fit to building")
   tab.press("ctrl+z")
   tab.click("Got it")
   expect grid_sketch(tab).is_empty() and not tab.is_visible(role(:dialog, "How it works"))

@@ -14,17 +14,16 @@
 
 footer { display: flex; flex-wrap: wrap; gap: 0.5rem }
 
-select {
-  flex: 1 1 7rem;
-  min-width: 0;
-  max-width: 14rem;
-  margin-inline-end: auto;
-  text-overflow: ellipsis;
-}
+/* Its width doesn't depend on the card's, so nothing moves as that follows a stroke. */
+.measures { display: flex; flex: 1 0 min(23rem, 100%); gap: 0.75rem; align-items: center }
+.measures label { flex: none; margin: 0 }
+
+select { flex: 1; width: 0; max-width: 14rem; text-overflow: ellipsis }
 
 @media (width < 34rem) {
   .stage-preview { height: 24rem }
   .stage-template { height: auto }
-  select { flex-basis: 100%; max-width: none }
+  .measures { flex-basis: 100% }
+  select { max-width: none }
   footer button { flex: 1 }
 }

@@ -2,7 +2,7 @@
 import browser
 import icons { Icon }
 import widgets/tabs
-import ../card/measures { CardSize, half_length, sheet_width }
+import ../card/measures { CardSize }
 import ../studio
 import ./preview { Preview }
 import ./template { TemplatePanel }
@@ -38,7 +38,10 @@ pub view Output() {
       }
     </tabs.Panel>
     <footer>
-      <SizePicker/>
+      <div class="measures">
+        <SizePicker/>
+        <FitSwitch/>
+      </div>
       <button disabled={studio.drawing is none} on.click={download()}>
         <Icon name={icons.download}/>"Download SVG"
       </button>
@@ -52,9 +55,22 @@ pub view Output() {
 view SizePicker() {
   <select aria-label="Card size" value={studio.size} on.change={studio.choose_size(value)}>
     for size in CardSize.all {
+      bounds = studio.bounds_at(size)
       <option value={size.name}>
-        "{size.label}, {sheet_width * size.square_mm} × {half_length * size.square_mm} mm shut"
+        "{size.label}, {bounds.width() * size.square_mm} × {bounds.half * size.square_mm} mm shut"
       </option>
     }
   </select>
+}
+
+view FitSwitch() {
+  <label>
+    <input
+      type="checkbox"
+      role="switch"
+      checked={studio.is_fitted}
+      on.change={studio.choose_fit(checked)}
+    />
+    "Fit to building"
+  </label>
 }

@@ -1,0 +1,190 @@
+// The owner's cases for fitting the card. Columns and rows count from 1, as in openings.tests.
+import test_tabs { BrowserTab, css, open_tab }
+import ./helpers { attributes, cells_marked, drag, grid_sketch, open_empty, point_at_cell }
+import ./openings { counts, cut_out, folds_flat, has_template, headings, paint }
+import ./pictures/drawing { edge_of, labels, path_in, tags_in }
+
+with test_tabs
+
+const switch = "Fit to building"
+const pixels_per_mm = 96.0 / 25.4
+
+fn open_fitted() -> BrowserTab {
+  tab = open_empty()
+  tab.click(switch)
+  tab.click("Template")
+  tab
+}
+
+fn open_house() -> BrowserTab {
+  tab = open_fitted()
+  paint(tab, 2, (11, 21), (1, 8))
+  tab
+}
+
+fn sizes(tab: BrowserTab) -> List<Text> { tab.texts(css("option")) }
+
+fn large(tab: BrowserTab) -> Text { sizes(tab)[2] }
+
+fn download(tab: BrowserTab) -> Text {
+  tab.click("Download SVG")
+  tab.downloads().last()?.text() else panic("nothing was downloaded")
+}
+
+fn expect_printed(tab: BrowserTab, width_mm: F64, length_mm: F64) {
+  tab.set_printing(true)
+  edge = tab.bounding_box(css(".printout svg > .line-cut"))
+  expect (edge.width / pixels_per_mm).is_near(width_mm, 0.1)
+  expect (edge.height / pixels_per_mm).is_near(length_mm, 0.1)
+  tab.set_printing(false)
+}
+
+test "the house's card is 85 by 55 mm, until the switch is turned off" {
+  tab = open_house()
+  expect sizes(tab)
+    == ["Small, 51 × 33 mm shut", "Medium, 68 × 44 mm shut", "Large, 85 × 55 mm shut"]
+  expect counts(tab) == ["2 cuts", "1 mountain fold", "4 valley folds", "4 panels"]
+  expect_printed(tab, 85.0, 110.0)
+
+  file = download(tab)
+  for (id, path) in [
+    ("cut", "M0 0h17v22h-17zM3 3v10M14 3v10"),
+    ("mountain", "M3 5h11"),
+    ("valley", "M3 13h11M0 11h3M14 11h3M3 3h11"),
+  ] {
+    expect path_in(file, id) == path
+    expect attributes(tab, ".sheet > .line-{id}", "d") == [path]
+    expect attributes(tab, ".printout svg > .line-{id}", "d") == [path]
+  }
+
+  expect attributes(tab, ".sheet", "viewBox") == ["-1 -1 19 24"]
+  expect attributes(tab, ".sheet .ledges", "d") == ["M3 4h11v1h-11zM3 3h11v1h-11z"]
+
+  house = grid_sketch(tab)
+  tab.click(switch)
+  expect large(tab) == "Large, 185 × 125 mm shut" and grid_sketch(tab) == house
+  expect edge_of(download(tab)) == (37, 50)
+}
+
+test "the house has the same template wherever it's painted" {
+  tab = open_house()
+  middle = download(tab)
+  for left in [1, 21] {
+    tab.click("Clear")
+    paint(tab, 2, (left, left + 10), (1, 8))
+    expect download(tab) == middle
+  }
+}
+
+test "a window or an opening in the sky is kept on the card" {
+  tab = open_house()
+  tab.click("Round window")
+  drag(tab, (24, 11), (24, 11))
+  expect large(tab) == "Large, 105 × 75 mm shut"
+  window = path_in(download(tab), "ink")
+  expect window.starts_with("M17.2 3.5A") and attributes(tab, ".printout .ink", "d") == [window]
+
+  tab.click("Undo")
+  expect large(tab) == "Large, 85 × 55 mm shut"
+  cut_out(tab, (25, 25), (12, 12))
+  expect large(tab) == "Large, 105 × 75 mm shut" and counts(tab)[0] == "6 cuts"
+  expect path_in(download(tab), "waste") == "M17 3h1v1h-1z"
+}
+
+test "the card is fitted while there's no template" {
+  tab = open_house()
+  paint(tab, 0, (15, 17), (1, 4))
+  expect headings(tab) == ["12 cells overhang"] and not has_template(tab)
+  expect large(tab) == "Large, 85 × 55 mm shut"
+  tab.click(css(".check button", text: "Cut under them"))
+  expect large(tab) == "Large, 85 × 55 mm shut" and edge_of(download(tab)) == (17, 22)
+  expect counts(tab) == ["6 cuts", "1 mountain fold", "5 valley folds", "4 panels"]
+}
+
+test "Gatehouse's card is 185 by 90 mm" {
+  tab = open_fitted()
+  tab.click("Examples")
+  tab.click("Gatehouse")
+  expect large(tab) == "Large, 185 × 90 mm shut" and headings(tab) == [folds_flat]
+  expect counts(tab) == ["72 cuts", "24 mountain folds", "33 valley folds", "40 panels"]
+  expect_printed(tab, 185.0, 180.0)
+}
+
+test "the smallest card has the same warning, and its whole key" {
+  tab = open_empty()
+  tab.type("Card size", "Small, 111 × 75 mm shut")
+  paint(tab, 1, (16, 16), (1, 1))
+  for shut in ["111 × 75", "21 × 12"] {
+    expect sizes(tab)[0] == "Small, {shut} mm shut"
+    expect headings(tab) == [folds_flat, "1 strip is too thin"]
+    expect cells_marked(tab, "thin") == [(15, 0)]
+    if not tab.is_checked(switch) { tab.click(switch) }
+  }
+
+  expect_printed(tab, 21.0, 24.0)
+  tags = tags_in(download(tab))
+  expect tags.filter(tag => tag.name == "text").map(tag => tag.text) == labels
+  for name in ["width", "height", "viewBox"] {
+    expect tab.attribute(css(".printout svg"), name) == tags[0].get(name)
+  }
+
+  tab.set_printing(true)
+  picture = tab.bounding_box(css(".printout svg"))
+  for label in labels {
+    box = tab.bounding_box(css(".printout text", text: label))
+    expect picture.x < box.x and box.x + box.width < picture.x + picture.width
+    expect box.y + box.height < picture.y + picture.height and box.height > 2.4 * pixels_per_mm
+  }
+}
+
+test "the switch starts off, is remembered, and isn't in a link" {
+  tab = open_empty()
+  expect not tab.is_checked(switch)
+  tab.click(switch)
+  expect large(tab) == "Large, 185 × 125 mm shut"
+  paint(tab, 2, (11, 21), (1, 8))
+  tab.reload()
+  expect tab.is_checked(switch) and large(tab) == "Large, 85 × 55 mm shut"
+
+  tab.click("Copy link")
+  friend = open_tab("/#{tab.copied()?.cut('#').1 else ""}", browser: "phone")
+  expect grid_sketch(friend) == grid_sketch(tab)
+  expect not friend.is_checked(switch) and large(friend) == "Large, 185 × 125 mm shut"
+}
+
+test "the switch isn't a step for Undo, and the keys work while it has the focus" {
+  tab = open_empty()
+  paint(tab, 2, (11, 21), (1, 8))
+  tab.click(switch)
+  tab.press_in(switch, "ctrl+z")
+  expect grid_sketch(tab).is_empty() and tab.is_checked(switch)
+  tab.click(switch)
+  tab.click("Redo")
+  expect grid_sketch(tab).size == 8 and not tab.is_checked(switch)
+}
+
+test "the card follows a stroke that's under way, and another tab's switch" {
+  tab = open_house()
+  point_at_cell(tab, 21, 0)
+  tab.pointer_down()
+  point_at_cell(tab, 23, 9)
+  expect large(tab) == "Large, 100 × 65 mm shut"
+  expect attributes(tab, ".sheet", "viewBox") == ["-1 -1 22 28"]
+  tab.press("escape")
+  expect large(tab) == "Large, 85 × 55 mm shut"
+
+  open_tab("/").click(switch)
+  expect not tab.is_checked(switch) and large(tab) == "Large, 185 × 125 mm shut"
+}
+
+test "each size in the list is the card that it gives, where a doorway needs more floor" {
+  tab = open_fitted()
+  paint(tab, 8, (1, 20), (1, 2))
+  cut_out(tab, (4, 16), (1, 1))
+  expect sizes(tab)
+    == ["Small, 78 × 33 mm shut", "Medium, 104 × 44 mm shut", "Large, 130 × 50 mm shut"]
+  for i, length in [22, 22, 20] {
+    tab.type("Card size", sizes(tab)[i])
+    expect edge_of(download(tab)) == (26, length)
+  }
+}
