@@ -170,3 +170,24 @@ test "paper that isn't held is violet on the card, which says so" {
   expect tab.texts(css(".note")) == ["Shown with its overhangs propped up", warning]
   expect tab.count(css(".picture .unheld")) == 0
 }
+
+test "a fitted card is hinged like the whole sheet, and fills the picture" {
+  tab = open_empty()
+  tab.click("Fit to building")
+  paint_block(tab, 1, (20, 0), (21, 1))
+  tab.type("Opening angle", "90")
+  expect tiles_in(
+    [1, 2, 3, 4].flat_map(n => attributes(tab, ".picture > g:nth-child({n}) > .paper", "d"))
+  ) == List.filled_by(80, i => (i / 10, i % 10))
+
+  (floor, back, roof, wall) = (0, 1, 2, 3)
+  expect is_near(drawn_at(tab, floor, 0.0, 5.0), drawn_at(tab, back, 0.0, 5.0))
+  expect is_near(drawn_at(tab, floor, 3.0, 6.0), drawn_at(tab, wall, 3.0, 6.0))
+  expect is_near(drawn_at(tab, wall, 5.0, 4.0), drawn_at(tab, roof, 5.0, 4.0))
+  expect is_near(drawn_at(tab, roof, 3.0, 3.0), drawn_at(tab, back, 3.0, 3.0))
+  expect attributes(tab, ".picture .back .shadow", "d") == ["M5 4h1v1h-1zM5 3l1 1h-1z"]
+
+  // The picture is 46 high, with a border of 2.
+  expect drawn_at(tab, back, 0.0, 0.0).1.is_near(2.0, 0.02)
+  expect drawn_at(tab, floor, 8.0, 10.0).1.is_near(44.0, 0.02)
+}
