@@ -57,7 +57,7 @@ test "the house's card is 85 by 55 mm, until the switch is turned off" {
     expect attributes(tab, ".printout svg > .line-{id}", "d") == [path]
   }
 
-  expect attributes(tab, ".sheet", "viewBox") == ["-1 -1 19 24"]
+  expect attributes(tab, ".sheet", "viewBox") == ["-0.46 -0.46 17.92 22.92"]
   expect attributes(tab, ".sheet .ledges", "d") == ["M3 4h11v1h-11zM3 3h11v1h-11z"]
 
   house = grid_sketch(tab)
@@ -169,7 +169,7 @@ test "the card follows a stroke that's under way, and another tab's switch" {
   tab.pointer_down()
   point_at_cell(tab, 23, 9)
   expect large(tab) == "Large, 100 × 65 mm shut"
-  expect attributes(tab, ".sheet", "viewBox") == ["-1 -1 22 28"]
+  expect attributes(tab, ".sheet", "viewBox") == ["-0.54 -0.54 21.08 27.08"]
   tab.press("escape")
   expect large(tab) == "Large, 85 × 55 mm shut"
 
@@ -186,5 +186,22 @@ test "each size in the list is the card that it gives, where a doorway needs mor
   for i, length in [22, 22, 20] {
     tab.type("Card size", sizes(tab)[i])
     expect edge_of(download(tab)) == (26, length)
+  }
+}
+
+test "the template fills its frame, however small the card" {
+  tab = open_fitted()
+  paint(tab, 1, (16, 16), (1, 1))
+  (frame, paper) = (tab.bounding_box(css(".frame")), tab.bounding_box(css(".sheet .paper")))
+  expect 0.9 * frame.width < paper.width < frame.width and paper.height < frame.height
+}
+
+test "Download and Print stay together, in view under the switch or beside it" {
+  tab = open_house()
+  for width in [1000, 1280, 1400, 1920] {
+    tab.resize(width, 800)
+    print = tab.bounding_box("Print template")
+    expect tab.bounding_box("Download SVG").y == print.y
+    expect print.y + print.height - tab.bounding_box(css(".page")).y < 800.0
   }
 }

@@ -5,25 +5,24 @@
 .sides :global([role="tab"]) { height: 100%; min-height: 0; padding-block: 0 }
 
 .stage {
-  height: clamp(26rem, 100dvh - 13rem, 50rem);
+  height: clamp(26rem, 100dvh - 15rem, 50rem);
   margin: 0;
   padding: 0;
   border-radius: 6px;
   overflow: hidden;
 }
 
-footer { display: flex; flex-wrap: wrap; gap: 0.5rem }
+footer, .measures, .exports { display: flex; flex-wrap: wrap; gap: 0.5rem }
+footer { justify-content: space-between }
+.measures { column-gap: 0.75rem; align-items: center }
+.measures label { margin: 0 }
 
 /* Its width doesn't depend on the card's, so nothing moves as that follows a stroke. */
-.measures { display: flex; flex: 1 0 min(23rem, 100%); gap: 0.75rem; align-items: center }
-.measures label { flex: none; margin: 0 }
-
-select { flex: 1; width: 0; max-width: 14rem; text-overflow: ellipsis }
+select { width: 14rem; text-overflow: ellipsis }
 
 @media (width < 34rem) {
   .stage-preview { height: 24rem }
   .stage-template { height: auto }
-  .measures { flex-basis: 100% }
-  select { max-width: none }
-  footer button { flex: 1 }
+  .measures, .exports { flex-basis: 100% }
+  select, footer button { flex: auto }
 }

@@ -42,12 +42,14 @@ pub view Output() {
         <SizePicker/>
         <FitSwitch/>
       </div>
-      <button disabled={studio.drawing is none} on.click={download()}>
-        <Icon name={icons.download}/>"Download SVG"
-      </button>
-      <button class="primary" disabled={studio.drawing is none} on.click={Window.print()}>
-        <Icon name={icons.printer}/>"Print template"
-      </button>
+      <div class="exports">
+        <button disabled={studio.drawing is none} on.click={download()}>
+          <Icon name={icons.download}/>"Download SVG"
+        </button>
+        <button class="primary" disabled={studio.drawing is none} on.click={Window.print()}>
+          <Icon name={icons.printer}/>"Print template"
+        </button>
+      </div>
     </footer>
   </section>
 }

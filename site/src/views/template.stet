@@ -1,6 +1,7 @@
 // The template, on the screen and on paper.
 import icons { Icon }
 import extra/zoomable { Zoomable }
+import ../card/measures { sheet_length, sheet_width }
 import ../pictures/drawing { Drawing, Line, ink_color, line_mm, text_mm, waste_color, waste_label }
 import ../pictures/flat { tiles_of }
 import ../pictures/tiles { area }
@@ -31,16 +32,25 @@ pub view TemplatePanel() {
 
 view Sheet(drawing: Drawing) {
   live bounds = drawing.bounds
+  live width = F64(@bounds.width())
+  live length = F64(@bounds.length())
+
+  // It's one square round the whole sheet, and looks no wider round a card that's enlarged.
+  live rim = max(@width / F64(sheet_width), @length / F64(sheet_length))
   live ledges = studio.plan.panels.filter(panel => panel.plane is :level(height) and height > 0)
   live walls = studio.plan.panels.filter(panel => panel.plane is :upright(depth) and depth > 0)
 
   <svg
     class="sheet"
-    viewBox="-1 -1 {@bounds.width() + 2} {@bounds.length() + 2}"
+    viewBox={
+      [-@rim, -@rim, @width + 2.0 * @rim, @length + 2.0 * @rim]
+        .map(n => "{n.round_to(2)}")
+        .join(" ")
+    }
     role="img"
     aria-label="The cuts and folds"
   >
-    <rect class="paper" width={@bounds.width()} height={@bounds.length()}/>
+    <rect class="paper" width={@width} height={@length}/>
     <path class="walls" d={area(tiles_of(@walls.flat_map(panel => panel.spots), @bounds))}/>
     <path class="ledges" d={area(tiles_of(@ledges.flat_map(panel => panel.spots), @bounds))}/>
     <path class="thin" d={area(tiles_of(studio.plan.thin_spots().keys(), @bounds))}/>
