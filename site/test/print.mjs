@@ -5,10 +5,12 @@ import assert from "node:assert/strict"
 import { existsSync, readFileSync } from "node:fs"
 import { join } from "node:path"
 import { until, withPage } from "./support/chromium.mjs"
-import { paintCell } from "./support/grid.mjs"
+import { choose, paintCell } from "./support/grid.mjs"
 import { firstStrokeMm, pageCount } from "./support/pdf.mjs"
 
 const cardsMm = { small: [111, 150], medium: [148, 200], large: [185, 250] }
+const gatehouseMm = { small: [111, 108], medium: [148, 144], large: [185, 180] }
+const oneCellMm = { small: [21, 24], medium: [28, 32], large: [35, 40] }
 const papersInches = { A4: [8.27, 11.69], Letter: [8.5, 11] }
 
 // It presses where the button is, as a person would.
@@ -36,13 +38,9 @@ async function chooseSize(page, size) {
 
 // So that the printout and the file have waste, and its place in their key.
 async function cutWindow(page) {
-  const choose = label => {
-    return page.run(label => document.querySelector(`[aria-label="${label}"]`).click(), label)
-  }
-
-  await choose("Cut out")
+  await choose(page, "Cut out")
   await paintCell(page, 9, 7)
-  await choose("Depth 4")
+  await choose(page, "Depth 4")
 }
 
 // A style sheet can overrule a line's attributes, and make a fold solid or hide it.
@@ -97,8 +95,8 @@ async function checkDownload(page) {
 }
 
 // The browser shrinks a page that's too wide and splits one that's too long, without a word.
-async function checkSheets(page, when, settings = {}) {
-  for (const [size, expectedMm] of Object.entries(cardsMm)) {
+async function checkSheets(page, when, settings = {}, sizesMm = cardsMm) {
+  for (const [size, expectedMm] of Object.entries(sizesMm)) {
     await chooseSize(page, size)
     for (const [paper, [paperWidth, paperHeight]] of Object.entries(papersInches)) {
       const { data } = await page.send("Page.printToPDF", { paperWidth, paperHeight, ...settings })
@@ -142,6 +140,19 @@ async function checkSheetsAlways(page) {
   await checkSheets(page, "a notice up")
 }
 
+async function checkFitted(page) {
+  await page.run(() => document.querySelector("[role=switch]").click())
+  await choose(page, "Clear")
+  await click(page, "Examples")
+  await choose(page, "Gatehouse")
+  await checkSheets(page, "Gatehouse fitted", {}, gatehouseMm)
+
+  for (const label of ["Clear", "Depth 1"]) await choose(page, label)
+  await page.run(() => scrollTo(0, 0))
+  await paintCell(page, 15, 0)
+  await checkSheets(page, "one cell fitted", {}, oneCellMm)
+}
+
 async function checkButton(page) {
   await page.run(() => addEventListener("beforeprint", () => (window.hasBegunPrinting = true)))
   await click(page, "Print template")
@@ -158,6 +169,7 @@ await withPage(process.env.SITE, async page => {
   await checkFills(page)
   await checkDownload(page)
   await checkSheetsAlways(page)
+  await checkFitted(page)
 
   // This comes last, because nothing closes the print dialog.
   await checkButton(page)

@@ -2,14 +2,7 @@
 // A roof is painted in slices, and only the screen's pixels can tell whether their seams show.
 import assert from "node:assert/strict"
 import { withPage } from "./support/chromium.mjs"
-import { mouseAt, press, release, waitForGrid } from "./support/grid.mjs"
-
-function choose(page, label) {
-  return page.run(label => {
-    const buttons = [...document.querySelectorAll("button")]
-    buttons.find(button => (button.ariaLabel ?? button.textContent) === label).click()
-  }, label)
-}
+import { choose, mouseAt, press, release, waitForGrid } from "./support/grid.mjs"
 
 async function paintBlock(page, from, to) {
   await mouseAt(page, ...from, press)

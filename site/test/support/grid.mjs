@@ -4,6 +4,14 @@ export function waitForGrid(page) {
   return page.waitFor("the grid", () => document.querySelector(".grid") !== null)
 }
 
+// Presses a button, wherever it is.
+export function choose(page, label) {
+  return page.run(label => {
+    const buttons = [...document.querySelectorAll("button")]
+    buttons.find(button => (button.ariaLabel ?? button.textContent) === label).click()
+  }, label)
+}
+
 // Sends a mouse event at the middle of a cell, and waits until the page has drawn its answer.
 export async function mouseAt(page, column, row, event) {
   const place = await page.run((column, row) => {
