@@ -24,6 +24,11 @@ pub fn Bounds.has(self, spot: Spot) -> Bool {
   @has_strip(spot.strip) and @front() <= spot.slot < @top()
 }
 
+// The rim is three squares along the sides and the top, and one along the front.
+pub spec fn Bounds.is_past_rim(self, spot: Spot) -> Bool {
+  @left + 3 <= spot.strip < @right - 3 and @front() < spot.slot < @top() - 3
+}
+
 // Whether it's the card that the README describes for this painting.
 pub spec fn Bounds.fits(self, painting: Painting, size: CardSize) -> Bool {
   if every cell: Cell { not is_painted(painting, cell) } { return self == whole_sheet }
@@ -42,29 +47,34 @@ pub spec fn Bounds.fits(self, painting: Painting, size: CardSize) -> Bool {
     and every shorter in 0..@half { not is_tall_enough(shorter, painting, size) }
 }
 
-spec fn is_painted(painting: Painting, cell: Cell) -> Bool {
+pub spec fn is_painted(painting: Painting, cell: Cell) -> Bool {
   painting.depths[cell.column][cell.row] > 0 or painting.inks[cell.column][cell.row] != :blank
 }
 
 spec fn is_tall_enough(half: Int, painting: Painting, size: CardSize) -> Bool {
-  has_room = every cell: Cell {
-    (height, depth) = (cell.row + 1, painting.depths[cell.column][cell.row])
-    if is_painted(painting, cell) { height + 3 <= half and height + depth <= half }
-  }
+  (every cell: Cell {
+    if is_painted(painting, cell) { reach_of(painting, cell) <= half }
+  }) and every width in 1..margin { has_sturdy_floor(half, width, painting, size) }
+}
 
-  has_room and every width in 1..margin { has_sturdy_floor(half, width, painting, size) }
+// A cell needs three squares above it, and room to lie down as the card is shut.
+pub spec fn reach_of(painting: Painting, cell: Cell) -> Int {
+  height = cell.row + 1
+  max(height + 3, height + painting.depths[cell.column][cell.row])
 }
 
 // Whether every row of doorways that comes this near to the front edge leaves a strong enough bar.
-spec fn has_sturdy_floor(half: Int, width: Int, painting: Painting, size: CardSize) -> Bool {
+pub spec fn has_sturdy_floor(half: Int, width: Int, painting: Painting, size: CardSize) -> Bool {
   every to in 0..=columns {
     every from in 0..to {
-      is_bar = every column in from..to {
-        painting.inks[column][0] == :opening and half - painting.depths[column][0] <= width
-      }
-
-      if is_bar { not is_too_thin(width, to - from, size) }
+      if has_doorways(half, width, painting, from, to) { not is_too_thin(width, to - from, size) }
     }
+  }
+}
+
+pub spec fn has_doorways(half: Int, width: Int, painting: Painting, from: Int, to: Int) -> Bool {
+  every column in from..to {
+    painting.inks[column][0] == :opening and half - painting.depths[column][0] <= width
   }
 }
 
@@ -74,6 +84,20 @@ pub fn Bounds.fitting(painting: Painting, size: CardSize) -> Bounds {
 
   var left = sheet_width, right = 0, half = 0
   for column in 0..columns {
+    invariant every cell: Cell {
+      if cell.column < column and is_painted(painting, cell) {
+        left <= cell.column and cell.column + 7 <= right and reach_of(painting, cell) <= half
+      }
+    }
+
+    invariant (left, right, half) == (sheet_width, 0, 0) or (half > 0 and right <= column + 6)
+    invariant half == 0 or any cell: Cell { is_painted(painting, cell) and cell.column == left }
+    invariant half == 0
+      or any cell: Cell { is_painted(painting, cell) and cell.column + 7 == right }
+    invariant half == 0 or any cell: Cell {
+      is_painted(painting, cell) and reach_of(painting, cell) == half
+    }
+
     needed = half_for(painting, column) else continue
     left = min(left, column)
     right = column + 1 + 2 * margin
@@ -81,13 +105,33 @@ pub fn Bounds.fitting(painting: Painting, size: CardSize) -> Bounds {
   }
 
   if half == 0 { return whole_sheet }
-  while leaves_thin_floor(half, painting, size) { half += 1 }
+  spec least = half
+  while leaves_thin_floor(half, painting, size) {
+    invariant least <= half <= half_length
+    invariant every shorter in 0..half { not is_tall_enough(shorter, painting, size) }
+
+    half += 1
+  }
+
   Bounds { left, right, half }
 }
 
 // It's none if the column is blank. A cell ends up at its height plus its depth from the spine when
 // the card is shut, and mustn't poke out.
 fn half_for(painting: Painting, column: Int) -> Int? {
+  require 0 <= column < columns
+  claim every cell: Cell {
+    if cell.column == column and is_painted(painting, cell) {
+      reach_of(painting, cell) <= (result else 0)
+    }
+  }
+
+  claim if result is some(most) {
+    any cell: Cell {
+      cell.column == column and is_painted(painting, cell) and reach_of(painting, cell) == most
+    }
+  }
+
   var half: Int? = none
   for row in 0..rows {
     cell = Cell { column, row }
@@ -101,9 +145,27 @@ fn half_for(painting: Painting, column: Int) -> Int? {
 // The card's edge is a cut too, so the floor between it and a doorway is a strip. No other opening
 // can come nearer to an edge than the margin.
 fn leaves_thin_floor(half: Int, painting: Painting, size: CardSize) -> Bool {
+  require 0 <= half <= half_length
+  claim result == not every width in 1..margin { has_sturdy_floor(half, width, painting, size) }
+
   for width in 1..margin {
+    invariant every narrower in 1..width { has_sturdy_floor(half, narrower, painting, size) }
+
     var length = 0
     for column in 0..columns {
+      invariant 0 <= length <= column
+      invariant every from in 0..=column {
+        has_doorways(half, width, painting, from, column) == (column - from <= length)
+      }
+
+      invariant every to in 0..=column {
+        every from in 0..to {
+          if has_doorways(half, width, painting, from, to) {
+            not is_too_thin(width, to - from, size)
+          }
+        }
+      }
+
       foot = Cell { column, row: 0 }
       length = if painting.is_open(foot) and half - painting.depth(foot) <= width {
         length + 1

@@ -1,4 +1,7 @@
-import ./painting { pierced, sketch }
+import ./painting { pierced, random_building, sketch }
+import ./panels { Plane, plane_of }
+import ./plan { Plan }
+import ./regions { number_regions }
 
 fn half_of(painting: Painting, size: CardSize = :large) -> Int {
   Bounds.fitting(painting, size).half
@@ -54,4 +57,21 @@ test "two doorways make one bar only if nothing stands between them" {
   wall = sketch(["88888888888"])
   expect half_of(pierced(wall, [".xxxx.xxxx."])) == 9
   expect half_of(pierced(wall, [".xxxxxxxxx."])) == 10
+}
+
+// The page counts the whole sheet's panels.
+test "trimming the card splits no panel, and loses none" (seed: u64, size: CardSize) {
+  painting = random_building(seed)
+  (plan, bounds) = (Plan.of(painting, size), Bounds.fitting(painting, size))
+  planes: List<Plane?> = List.filled_by(bounds.width() * bounds.length(), at => {
+    (strip, slot) = (bounds.left + at % bounds.width(), bounds.front() + at / bounds.width())
+    if plan.sheet.is_waste(strip, slot) { none } else { plane_of(plan.sheet.square(strip, slot)) }
+  })
+
+  var pieces = Set<Int>()
+  for at, number in number_regions(planes, bounds.width()) {
+    if planes[at] is not none { pieces.add(number) }
+  }
+
+  expect pieces.size == plan.panels.size
 }

@@ -1,4 +1,5 @@
 // Finds paper that openings have left to flap, or to fall out.
+import ./bounds { Bounds }
 import ./measures { columns, half_length, margin, rows, sheet_length, sheet_width }
 import ./panels { are_joined }
 import ./sheet { Sheet, Spot }
@@ -6,6 +7,7 @@ import ./template { Template }
 import ./thin_strips { is_on_building }
 
 part proofs/held
+part proofs/held_on_card
 
 // The floor is the panel that has the sheet's front edge, and the back is the one with its top
 // edge.
@@ -35,6 +37,25 @@ spec fn has_every_walk(marks: Marks, sheet: Sheet, edge: Edge) -> Bool {
       if may_step(sheet, from, to, edge) and marks[to.strip][to.slot] {
         marks[from.strip][from.slot]
       }
+    }
+  }
+}
+
+// The same, by walks that keep to a card that's been trimmed from the sheet.
+pub spec fn is_held_on(bounds: Bounds, sheet: Sheet, spot: Spot) -> Bool {
+  every edge: Edge {
+    every marks: Marks {
+      if has_every_walk_on(bounds, marks, sheet, edge) { marks[spot.strip][spot.slot] }
+    }
+  }
+}
+
+spec fn has_every_walk_on(bounds: Bounds, marks: Marks, sheet: Sheet, edge: Edge) -> Bool {
+  slot = if edge == :front { bounds.front() } else { bounds.top() - 1 }
+  (every strip in bounds.left..bounds.right { marks[strip][slot] }) and every from: Spot {
+    every to: Spot {
+      is_step = bounds.has(from) and bounds.has(to) and may_step(sheet, from, to, edge)
+      if is_step and marks[to.strip][to.slot] { marks[from.strip][from.slot] }
     }
   }
 }

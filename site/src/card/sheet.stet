@@ -1,6 +1,6 @@
 // The whole sheet, as one staircase for each of its columns.
 import ./column { Column }
-import ./measures { columns, margin, rows, sheet_length, sheet_width }
+import ./measures { columns, half_length, margin, rows, sheet_length, sheet_width }
 import ./painting { Painting }
 import ./staircase { Square, Staircase }
 
@@ -37,6 +37,14 @@ pub spec fn Sheet.opens(self, painting: Painting) -> Bool {
         == (is_cell and painting.inks[strip - margin][start.height] == :opening)
     }
   }
+}
+
+// Whether it's just as it would be on a blank card.
+pub spec fn Sheet.is_plain(self, spot: Spot) -> Bool {
+  Square { facing, start } = @square(spot.strip, spot.slot)
+  is_floor = spot.slot < half_length and facing == :level and start.height == 0
+  is_back = spot.slot >= half_length and facing == :upright and start.depth == 0
+  (is_floor or is_back) and not @is_waste(spot.strip, spot.slot)
 }
 
 // This is the only way to get a Sheet, so there's none for a painting that won't fold.

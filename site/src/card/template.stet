@@ -1,4 +1,5 @@
 // Where to cut and fold the flat sheet.
+import ./bounds { Bounds }
 import ./measures { sheet_length, sheet_width }
 import ./runs { Run, covers, runs_of }
 import ./sheet { Sheet, Spot }
@@ -132,6 +133,20 @@ pub spec fn Template.cuts_round(self, piece: [Spot]) -> Bool {
       is_beyond =
         (b.strip, b.slot) == (a.strip, a.slot + 1) and not covers(@cross_cuts[b.slot], b.strip)
       if is_beside or is_beyond { piece.has(a) == piece.has(b) }
+    }
+  }
+}
+
+// The same, for a card that's been trimmed from the sheet.
+pub spec fn Template.cuts_round_on(self, bounds: Bounds, piece: [Spot]) -> Bool {
+  every a: Spot {
+    every b: Spot {
+      is_beside = (b.strip, b.slot) == (a.strip + 1, a.slot) and not covers(@cuts[b.strip], b.slot)
+      is_beyond =
+        (b.strip, b.slot) == (a.strip, a.slot + 1) and not covers(@cross_cuts[b.slot], b.strip)
+      if bounds.has(a) and bounds.has(b) and (is_beside or is_beyond) {
+        piece.has(a) == piece.has(b)
+      }
     }
   }
 }

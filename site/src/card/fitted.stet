@@ -1,0 +1,130 @@
+// Plan's rules are about the whole sheet. These say that they still hold once it's been trimmed.
+import ./bounds { Bounds, has_doorways, has_sturdy_floor, is_painted, reach_of }
+import ./column { Column }
+import ./held { held_on_card, is_held_on, attached_on_card }
+import ./measures { CardSize, columns, half_length, margin, rows, sheet_length, sheet_width }
+import ./painting { Cell, Painting }
+import ./plan { Plan }
+import ./runs { Run, covers }
+import ./sheet { Sheet, Spot, column_under, openings_under }
+import ./staircase { Point, Square, Staircase }
+import ./template { Template }
+import ./thin_strips { ThinStrip, is_too_thin }
+
+part proofs/fitted
+
+// Each column runs from the fitted card's front edge to its top edge, so it uses exactly that
+// length. None of it pokes out when the card is shut.
+pub proof fn columns_fit(painting: Painting, size: CardSize, bounds: Bounds, spot: Spot) {
+  require Plan.of(painting, size).template is not none and Bounds.fitting(painting, size) == bounds
+  require bounds.has(spot)
+
+  spec square = Plan.of(painting, size).sheet.square(spot.strip, spot.slot)
+  claim if spot.slot == bounds.front() { square.start == Point { height: 0, depth: bounds.half } }
+  claim if spot.slot == bounds.top() - 1 { square.end() == Point { height: bounds.half, depth: 0 } }
+  claim square.end().height + square.end().depth <= bounds.half
+
+  stays_inside(painting, size, Plan.of(painting, size).sheet, bounds, spot)
+}
+
+// No cut, fold or waste is trimmed off, apart from the ends of the spine. No cut reaches the front
+// edge, or comes within three squares of another edge.
+pub proof fn loses_only_blank_paper(
+  painting: Painting,
+  size: CardSize,
+  template: Template,
+  bounds: Bounds,
+  spot: Spot,
+) {
+  require Plan.of(painting, size).template == template and Bounds.fitting(painting, size) == bounds
+
+  spec strip = spot.strip
+  spec slot = spot.slot
+  claim if covers(template.waste[strip], slot) { bounds.is_past_rim(spot) }
+  claim if covers(template.cuts[strip], slot) {
+    bounds.left + 3 <= strip <= bounds.right - 3 and bounds.front() < slot < bounds.top() - 3
+  }
+
+  claim if covers(template.cross_cuts[slot], strip)
+      or covers(template.mountains[slot], strip)
+      or (covers(template.valleys[slot], strip) and slot != half_length) {
+    bounds.left + 3 <= strip < bounds.right - 3 and bounds.front() < slot <= bounds.top() - 3
+  }
+
+  sheet = Plan.of(painting, size).sheet
+  stays_inside(painting, size, sheet, bounds, spot)
+  if strip > 0 {
+    stays_inside(painting, size, sheet, bounds, Spot { strip: strip - 1, slot })
+  }
+
+  if slot > 0 {
+    stays_inside(painting, size, sheet, bounds, Spot { strip, slot: slot - 1 })
+  }
+}
+
+// Trimming makes no thin strip of its own, between the new front edge and a cut across the card.
+pub proof fn front_is_never_thin(
+  painting: Painting,
+  size: CardSize,
+  template: Template,
+  bounds: Bounds,
+  bar: ThinStrip,
+) {
+  require Plan.of(painting, size).template == template and Bounds.fitting(painting, size) == bounds
+  require bar.course == :bar and bar.across.from == bounds.front() and bar.across.to < sheet_length
+  require every strip in bar.along.from..bar.along.to {
+    covers(template.cross_cuts[bar.across.to], strip)
+  }
+
+  claim not bar.may_tear(size)
+
+  width = bar.across.size()
+  if width >= margin { return }
+  sheet = Plan.of(painting, size).sheet
+  prove every strip in bar.along.from..bar.along.to {
+    margin <= strip < sheet_width - margin
+      and painting.inks[strip - margin][0] == :opening
+      and bounds.half - painting.depths[strip - margin][0] <= width
+  } by {
+    slot = if sheet.is_waste(strip, bar.across.to) { bar.across.to } else { bar.across.to - 1 }
+    near_front_is_doorway(painting, size, sheet, bounds, Spot { strip, slot })
+  }
+
+  (from, to) = (bar.along.from - margin, bar.along.to - margin)
+  prove 0 <= from < to <= columns by {
+    prove covers(template.cross_cuts[bar.across.to], bar.along.from)
+      and covers(template.cross_cuts[bar.across.to], bar.along.to - 1)
+  }
+
+  prove has_doorways(bounds.half, width, painting, from, to)
+  prove is_painted(painting, Cell { column: from, row: 0 })
+  prove has_sturdy_floor(bounds.half, width, painting, size)
+  prove not is_too_thin(width, to - from, size)
+}
+
+// No panel was held or attached by the paper that's trimmed off.
+pub proof fn stays_held(
+  painting: Painting,
+  size: CardSize,
+  template: Template,
+  bounds: Bounds,
+  piece: List<Spot>,
+  spot: Spot,
+) {
+  require Plan.of(painting, size).template == template and Bounds.fitting(painting, size) == bounds
+  require bounds.has(spot) and not covers(template.waste[spot.strip], spot.slot)
+  claim is_held_on(bounds, Plan.of(painting, size).sheet, spot)
+  claim if template.cuts_round_on(bounds, piece) {
+    piece.has(spot) == piece.has(Spot { strip: bounds.left, slot: bounds.front() })
+  }
+
+  sheet = Plan.of(painting, size).sheet
+  prove every other: Spot { bounds.is_past_rim(other) or sheet.is_plain(other) } by {
+    stays_inside(painting, size, sheet, bounds, other)
+  }
+
+  held_on_card(bounds, sheet, spot)
+  if template.cuts_round_on(bounds, piece) {
+    attached_on_card(bounds, sheet, template, piece, spot)
+  }
+}

@@ -1,0 +1,115 @@
+// Lemmas that paper which is held on the whole sheet is held on a card with a plain rim.
+part of held
+
+// A walk that strays off the card can follow the rim instead.
+pub proof fn held_on_card(bounds: Bounds, sheet: Sheet, spot: Spot) {
+  require every other: Spot { bounds.is_past_rim(other) or sheet.is_plain(other) }
+  require bounds.has(spot) and is_held(sheet, spot)
+  claim is_held_on(bounds, sheet, spot)
+
+  prove every edge: Edge {
+    every marks: Marks {
+      if has_every_walk_on(bounds, marks, sheet, edge) { marks[spot.strip][spot.slot] }
+    }
+  } by {
+    if has_every_walk_on(bounds, marks, sheet, edge) {
+      walks_spread(bounds, marks, sheet, edge, spot)
+    }
+  }
+}
+
+proof fn walks_spread(bounds: Bounds, marks: Marks, sheet: Sheet, edge: Edge, spot: Spot) {
+  require every other: Spot { bounds.is_past_rim(other) or sheet.is_plain(other) }
+  require has_every_walk_on(bounds, marks, sheet, edge)
+  require bounds.has(spot) and leads_to(sheet, spot, edge)
+  claim marks[spot.strip][spot.slot]
+
+  wide = spread(bounds, marks, sheet_width * sheet_length)
+  prove every from: Spot {
+    every to: Spot {
+      if may_step(sheet, from, to, edge) and wide[to.strip][to.slot] { wide[from.strip][from.slot] }
+    }
+  } by {
+    if may_step(sheet, from, to, edge) { step_follows_rim(bounds, sheet, from, to, edge) }
+  }
+
+  prove every strip in 0..sheet_width { wide[strip][edge.slot] } by {
+    near = nearest(bounds, Spot { strip, slot: edge.slot })
+    prove wide[strip][edge.slot] == marks[near.strip][near.slot]
+  }
+
+  prove has_every_walk(wide, sheet, edge)
+}
+
+proof fn step_follows_rim(bounds: Bounds, sheet: Sheet, from: Spot, to: Spot, edge: Edge) {
+  require every other: Spot { bounds.is_past_rim(other) or sheet.is_plain(other) }
+  require may_step(sheet, from, to, edge)
+  claim nearest(bounds, from) == nearest(bounds, to)
+    or may_step(sheet, nearest(bounds, from), nearest(bounds, to), edge)
+}
+
+spec fn nearest(bounds: Bounds, spot: Spot) -> Spot {
+  Spot {
+    strip: max(bounds.left, min(spot.strip, bounds.right - 1)),
+    slot: max(bounds.front(), min(spot.slot, bounds.top() - 1)),
+  }
+}
+
+// Gives each of the first `count` squares the mark of the nearest one that's on the card.
+spec fn spread(bounds: Bounds, marks: Marks, count: Int) -> Marks {
+  require 0 <= count <= sheet_width * sheet_length
+  claim every spot: Spot {
+    near = nearest(bounds, spot)
+    spot.strip * sheet_length + spot.slot >= count
+      or result[spot.strip][spot.slot] == marks[near.strip][near.slot]
+  }
+
+  decreases count
+
+  if count == 0 { return marks }
+  last = Spot { strip: (count - 1) / sheet_length, slot: (count - 1) % sheet_length }
+  near = nearest(bounds, last)
+  var wide = spread(bounds, marks, count - 1)
+  wide[last.strip][last.slot] = marks[near.strip][near.slot]
+  wide
+}
+
+pub proof fn attached_on_card(
+  bounds: Bounds,
+  sheet: Sheet,
+  template: Template,
+  piece: List<Spot>,
+  spot: Spot,
+) {
+  require every other: Spot { bounds.is_past_rim(other) or sheet.is_plain(other) }
+  require template.makes(sheet) and template.cuts_round_on(bounds, piece)
+  require is_held_on(bounds, sheet, spot)
+  claim piece.has(spot) == piece.has(Spot { strip: bounds.left, slot: bounds.front() })
+
+  marks = marks_for(piece, piece.has(Spot { strip: bounds.left, slot: bounds.front() }))
+  prove every strip in bounds.left..bounds.right { marks[strip][bounds.front()] } by {
+    front_rim_is_whole(bounds, sheet, template, piece, strip)
+  }
+
+  prove has_every_walk_on(bounds, marks, sheet, :front)
+}
+
+proof fn front_rim_is_whole(
+  bounds: Bounds,
+  sheet: Sheet,
+  template: Template,
+  piece: List<Spot>,
+  strip: Int,
+) {
+  require every other: Spot { bounds.is_past_rim(other) or sheet.is_plain(other) }
+  require template.makes(sheet)
+    and template.cuts_round_on(bounds, piece)
+    and bounds.has_strip(strip)
+  claim piece.has(Spot { strip, slot: bounds.front() })
+    == piece.has(Spot { strip: bounds.left, slot: bounds.front() })
+  decreases strip
+
+  if strip > bounds.left {
+    front_rim_is_whole(bounds, sheet, template, piece, strip - 1)
+  }
+}
