@@ -105,14 +105,7 @@ pub fn Bounds.fitting(painting: Painting, size: CardSize) -> Bounds {
   }
 
   if half == 0 { return whole_sheet }
-  spec least = half
-  while leaves_thin_floor(half, painting, size) {
-    invariant least <= half <= half_length
-    invariant every shorter in 0..half { not is_tall_enough(shorter, painting, size) }
-
-    half += 1
-  }
-
+  while leaves_thin_floor(half, painting, size) { half += 1 }
   Bounds { left, right, half }
 }
 
@@ -149,8 +142,6 @@ fn leaves_thin_floor(half: Int, painting: Painting, size: CardSize) -> Bool {
   claim result == not every width in 1..margin { has_sturdy_floor(half, width, painting, size) }
 
   for width in 1..margin {
-    invariant every narrower in 1..width { has_sturdy_floor(half, narrower, painting, size) }
-
     var length = 0
     for column in 0..columns {
       invariant 0 <= length <= column

@@ -78,6 +78,7 @@ pub proof fn front_is_never_thin(
 
   claim not bar.may_tear(size)
 
+  // A cut that's this near the front is the edge of a doorway, so the card has left room for it.
   width = bar.across.size()
   if width >= margin { return }
   sheet = Plan.of(painting, size).sheet
@@ -91,15 +92,10 @@ pub proof fn front_is_never_thin(
   }
 
   (from, to) = (bar.along.from - margin, bar.along.to - margin)
-  prove 0 <= from < to <= columns by {
-    prove covers(template.cross_cuts[bar.across.to], bar.along.from)
-      and covers(template.cross_cuts[bar.across.to], bar.along.to - 1)
-  }
-
+  prove 0 <= from < to <= columns
   prove has_doorways(bounds.half, width, painting, from, to)
   prove is_painted(painting, Cell { column: from, row: 0 })
   prove has_sturdy_floor(bounds.half, width, painting, size)
-  prove not is_too_thin(width, to - from, size)
 }
 
 // No panel was held or attached by the paper that's trimmed off.

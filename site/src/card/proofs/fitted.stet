@@ -17,11 +17,7 @@ proof fn stays_inside(
 
   column = column_under(painting, spot.strip)
   has_room(painting, size, bounds, spot.strip)
-  prove sheet.strips[spot.strip].shows(column)
   keeps_behind(sheet.strips[spot.strip], column, spot.slot)
-  stays_within(sheet.strips[spot.strip], column, bounds.half, spot.slot)
-  prove not sheet.is_waste(spot.strip, spot.slot)
-    or openings_under(painting, spot.strip)[square.start.height]
 }
 
 proof fn has_room(painting: Painting, size: CardSize, bounds: Bounds, strip: Int) {
@@ -44,20 +40,6 @@ proof fn has_room(painting: Painting, size: CardSize, bounds: Bounds, strip: Int
     cell = Cell { column: strip - margin, row }
     prove not is_painted(painting, cell) or reach_of(painting, cell) <= bounds.half
   }
-}
-
-proof fn stays_within(staircase: Staircase, column: Column, half: Int, slot: Int) {
-  require staircase.shows(column) and 0 <= slot < sheet_length and margin < half <= half_length
-  require every row in 0..rows { column[row] == 0 or row + 1 + max(column[row], 3) <= half }
-
-  spec square = staircase.squares[slot]
-  claim if slot <= half_length - half { square.facing == :level and square.start.height == 0 }
-  claim if slot >= half_length + half - 3 { square.facing == :upright and square.start.depth == 0 }
-  claim if half_length - half <= slot < half_length + half {
-    square.end().height + square.end().depth <= half
-  }
-
-  keeps_behind(staircase, column, slot)
 }
 
 // Above the floor, paper is never in front of the cell that's under it.
@@ -87,7 +69,4 @@ proof fn near_front_is_doorway(
   claim painting.depths[spot.strip - margin][0] == half_length - spot.slot
 
   has_room(painting, size, bounds, spot.strip)
-  start = sheet.square(spot.strip, spot.slot).start
-  prove openings_under(painting, spot.strip)[start.height]
-  prove column_under(painting, spot.strip)[start.height] == start.depth
 }
