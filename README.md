@@ -5,7 +5,7 @@ Paint the front of a building in depths, and get the cuts and folds for a single
 1. **Paint.** Pick a depth from 1 to 8, and paint with the brush, the block or the fill. Ink adds windows and doors that are printed, and Cut out makes real ones. Help lists the keys.
 2. **Mend.** Red cells overhang, and can be propped up, trimmed back or cut under with one button. Violet ones aren't held, and would flap or fall out. Amber ones make a strip that's too thin.
 3. **Look.** The preview opens, shuts and turns. The side view unfolds the column under the pointer and measures it against the sheet.
-4. **Make it.** Print the template at 100%, or download it as an SVG. The gray parts are waste. Each of the three sizes fits A4 and US Letter.
+4. **Make it.** Print the template at 100%, or download it as an SVG. The gray parts are waste. Each of the three sizes fits A4 and US Letter, and "Fit to building" trims the card to what you've painted.
 
 The painting is saved in the browser after each stroke, and Copy link puts all of it in an address. There's no server.
 
@@ -54,17 +54,19 @@ These are **proved** for every painting, in site/src/card unless another place i
 - **Each strip that's too thin is listed once, and no other is,** by the figures below. The only ones held back are in or beside a column with an overhang. So on a card that's offered, every stretch of too-thin paper with a cut along each side is in a listed strip, whichever way it runs. A strip that's listed is still listed after any mend that leaves the other columns' depths and openings alone, and it always has cells to mark. That those are the right cells, and the count that the page gives, are only tested.
 - **A painting without openings gets nothing new.** It's refused only for an overhang, it has no waste and no cut across the sheet, and its strips are just those between two cuts.
 - **All three mends give columns that fold,** and move no cell farther than they have to. They keep all the ink and openings, except on a cell that's trimmed right back to the card, or one that "Cut under them" brings forward and opens. They leave a painting that already folds as it is. The test for offering "Cut under them" passes just when the result has a template. The other two can leave paper that isn't held.
-- **Working out the panels, the warnings and the template never panics.**
+- **A fitted card is the size that's described above,** and no shorter one would keep those rules.
+- **On a fitted card that's offered, no cut, fold or waste is lost,** apart from the ends of the spine. Each column uses exactly the shorter length, and none of it pokes out of the shut card. Every panel is held and attached by the paper that's left. No cut reaches the front edge or comes within three squares of another, and the floor in front of a doorway is never too thin. The other rules here are proved of the whole sheet, which the card is trimmed from. That trimming splits no panel is only tested.
+- **Working out the panels, the warnings, the template and the fitted size never panics.**
 - **A painting's text reads back as the same painting,** and any text that isn't some painting's is refused (editing/code.stet).
 - **No example or link replaces your own painting unless you've agreed** (app.stet). Telling your own painting from a blank card or an example, and what the question says, are only tested.
 
-The proofs stop at these values. They don't say what's drawn from them, or that the page passes in the right painting and size. So these are only **tested**.
+The proofs stop at these values. They don't say what's drawn from them, or that the page passes in the right painting, size and part of the sheet. So these are only **tested**.
 
-- **The SVG file.** For generated paintings, tests fold the file's own lines and get the painting back, with each cell's ink on its own square. With openings, they check that the file differs just at their edges, and that only they come away. Others check its scale, its dashes and its key. All that's proved of the lines is that their table gives each kind its own color and pattern, and that only a cut's is "none".
-- **The printout.** It's compared with the file, and measured at each size. site/test/print.mjs checks in Chromium that the Print button starts a print, that each size makes one true-size page of PDF on A4 and on Letter whatever is on the screen, that no style sheet changes the lines' colors or dashes, and that the download opens as a picture.
-- **The rest of what's drawn:** the marks on the grid, the buttons that are withheld, the counts, the preview with its holes and shadows, and the side view. site/src/openings.tests has the owner's eight cases for openings.
+- **The SVG file.** For generated paintings, tests fold the file's own lines and get the painting back, with each cell's ink on its own square. With openings, they check that the file differs just at their edges, and that only they come away. A fitted file is folded too, and compared with the whole sheet's. Others check its scale, its dashes and its key. All that's proved of the lines is that their table gives each kind its own color and pattern, and that only a cut's is "none".
+- **The printout.** It's compared with the file, and measured at each size. site/test/print.mjs checks in Chromium that the Print button starts a print, that each size makes one true-size page of PDF on A4 and on Letter whatever is on the screen, as do two fitted cards, that no style sheet changes the lines' colors or dashes, and that the download opens as a picture.
+- **The rest of what's drawn:** the marks on the grid, the buttons that are withheld, the counts, the preview with its holes and shadows, and the side view. site/src/openings.tests has the owner's eight cases for openings, and site/src/fitting.tests has those for fitting, apart from the side view's, which are beside it. site/test/seams.mjs checks on Chromium's pixels that a flat roof shows no seams.
 - **The figure for extra paper,** which is compared with measuring the outline. It's only proved to be zero just when the card folds.
-- **The tools, undo, storage, the address bar and the keys.** site/test/crash.mjs kills Chromium a few seconds after a stroke, and checks that the painting comes back. site/test/pointer.mjs checks that a stroke ends even if its release never reaches the page.
+- **The tools, the switch, undo, storage, the address bar and the keys.** site/test/crash.mjs kills Chromium a few seconds after a stroke, and checks that the painting comes back. site/test/pointer.mjs checks that a stroke ends even if its release never reaches the page.
 
 None of these rules relies on a check at run time. Nothing checks the wording of the instructions, the message for a link that the browser won't copy, or what a real printer does.
 
@@ -72,7 +74,7 @@ None of these rules relies on a check at run time. Nothing checks the wording of
 
 - **A strip is paper that's cut free on both sides.** It's too thin if it's under 4 mm wide, or under 9 mm and more than 6 times as long as it's wide. Those figures are rules of thumb, and need a trial with real card. A strip runs for as long as both of its sides are cut, whatever slits it has, and ends where either side is joined to the paper beside it, or where it's cut right across. If it has thinner strips in it, the page counts just those. One that's in or beside a column with an overhang isn't reported until that's mended.
 - **A card with overhangs is previewed with them propped up,** and says so, since the one that was painted can't be made.
-- **The grid is 31 by 17,** and the card is long enough to hide any building on it when it's shut.
+- **The grid is 31 by 17,** and the full card is long enough to hide any building on it when it's shut.
 - **Mountains and valleys are as seen from the printed side,** which is the inside of the card.
 - **A browser keeps one painting.** An example or a link asks before it replaces your own work. After either, or Clear, Undo brings it back until the page is reloaded or another tab paints.
 
@@ -80,7 +82,7 @@ None of these rules relies on a check at run time. Nothing checks the wording of
 
 | In site/src | |
 |-|-|
-| card/ | The rules and their claims. Read column, staircase, sheet, template, held and plan, in that order. Most lemmas are in card/proofs/. |
+| card/ | The rules and their claims. Read column, staircase, sheet, template, held, plan, bounds and fitted, in that order. Most lemmas are in card/proofs/. |
 | editing/ | Strokes, the examples, and the text that's saved or shared. |
 | pictures/ | Pure functions that work out the SVG paths, the camera and the shadows. |
 | studio.stet | The painting that's being worked on, with its history. |
