@@ -164,7 +164,12 @@ fn leaves_thin_floor(half: Int, painting: Painting, size: CardSize) -> Bool {
         0
       }
 
-      if length > 0 and is_too_thin(width, length, size) { return true }
+      if length > 0 and is_too_thin(width, length, size) {
+        // These are the doorways at fault. The prover is slow to find them by itself.
+        prove has_doorways(half, width, painting, column + 1 - length, column + 1)
+        prove not has_sturdy_floor(half, width, painting, size)
+        return true
+      }
     }
   }
 
