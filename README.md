@@ -49,22 +49,24 @@ These are **proved** for every painting, in site/src/card unless another place i
 - **Each column uses exactly the sheet's length, counting its waste, and no paper is used twice.** A column's staircase is one unbroken strip from the card's front edge to its top edge, and each of its squares comes from a different place on the flat sheet. None of it pokes out of the shut card.
 - **Matching neighbors are joined into panels.** Each square of paper is in just one panel, and waste is in none. A panel is flat, is in one piece, and ends only at a cut, a fold or the sheet's edge.
 - **On a card that's offered, only the openings fall out, and every panel is held.** Uncut paper leads from each square that isn't waste to the corner of the card. That's about the cuts and folds, and not about how strong the paper is.
-- **There's a template just when every column folds flat and all the paper is held.** A column folds when no cell stands out past one below it. Otherwise the list of overhanging cells has all of those and no others, and so does the list of squares that aren't held. Those always have cells to mark, once there are no overhangs. That they're the right cells is only tested.
+- **There's a template just when every column folds flat and all the paper is held.** A column folds when no cell stands out past one below it. Every overhanging cell is found, and no other, and the same goes for paper that isn't held. Once there are no overhangs, that paper always has cells to mark.
 - **The template makes the building that was painted.** Each cell stands at its own height and depth, and the waste is just the openings' upright squares. Waste is cut from paper on every side, and has no line through it. Paper is cut from paper just where the two stand in different places, and there's a valley or a mountain just where paper turns that way.
-- **Each strip that's too thin is listed once, and no other is,** by the figures below. The only ones held back are in or beside a column with an overhang. So on a card that's offered, every stretch of too-thin paper with a cut along each side is in a listed strip, whichever way it runs. A strip that's listed is still listed after any mend that leaves the other columns' depths and openings alone, and it always has cells to mark. That those are the right cells, and the count that the page gives, are only tested.
-- **A painting without openings gets nothing new.** It's refused only for an overhang, it has no waste and no cut across the sheet, and its strips are just those between two cuts.
-- **All three mends give columns that fold,** and move no cell farther than they have to. They keep all the ink and openings, except on a cell that's trimmed right back to the card, or one that "Cut under them" brings forward and opens. They leave a painting that already folds as it is. The test for offering "Cut under them" passes just when the result has a template. The other two can leave paper that isn't held.
-- **A fitted card is the size that's described above,** and no shorter one would keep those rules.
-- **On a fitted card that's offered, no cut, fold or waste is lost,** apart from the ends of the spine. Each column uses exactly the shorter length, and none of it pokes out of the shut card. Every panel is held and attached by the paper that's left. No cut reaches the front edge or comes within three squares of another, and the floor in front of a doorway is never too thin. The other rules here are proved of the whole sheet, which the card is trimmed from. That trimming splits no panel is only tested.
+- **Strips that are too thin are flagged, but that's proved only of straight ones,** which run along or across the sheet. Each of those is found once, by the figures below, and has cells to mark. Nothing else is flagged, so **there may be no warning for a strip that slants or steps sideways,** or for a narrow neck between the corners of two openings (see REVIEWS.md).
+- **A strip's warning is held back only while there's an overhang in or beside its columns.** A warning that's already shown is still there after any mend that changes only the columns with overhangs.
+- **A painting without openings is refused only for an overhang.** Its template has no waste and no cut across the sheet, so its only strips are those between two lengthwise cuts.
+- **All three mends give columns that fold,** and move no cell farther than they have to. They keep all the ink and openings, except on a cell that's trimmed right back to the card, or one that "Cut under them" brings forward and opens. They leave a painting that already folds as it is. The check that decides whether to offer "Cut under them" passes just when the result has a template. The other two can leave paper that isn't held.
+- **A fitted card has the number of squares that "Fit to building" describes above,** and no shorter one would keep those rules.
+- **On a fitted card that's offered, no cut, fold or waste is lost,** apart from the ends of the spine. Each column uses exactly the shorter length, none of it pokes out of the shut card, and every panel is still held and attached. The other rules here are proved of the whole sheet, before it's trimmed. That trimming splits no panel is only tested.
+- **A fitted card's cuts stay at least three squares from the sides and the top, and one from the front edge.** The floor in front of a doorway is never a thin strip.
 - **Working out the panels, the warnings, the template and the fitted size never panics.**
 - **A painting's text reads back as the same painting,** and any text that isn't some painting's is refused (editing/code.stet).
-- **No example or link replaces your own painting unless you've agreed** (app.stet). Telling your own painting from a blank card or an example, and what the question says, are only tested.
+- **No example or link replaces your own painting unless you've agreed** (app.stet). Telling your own painting from a blank card or an example, and what the question says, are only tested. Just after a crash, a link can open without asking, and then give way to your recovered painting (see REVIEWS.md).
 
-The proofs stop at these values. They don't say what's drawn from them, or that the page passes in the right painting, size and part of the sheet. So these are only **tested**.
+The proofs cover what's worked out from a painting. They don't cover what's drawn from that, or that the page works from the right painting, size and setting of the switch. So these are only **tested**.
 
-- **The SVG file.** For generated paintings, tests fold the file's own lines and get the painting back, with each cell's ink on its own square. With openings, they check that the file differs just at their edges, and that only they come away. A fitted file is folded too, and compared with the whole sheet's. Others check its scale, its dashes and its key. All that's proved of the lines is that their table gives each kind its own color and pattern, and that only a cut's is "none".
+- **The SVG file.** For generated paintings, tests fold the file's own lines and get the painting back, with each cell's ink on its own square. With openings, they check that the file differs just at their edges, and that only they come away. A fitted file is folded too, and compared with the whole sheet's. Others check its scale, its dashes and its key. All that's proved of the lines is that their table gives each kind its own color and pattern, and that only a cut has no dashes.
 - **The printout.** It's compared with the file, and measured at each size. site/test/print.mjs checks in Chromium that the Print button starts a print, that each size makes one true-size page of PDF on A4 and on Letter whatever is on the screen, as do two fitted cards, that no style sheet changes the lines' colors or dashes, and that the download opens as a picture.
-- **The rest of what's drawn:** the marks on the grid, the buttons that are withheld, the counts, the preview with its holes and shadows, and the side view. site/src/openings.tests has the owner's eight cases for openings, and site/src/fitting.tests has those for fitting, apart from the side view's, which are beside it. site/test/seams.mjs checks on Chromium's pixels that a flat roof shows no seams.
+- **The rest of what's drawn:** which cells are marked for a warning, the buttons that are withheld, the counts, the sizes in millimeters, the preview with its holes and shadows, and the side view. site/src/openings.tests has the owner's eight cases for openings, and site/src/fitting.tests has those for fitting, apart from the side view's, which are beside it. site/test/seams.mjs checks on Chromium's pixels that a flat roof shows no seams.
 - **The figure for extra paper,** which is compared with measuring the outline. It's only proved to be zero just when the card folds.
 - **The tools, the switch, undo, storage, the address bar and the keys.** site/test/crash.mjs kills Chromium a few seconds after a stroke, and checks that the painting comes back. site/test/pointer.mjs checks that a stroke ends even if its release never reaches the page.
 
@@ -76,7 +78,7 @@ None of these rules relies on a check at run time. Nothing checks the wording of
 - **A card with overhangs is previewed with them propped up,** and says so, since the one that was painted can't be made.
 - **The grid is 31 by 17,** and the full card is long enough to hide any building on it when it's shut.
 - **Mountains and valleys are as seen from the printed side,** which is the inside of the card.
-- **A browser keeps one painting.** An example or a link asks before it replaces your own work. After either, or Clear, Undo brings it back until the page is reloaded or another tab paints.
+- **A browser keeps one painting.** An example or a link asks before it replaces your own work. After either, or Clear, Undo brings it back until the page is reloaded or another tab paints. Undo goes back at most 200 steps.
 
 ## The code
 
