@@ -3,10 +3,9 @@
 // only let go in the usual way.
 import assert from "node:assert/strict"
 import { withPage } from "./support/chromium.mjs"
-import { mouseAt, paintingShown, press, release, waitForGrid } from "./support/grid.mjs"
+import { hover, mouseAt, paintingShown, press, release, waitForGrid } from "./support/grid.mjs"
 
 const drag = { type: "mouseMoved", button: "left", buttons: 1 }
-const hover = { type: "mouseMoved", button: "none", buttons: 0 }
 const rightPress = { ...press, button: "right", buttons: 3 }
 const rightRelease = { ...release, button: "right" }
 
