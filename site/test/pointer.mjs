@@ -1,9 +1,12 @@
 #!/usr/bin/env node
-// Checks that however the button comes up, the stroke ends there and is saved. A page test can
-// only let go in the usual way.
+// Checks that however the button comes up, a drag ends there, and a stroke is saved. A page test
+// can only let go in the usual way.
 import assert from "node:assert/strict"
+import { setTimeout as sleep } from "node:timers/promises"
 import { withPage } from "./support/chromium.mjs"
-import { hover, mouseAt, paintingShown, press, release, waitForGrid } from "./support/grid.mjs"
+import {
+  choose, hover, mouseAt, mouseOn, paintingShown, press, release, waitForStillCard,
+} from "./support/grid.mjs"
 
 const drag = { type: "mouseMoved", button: "left", buttons: 1 }
 const rightPress = { ...press, button: "right", buttons: 3 }
@@ -21,9 +24,7 @@ function paintingSaved(page) {
   return page.run(() => Object.entries(localStorage).find(([key]) => key.endsWith("painting"))?.[1])
 }
 
-await withPage(process.env.SITE, async page => {
-  await waitForGrid(page)
-
+async function checkStrokes(page) {
   // Each stroke has a row of sky to itself.
   let row = 16
   for (const [name, events] of Object.entries(endings)) {
@@ -39,4 +40,53 @@ await withPage(process.env.SITE, async page => {
     assert.ok((await paintingSaved(page)) !== saved, `The stroke isn't saved after ${name}.`)
     row -= 1
   }
+}
+
+// All that a drag can change: the painting, the card's pose and the template's place.
+async function scene(page) {
+  return (await paintingShown(page)) + (await page.run(() => {
+    const parts = [...document.querySelectorAll(".picture > g, .sheet")]
+    return JSON.stringify(parts.map(part => part.getBoundingClientRect()))
+  }))
+}
+
+// Whichever button began it, and whether or not it had moved yet.
+async function checkNothingFollows(page, surface) {
+  let y = 60
+  for (const [button, buttons] of [["left", 1], ["right", 2], ["middle", 4]]) {
+    const other = button === "left" ? rightPress : { ...press, buttons: buttons + 1 }
+    for (const ending of [[{ ...release, button }], [], [other]]) {
+      for (const xs of [[], [90]]) {
+        y += 12
+        await mouseOn(page, surface, 60, y, { ...press, button, buttons })
+        for (const x of xs) await mouseOn(page, surface, x, y, { ...drag, button, buttons })
+        for (const event of ending) await mouseOn(page, surface, xs[0] ?? 60, y, event)
+        const before = await scene(page)
+        for (const x of [260, 20]) {
+          await mouseOn(page, surface, x, y, hover)
+          const steps = JSON.stringify({ button, xs, ending })
+          assert.ok((await scene(page)) === before, `${surface} follows the mouse after ${steps}.`)
+        }
+      }
+    }
+  }
+
+  const before = await scene(page)
+  await mouseOn(page, surface, 200, 40, press)
+  for (const event of [drag, release]) await mouseOn(page, surface, 240, 40, event)
+  assert.ok((await scene(page)) !== before, `${surface} can't be dragged afterward.`)
+}
+
+await withPage(process.env.SITE, async page => {
+  await waitForStillCard(page)
+  await choose(page, "Template")
+  await page.waitFor("the template", () => document.querySelector(".sheet") !== null)
+  for (let times = 0; times < 3; times++) await choose(page, "Zoom in")
+  await sleep(1000)
+  await checkNothingFollows(page, ".frame")
+
+  await choose(page, "Preview")
+  await checkStrokes(page)
+  await checkNothingFollows(page, ".grid")
+  await checkNothingFollows(page, ".picture")
 })
