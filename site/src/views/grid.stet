@@ -6,6 +6,7 @@ import ../editing/stroke { mirrored }
 import ../pictures/facade { cell_at, grid_lines, ink_of, openings_of, patches_of, tiles_of }
 import ../pictures/tiles { area, outline }
 import ../studio
+import ./pointer { is_hovering }
 
 type Hand = pointer(id: Int) | keyboard
 
@@ -76,10 +77,13 @@ pub view Grid() {
     aria-label="Painting grid. The arrow keys move, and Space paints."
     tabindex="0"
     on.pointerdown={if event.button == 0 { press(:pointer(event.id), cell_under(event)) }}
-    on.pointermove={move(:pointer(event.id), cell_under(event))}
+    on.pointermove={
+      if is_hovering(event.handle) { release(:pointer(event.id)) }
+      move(:pointer(event.id), cell_under(event))
+    }
     on.pointerup={release(:pointer(event.id))}
     on.pointercancel={release(:pointer(event.id), is_canceled: true)}
-    // This is all that comes if something else takes the release, as a context menu can.
+    // This may come in place of a release that something else has taken.
     on.lostpointercapture={release(:pointer(event.id))}
     on.pointerleave={@shows_cursor = false}
     on.keydown={press_key(event)}

@@ -6,6 +6,7 @@ import ../card/panels { Plane }
 import ../pictures/camera { Camera, Pose, picture_height, picture_width, standing_pose }
 import ../pictures/faces { Face, faces_of, farthest_first }
 import ../studio
+import ./pointer { is_hovering }
 
 const standing = standing_pose.opening
 const swing_ms = 1400.0
@@ -45,6 +46,11 @@ fn hold_at(opening: F64) {
 fn walk_round(motion: gestures.Motion) {
   @pose.turn = (@pose.turn - motion.dx * degrees_per_pixel).clamp(-75.0, 75.0)
   @pose.tilt = (@pose.tilt + motion.dy * degrees_per_pixel).clamp(4.0, 80.0)
+}
+
+fn turn_by_drag(event: PointerEvent) {
+  if is_hovering(event.handle) { return @pointers.cancel(event) }
+  if @pointers.move(event) is some(motion) { walk_round(motion) }
 }
 
 fn turn_by_key(event: KeyEvent) {
@@ -108,7 +114,7 @@ view Picture() {
     aria-label="The card. The arrow keys turn it."
     tabindex="0"
     on.pointerdown={@pointers.press(event)}
-    on.pointermove={if @pointers.move(event) is some(motion) { walk_round(motion) }}
+    on.pointermove={turn_by_drag(event)}
     on.pointerup={@pointers.lift(event)}
     on.pointercancel={@pointers.cancel(event)}
     on.keydown={turn_by_key(event)}

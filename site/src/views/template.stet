@@ -1,4 +1,5 @@
 // The template, on the screen and on paper.
+import browser
 import icons { Icon }
 import extra/zoomable { Zoomable }
 import ../card/measures { sheet_length, sheet_width }
@@ -8,10 +9,15 @@ import ../pictures/tiles { area }
 import ../studio
 import ./checks { MendButtons }
 
+// Zoomable doesn't notice a release that's lost, and would go on following the mouse.
+fn keep_out_hovering(frame: HTMLElement) {
+  frame.on_pointermove(event => if event.buttons == 0 { event.stop_propagation() }, capture: true)
+}
+
 pub view TemplatePanel() {
   if studio.drawing is some(drawing) {
     <div class="mat">
-      <div class="frame">
+      <div class="frame" on.mount={keep_out_hovering(element)}>
         <Zoomable label="Template" fills={true}><Sheet drawing={drawing}/></Zoomable>
       </div>
       <Key drawing={drawing}/>
