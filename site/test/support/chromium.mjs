@@ -83,14 +83,14 @@ export async function until(what, condition) {
 }
 
 // Opens the site in a tab, runs `steps` with it, and then stops everything that it started. Given
-// `afterCrash` too, it kills the browser, opens the site again and runs those.
-export async function withPage(site, steps, afterCrash) {
+// `afterCrash` too, it kills the browser, opens the site again at `fragment` and runs those.
+export async function withPage(site, steps, afterCrash, fragment = "") {
   const server = await serve(site)
   const profile = mkdtempSync(join(tmpdir(), "card-"))
   const url = `http://127.0.0.1:${server.address().port}/`
   try {
     await visit(url, profile, steps, afterCrash ? "SIGKILL" : "SIGTERM")
-    if (afterCrash) await visit(url, profile, afterCrash, "SIGTERM")
+    if (afterCrash) await visit(url + fragment, profile, afterCrash, "SIGTERM")
   } finally {
     server.close()
     rmSync(profile, { recursive: true, force: true })
