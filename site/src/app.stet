@@ -16,6 +16,9 @@ claim before studio.replace_painting(_) {
   studio.has_own_work returned false or dialog.confirm returned true
 }
 
+// Just after a crash, a blank card or an example may be standing in for their work.
+claim before studio.has_own_work() { studio.wait_for_recovery returned _ }
+
 claim never uses studio.save_step except [
   studio.finish_stroke,
   studio.prop_up,

@@ -67,6 +67,10 @@ pub fn clear() { save_step(Painting {}) }
 // app.stet says when this may be called.
 pub fn replace_painting(next: Painting) { save_step(next) }
 
+// After a crash, the latest painting comes back a moment after the page opens. Storage answers for
+// a file only once that's done, which site/test/crash_link.mjs checks. Any answer will do.
+pub fn wait_for_recovery() { _ = await Storage.get_file("painting") }
+
 pub fn has_own_work() -> Bool {
   not @is_blank and not Example.all.any(example => example.painting() == @painting)
 }

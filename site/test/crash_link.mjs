@@ -14,14 +14,22 @@ async function settledPainting(page) {
   return paintingShown(page)
 }
 
-async function check(answer) {
+// What the crash leaves behind, which is all that the page can see at first.
+const leftovers = {
+  "a blank card": page => choose(page, "Clear"),
+  "an example": page => paintCell(page, 0, 16).then(() => choose(page, "Undo")),
+  "an earlier stroke": page => paintCell(page, 0, 16),
+  "the link's own painting": page => page.run(link => void (location.hash = link), link),
+}
+
+async function check(leftover, answer) {
   let own
 
   // Chromium writes localStorage to disk some 5 seconds after its first change, and then waits
   // about a minute. So the crash takes the three cells from there.
   async function paint(page) {
     await waitForGrid(page)
-    await choose(page, "Clear")
+    await leftovers[leftover](page)
     await sleep(7000)
     for (const column of [0, 1, 2]) await paintCell(page, column, 0)
     own = await paintingShown(page)
@@ -29,8 +37,9 @@ async function check(answer) {
   }
 
   await withPage(process.env.SITE, paint, async page => {
-    await page.waitFor("the question", () => {
-      return document.querySelector("dialog[open]")?.textContent.includes("Open the shared painting?")
+    await page.waitFor(`the question, after ${leftover}`, () => {
+      const question = document.querySelector("dialog[open]")?.textContent
+      return question?.includes("Open the shared painting?")
     })
 
     assert.equal(await paintingShown(page), own)
@@ -44,4 +53,10 @@ async function check(answer) {
   }, link)
 }
 
-for (const answer of ["Keep mine", "Open"]) await check(answer)
+for (const answer of ["Keep mine", "Open"]) {
+  const checks = Object.keys(leftovers).map(leftover => check(leftover, answer))
+
+  // Each has a browser to stop, even if another fails.
+  await Promise.allSettled(checks)
+  await Promise.all(checks)
+}
