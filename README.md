@@ -60,7 +60,7 @@ These are **proved** for every painting, in site/src/card unless another place i
 - **A fitted card's cuts stay at least three squares from the sides and the top, and one from the front edge.** The floor in front of a doorway is never a thin strip.
 - **Working out the panels, the warnings, the template and the fitted size never panics.**
 - **A painting's text reads back as the same painting,** and any text that isn't some painting's is refused (editing/code.stet).
-- **No example or link replaces your own painting unless you've agreed** (app.stet). Telling your own painting from a blank card or an example, and what the question says, are only tested. Just after a crash, a link can open without asking, and then give way to your recovered painting (see REVIEWS.md).
+- **No example or link replaces your own painting unless you've agreed** (app.stet). The page waits for storage before it looks for yours. That a crashed browser has put your painting back by then is only tested, as are telling it from a blank card or an example, and what the question says.
 
 The proofs cover what's worked out from a painting. They don't cover what's drawn from that, or that the page works from the right painting, size and setting of the switch. So these are only **tested**.
 
@@ -68,7 +68,7 @@ The proofs cover what's worked out from a painting. They don't cover what's draw
 - **The printout.** It's compared with the file, and measured at each size. site/test/print.mjs checks in Chromium that the Print button starts a print, that each size makes one true-size page of PDF on A4 and on Letter whatever is on the screen, as do two fitted cards, that no style sheet changes the lines' colors or dashes, and that the download opens as a picture.
 - **The rest of what's drawn:** which cells are marked for a warning, the buttons that are withheld, the counts, the sizes in millimeters, the preview with its holes and shadows, and the side view. site/src/openings.tests has the owner's eight cases for openings, and site/src/fitting.tests has those for fitting, apart from the side view's, which are beside it. site/test/seams.mjs checks on Chromium's pixels that a flat roof shows no seams.
 - **The figure for extra paper,** which is compared with measuring the outline. It's only proved to be zero just when the card folds.
-- **The tools, the switch, undo, storage, the address bar and the keys.** site/test/crash.mjs kills Chromium a few seconds after a stroke, and checks that the painting comes back. site/test/pointer.mjs checks that a stroke ends even if its release never reaches the page.
+- **The tools, the switch, undo, storage, the address bar and the keys.** site/test/crash.mjs kills Chromium a few seconds after a stroke, and checks that the painting comes back, and crash_link.mjs checks that a link then still asks. pointer.mjs and turning.mjs check that a drag on the grid, the preview or the template ends even if its release never reaches the page.
 
 None of these rules relies on a check at run time. Nothing checks the wording of the instructions, the message for a link that the browser won't copy, or what a real printer does.
 

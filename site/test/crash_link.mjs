@@ -31,7 +31,7 @@ async function check(leftover, answer) {
     await waitForGrid(page)
     await leftovers[leftover](page)
     await sleep(7000)
-    for (const column of [0, 1, 2]) await paintCell(page, column, 0)
+    for (const column of [0, 1, 2]) await paintCell(page, column, 15)
     own = await paintingShown(page)
     await sleep(3000)
   }

@@ -35,6 +35,7 @@ pub view Masthead() {
 action open_example(example: Example) {
   skip if running
 
+  await studio.wait_for_recovery()
   if example.painting() == studio.painting { return }
   if not await may_replace("Open the {example.label} example?") { return }
   studio.replace_painting(example.painting())

@@ -39,6 +39,9 @@ pub view Sharing() {
 
     fragment = router.fragment()
     code = fragment.strip_prefix(prefix) else return
+
+    // The link stays in the address bar meanwhile, so a reload can't lose it.
+    await studio.wait_for_recovery()
     open_link(code)
 
     // Otherwise a reload would open the link again, over whatever had been painted since.
