@@ -1,9 +1,9 @@
 import random
-import test_tabs { css, open_tab }
+import test_tabs { BrowserTab, css, open_blank_tab, open_tab }
 import ./card/measures { Depth, max_depth }
 import ./card/painting { Cell, Painting, all_cells }
 import ./editing/code { encode }
-import ./helpers { cells_marked, cut_block, open_empty, paint_block }
+import ./helpers { cells_marked, cut_block, grid, grid_sketch, open_empty, paint_block }
 
 with test_tabs
 
@@ -84,4 +84,30 @@ fn places(cells: [Cell]) -> List<(Int, Int)> { cells.map(cell => (cell.column, c
 test "the page stands up to random use" {
   set_time_limit(120s)
   open_tab("/").run_random_steps(60)
+}
+
+fn open_touch_window(width: Int, height: Int) -> BrowserTab {
+  tab = open_blank_tab()
+  tab.add_touch_screen()
+  tab.resize(width, height)
+  tab.visit("/")
+  tab
+}
+
+fn expect_room_to_paint(tab: BrowserTab, width: Int, height: Int) {
+  (box, palette) = (tab.bounding_box(grid), tab.bounding_box(css(".paints")))
+  expect palette.y >= box.y + box.height and palette.y + palette.height - box.y <= F64(height)
+  expect (box.width / 31.0).is_near(box.height / 17.0, 0.01)
+  expect box.width <= F64(width - 100) and not tab.overflows_horizontally(css("html"))
+}
+
+test "a phone that's held sideways shows the grid and the palette together" {
+  tab = open_touch_window(844, 340)
+  expect_room_to_paint(tab, 844, 340)
+
+  tab.click("Clear")
+  tab.finger_down(grid, 0.5, 16.5)
+  tab.finger_move(grid, 2.5, 16.5)
+  tab.finger_up()
+  expect grid_sketch(tab) == ["444"]
 }
