@@ -111,3 +111,33 @@ test "a phone that's held sideways shows the grid and the palette together" {
   tab.finger_up()
   expect grid_sketch(tab) == ["444"]
 }
+
+test "on any phone that's held sideways, there's room to paint and to scroll" {
+  set_time_limit(120s)
+  tab = open_touch_window(844, 340)
+  tab.click("Template")
+  for width in [480, 568, 667, 740, 844, 932, 1040] {
+    for height in [260, 320, 390, 440] {
+      tab.resize(width, height)
+      expect_room_to_paint(tab, width, height)
+
+      // The template takes swipes too.
+      expect tab.bounding_box(css(".stage")).width <= F64(width - 100)
+    }
+  }
+}
+
+fn expect_full_width(tab: BrowserTab, margin: F64) {
+  box = tab.bounding_box(grid)
+  expect box.x == margin and box.width == tab.bounding_box(css(".easel")).width
+}
+
+test "on a desktop or an upright phone, the grid takes all the width that it can" {
+  desktop = open_tab("/", browser: "desktop")
+  for (width, height, margin) in [(1280, 720, 32.0), (1280, 400, 32.0), (900, 600, 22.5)] {
+    desktop.resize(width, height)
+    expect_full_width(desktop, margin)
+  }
+
+  expect_full_width(open_touch_window(390, 700), 12.0)
+}
