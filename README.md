@@ -78,6 +78,7 @@ None of these rules relies on a check at run time. Nothing checks the wording of
 - **A card with overhangs is previewed with them propped up,** and says so, since the one that was painted can't be made.
 - **The grid is 31 by 17,** and the full card is long enough to hide any building on it when it's shut.
 - **Mountains and valleys are as seen from the printed side,** which is the inside of the card.
+- **On a phone that's held sideways,** the grid shrinks until it fits on the screen with the palette, and there's room beside it to scroll.
 - **A browser keeps one painting.** An example or a link asks before it replaces your own work. After either, or Clear, Undo brings it back until the page is reloaded or another tab paints. Undo goes back at most 200 steps.
 
 ## The code

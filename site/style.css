@@ -46,6 +46,18 @@ main {
 
 .easel { display: grid; gap: 0.75rem }
 
+/* On a phone that's held sideways, the grid leaves room for the palette under it, and the page has
+   margins to scroll by. svh doesn't change as the address bar slides away. */
+@media (orientation: landscape) and (height < 32rem) and ((width < 60rem) or (pointer: coarse)) {
+  .page { padding-inline: 3.25rem }
+  .easel { grid-template-columns: minmax(0, 1fr) }
+  .easel > .grid { max-width: calc((100svh - 6.5rem) * 31 / 17); margin-inline: auto }
+
+  /* The palette has to stay on one line, even where its captions can't. */
+  .easel > .paints { flex-wrap: nowrap; column-gap: 0.75rem }
+  .paints > .depths { min-width: 0 }
+}
+
 /* On the right, they'd cover the buttons for printing. */
 .toasts { --toasts-inset: auto auto 1rem 1rem }
 

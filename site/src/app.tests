@@ -1,5 +1,5 @@
 import random
-import test_tabs { BrowserTab, css, open_blank_tab, open_tab }
+import test_tabs { BrowserTab, css, open_blank_tab, open_tab, wait }
 import ./card/measures { Depth, max_depth }
 import ./card/painting { Cell, Painting, all_cells }
 import ./editing/code { encode }
@@ -106,6 +106,13 @@ test "a phone that's held sideways shows the grid and the palette together" {
   expect_room_to_paint(tab, 844, 340)
 
   tab.click("Clear")
+  before = tab.bounding_box(grid)
+  tab.finger_down(css(".easel"), 50.0, 180.0)
+  tab.finger_move(css(".easel"), 50.0, 120.0)
+  tab.finger_up()
+  wait(1s)
+  expect tab.bounding_box(grid).y < before.y and grid_sketch(tab).is_empty()
+
   tab.finger_down(grid, 0.5, 16.5)
   tab.finger_move(grid, 2.5, 16.5)
   tab.finger_up()

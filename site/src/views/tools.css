@@ -3,7 +3,7 @@
 .history { display: flex; margin-inline-start: auto }
 
 /* A phone has room for the icons alone, but a screen reader still needs the words. */
-@media (width < 34rem) {
+@media (width < 34rem), (width < 40rem) and (height < 32rem) {
   .words { position: absolute; width: 1px; overflow: hidden; clip-path: inset(50%) }
 }
 
