@@ -180,3 +180,24 @@ test "a thin tower with a window is still one strip, and only its paper is marke
   expect tiles_in(attributes(tab, ".sheet .thin", "d"))
     == cells((18, 19), (9, 33)).filter(tile => tile != (17, 20))
 }
+
+test "a ledge whose folds are on one line isn't held, until it has one on another" {
+  tab = open_empty()
+  tab.click("Template")
+  paint(tab, 6, (10, 15), (1, 3))
+  paint(tab, 4, (16, 18), (1, 3))
+  paint(tab, 4, (10, 12), (4, 6))
+  paint(tab, 2, (13, 18), (4, 6))
+  cut_out(tab, (10, 15), (1, 3))
+  cut_out(tab, (13, 18), (4, 6))
+  for _ in 0..2 {
+    expect headings(tab) == ["9 cells aren't held"] and not has_template(tab)
+    expect cells_marked(tab, "unheld") == cells((10, 18), (3, 3))
+    tab.click("Fit to building")
+  }
+
+  expect tab.has_text(css(".check"), "on one line")
+  tab.click("Remove ink")
+  drag(tab, (16, 3), (17, 5))
+  expect headings(tab) == [folds_flat] and has_template(tab)
+}
