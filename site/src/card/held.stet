@@ -1,7 +1,7 @@
 // Finds paper that openings have left to flap, or to fall out.
 import ./bounds { Bounds }
 import ./measures { columns, half_length, margin, rows, sheet_length, sheet_width }
-import ./panels { are_joined }
+import ./panels { are_joined, ends_at_lines }
 import ./sheet { Sheet, Spot }
 import ./template { Template }
 import ./thin_strips { is_on_building }
@@ -21,7 +21,31 @@ type Marks = [[Bool; sheet_length]; sheet_width]
 
 // Paper that lacks either way is only hinged, and nothing makes it stand up as the card opens.
 pub spec fn is_held(sheet: Sheet, spot: Spot) -> Bool {
-  leads_to(sheet, spot, :front) and leads_to(sheet, spot, :top)
+  leads_to(sheet, spot, :front) and leads_to(sheet, spot, :top) and not rocks(sheet, spot)
+}
+
+// Whether its whole panel could turn about one line, while the rest of the card stayed still.
+spec fn rocks(sheet: Sheet, spot: Spot) -> Bool {
+  any piece: List<Spot> {
+    piece.has(spot) and ends_at_lines(piece, sheet) and any line in 0..sheet_length {
+      every other in piece { may_turn_about(sheet, other, line) }
+    }
+  }
+}
+
+// Lines are numbered by the slot that they're in front of. The floor and the back each have an edge
+// of the sheet, and are held by whoever opens the card.
+fn may_turn_about(sheet: Sheet, spot: Spot, line: Int) -> Bool {
+  Spot { strip, slot } = spot
+  0 < slot < sheet_length - 1
+    and (line == slot or not is_folded(sheet, strip, slot))
+    and (line == slot + 1 or not is_folded(sheet, strip, slot + 1))
+}
+
+fn is_folded(sheet: Sheet, strip: Int, line: Int) -> Bool {
+  sheet.square(strip, line - 1).facing != sheet.square(strip, line).facing
+    and not sheet.is_waste(strip, line - 1)
+    and not sheet.is_waste(strip, line)
 }
 
 // Whether some walk gets from here to the edge, so that tracing every walk back can't miss it.

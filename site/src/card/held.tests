@@ -1,4 +1,6 @@
-import ./painting { random_building }
+import random
+import ./measures { Depth }
+import ./painting { Cell, Painting, random_building }
 import ./panels { panels_of }
 import ./runs { covers }
 import ./sheet { sheet_of }
@@ -45,16 +47,18 @@ fn unheld_by_panels(sheet: Sheet) -> Set<Spot> {
     for spot in panel.spots { owners[(spot.strip, spot.slot)] = number }
   }
 
-  var folds = Set<(Int, Int)>()
+  var folds = Set<(Int, Int)>(), lines = List.filled(panels.size, Set<Int>())
   for (strip, slot), farther in owners {
     if covers(template.mountains[slot], strip) or covers(template.valleys[slot], strip) {
-      folds.add((owners.get((strip, slot - 1)) else panic("a fold is beside a hole"), farther))
+      nearer = owners.get((strip, slot - 1)) else panic("a fold is beside a hole")
+      folds.add((nearer, farther))
+      for number in [nearer, farther] { lines[number].add(slot) }
     }
   }
 
-  var to_floor = Set.of([owners.get((0, 0)) else panic("there's no floor")])
-  var to_back = Set.of([owners.get((0, sheet_length - 1)) else panic("there's no back")])
-  var known = 0
+  floor = owners.get((0, 0)) else panic("there's no floor")
+  back = owners.get((0, sheet_length - 1)) else panic("there's no back")
+  var to_floor = Set.of([floor]), to_back = Set.of([back]), known = 0
   while known < to_floor.size + to_back.size {
     known = to_floor.size + to_back.size
     for (nearer, farther) in folds {
@@ -65,7 +69,10 @@ fn unheld_by_panels(sheet: Sheet) -> Set<Spot> {
 
   var unheld = Set<Spot>()
   for number, panel in panels {
-    if not (to_floor.has(number) and to_back.has(number)) { unheld.extend(panel.spots) }
+    is_steady = number == floor or number == back or lines[number].size > 1
+    if not (is_steady and to_floor.has(number) and to_back.has(number)) {
+      unheld.extend(panel.spots)
+    }
   }
 
   unheld
@@ -73,5 +80,23 @@ fn unheld_by_panels(sheet: Sheet) -> Set<Spot> {
 
 test "the paper that isn't held agrees with going from panel to panel" (seed: u64) {
   sheet = Sheet.of(random_building(seed)) else panic("a propped painting was refused")
+  expect Set.of(unheld_paper(sheet)) == unheld_by_panels(sheet)
+}
+
+// Low, shallow and full of holes, so that walls and ledges often keep only a fold or two.
+fn random_ruin(seed: u64) -> Painting {
+  var rng = random.new(seed), painting = Painting {}
+  for column in 0..columns {
+    for row in 0..4 {
+      painting.set_depth(Cell { column, row }, Depth(rng.below(4 - row / 2)))
+      if rng.below(3) == 0 { painting.set_ink(Cell { column, row }, :opening) }
+    }
+  }
+
+  painting.propped()
+}
+
+test "that's so too where panels have few folds left" (seed: u64) {
+  sheet = Sheet.of(random_ruin(seed)) else panic("a propped painting was refused")
   expect Set.of(unheld_paper(sheet)) == unheld_by_panels(sheet)
 }

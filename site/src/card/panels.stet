@@ -55,7 +55,7 @@ pub spec fn are_joined(a: Spot, b: Spot, sheet: Sheet) -> Bool {
 }
 
 // Whether these squares are bounded only by cuts, folds and the sheet's edges.
-spec fn ends_at_lines(spots: [Spot], sheet: Sheet) -> Bool {
+pub spec fn ends_at_lines(spots: [Spot], sheet: Sheet) -> Bool {
   every a: Spot {
     every b: Spot {
       if are_joined(a, b, sheet) { spots.has(a) == spots.has(b) }
