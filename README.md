@@ -3,7 +3,7 @@
 Paint the front of a building in depths, and get the cuts and folds for a single sheet that stands up when it's opened and closes flat.
 
 1. **Paint.** Pick a depth from 1 to 8, and paint with the brush, the block or the fill. Ink adds windows and doors that are printed, and Cut out makes real ones. Help lists the keys.
-2. **Mend.** Red cells overhang, and can be propped up, trimmed back or cut under with one button. Violet ones aren't held, and would flap or fall out. Amber ones make a strip that's too thin.
+2. **Mend.** Red cells overhang, and can be propped up, trimmed back or cut under with one button. Violet ones aren't held, and would flap, rock or fall out. Amber ones make a strip that's too thin.
 3. **Look.** The preview opens, shuts and turns. The side view unfolds the column under the pointer and measures it against the sheet.
 4. **Make it.** Print the template at 100%, or download it as an SVG. The gray parts are waste. Each of the three sizes fits A4 and US Letter, and "Fit to building" trims the card to what you've painted.
 
@@ -27,7 +27,7 @@ It's written in Stet, whose pages are experimental. It has been tried only in Ch
 - **Cut out makes any cell an opening,** even at depth 0. Its whole upright square is waste, and ledges and floor are never removed. It keeps its depth, which can be repainted and counts for overhangs.
 - **Ink and an opening replace each other,** and whatever removes ink closes an opening: Remove ink, Erase, Clear, and being trimmed right back to the card.
 - **Each edge between an opening and paper is a cut, and never a fold.** Openings that share an edge on the flat sheet are one hole, whatever their depths. The waste is gray, and is in the key whenever there is some.
-- **A panel is held** if folds lead from it to the floor, each crossed toward the sheet's front edge, and also to the back, each crossed toward its top edge. Touching at a corner joins nothing. Any other panel withholds the template. The page marks and counts its cells, once there are no overhangs. For a ledge that's the cell right under it, even if that's an opening.
+- **A panel is held** if folds lead from it to the floor, each crossed toward the sheet's front edge, and also to the back, each crossed toward its top edge. Touching at a corner joins nothing. Apart from the floor and the back, it also needs folds on more than one line, or it would rock like a seesaw. Folds that lead through such a panel still count for its neighbors. Any other panel withholds the template. The page marks and counts its cells, once there are no overhangs. For a ledge that's the cell right under it, even if that's an opening.
 - **The preview says when it shows paper that isn't held,** even while it's showing overhangs propped up.
 - **An opening's edge counts as a cut for thin strips,** which can now run across the sheet as well as along it. An opening or a cut inside a strip ends it only by going straight across all of it.
 - **Only paper is marked amber.** The grid doesn't show ledges or floor, so if a strip has no other cell to mark, the openings that its ledge or floor meets are marked for it.

@@ -181,7 +181,7 @@ test "a thin tower with a window is still one strip, and only its paper is marke
     == cells((18, 19), (9, 33)).filter(tile => tile != (17, 20))
 }
 
-test "a ledge whose folds are on one line isn't held, until it has one on another" {
+fn open_seesaw() -> BrowserTab {
   tab = open_empty()
   tab.click("Template")
   paint(tab, 6, (10, 15), (1, 3))
@@ -190,6 +190,11 @@ test "a ledge whose folds are on one line isn't held, until it has one on anothe
   paint(tab, 2, (13, 18), (4, 6))
   cut_out(tab, (10, 15), (1, 3))
   cut_out(tab, (13, 18), (4, 6))
+  tab
+}
+
+test "a ledge whose folds are on one line isn't held, until it has one on another" {
+  tab = open_seesaw()
   for _ in 0..2 {
     expect headings(tab) == ["9 cells aren't held"] and not has_template(tab)
     expect cells_marked(tab, "unheld") == cells((10, 18), (3, 3))
@@ -200,4 +205,14 @@ test "a ledge whose folds are on one line isn't held, until it has one on anothe
   tab.click("Remove ink")
   drag(tab, (16, 3), (17, 5))
   expect headings(tab) == [folds_flat] and has_template(tab)
+}
+
+test "cutting under isn't offered if it would leave a ledge that rocks" {
+  tab = open_seesaw()
+  paint(tab, 2, (22, 28), (1, 4))
+  paint(tab, 0, (24, 26), (1, 2))
+  expect tab.texts(css(".check button")) == ["Prop them up", "Trim them back"]
+  tab.click("Remove ink")
+  drag(tab, (16, 3), (17, 5))
+  expect tab.is_visible(css(".check button", text: "Cut under them"))
 }

@@ -1,7 +1,7 @@
-// Finds paper that openings have left to flap, or to fall out.
+// Finds paper that openings have left to flap, rock or fall out.
 import ./bounds { Bounds }
 import ./measures { columns, half_length, margin, rows, sheet_length, sheet_width }
-import ./panels { are_joined, ends_at_lines }
+import ./panels { Panel, are_joined, are_panels_of, ends_at_lines }
 import ./sheet { Sheet, Spot }
 import ./template { Template }
 import ./thin_strips { is_on_building }
@@ -27,10 +27,20 @@ pub spec fn is_held(sheet: Sheet, spot: Spot) -> Bool {
 // Whether its whole panel could turn about one line, while the rest of the card stayed still.
 spec fn rocks(sheet: Sheet, spot: Spot) -> Bool {
   any piece: List<Spot> {
-    piece.has(spot) and ends_at_lines(piece, sheet) and any line in 0..sheet_length {
-      every other in piece { may_turn_about(sheet, other, line) }
-    }
+    piece.has(spot) and ends_at_lines(piece, sheet) and has_one_hinge(piece, sheet)
   }
+}
+
+fn has_one_hinge(piece: [Spot], sheet: Sheet) -> Bool {
+  claim result == any line in 0..sheet_length {
+    every spot in piece { may_turn_about(sheet, spot, line) }
+  }
+
+  for line in 0..sheet_length {
+    if piece.all(spot => may_turn_about(sheet, spot, line)) { return true }
+  }
+
+  false
 }
 
 // Lines are numbered by the slot that they're in front of. The floor and the back each have an edge
@@ -67,9 +77,27 @@ spec fn has_every_walk(marks: Marks, sheet: Sheet, edge: Edge) -> Bool {
 
 // The same, by walks that keep to a card that's been trimmed from the sheet.
 pub spec fn is_held_on(bounds: Bounds, sheet: Sheet, spot: Spot) -> Bool {
-  every edge: Edge {
+  not rocks_on(bounds, sheet, spot) and every edge: Edge {
     every marks: Marks {
       if has_every_walk_on(bounds, marks, sheet, edge) { marks[spot.strip][spot.slot] }
+    }
+  }
+}
+
+spec fn rocks_on(bounds: Bounds, sheet: Sheet, spot: Spot) -> Bool {
+  any piece: List<Spot> { piece.has(spot) and is_seesaw_on(bounds, sheet, piece) }
+}
+
+spec fn is_seesaw_on(bounds: Bounds, sheet: Sheet, piece: [Spot]) -> Bool {
+  has_no_edge = every spot in piece {
+    bounds.has_strip(spot.strip) and bounds.front() < spot.slot < bounds.top() - 1
+  }
+
+  has_no_edge and has_one_hinge(piece, sheet) and every a: Spot {
+    every b: Spot {
+      if bounds.has(a) and bounds.has(b) and are_joined(a, b, sheet) {
+        piece.has(a) == piece.has(b)
+      }
     }
   }
 }
@@ -92,7 +120,8 @@ spec fn may_step(sheet: Sheet, from: Spot, to: Spot, edge: Edge) -> Bool {
   are_joined(from, to, sheet) or are_joined(to, from, sheet) or (is_paper and is_onward)
 }
 
-pub fn unheld_paper(sheet: Sheet) -> List<Spot> {
+pub fn unheld_paper(sheet: Sheet, panels: [Panel]) -> List<Spot> {
+  proved require are_panels_of(panels, sheet)
   claim every spot: Spot {
     result.has(spot) == (not sheet.is_waste(spot.strip, spot.slot) and not is_held(sheet, spot))
   }
@@ -104,6 +133,7 @@ pub fn unheld_paper(sheet: Sheet) -> List<Spot> {
   }
 
   (to_floor, to_back) = (trace_back(sheet, :front), trace_back(sheet, :top))
+  rocking = rocking_paper(sheet, panels)
   var unheld = List<Spot>()
   for strip in 0..sheet_width {
     for slot in 0..sheet_length {
@@ -111,15 +141,43 @@ pub fn unheld_paper(sheet: Sheet) -> List<Spot> {
         is_done = (spot.strip, spot.slot) < (strip, slot)
         is_marked = to_floor[spot.strip][spot.slot] and to_back[spot.strip][spot.slot]
         unheld.has(spot)
-          == (is_done and not is_marked and not sheet.is_waste(spot.strip, spot.slot))
+          == (is_done
+            and (not is_marked or rocking.has(spot))
+            and not sheet.is_waste(spot.strip, spot.slot))
       }
 
-      if to_floor[strip][slot] and to_back[strip][slot] { continue }
-      if not sheet.is_waste(strip, slot) { unheld.push(Spot { strip, slot }) }
+      here = Spot { strip, slot }
+      if to_floor[strip][slot] and to_back[strip][slot] and not rocking.has(here) { continue }
+      if not sheet.is_waste(strip, slot) { unheld.push(here) }
     }
   }
 
   unheld
+}
+
+fn rocking_paper(sheet: Sheet, panels: [Panel]) -> Set<Spot> {
+  proved require are_panels_of(panels, sheet)
+  claim every spot: Spot {
+    sheet.is_waste(spot.strip, spot.slot) or result.has(spot) == rocks(sheet, spot)
+  }
+
+  var rocking = Set<Spot>()
+  for at, panel in panels {
+    invariant every spot in rocking { rocks(sheet, spot) }
+    invariant every earlier in panels[..at] {
+      every spot in earlier.spots { rocking.has(spot) or not rocks(sheet, spot) }
+    }
+
+    prove every piece: List<Spot> {
+      if ends_at_lines(piece, sheet) and any spot in panel.spots { piece.has(spot) } {
+        every spot in panel.spots { piece.has(spot) }
+      }
+    }
+
+    if has_one_hinge(panel.spots, sheet) { rocking.extend(panel.spots) }
+  }
+
+  rocking
 }
 
 fn trace_back(sheet: Sheet, edge: Edge) -> Marks {

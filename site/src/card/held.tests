@@ -9,7 +9,7 @@ import ./template { Template }
 // The strip, facing and height of each square that isn't held.
 fn unheld_in(lines: [Str], openings: [Str]) -> List<Text> {
   sheet = sheet_of(lines, openings: openings)
-  unheld_paper(sheet).map(spot => {
+  unheld_paper(sheet, panels_of(sheet)).map(spot => {
     square = sheet.square(spot.strip, spot.slot)
     "{spot.strip} {square.facing.name} {square.start.height}"
   })
@@ -80,7 +80,7 @@ fn unheld_by_panels(sheet: Sheet) -> Set<Spot> {
 
 test "the paper that isn't held agrees with going from panel to panel" (seed: u64) {
   sheet = Sheet.of(random_building(seed)) else panic("a propped painting was refused")
-  expect Set.of(unheld_paper(sheet)) == unheld_by_panels(sheet)
+  expect Set.of(unheld_paper(sheet, panels_of(sheet))) == unheld_by_panels(sheet)
 }
 
 // Low, shallow and full of holes, so that walls and ledges often keep only a fold or two.
@@ -98,5 +98,5 @@ fn random_ruin(seed: u64) -> Painting {
 
 test "that's so too where panels have few folds left" (seed: u64) {
   sheet = Sheet.of(random_ruin(seed)) else panic("a propped painting was refused")
-  expect Set.of(unheld_paper(sheet)) == unheld_by_panels(sheet)
+  expect Set.of(unheld_paper(sheet, panels_of(sheet))) == unheld_by_panels(sheet)
 }

@@ -81,7 +81,8 @@ pub fn Plan.of(painting: Painting, size: CardSize) -> Plan {
   standing = if overhangs.is_empty() { painting } else { painting.propped() }
   sheet = Sheet.of(standing) else panic("a painting with no overhangs always folds")
   template = Template.of(sheet)
-  unheld = unheld_paper(sheet)
+  panels = panels_of(sheet)
+  unheld = unheld_paper(sheet, panels)
   prove every spot in unheld { is_on_building(sheet, spot) } by {
     held_unless_on_building(sheet, spot)
   }
@@ -103,7 +104,7 @@ pub fn Plan.of(painting: Painting, size: CardSize) -> Plan {
   }
 
   Plan {
-    panels: panels_of(sheet),
+    panels,
     thin_strips: thin_strips(template, size).filter(thin => is_settled(thin, painting)),
     template: if overhangs.is_empty() and unheld.is_empty() { template } else { none },
     sheet,
@@ -121,7 +122,7 @@ pub fn can_cut_under(painting: Painting) -> Bool {
   claim never panics
 
   sheet = Sheet.of(painting.cut_under()) else panic("a painting that's propped up always folds")
-  unheld_paper(sheet).is_empty()
+  unheld_paper(sheet, panels_of(sheet)).is_empty()
 }
 
 spec fn is_near_overhang(thin: ThinStrip, painting: Painting) -> Bool {

@@ -73,9 +73,10 @@ view Unheld() {
     <div>
       <h2>"{studio.unheld_cells.size.with_noun("cell isn't", "cells aren't")} held"</h2>
       <p>
-        "The violet cells, or the ledges on them, would flap or fall out, so there's no template "
-        "yet. Close openings with Remove ink until folds lead from them down to the floor and up "
-        "to the back. A loose scrap of wall can be cut out instead."
+        "The violet cells, or the ledges on them, would flap, rock or fall out, so there's no "
+        "template yet. Close openings with Remove ink until folds lead from them down to the floor "
+        "and up to the back. A panel whose folds are all on one line rocks like a seesaw, so it "
+        "needs one on another line. A loose scrap of wall can be cut out instead."
       </p>
     </div>
   </div>

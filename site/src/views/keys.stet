@@ -64,7 +64,8 @@ pub view Help() {
       <p>
         "An opening keeps its depth, so paint the wall first and then cut it. Remove ink closes "
         "it. Leave every piece of paper with folds that lead down to the floor and up to the back, "
-        "or it isn't held. If you've left a gap under a lintel, Cut under them makes it an opening."
+        "and that aren't all on one line, or it isn't held. If you've left a gap under a lintel, "
+        "Cut under them makes it an opening."
       </p>
       <h3>"The card's size"</h3>
       <p>

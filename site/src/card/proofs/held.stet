@@ -19,6 +19,28 @@ pub proof fn whole_strip_is_held(sheet: Sheet, spot: Spot) {
   // The prover could find the second walk by itself, but the reader needs both.
   whole_strip_leads(sheet, spot, :front)
   whole_strip_leads(sheet, spot, :top)
+  prove every piece: List<Spot> {
+    every line in 0..sheet_length {
+      if piece.has(spot) and ends_at_lines(piece, sheet) {
+        any other in piece { not may_turn_about(sheet, other, line) }
+      }
+    }
+  } by {
+    if piece.has(spot) and ends_at_lines(piece, sheet) { is_stopped(sheet, piece, spot, line) }
+  }
+}
+
+// With no opening in the way, going away from the line leads to another fold or to an edge.
+proof fn is_stopped(sheet: Sheet, piece: List<Spot>, spot: Spot, line: Int) {
+  require not sheet.openings[spot.strip].has(true)
+  require piece.has(spot) and ends_at_lines(piece, sheet)
+  claim any other in piece { not may_turn_about(sheet, other, line) }
+  decreases if line <= spot.slot { sheet_length - spot.slot } else { spot.slot }
+
+  if not may_turn_about(sheet, spot, line) { return }
+  next = Spot { ..spot, slot: if line <= spot.slot { spot.slot + 1 } else { spot.slot - 1 } }
+  prove are_joined(spot, next, sheet) or are_joined(next, spot, sheet)
+  is_stopped(sheet, piece, next, line)
 }
 
 // Above the painting, the back is in one piece with the margin.
@@ -35,6 +57,17 @@ proof fn upper_back_leads(sheet: Sheet, spot: Spot, edge: Edge) {
   }
 }
 
+proof fn upper_back_has_edge(sheet: Sheet, piece: List<Spot>, spot: Spot) {
+  require spot.slot >= half_length + rows and ends_at_lines(piece, sheet)
+  claim piece.has(spot) == piece.has(Spot { ..spot, slot: sheet_length - 1 })
+  decreases sheet_length - spot.slot
+
+  if spot.slot == sheet_length - 1 { return }
+  next = Spot { ..spot, slot: spot.slot + 1 }
+  prove are_joined(spot, next, sheet)
+  upper_back_has_edge(sheet, piece, next)
+}
+
 pub proof fn held_unless_on_building(sheet: Sheet, spot: Spot) {
   claim is_held(sheet, spot) or is_on_building(sheet, spot)
 
@@ -44,6 +77,11 @@ pub proof fn held_unless_on_building(sheet: Sheet, spot: Spot) {
   } else if spot.slot >= half_length + rows {
     upper_back_leads(sheet, spot, :front)
     upper_back_leads(sheet, spot, :top)
+    prove every piece: List<Spot> {
+      if piece.has(spot) and ends_at_lines(piece, sheet) { not has_one_hinge(piece, sheet) }
+    } by {
+      if ends_at_lines(piece, sheet) { upper_back_has_edge(sheet, piece, spot) }
+    }
   }
 }
 

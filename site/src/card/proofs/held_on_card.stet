@@ -16,6 +16,29 @@ pub proof fn held_on_card(bounds: Bounds, sheet: Sheet, spot: Spot) {
       walks_spread(bounds, marks, sheet, edge, spot)
     }
   }
+
+  prove every piece: List<Spot> {
+    if is_seesaw_on(bounds, sheet, piece) { ends_at_lines(piece, sheet) }
+  } by {
+    if is_seesaw_on(bounds, sheet, piece) {
+      prove every other in piece { bounds.left < other.strip < bounds.right - 1 } by {
+        seesaw_is_off_sides(bounds, sheet, piece, other)
+      }
+    }
+  }
+}
+
+// Along the card's sides there's only floor and back, which lead to its front and top edges.
+proof fn seesaw_is_off_sides(bounds: Bounds, sheet: Sheet, piece: List<Spot>, spot: Spot) {
+  require every other: Spot { bounds.is_past_rim(other) or sheet.is_plain(other) }
+  require is_seesaw_on(bounds, sheet, piece) and piece.has(spot)
+  claim bounds.left < spot.strip < bounds.right - 1
+  decreases if spot.slot < half_length { spot.slot } else { sheet_length - spot.slot }
+
+  if bounds.left < spot.strip < bounds.right - 1 { return }
+  next = Spot { ..spot, slot: if spot.slot < half_length { spot.slot - 1 } else { spot.slot + 1 } }
+  prove are_joined(spot, next, sheet) or are_joined(next, spot, sheet)
+  seesaw_is_off_sides(bounds, sheet, piece, next)
 }
 
 proof fn walks_spread(bounds: Bounds, marks: Marks, sheet: Sheet, edge: Edge, spot: Spot) {
