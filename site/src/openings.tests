@@ -19,7 +19,7 @@ pub fn cut_out(tab: BrowserTab, columns: (Int, Int), rows: (Int, Int)) {
 }
 
 // These are as `cells_marked` gives them.
-fn cells(columns: (Int, Int), rows: (Int, Int)) -> List<(Int, Int)> {
+pub fn cells(columns: (Int, Int), rows: (Int, Int)) -> List<(Int, Int)> {
   var block = List<(Int, Int)>()
   for column in columns.0 - 1..columns.1 {
     for row in rows.0 - 1..rows.1 { block.push((column, row)) }

@@ -1,7 +1,7 @@
 import ../card/plan { Plan }
 
-test "each example can be made at full size with no warnings" (example: Example) {
-  plan = Plan.of(example.painting(), :large)
+test "each example can be made on Large or Medium with no warnings" (example: Example) {
+  plan = Plan.of(example.painting(), each(:large, :medium))
   expect plan.overhangs == []
   expect plan.thin_cells() == []
   expect plan.template is not none
