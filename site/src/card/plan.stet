@@ -239,6 +239,32 @@ pub proof fn paper_between_cuts_is_marked(
   thin_paper_is_marked(painting, size, template, paper, spot)
 }
 
+// Whatever shape the paper is, it's marked where an opening comes within 4 mm of another cut. The
+// neck is the edge between a square and the one before it, and its ends are two squares' corners.
+pub proof fn narrow_neck_is_marked(
+  painting: Painting,
+  size: CardSize,
+  template: Template,
+  before: Spot,
+  after: Spot,
+) {
+  require Plan.of(painting, size).template == template and size.square_mm < 4
+  require not covers(template.waste[before.strip], before.slot)
+    and not covers(template.waste[after.strip], after.slot)
+  require (before.strip, before.slot) == (after.strip, after.slot - 1)
+    or ((before.strip, before.slot) == (after.strip - 1, after.slot)
+      and not covers(template.cuts[after.strip], after.slot))
+
+  spec x = after.strip + (after.slot - before.slot)
+  spec y = after.slot + (after.strip - before.strip)
+
+  require template.cuts_corner(after.strip, after.slot) and template.cuts_corner(x, y)
+  require template.opens_corner(after.strip, after.slot) or template.opens_corner(x, y)
+
+  spec marked = Plan.of(painting, size).thin_spots()
+  claim marked.has(before) or marked.has(after)
+}
+
 // Nobody is sent to widen a strip that mending the overhangs would have cured. However they're
 // mended, a warning stands as long as the columns that already fold are left alone.
 pub proof fn warnings_outlast_mending(

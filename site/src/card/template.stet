@@ -150,3 +150,17 @@ pub spec fn Template.cuts_round_on(self, bounds: Bounds, piece: [Spot]) -> Bool 
     }
   }
 }
+
+// Whether a cut comes to this square's front left corner.
+pub spec fn Template.cuts_corner(self, strip: Int, slot: Int) -> Bool {
+  0 < strip < sheet_width and 0 < slot < sheet_length
+    and (covers(@cuts[strip], slot - 1) or covers(@cuts[strip], slot)
+      or covers(@cross_cuts[slot], strip - 1) or covers(@cross_cuts[slot], strip))
+}
+
+// Whether any of the four squares round that corner is waste.
+pub spec fn Template.opens_corner(self, strip: Int, slot: Int) -> Bool {
+  0 < strip < sheet_width and 0 < slot < sheet_length and any beside in strip - 1..=strip {
+    covers(@waste[beside], slot - 1) or covers(@waste[beside], slot)
+  }
+}
