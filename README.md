@@ -29,9 +29,19 @@ It's written in Stet, whose pages are experimental. It has been tried only in Ch
 - **Each edge between an opening and paper is a cut, and never a fold.** Openings that share an edge on the flat sheet are one hole, whatever their depths. The waste is gray, and is in the key whenever there is some.
 - **A panel is held** if folds lead from it to the floor, each crossed toward the sheet's front edge, and also to the back, each crossed toward its top edge. Touching at a corner joins nothing. Apart from the floor and the back, it also needs folds on more than one line, or it would rock like a seesaw. Folds that lead through such a panel still count for its neighbors. Any other panel withholds the template. The page marks and counts its cells, once there are no overhangs. For a ledge that's the cell right under it, even if that's an opening.
 - **The preview says when it shows paper that isn't held,** even while it's showing overhangs propped up.
-- **An opening's edge counts as a cut for thin strips,** which can now run across the sheet as well as along it. An opening or a cut inside a strip ends it only by going straight across all of it.
+- **An opening's edge counts as a cut for thin strips,** which can run across the sheet as well as along it. An opening or a cut inside a strip ends it only by going straight across all of it.
 - **Only paper is marked amber.** The grid doesn't show ledges or floor, so if a strip has no other cell to mark, the openings that its ledge or floor meets are marked for it.
 - **"Cut under them"** props up the overhangs, and makes an opening of each cell that it brought forward. It's offered just when the result would have a template.
+
+## Thin paper
+
+Paper is too thin if it's **under 4 mm wide, or under 9 mm and more than 6 times as long as it's wide.** Those figures are rules of thumb, and need a trial with real card.
+
+- **A straight strip is paper that's cut free on both sides.** It runs for as long as both of its sides are cut, whatever slits it has, and ends where either side is joined to the paper beside it, or where it's cut right across. If it has thinner strips in it, the page counts just those.
+- **Any other shape is measured at its necks.** A neck is the uncut paper between one row of the flat sheet's squares and the next, or one column and the next, from one cut to another. A crooked strip goes on for as long as each row's piece is held by nothing but one neck on each side, however it slants, steps or bulges. It's as wide as its widest neck, and as long as its count of rows. A single neck is enough if it's under 4 mm and ends at an opening.
+- **A crooked strip is marked and counted like a straight one,** but isn't counted again if it shares paper with another. At a single neck, the square on each side is marked.
+- **That misses some weak paper.** One wide neck, a fork or a hole starts the count of rows again, so a tab that's two squares high can end a post's warning. Necks aren't measured on the slant, a strip isn't followed round a right angle, and nothing weighs what a neck has to carry. A neck between the ends of two lengthwise cuts is passed, so a painting without openings has only straight strips.
+- **A strip that's in or beside a column with an overhang** isn't reported until that's mended.
 
 ## Fit to building
 
@@ -51,8 +61,9 @@ These are **proved** for every painting, in site/src/card unless another place i
 - **On a card that's offered, only the openings fall out, and every panel is held.** Uncut paper leads from each square that isn't waste to the corner of the card. That's about the cuts and folds, and not about how strong the paper is.
 - **There's a template just when every column folds flat and all the paper is held.** A column folds when no cell stands out past one below it. Every overhanging cell is found, and no other, and the same goes for paper that isn't held. Once there are no overhangs, that paper always has cells to mark.
 - **The template makes the building that was painted.** Each cell stands at its own height and depth, and the waste is just the openings' upright squares. Waste is cut from paper on every side, and has no line through it. Paper is cut from paper just where the two stand in different places, and there's a valley or a mountain just where paper turns that way.
-- **Strips that are too thin are flagged, but that's proved only of straight ones,** which run along or across the sheet. Each of those is found once, by the figures below, and has cells to mark. Nothing else is flagged, so **there may be no warning for a strip that slants or steps sideways,** or for a narrow neck between the corners of two openings (see REVIEWS.md).
-- **A strip's warning is held back only while there's an overhang in or beside its columns.** A warning that's already shown is still there after any mend that changes only the columns with overhangs.
+- **Straight strips that are too thin are flagged.** Each is found once, and no other straight one is. Every warning, straight or crooked, is about paper, and has cells to mark.
+- **On a card that's offered, every neck under 4 mm that ends at an opening has marked paper beside it,** whatever shape it's in. Finding longer crooked strips, and flagging no sturdy ones, are only tested.
+- **A straight strip's warning is held back only while there's an overhang in or beside its columns.** One that's already shown is still there after any mend that changes only the columns with overhangs. For crooked strips that's only tested, with the three mends.
 - **A painting without openings is refused only for an overhang.** Its template has no waste and no cut across the sheet, so its only strips are those between two lengthwise cuts.
 - **All three mends give columns that fold,** and move no cell farther than they have to. They keep all the ink and openings, except on a cell that's trimmed right back to the card, or one that "Cut under them" brings forward and opens. They leave a painting that already folds as it is. The check that decides whether to offer "Cut under them" passes just when the result has a template. The other two can leave paper that isn't held.
 - **A fitted card has the number of squares that "Fit to building" describes above,** and no shorter one would keep those rules.
@@ -67,6 +78,7 @@ The proofs cover what's worked out from a painting. They don't cover what's draw
 - **The SVG file.** For generated paintings, tests fold the file's own lines and get the painting back, with each cell's ink on its own square. With openings, they check that the file differs just at their edges, and that only they come away. A fitted file is folded too, and compared with the whole sheet's. Others check its scale, its dashes and its key. All that's proved of the lines is that their table gives each kind its own color and pattern, and that only a cut has no dashes.
 - **The printout.** It's compared with the file, and measured at each size. site/test/print.mjs checks in Chromium that the Print button starts a print, that each size makes one true-size page of PDF on A4 and on Letter whatever is on the screen, as do two fitted cards, that no style sheet changes the lines' colors or dashes, and that the download opens as a picture.
 - **The rest of what's drawn:** which cells are marked for a warning, the buttons that are withheld, the counts, the sizes in millimeters, the preview with its holes and shadows, and the side view. site/src/openings.tests has the owner's eight cases for openings, and site/src/fitting.tests has those for fitting, apart from the side view's, which are beside it. site/test/seams.mjs checks on Chromium's pixels that a flat roof shows no seams.
+- **Crooked strips.** Generated paths wander across a hole, on both sides of each figure, and site/src/weak_paper.tests has the owner's cases.
 - **The figure for extra paper,** which is compared with measuring the outline. It's only proved to be zero just when the card folds.
 - **The tools, the switch, undo, storage, the address bar and the keys.** site/test/crash.mjs kills Chromium a few seconds after a stroke, and checks that the painting comes back, and crash_link.mjs checks that a link then still asks. pointer.mjs and turning.mjs check that a drag on the grid, the preview or the template ends even if its release never reaches the page.
 
@@ -74,7 +86,6 @@ None of these rules relies on a check at run time. Nothing checks the wording of
 
 ## What the brief left open
 
-- **A strip is paper that's cut free on both sides.** It's too thin if it's under 4 mm wide, or under 9 mm and more than 6 times as long as it's wide. Those figures are rules of thumb, and need a trial with real card. A strip runs for as long as both of its sides are cut, whatever slits it has, and ends where either side is joined to the paper beside it, or where it's cut right across. If it has thinner strips in it, the page counts just those. One that's in or beside a column with an overhang isn't reported until that's mended.
 - **A card with overhangs is previewed with them propped up,** and says so, since the one that was painted can't be made.
 - **The grid is 31 by 17,** and the full card is long enough to hide any building on it when it's shut.
 - **Mountains and valleys are as seen from the printed side,** which is the inside of the card.
@@ -85,7 +96,7 @@ None of these rules relies on a check at run time. Nothing checks the wording of
 
 | In site/src | |
 |-|-|
-| card/ | The rules and their claims. Read column, staircase, sheet, template, held, plan, bounds and fitted, in that order. Most lemmas are in card/proofs/. |
+| card/ | The rules and their claims. Read column, staircase, sheet, template, held, thin_strips, necks, plan, bounds and fitted, in that order. Most lemmas are in card/proofs/. |
 | editing/ | Strokes, the examples, and the text that's saved or shared. |
 | pictures/ | Pure functions that work out the SVG paths, the camera and the shadows. |
 | studio.stet | The painting that's being worked on, with its history. |

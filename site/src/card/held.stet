@@ -127,7 +127,7 @@ pub fn unheld_paper(sheet: Sheet, panels: [Panel]) -> List<Spot> {
   }
 
   // Most paintings have no openings, and this runs at every move of a stroke.
-  if not sheet.openings.any(open => open.has(true)) {
+  if not sheet.has_openings() {
     prove every spot: Spot { is_held(sheet, spot) } by { whole_strip_is_held(sheet, spot) }
     return []
   }

@@ -4,14 +4,16 @@ import ./held {
   held_is_attached, held_unless_on_building, is_held, unheld_paper, whole_strip_is_held,
 }
 import ./measures { CardSize, columns, margin, sheet_length, sheet_width }
+import ./necks { CrookedStrip, corners_make_pinch, count_apart, crooked_strips }
 import ./painting { Cell, Painting }
 import ./panels { Panel, are_panels_of, panels_of }
 import ./runs { Run, covers }
 import ./sheet { Sheet, Spot, column_under, openings_under }
 import ./template { Template }
 import ./thin_strips {
-  ThinStrip, cell_behind, is_on_building, is_unpierced, paper_in, strips_are_inside,
-  strips_are_on_building, strips_have_paper, thin_strips, unpierced_without_openings,
+  ThinStrip, cell_behind, count_narrowest, is_on_building, is_unpierced, paper_in,
+  strips_are_inside, strips_are_on_building, strips_have_paper, thin_strips,
+  unpierced_without_openings,
 }
 
 pub type Plan {
@@ -21,6 +23,7 @@ pub type Plan {
   pub readonly overhangs: List<Cell>,
   pub readonly unheld: List<Spot>,
   pub readonly thin_strips: List<ThinStrip>,
+  pub readonly crooked_strips: List<CrookedStrip>,
   pub readonly template: Template?,
 }
   claim are_panels_of(@panels, @sheet)
@@ -37,6 +40,7 @@ pub type Plan {
       thin.takes_in(spot) and not @sheet.is_waste(spot.strip, spot.slot)
     }
   }
+  claim every crooked in @crooked_strips { crooked.is_paper_of(@sheet) }
 
 pub fn Plan.of(painting: Painting, size: CardSize) -> Plan {
   // A template is offered just when every column folds flat and all the paper is held, and the
@@ -59,7 +63,7 @@ pub fn Plan.of(painting: Painting, size: CardSize) -> Plan {
   // One that can't be offered is previewed with its overhangs propped up.
   claim Sheet.of(painting.propped()) == result.sheet
 
-  // A card that's offered has a warning for each strip that's too thin, and for no other.
+  // A card that's offered lists each straight strip that's too thin, and no other.
   claim if result.template is some(template) {
     every thin: ThinStrip {
       result.thin_strips.has(thin) == (thin.is_cut_by(template) and thin.may_tear(size))
@@ -73,6 +77,12 @@ pub fn Plan.of(painting: Painting, size: CardSize) -> Plan {
   }
 
   claim result.thin_strips.all_distinct(thin => thin)
+
+  // Only an overhang holds back a crooked strip too.
+  claim if result.template is some(template) {
+    result.crooked_strips
+      == crooked_strips(result.sheet, size, paper_in(thin_strips(template, size), result.sheet))
+  }
 
   // The other claims say nothing of a call that panics.
   claim never panics
@@ -103,9 +113,12 @@ pub fn Plan.of(painting: Painting, size: CardSize) -> Plan {
     strips_have_paper(sheet, template, thin)
   }
 
+  straight = thin_strips(template, size)
+  crooked = crooked_strips(sheet, size, paper_in(straight, sheet))
   Plan {
     panels,
-    thin_strips: thin_strips(template, size).filter(thin => is_settled(thin, painting)),
+    thin_strips: straight.filter(thin => is_settled(thin, painting)),
+    crooked_strips: crooked.filter(strip => strip.spots.all(spot => is_calm(spot, painting))),
     template: if overhangs.is_empty() and unheld.is_empty() { template } else { none },
     sheet,
     overhangs,
@@ -143,12 +156,18 @@ fn is_settled(thin: ThinStrip, painting: Painting) -> Bool {
   true
 }
 
+// The same, for one square of a crooked strip.
+fn is_calm(spot: Spot, painting: Painting) -> Bool {
+  [-1, 0, 1].all(side => folds_flat(column_under(painting, spot.strip + side)))
+}
+
 // A painting with no openings is refused only for an overhang. It has no waste and no cut across
 // the sheet, so its strips are just those that run between two cuts for as long as both do.
 pub proof fn nothing_new_without_openings(painting: Painting, size: CardSize) {
   require every column in 0..columns { not painting.inks[column].has(:opening) }
   claim (Plan.of(painting, size).template is not none) == painting.folds_flat()
   claim Plan.of(painting, size).unheld.is_empty()
+  claim Plan.of(painting, size).crooked_strips.is_empty()
   claim is_unpierced(Template.of(Plan.of(painting, size).sheet))
 
   plan = Plan.of(painting, size)
@@ -239,8 +258,7 @@ pub proof fn paper_between_cuts_is_marked(
   thin_paper_is_marked(painting, size, template, paper, spot)
 }
 
-// Whatever shape the paper is, it's marked where an opening comes within 4 mm of another cut. The
-// neck is the edge between a square and the one before it, and its ends are two squares' corners.
+// Whatever shape the paper is, it's marked where an opening comes within 4 mm of another cut.
 pub proof fn narrow_neck_is_marked(
   painting: Painting,
   size: CardSize,
@@ -248,21 +266,13 @@ pub proof fn narrow_neck_is_marked(
   before: Spot,
   after: Spot,
 ) {
-  require Plan.of(painting, size).template == template and size.square_mm < 4
-  require not covers(template.waste[before.strip], before.slot)
-    and not covers(template.waste[after.strip], after.slot)
-  require (before.strip, before.slot) == (after.strip, after.slot - 1)
-    or ((before.strip, before.slot) == (after.strip - 1, after.slot)
-      and not covers(template.cuts[after.strip], after.slot))
-
-  spec x = after.strip + (after.slot - before.slot)
-  spec y = after.slot + (after.strip - before.strip)
-
-  require template.cuts_corner(after.strip, after.slot) and template.cuts_corner(x, y)
-  require template.opens_corner(after.strip, after.slot) or template.opens_corner(x, y)
+  require Plan.of(painting, size).template == template
+  require size.square_mm < 4 and template.has_neck(before, after)
 
   spec marked = Plan.of(painting, size).thin_spots()
   claim marked.has(before) or marked.has(after)
+
+  corners_make_pinch(painting, Plan.of(painting, size).sheet, template, before, after)
 }
 
 // Nobody is sent to widen a strip that mending the overhangs would have cured. However they're
@@ -337,25 +347,37 @@ proof fn cut_alike(
   }
 }
 
+pub fn Plan.thin_count(self) -> Int {
+  count_narrowest(@thin_strips) + count_apart(@crooked_strips, paper_in(@thin_strips, @sheet))
+}
+
 pub fn Plan.thin_spots(self) -> Set<Spot> {
   claim every spot: Spot {
-    result.has(spot)
-      == (not @sheet.is_waste(spot.strip, spot.slot)
-        and any thin in @thin_strips { thin.takes_in(spot) })
+    is_straight = not @sheet.is_waste(spot.strip, spot.slot)
+      and any thin in @thin_strips { thin.takes_in(spot) }
+    result.has(spot) == (is_straight or any crooked in @crooked_strips { crooked.spots.has(spot) })
   }
 
   claim never panics
 
-  paper_in(@thin_strips, @sheet)
+  var spots = paper_in(@thin_strips, @sheet)
+  for crooked in @crooked_strips { spots.extend(crooked.spots) }
+  spots
 }
 
 pub fn Plan.thin_cells(self) -> List<Cell> {
   claim every cell: Cell {
-    result.has(cell) == any thin in @thin_strips { is_marked_for(thin, @sheet, cell) }
+    result.has(cell)
+      == ((any thin in @thin_strips { is_marked_for(paper_of(thin, @sheet), @sheet, cell) })
+        or any crooked in @crooked_strips { is_marked_for(crooked.spots, @sheet, cell) })
   }
 
   claim every thin in @thin_strips {
-    any cell: Cell { is_marked_for(thin, @sheet, cell) }
+    any cell: Cell { is_marked_for(paper_of(thin, @sheet), @sheet, cell) }
+  }
+
+  claim every crooked in @crooked_strips {
+    any cell: Cell { is_marked_for(crooked.spots, @sheet, cell) }
   }
 
   claim never panics
@@ -363,44 +385,58 @@ pub fn Plan.thin_cells(self) -> List<Cell> {
   var cells = Set<Cell>()
   for at, thin in @thin_strips {
     invariant every cell: Cell {
-      cells.has(cell) == any earlier in @thin_strips[..at] { is_marked_for(earlier, @sheet, cell) }
+      cells.has(cell) == any earlier in @thin_strips[..at] {
+        is_marked_for(paper_of(earlier, @sheet), @sheet, cell)
+      }
     }
 
-    cells.extend(cells_to_mark(thin, @sheet))
+    cells.extend(cells_to_mark(paper_of(thin, @sheet), @sheet))
+  }
+
+  spec straight = cells
+  for at, crooked in @crooked_strips {
+    invariant every cell: Cell {
+      cells.has(cell)
+        == (straight.has(cell)
+          or any earlier in @crooked_strips[..at] { is_marked_for(earlier.spots, @sheet, cell) })
+    }
+
+    cells.extend(cells_to_mark(crooked.spots, @sheet))
   }
 
   cells.keys()
 }
 
-fn cells_to_mark(thin: ThinStrip, sheet: Sheet) -> List<Cell> {
-  proved require every spot: Spot { not thin.takes_in(spot) or is_on_building(sheet, spot) }
-  proved require any spot: Spot {
-    thin.takes_in(spot) and not sheet.is_waste(spot.strip, spot.slot)
+fn paper_of(thin: ThinStrip, sheet: Sheet) -> List<Spot> {
+  claim every spot: Spot {
+    result.has(spot) == (thin.takes_in(spot) and not sheet.is_waste(spot.strip, spot.slot))
   }
 
-  claim every cell: Cell { result.has(cell) == is_marked_for(thin, sheet, cell) }
-  claim not result.is_empty() and is_marked_for(thin, sheet, result[0])
+  paper_in([thin], sheet).keys()
+}
 
-  blamed = paper_in([thin], sheet).keys().map(spot => cell_behind(sheet, spot))
-  prove every cell: Cell { blamed.has(cell) == is_blamed(thin, sheet, cell) }
+fn cells_to_mark(paper: [Spot], sheet: Sheet) -> List<Cell> {
+  proved require not paper.is_empty() and every spot in paper { is_on_building(sheet, spot) }
+  claim every cell: Cell { result.has(cell) == is_marked_for(paper, sheet, cell) }
+  claim not result.is_empty() and is_marked_for(paper, sheet, result[0])
+
+  blamed = paper.map(spot => cell_behind(sheet, spot))
+  prove every cell: Cell { blamed.has(cell) == is_blamed(paper, sheet, cell) }
   closed = blamed.filter(cell => not sheet.openings[margin + cell.column][cell.row])
   if closed.is_empty() { blamed } else { closed }
 }
 
 // An opening isn't paper, so it's only marked for a ledge or floor that has no other cell to show
 // it.
-spec fn is_marked_for(thin: ThinStrip, sheet: Sheet, cell: Cell) -> Bool {
-  is_blamed(thin, sheet, cell)
+spec fn is_marked_for(paper: [Spot], sheet: Sheet, cell: Cell) -> Bool {
+  is_blamed(paper, sheet, cell)
     and (not is_open(sheet, cell)
-      or every other: Cell { not is_blamed(thin, sheet, other) or is_open(sheet, other) })
+      or every other: Cell { not is_blamed(paper, sheet, other) or is_open(sheet, other) })
 }
 
-spec fn is_blamed(thin: ThinStrip, sheet: Sheet, cell: Cell) -> Bool {
-  any spot: Spot {
-    thin.takes_in(spot)
-      and not sheet.is_waste(spot.strip, spot.slot)
-      and is_on_building(sheet, spot)
-      and cell_behind(sheet, spot) == cell
+spec fn is_blamed(paper: [Spot], sheet: Sheet, cell: Cell) -> Bool {
+  any spot in paper {
+    is_on_building(sheet, spot) and cell_behind(sheet, spot) == cell
   }
 }
 

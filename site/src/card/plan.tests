@@ -1,5 +1,5 @@
 import random
-import ./painting { all_cells, pierced, sketch }
+import ./painting { all_cells, pierced, random_building, sketch }
 
 test "an overhang withholds the template, but a thin strip doesn't" {
   expect Plan.of(sketch(["44", "43"]), :large).template is none
@@ -92,5 +92,44 @@ test "however paper winds across a hole, it's judged by its necks and its length
     } else if size != :small {
       expect paper.keys().all(cell => not amber.has(cell))
     }
+  }
+}
+
+test "each neck is counted, but not again at the end of a straight strip" {
+  wall = sketch(["2222222222222222"; 6])
+  necks = Plan.of(pierced(wall, ["....x......x", "..x......x..", "", ""]), :small)
+  expect necks.thin_count() == 2 and necks.thin_cells().size == 4
+
+  post = Plan.of(pierced(wall, ["..x.x", "", ""]), :small)
+  expect post.thin_count() == 1 and post.thin_cells() == [Cell { column: 3, row: 2 }]
+}
+
+test "a neck between an opening and the end of a cut is marked" {
+  plan = Plan.of(pierced(sketch(["222"]), ["....x", ""]), :small)
+  expect plan.thin_cells() == [Cell { column: 3, row: 0 }, Cell { column: 3, row: 1 }]
+}
+
+test "a neck between the ends of two cuts gets no warning from an opening that's elsewhere" {
+  // The cut on the fourth column's left ends just where the one on its right begins.
+  steps = sketch(["1111", "2221111"])
+  for painting in [steps, pierced(steps, ["..........x"])] {
+    expect Plan.of(painting, :small).crooked_strips.is_empty()
+  }
+}
+
+test "a neck waits for an overhang that's in or beside its column" {
+  for (sky, count) in [("..1", 0), ("...1", 0), ("....1", 0), (".1", 1), (".....1", 1)] {
+    painting = pierced(sketch([sky] + List.filled(8, "")), ["....x", "..x..", "", ""])
+    expect Plan.of(painting, :small).crooked_strips.size == count
+  }
+}
+
+test "a crooked strip's warning outlasts each mend" (seed: u64, size: CardSize, daub: Cell) {
+  var painting = random_building(seed)
+  painting.set_depth(daub, 8)
+  shown = Plan.of(painting, size).crooked_strips
+  for mended in [painting.propped(), painting.trimmed(), painting.cut_under()] {
+    marked = Plan.of(mended, size).thin_spots()
+    expect shown.all(crooked => crooked.spots.any(spot => marked.has(spot)))
   }
 }

@@ -80,6 +80,8 @@ pub fn openings_under(painting: Painting, strip: Int) -> [Bool; rows] {
 
 pub fn Sheet.square(self, strip: Int, slot: Int) -> Square { @strips[strip].squares[slot] }
 
+pub fn Sheet.has_openings(self) -> Bool { @openings.any(open => open.has(true)) }
+
 pub fn Sheet.is_waste(self, strip: Int, slot: Int) -> Bool {
   Square { facing, start } = @square(strip, slot)
   facing == :upright and start.height < rows and @openings[strip][start.height]

@@ -151,15 +151,33 @@ pub spec fn Template.cuts_round_on(self, bounds: Bounds, piece: [Spot]) -> Bool 
   }
 }
 
+// Whether just one square's edge of uncut paper joins these neighbors, with a cut at each end of it
+// and an opening at one end or both.
+pub spec fn Template.has_neck(self, before: Spot, after: Spot) -> Bool {
+  Spot { strip, slot } = after
+  is_beyond = (before.strip, before.slot) == (strip, slot - 1)
+  is_beside = (before.strip, before.slot) == (strip - 1, slot) and not covers(@cuts[strip], slot)
+  (far_strip, far_slot) = if is_beyond { (strip + 1, slot) } else { (strip, slot + 1) }
+  (is_beyond or is_beside)
+    and not covers(@waste[before.strip], before.slot)
+    and not covers(@waste[strip], slot)
+    and @cuts_corner(strip, slot)
+    and @cuts_corner(far_strip, far_slot)
+    and (@opens_corner(strip, slot) or @opens_corner(far_strip, far_slot))
+}
+
 // Whether a cut comes to this square's front left corner.
 pub spec fn Template.cuts_corner(self, strip: Int, slot: Int) -> Bool {
-  0 < strip < sheet_width and 0 < slot < sheet_length
-    and (covers(@cuts[strip], slot - 1) or covers(@cuts[strip], slot)
-      or covers(@cross_cuts[slot], strip - 1) or covers(@cross_cuts[slot], strip))
+  0 < strip < sheet_width
+    and 0 < slot < sheet_length
+    and (covers(@cuts[strip], slot - 1)
+      or covers(@cuts[strip], slot)
+      or covers(@cross_cuts[slot], strip - 1)
+      or covers(@cross_cuts[slot], strip))
 }
 
 // Whether any of the four squares round that corner is waste.
-pub spec fn Template.opens_corner(self, strip: Int, slot: Int) -> Bool {
+spec fn Template.opens_corner(self, strip: Int, slot: Int) -> Bool {
   0 < strip < sheet_width and 0 < slot < sheet_length and any beside in strip - 1..=strip {
     covers(@waste[beside], slot - 1) or covers(@waste[beside], slot)
   }

@@ -1,4 +1,4 @@
-// Finds paper that's cut free on both sides, and is too thin to survive being folded.
+// Finds straight paper that's cut free on both sides, and is too thin to survive being folded.
 import ./measures { CardSize, columns, half_length, margin, rows, sheet_length, sheet_width }
 import ./painting { Cell, Painting }
 import ./runs { Run, covers, linked_runs_of }
@@ -264,7 +264,7 @@ fn add_paper(edit spots: Set<Spot>, strips: Run, slots: Run, sheet: Sheet) {
 }
 
 // Whether it's in one of the painting's columns, and no higher than its top.
-pub spec fn is_on_building(sheet: Sheet, spot: Spot) -> Bool {
+pub fn is_on_building(sheet: Sheet, spot: Spot) -> Bool {
   margin <= spot.strip < margin + columns
     and sheet.square(spot.strip, spot.slot).end().height <= rows
 }

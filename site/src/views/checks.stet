@@ -1,10 +1,11 @@
 // Says whether the painting can be made, and offers to mend it if it can't.
 import icons { Icon }
 import ../card/plan { can_cut_under }
-import ../card/thin_strips { count_narrowest, flimsy_under_mm, most_widths_long, sturdy_from_mm }
+import ../card/thin_strips { flimsy_under_mm, most_widths_long, sturdy_from_mm }
 import ../studio
 
 live offers_cut_under = not studio.plan.overhangs.is_empty() and can_cut_under(studio.painting)
+live thin_count = studio.plan.thin_count()
 
 pub view Checks() {
   <div class="checks" role="status">
@@ -15,7 +16,7 @@ pub view Checks() {
     } else {
       <FoldsFlat/>
     }
-    if not studio.plan.thin_strips.is_empty() { <ThinStrips/> }
+    if @thin_count > 0 { <ThinStrips/> }
   </div>
 }
 
@@ -83,15 +84,14 @@ view Unheld() {
 }
 
 view ThinStrips() {
-  live count = count_narrowest(studio.plan.thin_strips)
-
   <div class="check thin">
     <Icon name={icons.triangle_alert}/>
     <div>
-      <h2>"{@count.with_noun("strip is", "strips are")} too thin"</h2>
+      <h2>"{@thin_count.with_noun("strip is", "strips are")} too thin"</h2>
       <p>
         "Paper that's cut free on both sides may tear if it's under {flimsy_under_mm} mm wide, or "
-        "under {sturdy_from_mm} mm and over {most_widths_long} times as long. "
+        "under {sturdy_from_mm} mm and over {most_widths_long} times as long. Paper that "
+        "slants or steps sideways is measured at its narrow places. "
         if studio.size == :large {
           "Make the amber parts wider, lower or shallower."
         } else {

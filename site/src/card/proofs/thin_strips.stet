@@ -31,6 +31,24 @@ proof fn side_is_on_building(painting: Painting, sheet: Sheet, side: Int, slot: 
   claim margin <= side <= margin + columns and slot < half_length + rows
 }
 
+pub proof fn corner_is_on_building(
+  painting: Painting,
+  sheet: Sheet,
+  template: Template,
+  strip: Int,
+  slot: Int,
+) {
+  require Sheet.of(painting) == sheet
+    and template.makes(sheet)
+    and template.cuts_corner(strip, slot)
+  claim margin <= strip <= margin + columns and slot <= half_length + rows
+
+  if covers(template.cuts[strip], slot) { side_is_on_building(painting, sheet, strip, slot) }
+  if covers(template.cuts[strip], slot - 1) {
+    side_is_on_building(painting, sheet, strip, slot - 1)
+  }
+}
+
 pub proof fn strips_are_inside(sheet: Sheet, template: Template, thin: ThinStrip) {
   require template.makes(sheet) and thin.is_cut_by(template)
   claim 0 < thin.strips().from and thin.strips().to < sheet_width
