@@ -39,7 +39,6 @@ proof fn is_stopped(sheet: Sheet, piece: List<Spot>, spot: Spot, line: Int) {
 
   if not may_turn_about(sheet, spot, line) { return }
   next = Spot { ..spot, slot: if line <= spot.slot { spot.slot + 1 } else { spot.slot - 1 } }
-  prove are_joined(spot, next, sheet) or are_joined(next, spot, sheet)
   is_stopped(sheet, piece, next, line)
 }
 
@@ -64,7 +63,6 @@ proof fn upper_back_has_edge(sheet: Sheet, piece: List<Spot>, spot: Spot) {
 
   if spot.slot == sheet_length - 1 { return }
   next = Spot { ..spot, slot: spot.slot + 1 }
-  prove are_joined(spot, next, sheet)
   upper_back_has_edge(sheet, piece, next)
 }
 

@@ -37,7 +37,6 @@ proof fn seesaw_is_off_sides(bounds: Bounds, sheet: Sheet, piece: List<Spot>, sp
 
   if bounds.left < spot.strip < bounds.right - 1 { return }
   next = Spot { ..spot, slot: if spot.slot < half_length { spot.slot - 1 } else { spot.slot + 1 } }
-  prove are_joined(spot, next, sheet) or are_joined(next, spot, sheet)
   seesaw_is_off_sides(bounds, sheet, piece, next)
 }
 

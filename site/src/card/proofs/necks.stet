@@ -74,11 +74,8 @@ pub proof fn corners_make_pinch(
   corner_is_on_building(painting, sheet, template, strip, slot)
   if before.strip == strip {
     corner_is_on_building(painting, sheet, template, strip + 1, slot)
-    prove is_pinched_at(sheet, :post, strip, slot)
-    prove can_mark(sheet, before)
   } else {
     corner_is_on_building(painting, sheet, template, strip, slot + 1)
     prove is_pinched_at(sheet, :bar, slot, strip)
-    prove can_mark(sheet, before) or can_mark(sheet, after)
   }
 }
