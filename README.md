@@ -21,6 +21,10 @@ It's written in Stet, whose pages are experimental. It has been tried only in Ch
 - **A thin strip stays a warning, shown on screen alone.** It doesn't withhold the template, and the printout and the file don't show it.
 - **Clear doesn't ask,** since Undo is beside it.
 - **Links get no checksum.** One that's cut short is refused, but one with a letter changed may open a slightly different painting.
+- **A fitted card keeps its size,** even if that leaves one square of floor in front of a low wall.
+- **A crash may lose a recent choice** of size, or of "Fit to building".
+- **Undo keeps 200 steps.** It ends at a reload, or when another tab changes the painting in any way, even by opening a link.
+- **With a dark high-contrast theme, print without background graphics,** or the page comes out black.
 
 ## Openings
 
@@ -77,7 +81,7 @@ The proofs cover what's worked out from a painting. They don't cover what's draw
 
 - **The SVG file.** For generated paintings, tests fold the file's own lines and get the painting back, with each cell's ink on its own square. With openings, they check that the file differs just at their edges, and that only they come away. A fitted file is folded too, and compared with the whole sheet's. Others check its scale, its dashes and its key. All that's proved of the lines is that their table gives each kind its own color and pattern, and that only a cut has no dashes.
 - **The printout.** It's compared with the file, and measured at each size. site/test/print.mjs checks in Chromium that the Print button starts a print, that each size makes one true-size page of PDF on A4 and on Letter whatever is on the screen, as do two fitted cards, that no style sheet changes the lines' colors or dashes, and that the download opens as a picture.
-- **The rest of what's drawn:** which cells are marked for a warning, the buttons that are withheld, the counts, the sizes in millimeters, the preview with its holes and shadows, and the side view. site/src/openings.tests has the owner's eight cases for openings, and site/src/fitting.tests has those for fitting, apart from the side view's, which are beside it. site/test/seams.mjs checks on Chromium's pixels that a flat roof shows no seams.
+- **The rest of what's drawn:** which cells are marked for a warning, the buttons that are withheld, the counts, the sizes in millimeters, the preview with its holes and shadows, the side view, and the layout on a phone. site/src/openings.tests has the owner's cases for openings, and site/src/fitting.tests has those for fitting, apart from the side view's, which are beside it. site/test/seams.mjs checks on Chromium's pixels that a flat roof shows no seams.
 - **Crooked strips.** Generated paths wander across a hole, on both sides of each figure, and site/src/weak_paper.tests has the owner's cases.
 - **The figure for extra paper,** which is compared with measuring the outline. It's only proved to be zero just when the card folds.
 - **The tools, the switch, undo, storage, the address bar and the keys.** site/test/crash.mjs kills Chromium a few seconds after a stroke, and checks that the painting comes back, and crash_link.mjs checks that a link then still asks. pointer.mjs and turning.mjs check that a drag on the grid, the preview or the template ends even if its release never reaches the page.
@@ -90,7 +94,7 @@ None of these rules relies on a check at run time. Nothing checks the wording of
 - **The grid is 31 by 17,** and the full card is long enough to hide any building on it when it's shut.
 - **Mountains and valleys are as seen from the printed side,** which is the inside of the card.
 - **On a phone that's held sideways,** the grid shrinks until it fits on the screen with the palette, and there's room beside it to scroll.
-- **A browser keeps one painting.** An example or a link asks before it replaces your own work. After either, or Clear, Undo brings it back until the page is reloaded or another tab paints. Undo goes back at most 200 steps.
+- **A browser keeps one painting.** An example or a link asks before it replaces your own work, even just after a crash. After either, or Clear, Undo brings it back.
 
 ## The code
 

@@ -1,5 +1,7 @@
 # Reviews
 
+The bugs below have been fixed, and the questions settled. README.md says what holds today.
+
 ## 2027-01-09, of 456f3b7
 
 Two bugs, both seen in the built page in Chromium. Columns count from 1 at the left, and rows from 1 at the ground.
