@@ -63,7 +63,7 @@ These are **proved** for every painting, in site/src/card unless another place i
 - **Each column uses exactly the sheet's length, counting its waste, and no paper is used twice.** A column's staircase is one unbroken strip from the card's front edge to its top edge, and each of its squares comes from a different place on the flat sheet. None of it pokes out of the shut card.
 - **Matching neighbors are joined into panels.** Each square of paper is in just one panel, and waste is in none. A panel is flat, is in one piece, and ends only at a cut, a fold or the sheet's edge.
 - **On a card that's offered, only the openings fall out, and every panel is held.** Uncut paper leads from each square that isn't waste to the corner of the card. That's about the cuts and folds, and not about how strong the paper is.
-- **There's a template just when every column folds flat and all the paper is held.** A column folds when no cell stands out past one below it. Every overhanging cell is found, and no other, and the same goes for paper that isn't held. Once there are no overhangs, that paper always has cells to mark.
+- **There's a template just when every column folds flat and all the paper is held.** A column folds when no cell stands out past one below it. Every overhanging cell is found, and no other, and the same goes for paper that isn't held. Once there are no overhangs, that paper always has cells to mark. The code and the claim share their check of which lines a square is folded on, so that's only tested, against the template's own folds.
 - **The template makes the building that was painted.** Each cell stands at its own height and depth, and the waste is just the openings' upright squares. Waste is cut from paper on every side, and has no line through it. Paper is cut from paper just where the two stand in different places, and there's a valley or a mountain just where paper turns that way.
 - **Straight strips that are too thin are flagged.** Each is found once, and no other straight one is. Every warning, straight or crooked, is about paper, and has cells to mark.
 - **On a card that's offered, every neck under 4 mm that ends at an opening has marked paper beside it,** whatever shape it's in. Finding longer crooked strips, and flagging no sturdy ones, are only tested.
