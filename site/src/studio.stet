@@ -25,6 +25,7 @@ live saved_size = storage.slot("size", "")
 live saved_fit = storage.slot("fit", false)
 var history = undo.History<Painting>.new(200)
 var stroke: Stroke? = none
+var has_recovered = false
 
 live saved_code = @saved_painting.found else @older_painting.value
 live finished = decode(@saved_code) else Example.cathedral.painting()
@@ -69,7 +70,14 @@ pub fn replace_painting(next: Painting) { save_step(next) }
 
 // After a crash, the latest painting comes back a moment after the page opens. Storage answers for
 // a file only once that's done, which site/test/crash_link.mjs checks. Any answer will do.
-pub fn wait_for_recovery() { _ = await Storage.get_file("painting") }
+task recover {
+  _ = await Storage.get_file("painting")
+  @has_recovered = true
+}
+
+pub fn wait_for_recovery() {
+  if not @has_recovered { await until @has_recovered }
+}
 
 pub fn has_own_work() -> Bool {
   not @is_blank and not Example.all.any(example => example.painting() == @painting)
