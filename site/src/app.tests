@@ -3,7 +3,7 @@ import test_tabs { BrowserTab, css, open_blank_tab, open_tab, wait }
 import ./card/measures { Depth, max_depth }
 import ./card/painting { Cell, Painting, all_cells }
 import ./editing/code { encode }
-import ./helpers { cells_marked, cut_block, grid, grid_sketch, open_empty, paint_block }
+import ./helpers { cells_marked, cut_out, grid, grid_sketch, open_empty, paint }
 
 with test_tabs
 
@@ -14,8 +14,8 @@ test "the page fits a phone, with the template or with both warnings" {
   tab.click("Template")
   expect not tab.overflows_horizontally(css("html"))
 
-  paint_block(tab, 8, (1, 0), (1, 9))
-  paint_block(tab, 8, (15, 15), (15, 15))
+  paint(tab, 8, columns: (2, 2), rows: (1, 10))
+  paint(tab, 8, columns: (16, 16), rows: (16, 16))
   expect tab.texts(css(".check h2")) == ["1 cell overhangs", "1 strip is too thin"]
   expect not tab.overflows_horizontally(css("html"))
 }
@@ -24,13 +24,13 @@ test "the page fits a phone, with all three mends or with paper that isn't held"
   tab = open_empty()
   tab.resize(360, 740)
   tab.click("Template")
-  paint_block(tab, 4, (0, 0), (8, 4))
-  paint_block(tab, 0, (3, 0), (5, 2))
+  paint(tab, 4, columns: (1, 9), rows: (1, 5))
+  paint(tab, 0, columns: (4, 6), rows: (1, 3))
   expect tab.count(css(".withheld button")) == 3 and not tab.overflows_horizontally(css("html"))
   expect not tab.overflows_horizontally(css(".stage"))
 
-  paint_block(tab, 4, (3, 0), (5, 2))
-  cut_block(tab, (0, 0), (8, 0))
+  paint(tab, 4, columns: (4, 6), rows: (1, 3))
+  cut_out(tab, columns: (1, 9), rows: (1, 1))
   expect tab.count(css(".check.unheld")) == 1 and not tab.overflows_horizontally(css("html"))
 }
 
@@ -79,7 +79,10 @@ test "the page marks each overhang, and offers a template just if there's none" 
   }
 }
 
-fn places(cells: [Cell]) -> List<(Int, Int)> { cells.map(cell => (cell.column, cell.row)).sorted() }
+// A Cell counts from 0, and the page from 1.
+fn places(cells: [Cell]) -> List<(Int, Int)> {
+  cells.map(cell => (cell.column + 1, cell.row + 1)).sorted()
+}
 
 test "the page stands up to random use" {
   set_time_limit(120s)

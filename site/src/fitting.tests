@@ -1,7 +1,9 @@
-// The owner's cases for fitting the card. Columns and rows count from 1, as in openings.tests.
+// What "Fit to building" does to the card, on the screen, on paper and in the file.
 import test_tabs { BrowserTab, css, open_tab }
-import ./helpers { attributes, cells_marked, drag, grid_sketch, open_empty, point_at_cell }
-import ./openings { counts, cut_out, folds_flat, has_template, headings, paint }
+import ./helpers {
+  attributes, cells_marked, click_cell, cut_out, grid_sketch, open_empty, paint, point_at_cell,
+}
+import ./openings { counts, folds_flat, has_template, headings }
 import ./pictures/drawing { edge_of, labels, path_in, tags_in }
 
 with test_tabs
@@ -18,7 +20,7 @@ fn open_fitted() -> BrowserTab {
 
 fn open_house() -> BrowserTab {
   tab = open_fitted()
-  paint(tab, 2, (11, 21), (1, 8))
+  paint(tab, 2, columns: (11, 21), rows: (1, 8))
   tab
 }
 
@@ -71,7 +73,7 @@ test "the house has the same template wherever it's painted" {
   middle = download(tab)
   for left in [1, 21] {
     tab.click("Clear")
-    paint(tab, 2, (left, left + 10), (1, 8))
+    paint(tab, 2, columns: (left, left + 10), rows: (1, 8))
     expect download(tab) == middle
   }
 }
@@ -79,21 +81,21 @@ test "the house has the same template wherever it's painted" {
 test "a window or an opening in the sky is kept on the card" {
   tab = open_house()
   tab.click("Round window")
-  drag(tab, (24, 11), (24, 11))
+  click_cell(tab, 25, 12)
   expect large(tab) == "Large, 105 × 75 mm shut"
   window = path_in(download(tab), "ink")
   expect window.starts_with("M17.2 3.5A") and attributes(tab, ".printout .ink", "d") == [window]
 
   tab.click("Undo")
   expect large(tab) == "Large, 85 × 55 mm shut"
-  cut_out(tab, (25, 25), (12, 12))
+  cut_out(tab, columns: (25, 25), rows: (12, 12))
   expect large(tab) == "Large, 105 × 75 mm shut" and counts(tab)[0] == "6 cuts"
   expect path_in(download(tab), "waste") == "M17 3h1v1h-1z"
 }
 
 test "the card is fitted while there's no template" {
   tab = open_house()
-  paint(tab, 0, (15, 17), (1, 4))
+  paint(tab, 0, columns: (15, 17), rows: (1, 4))
   expect headings(tab) == ["12 cells overhang"] and not has_template(tab)
   expect large(tab) == "Large, 85 × 55 mm shut"
   tab.click(css(".check button", text: "Cut under them"))
@@ -113,11 +115,11 @@ test "Gatehouse's card is 185 by 90 mm" {
 test "the smallest card has the same warning, and its whole key" {
   tab = open_empty()
   tab.type("Card size", "Small, 111 × 75 mm shut")
-  paint(tab, 1, (16, 16), (1, 1))
+  paint(tab, 1, columns: (16, 16), rows: (1, 1))
   for shut in ["111 × 75", "21 × 12"] {
     expect sizes(tab)[0] == "Small, {shut} mm shut"
     expect headings(tab) == [folds_flat, "1 strip is too thin"]
-    expect cells_marked(tab, "thin") == [(15, 0)]
+    expect cells_marked(tab, "thin") == [(16, 1)]
     if not tab.is_checked(switch) { tab.click(switch) }
   }
 
@@ -142,7 +144,7 @@ test "the switch starts off, is remembered, and isn't in a link" {
   expect not tab.is_checked(switch)
   tab.click(switch)
   expect large(tab) == "Large, 185 × 125 mm shut"
-  paint(tab, 2, (11, 21), (1, 8))
+  paint(tab, 2, columns: (11, 21), rows: (1, 8))
   tab.reload()
   expect tab.is_checked(switch) and large(tab) == "Large, 85 × 55 mm shut"
 
@@ -154,7 +156,7 @@ test "the switch starts off, is remembered, and isn't in a link" {
 
 test "the switch isn't a step for Undo, and the keys work while it has the focus" {
   tab = open_empty()
-  paint(tab, 2, (11, 21), (1, 8))
+  paint(tab, 2, columns: (11, 21), rows: (1, 8))
   tab.click(switch)
   tab.press_in(switch, "ctrl+z")
   expect grid_sketch(tab).is_empty() and tab.is_checked(switch)
@@ -165,9 +167,9 @@ test "the switch isn't a step for Undo, and the keys work while it has the focus
 
 test "the card follows a stroke that's under way, and another tab's switch" {
   tab = open_house()
-  point_at_cell(tab, 21, 0)
+  point_at_cell(tab, 22, 1)
   tab.pointer_down()
-  point_at_cell(tab, 23, 9)
+  point_at_cell(tab, 24, 10)
   expect large(tab) == "Large, 100 × 65 mm shut"
   expect attributes(tab, ".sheet", "viewBox") == ["-0.54 -0.54 21.08 27.08"]
   tab.press("escape")
@@ -179,8 +181,8 @@ test "the card follows a stroke that's under way, and another tab's switch" {
 
 test "each size in the list is the card that it gives, where a doorway needs more floor" {
   tab = open_fitted()
-  paint(tab, 8, (1, 20), (1, 2))
-  cut_out(tab, (4, 16), (1, 1))
+  paint(tab, 8, columns: (1, 20), rows: (1, 2))
+  cut_out(tab, columns: (4, 16), rows: (1, 1))
   expect sizes(tab)
     == ["Small, 78 × 33 mm shut", "Medium, 104 × 44 mm shut", "Large, 130 × 50 mm shut"]
   for i, length in [22, 22, 20] {
@@ -191,7 +193,7 @@ test "each size in the list is the card that it gives, where a doorway needs mor
 
 test "the template fills its frame, however small the card" {
   tab = open_fitted()
-  paint(tab, 1, (16, 16), (1, 1))
+  paint(tab, 1, columns: (16, 16), rows: (1, 1))
   (frame, paper) = (tab.bounding_box(css(".frame")), tab.bounding_box(css(".sheet .paper")))
   expect 0.9 * frame.width < paper.width < frame.width and paper.height < frame.height
 }

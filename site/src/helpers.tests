@@ -1,7 +1,13 @@
-// Steps and questions that the page tests share.
+// Steps and questions that the page tests share. Columns count from 1 at the left, and rows from 1
+// at the ground, as they do on the page.
 import test_tabs { BrowserTab, css, open_tab }
-import ./card/measures { columns, max_depth, rows }
+import ./card/measures { max_depth }
 
+// A first and a last, which are both included.
+pub type Span = (Int, Int)
+
+pub const all_columns: Span = (1, measures.columns)
+pub const all_rows: Span = (1, measures.rows)
 pub const grid = css(".grid")
 
 pub fn open_empty() -> BrowserTab {
@@ -11,26 +17,42 @@ pub fn open_empty() -> BrowserTab {
 }
 
 pub fn point_at_cell(tab: BrowserTab, column: Int, row: Int) {
-  tab.point_at(grid, F64(column) + 0.5, F64(rows - row) - 0.5)
+  tab.point_at(grid, F64(column) - 0.5, F64(measures.rows - row) + 0.5)
 }
 
-pub fn drag(tab: BrowserTab, from: (Int, Int), to: (Int, Int)) {
-  point_at_cell(tab, from.0, from.1)
+// With the tool and the paint that are in hand, from the first column and row to the last.
+pub fn drag(tab: BrowserTab, columns: Span = all_columns, rows: Span = all_rows) {
+  point_at_cell(tab, columns.0, rows.0)
   tab.pointer_down()
-  point_at_cell(tab, to.0, to.1)
+  point_at_cell(tab, columns.1, rows.1)
   tab.pointer_up()
 }
 
-pub fn paint_block(tab: BrowserTab, depth: Int, from: (Int, Int), to: (Int, Int)) {
-  tab.click("Block")
-  tab.click(if depth == 0 { "Erase" } else { "Depth {depth}" })
-  drag(tab, from, to)
+pub fn click_cell(tab: BrowserTab, column: Int, row: Int) {
+  drag(tab, columns: (column, column), rows: (row, row))
 }
 
-pub fn cut_block(tab: BrowserTab, from: (Int, Int), to: (Int, Int)) {
+// This and `cut_out` leave the Block tool in hand.
+pub fn paint(tab: BrowserTab, depth: Int, columns: Span = all_columns, rows: Span = all_rows) {
+  tab.click("Block")
+  tab.click(if depth == 0 { "Erase" } else { "Depth {depth}" })
+  drag(tab, columns: columns, rows: rows)
+}
+
+pub fn cut_out(tab: BrowserTab, columns: Span = all_columns, rows: Span = all_rows) {
   tab.click("Block")
   tab.click("Cut out")
-  drag(tab, from, to)
+  drag(tab, columns: columns, rows: rows)
+}
+
+// The column and row of each cell in a block, in the order that `cells_marked` gives them.
+pub fn cells(columns: Span = all_columns, rows: Span = all_rows) -> List<(Int, Int)> {
+  var block = List<(Int, Int)>()
+  for column in columns.0..=columns.1 {
+    for row in rows.0..=rows.1 { block.push((column, row)) }
+  }
+
+  block
 }
 
 pub fn numbers_in(text: Str) -> List<F64> {
@@ -61,7 +83,9 @@ pub fn tiles_in(paths: [Text]) -> List<(Int, Int)> {
 
 // The columns and rows of the cells that the grid covers with paths of this class.
 pub fn cells_marked(tab: BrowserTab, class: Str) -> List<(Int, Int)> {
-  tiles_in(attributes(tab, ".grid path.{class}", "d")).map(((x, y)) => (x, rows - 1 - y)).sorted()
+  tiles_in(attributes(tab, ".grid path.{class}", "d"))
+    .map(((x, y)) => (x + 1, measures.rows - y))
+    .sorted()
 }
 
 // What the grid shows, as lines of depths with the ground last, and without the empty space above
@@ -72,11 +96,9 @@ pub fn grid_sketch(tab: BrowserTab) -> List<Text> {
     for cell in cells_marked(tab, "depth-{depth}") { depths[cell] = depth }
   }
 
-  width = (depths.keys().map(cell => cell.0).max() else -1) + 1
-  height = (depths.keys().map(cell => cell.1).max() else -1) + 1
-  lines = List.filled_by(height, row => {
-    List.filled_by(width, column => depths.get((column, row)).map(d => "{d}") else ".").join("")
+  width = depths.keys().map(cell => cell.0).max() else 0
+  height = depths.keys().map(cell => cell.1).max() else 0
+  List.filled_by(height, y => {
+    List.filled_by(width, x => depths.get((x + 1, height - y)).map(d => "{d}") else ".").join("")
   })
-
-  lines.reversed()
 }

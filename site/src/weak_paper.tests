@@ -1,8 +1,10 @@
-// The owner's cases for thin paper that isn't straight. Columns and rows count from 1, as in
-// openings.tests.
+// The page's warnings about thin paper that isn't straight.
 import test_tabs { BrowserTab }
-import ./helpers { attributes, cells_marked, drag, open_empty, tiles_in }
-import ./openings { cells, cut_out, folds_flat, has_template, headings, paint }
+import ./helpers {
+  Span, all_columns, all_rows, attributes, cells, cells_marked, cut_out, drag, open_empty, paint,
+  tiles_in,
+}
+import ./openings { folds_flat, has_template, headings }
 
 with test_tabs
 
@@ -13,27 +15,27 @@ const large = "Large, 185 × 125 mm shut"
 fn open_wall() -> BrowserTab {
   tab = open_empty()
   tab.click("Template")
-  paint(tab, 4, (5, 27), (1, 16))
+  paint(tab, 4, columns: (5, 27), rows: (1, 16))
   tab
 }
 
 fn open_lintel() -> BrowserTab {
   tab = open_wall()
-  cut_out(tab, (5, 27), (1, 13))
+  cut_out(tab, columns: (5, 27), rows: (1, 13))
   tab.click("Remove ink")
   tab
 }
 
 // Returns the cells that it closed.
-fn close(tab: BrowserTab, columns: (Int, Int), rows: (Int, Int)) -> List<(Int, Int)> {
-  drag(tab, (columns.0 - 1, rows.0 - 1), (columns.1 - 1, rows.1 - 1))
-  cells(columns, rows)
+fn close(tab: BrowserTab, columns: Span = all_columns, rows: Span = all_rows) -> List<(Int, Int)> {
+  drag(tab, columns: columns, rows: rows)
+  cells(columns: columns, rows: rows)
 }
 
 fn close_brace(tab: BrowserTab, width: Int) -> List<(Int, Int)> {
   var brace = List<(Int, Int)>()
   for row in 1..=13 {
-    brace.append(close(tab, (9 + row, 8 + row + width), (row, row)))
+    brace.append(close(tab, columns: (9 + row, 8 + row + width), rows: (row, row)))
   }
 
   brace
@@ -57,23 +59,29 @@ test "a diagonal brace that narrows to one square is a thin strip" {
 
 test "a thin post is still one if it steps sideways" {
   tab = open_lintel()
-  expect_one_warning(tab, close(tab, (16, 16), (1, 7)) + close(tab, (17, 17), (7, 13)))
+  expect_one_warning(
+    tab,
+    close(tab, columns: (16, 16), rows: (1, 7)) + close(tab, columns: (17, 17), rows: (7, 13)),
+  )
 }
 
 test "a thin post is still one if it has a loose square on its side" {
   tab = open_lintel()
-  expect_one_warning(tab, close(tab, (16, 16), (1, 13)) + close(tab, (17, 17), (7, 7)))
+  expect_one_warning(
+    tab,
+    close(tab, columns: (16, 16), rows: (1, 13)) + close(tab, columns: (17, 17), rows: (7, 7)),
+  )
 }
 
 test "a wall that stands between the corners of two openings is too thin there, on Small" {
   tab = open_empty()
   tab.click("Template")
-  paint(tab, 4, (11, 21), (1, 8))
-  cut_out(tab, (11, 15), (1, 1))
-  cut_out(tab, (17, 21), (2, 2))
+  paint(tab, 4, columns: (11, 21), rows: (1, 8))
+  cut_out(tab, columns: (11, 15), rows: (1, 1))
+  cut_out(tab, columns: (17, 21), rows: (2, 2))
   expect headings(tab) == [folds_flat]
   tab.type("Card size", small)
-  expect_one_warning(tab, cells((16, 16), (1, 2)))
+  expect_one_warning(tab, cells(columns: (16, 16), rows: (1, 2)))
 }
 
 test "a wide brace has no warning" {
@@ -89,7 +97,7 @@ test "a wide brace has no warning" {
 test "a window of four panes has no warning, since its bars hold each other" {
   tab = open_wall()
   for columns in [(13, 15), (17, 19)] {
-    for rows in [(2, 6), (8, 12)] { cut_out(tab, columns, rows) }
+    for rows in [(2, 6), (8, 12)] { cut_out(tab, columns: columns, rows: rows) }
   }
 
   expect headings(tab) == [folds_flat]

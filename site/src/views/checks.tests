@@ -1,5 +1,5 @@
 import test_tabs { BrowserTab, css }
-import ../helpers { cells_marked, drag, grid_sketch, open_empty, paint_block }
+import ../helpers { cells_marked, click_cell, grid_sketch, open_empty, paint }
 
 with test_tabs
 
@@ -7,8 +7,8 @@ fn headings(tab: BrowserTab) -> List<Text> { tab.texts(css(".check h2")) }
 
 fn open_gate() -> BrowserTab {
   tab = open_empty()
-  paint_block(tab, 3, (0, 0), (5, 2))
-  paint_block(tab, 1, (2, 0), (3, 1))
+  paint(tab, 3, columns: (1, 6), rows: (1, 3))
+  paint(tab, 1, columns: (3, 4), rows: (1, 2))
   tab
 }
 
@@ -17,7 +17,7 @@ test "a blank card says how to begin" { expect headings(open_empty()) == ["A bla
 test "an overhang is marked, counted and measured at the card's size" {
   tab = open_gate()
   expect headings(tab) == ["2 cells overhang"]
-  expect cells_marked(tab, "overhang") == [(2, 2), (3, 2)]
+  expect cells_marked(tab, "overhang") == [(3, 3), (4, 3)]
   expect tab.has_text(css(".check"), "up to 20 mm more paper")
   tab.type("Card size", "Small, 111 × 75 mm shut")
   expect tab.has_text(css(".check"), "up to 12 mm more paper")
@@ -36,7 +36,7 @@ test "each way of mending an overhang works, and can be undone" {
 test "a window outlasts either mend" {
   tab = open_gate()
   tab.click("Window")
-  drag(tab, (2, 2), (2, 2))
+  click_cell(tab, 3, 3)
   for mend in ["Prop them up", "Trim them back"] {
     tab.click(mend)
     expect tab.attribute(css(".grid .ink"), "d") == "M2.26 14.2h0.48v0.6h-0.48z"
@@ -47,20 +47,20 @@ test "a window outlasts either mend" {
 test "two thin posts that stand side by side count as two strips" {
   tab = open_empty()
   tab.type("Card size", "Medium, 148 × 100 mm shut")
-  paint_block(tab, 8, (0, 0), (0, 16))
-  paint_block(tab, 7, (1, 0), (1, 16))
+  paint(tab, 8, columns: (1, 1), rows: (1, 17))
+  paint(tab, 7, columns: (2, 2), rows: (1, 17))
   expect headings(tab)[1] == "2 strips are too thin" and cells_marked(tab, "thin").size == 34
 }
 
 test "thin strips are marked by the card's size, and go once they're widened" {
   tab = open_empty()
-  paint_block(tab, 5, (2, 0), (2, 1))
-  paint_block(tab, 1, (9, 0), (9, 0))
+  paint(tab, 5, columns: (3, 3), rows: (1, 2))
+  paint(tab, 1, columns: (10, 10), rows: (1, 1))
   expect headings(tab) == ["Every column folds flat", "1 strip is too thin"]
-  expect cells_marked(tab, "thin") == [(2, 0), (2, 1)]
+  expect cells_marked(tab, "thin") == [(3, 1), (3, 2)]
 
   tab.type("Card size", "Small, 111 × 75 mm shut")
   expect headings(tab)[1] == "2 strips are too thin"
-  paint_block(tab, 5, (3, 0), (3, 1))
-  expect cells_marked(tab, "thin") == [(9, 0)]
+  paint(tab, 5, columns: (4, 4), rows: (1, 2))
+  expect cells_marked(tab, "thin") == [(10, 1)]
 }

@@ -1,20 +1,20 @@
 import test_tabs { BrowserTab, css, wait }
 import ../helpers {
-  cells_marked, cut_block, drag, grid, grid_sketch, open_empty, paint_block, point_at_cell,
+  cells_marked, click_cell, cut_out, drag, grid, grid_sketch, open_empty, paint, point_at_cell,
 }
 
 with test_tabs
 
 test "each tool paints in the chosen depth, and each patch is labeled with it" {
   tab = open_empty()
-  paint_block(tab, 3, (0, 0), (3, 2))
+  paint(tab, 3, columns: (1, 4), rows: (1, 3))
   tab.click("Brush")
   tab.click("Depth 6")
-  drag(tab, (1, 0), (1, 2))
+  drag(tab, columns: (2, 2), rows: (1, 3))
   tab.click("Fill")
   tab.click("Depth 1")
-  drag(tab, (3, 1), (3, 1))
-  paint_block(tab, 0, (2, 2), (3, 2))
+  click_cell(tab, 4, 2)
+  paint(tab, 0, columns: (3, 4), rows: (3, 3))
   expect grid_sketch(tab) == ["36..", "3611", "3611"]
   expect tab.texts(css(".grid text")) == ["1", "3", "6"]
 }
@@ -22,17 +22,17 @@ test "each tool paints in the chosen depth, and each patch is labeled with it" {
 test "the mirror paints both sides until it's turned off" {
   tab = open_empty()
   tab.click("Mirror")
-  paint_block(tab, 2, (0, 0), (1, 0))
+  paint(tab, 2, columns: (1, 2), rows: (1, 1))
   tab.click("Mirror")
-  paint_block(tab, 7, (3, 0), (3, 0))
+  paint(tab, 7, columns: (4, 4), rows: (1, 1))
   expect grid_sketch(tab) == ["22.7.........................22"]
 }
 
 test "a whole stroke is one step to undo, and one that changes nothing is none" {
   tab = open_empty()
-  paint_block(tab, 2, (0, 0), (1, 0))
-  paint_block(tab, 5, (1, 0), (2, 1))
-  paint_block(tab, 5, (1, 0), (2, 1))
+  paint(tab, 2, columns: (1, 2), rows: (1, 1))
+  paint(tab, 5, columns: (2, 3), rows: (1, 2))
+  paint(tab, 5, columns: (2, 3), rows: (1, 2))
   tab.click("Undo")
   expect grid_sketch(tab) == ["22"]
   tab.click("Redo")
@@ -46,8 +46,8 @@ test "a whole stroke is one step to undo, and one that changes nothing is none" 
 test "a drag that leaves the grid stays on its edge, and ends when it's let go" {
   tab = open_empty()
   tab.click("Block")
-  drag(tab, (1, 1), (-1, -2))
-  point_at_cell(tab, 5, 5)
+  drag(tab, columns: (2, 0), rows: (2, -1))
+  point_at_cell(tab, 6, 6)
   expect grid_sketch(tab) == ["44", "44"]
 }
 
@@ -71,54 +71,54 @@ test "a second finger is ignored, and an interrupted touch leaves nothing behind
 
 test "ink leaves the depths alone, and goes when its cell is erased" {
   tab = open_empty()
-  paint_block(tab, 3, (0, 0), (2, 0))
+  paint(tab, 3, columns: (1, 3), rows: (1, 1))
   tab.click("Window")
-  drag(tab, (0, 0), (2, 0))
+  drag(tab, columns: (1, 3), rows: (1, 1))
   expect grid_sketch(tab) == ["333"]
 
-  paint_block(tab, 0, (0, 0), (0, 0))
+  paint(tab, 0, columns: (1, 1), rows: (1, 1))
   tab.click("Remove ink")
-  drag(tab, (2, 0), (2, 0))
+  click_cell(tab, 3, 1)
   expect tab.attribute(css(".grid .ink"), "d") == "M1.26 16.2h0.48v0.6h-0.48z"
 }
 
 test "every tool cuts out, at any depth, with the mirror and Undo" {
   tab = open_empty()
-  paint_block(tab, 3, (0, 0), (1, 0))
-  cut_block(tab, (4, 4), (4, 5))
+  paint(tab, 3, columns: (1, 2), rows: (1, 1))
+  cut_out(tab, columns: (5, 5), rows: (5, 6))
   tab.click("Fill")
-  drag(tab, (0, 0), (0, 0))
+  click_cell(tab, 1, 1)
   for key in ["4", "b", "m", "c"] { tab.press(key) }
-  drag(tab, (9, 9), (9, 9))
-  expect cells_marked(tab, "opening") == [(0, 0), (1, 0), (4, 4), (4, 5), (9, 9), (21, 9)]
+  click_cell(tab, 10, 10)
+  expect cells_marked(tab, "opening") == [(1, 1), (2, 1), (5, 5), (5, 6), (10, 10), (22, 10)]
   expect tab.texts(css(".whereabouts")) == ["Column 10, row 10, depth 0, cut out"]
   tab.click("Undo")
-  expect cells_marked(tab, "opening") == [(0, 0), (1, 0), (4, 4), (4, 5)]
+  expect cells_marked(tab, "opening") == [(1, 1), (2, 1), (5, 5), (5, 6)]
 }
 
 test "an opening shows its depth, and stays open when that's repainted" {
   tab = open_empty()
-  paint_block(tab, 3, (0, 0), (1, 0))
-  cut_block(tab, (0, 0), (1, 0))
-  paint_block(tab, 6, (1, 0), (1, 0))
+  paint(tab, 3, columns: (1, 2), rows: (1, 1))
+  cut_out(tab, columns: (1, 2), rows: (1, 1))
+  paint(tab, 6, columns: (2, 2), rows: (1, 1))
   expect grid_sketch(tab) == ["36"] and tab.texts(css(".grid text")) == ["3", "6"]
-  expect cells_marked(tab, "opening") == [(0, 0), (1, 0)]
+  expect cells_marked(tab, "opening") == [(1, 1), (2, 1)]
 }
 
 test "an opening replaces ink, and is closed by ink or by whatever removes it" {
   tab = open_empty()
-  paint_block(tab, 3, (0, 0), (3, 0))
+  paint(tab, 3, columns: (1, 4), rows: (1, 1))
   tab.click("Window")
-  drag(tab, (0, 0), (3, 0))
-  cut_block(tab, (0, 0), (3, 0))
+  drag(tab, columns: (1, 4), rows: (1, 1))
+  cut_out(tab, columns: (1, 4), rows: (1, 1))
   expect tab.attribute(css(".grid .ink"), "d") == ""
 
-  for column, paint in ["Erase", "Window", "Remove ink"] {
-    tab.click(paint)
-    drag(tab, (column, 0), (column, 0))
+  for i, label in ["Erase", "Window", "Remove ink"] {
+    tab.click(label)
+    click_cell(tab, i + 1, 1)
   }
 
-  expect cells_marked(tab, "opening") == [(3, 0)]
+  expect cells_marked(tab, "opening") == [(4, 1)]
   expect tab.attribute(css(".grid .ink"), "d") == "M1.26 16.2h0.48v0.6h-0.48z"
   tab.click("Clear")
   expect cells_marked(tab, "opening").is_empty()
@@ -127,12 +127,12 @@ test "an opening replaces ink, and is closed by ink or by whatever removes it" {
 test "a click that clears a warning paints one cell, on a page that's scrolled to its end" {
   tab = open_empty()
   tab.resize(1280, 720)
-  paint_block(tab, 4, (0, 1), (0, 1))
+  paint(tab, 4, columns: (1, 1), rows: (2, 2))
   tab.click("Brush")
   tab.scroll_by(grid, 0.0, 2000.0)
   wait(1s)
   before = tab.bounding_box(grid)
-  point_at_cell(tab, 0, 0)
+  point_at_cell(tab, 1, 1)
   tab.pointer_down()
 
   // The hand shakes a little, at the same height on the screen.
@@ -163,12 +163,12 @@ test "the grid holds still under a stroke, whichever warnings come and go" {
     tab.resize(width, height)
     for side in ["Preview", "Template"] {
       tab.click(side)
-      paint_block(tab, 8, (5, 0), (5, 0))
-      expect_still_in_drag(tab, [(0, 1), (3, 3), (0, 0), (0, 1)])
+      paint(tab, 8, columns: (6, 6), rows: (1, 1))
+      expect_still_in_drag(tab, [(1, 2), (4, 4), (1, 1), (1, 2)])
       expect tab.count(css(".check.overhang")) == 1 and tab.count(css(".check.thin")) == 1
 
       tab.click("Erase")
-      expect_still_in_drag(tab, [(0, 0), (5, 0), (0, 1), (5, 1)])
+      expect_still_in_drag(tab, [(1, 1), (6, 1), (1, 2), (6, 2)])
       expect tab.is_visible("A blank card")
     }
   }

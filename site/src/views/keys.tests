@@ -6,7 +6,7 @@ with test_tabs
 test "keys choose the tool, the depth and the mirror, and undo and redo" {
   tab = open_empty()
   for key in ["k", "7", "m"] { tab.press(key) }
-  drag(tab, (14, 0), (15, 1))
+  drag(tab, columns: (15, 16), rows: (1, 2))
   painted: List<Text> = ["..............777", "..............777"]
   expect grid_sketch(tab) == painted
   tab.press("ctrl+z")
@@ -17,13 +17,13 @@ test "keys choose the tool, the depth and the mirror, and undo and redo" {
 
 test "Escape or Undo in mid-stroke takes back just that stroke" {
   tab = open_empty()
-  drag(tab, (0, 0), (1, 0))
+  drag(tab, columns: (1, 2), rows: (1, 1))
   for key in ["escape", "ctrl+z"] {
-    point_at_cell(tab, 3, 0)
+    point_at_cell(tab, 4, 1)
     tab.pointer_down()
     expect grid_sketch(tab) == ["44.4"]
     tab.press(key)
-    point_at_cell(tab, 5, 0)
+    point_at_cell(tab, 6, 1)
     tab.pointer_up()
     expect grid_sketch(tab) == ["44"]
   }
@@ -31,9 +31,9 @@ test "Escape or Undo in mid-stroke takes back just that stroke" {
 
 test "Redo in mid-stroke does nothing" {
   tab = open_empty()
-  drag(tab, (0, 0), (1, 0))
+  drag(tab, columns: (1, 2), rows: (1, 1))
   tab.press("ctrl+z")
-  point_at_cell(tab, 3, 0)
+  point_at_cell(tab, 4, 1)
   tab.pointer_down()
   tab.press("ctrl+shift+z")
   tab.pointer_up()

@@ -1,5 +1,5 @@
 import test_tabs { css, open_tab, role }
-import ../helpers { cells_marked, grid_sketch, open_empty, paint_block }
+import ../helpers { cells_marked, grid_sketch, open_empty, paint }
 
 with test_tabs
 
@@ -11,7 +11,7 @@ test "a first visit starts with a building that folds" {
 
 test "an example replaces the painting, and Undo brings that back" {
   tab = open_empty()
-  paint_block(tab, 2, (0, 0), (1, 0))
+  paint(tab, 2, columns: (1, 2), rows: (1, 1))
   tab.click("Examples")
   tab.click(role(:menuitem, "Castle"))
   tab.click("Open")
@@ -22,7 +22,7 @@ test "an example replaces the painting, and Undo brings that back" {
 
 test "a look at an example doesn't cost someone their painting" {
   tab = open_empty()
-  paint_block(tab, 2, (0, 0), (1, 0))
+  paint(tab, 2, columns: (1, 2), rows: (1, 1))
   tab.click("Examples")
   tab.click(role(:menuitem, "Castle"))
   tab.reload()
@@ -35,7 +35,7 @@ test "an example asks only if there's work to lose, and takes no for an answer" 
   tab.click(role(:menuitem, "Deco tower"))
   expect grid_sketch(tab).last() == "3333366666667777777666666633333"
 
-  paint_block(tab, 8, (0, 0), (0, 0))
+  paint(tab, 8, columns: (1, 1), rows: (1, 1))
   tab.click("Examples")
   tab.click(role(:menuitem, "Castle"))
   tab.click("Keep mine")
@@ -47,6 +47,6 @@ test "the gatehouse opens with its passage cut out, and is ready to print" {
   tab = open_tab("/")
   tab.click("Examples")
   tab.click(role(:menuitem, "Gatehouse"))
-  expect cells_marked(tab, "opening").has((15, 0)) and tab.is_enabled("Print template")
+  expect cells_marked(tab, "opening").has((16, 1)) and tab.is_enabled("Print template")
   expect tab.texts(css(".check h2")) == ["Every column folds flat"]
 }

@@ -1,5 +1,5 @@
 import test_tabs { BrowserTab, css, open_blank_tab, open_tab, wait }
-import ../helpers { attributes, cut_block, drag, numbers_in, open_empty, paint_block, tiles_in }
+import ../helpers { attributes, click_cell, cut_out, numbers_in, open_empty, paint, tiles_in }
 
 with test_tabs
 
@@ -45,7 +45,7 @@ test "someone who asks for less motion gets none" {
 
 test "a box stays hinged to the card as it opens and is turned" {
   tab = open_empty()
-  paint_block(tab, 1, (0, 0), (1, 1))
+  paint(tab, 1, columns: (1, 2), rows: (1, 2))
   for opening in ["40", "90", "180"] {
     tab.type("Opening angle", opening)
     before = drawn_at(tab, 0, 0.0, 50.0)
@@ -65,7 +65,7 @@ test "a box stays hinged to the card as it opens and is turned" {
 
 test "an overhang is red on the card, which says that it has been propped up" {
   tab = open_empty()
-  paint_block(tab, 2, (0, 1), (1, 1))
+  paint(tab, 2, columns: (1, 2), rows: (2, 2))
   expect tiles_in([tab.attribute(css(".picture .overhang"), "d") else ""]) == [(3, 25), (4, 25)]
   expect tab.is_visible("Shown with its overhangs propped up")
   tab.click("Prop them up")
@@ -98,9 +98,9 @@ test "the arrow keys turn the card without scrolling the page" {
 
 test "ink, shadows and a thin strip are drawn on the paper that they belong to" {
   tab = open_empty()
-  paint_block(tab, 1, (0, 0), (0, 1))
+  paint(tab, 1, columns: (1, 1), rows: (1, 2))
   tab.click("Window")
-  drag(tab, (0, 1), (0, 1))
+  click_cell(tab, 1, 2)
   tab.type("Card size", "Small, 111 × 75 mm shut")
   tab.type("Opening angle", "90")
   window = "M3.26 24.2h0.48v0.6h-0.48z"
@@ -115,7 +115,7 @@ test "ink, shadows and a thin strip are drawn on the paper that they belong to" 
 
 test "a card that's nearly shut hides the building behind its back" {
   tab = open_empty()
-  paint_block(tab, 2, (0, 0), (1, 1))
+  paint(tab, 2, columns: (1, 2), rows: (1, 2))
   tab.type("Opening angle", "90")
   expect tab.count(css(".picture > .back:last-child")) == 0
   tab.type("Opening angle", "5")
@@ -142,7 +142,7 @@ fn faces_over(tab: BrowserTab, point: (F64, F64)) -> List<Int> {
 
 test "what's behind a doorway shows through it, however far the card is open" {
   tab = open_empty()
-  paint_block(tab, 1, (0, 0), (2, 2))
+  paint(tab, 1, columns: (1, 3), rows: (1, 3))
   for opening in ["10", "60", "90", "180"] {
     tab.type("Opening angle", opening)
     wall = if opening == "10" { 1 } else { 3 }
@@ -150,7 +150,7 @@ test "what's behind a doorway shows through it, however far the card is open" {
     before = faces_over(tab, middle)
     expect before.has(wall)
 
-    cut_block(tab, (1, 0), (1, 0))
+    cut_out(tab, columns: (2, 2), rows: (1, 1))
     expect faces_over(tab, middle) == before.filter(face => face != wall)
     tab.click("Undo")
   }
@@ -158,15 +158,15 @@ test "what's behind a doorway shows through it, however far the card is open" {
 
 test "paper that isn't held is violet on the card, which says so" {
   tab = open_empty()
-  paint_block(tab, 1, (0, 0), (0, 1))
-  cut_block(tab, (0, 0), (0, 0))
+  paint(tab, 1, columns: (1, 1), rows: (1, 2))
+  cut_out(tab, columns: (1, 1), rows: (1, 1))
   warning = "Shown with paper that isn't held, and would flap or fall out"
   expect tab.texts(css(".note")) == [warning]
   expect tiles_in(attributes(tab, ".picture .upright .unheld", "d")) == [(3, 24)]
   expect tiles_in(attributes(tab, ".picture .level .unheld", "d")) == [(3, 23)]
 
   // The marks wait for an overhang to be mended, but the picture still has that paper in it.
-  paint_block(tab, 1, (9, 1), (9, 1))
+  paint(tab, 1, columns: (10, 10), rows: (2, 2))
   expect tab.texts(css(".note")) == ["Shown with its overhangs propped up", warning]
   expect tab.count(css(".picture .unheld")) == 0
 }
@@ -174,7 +174,7 @@ test "paper that isn't held is violet on the card, which says so" {
 test "a fitted card is hinged like the whole sheet, and fills the picture" {
   tab = open_empty()
   tab.click("Fit to building")
-  paint_block(tab, 1, (20, 0), (21, 1))
+  paint(tab, 1, columns: (21, 22), rows: (1, 2))
   tab.type("Opening angle", "90")
   expect tiles_in(
     [1, 2, 3, 4].flat_map(n => attributes(tab, ".picture > g:nth-child({n}) > .paper", "d"))

@@ -1,38 +1,38 @@
 import test_tabs { BrowserTab, css, open_tab }
 import ../card/painting { sketch }
-import ../helpers { cells_marked, cut_block, drag, grid_sketch, open_empty, paint_block }
+import ../helpers { cells_marked, click_cell, cut_out, grid_sketch, open_empty, paint }
 
 with test_tabs
 
 test "a link opens the painting for a friend, who can go on from it" {
   tab = open_empty()
-  paint_block(tab, 6, (0, 0), (2, 1))
+  paint(tab, 6, columns: (1, 3), rows: (1, 2))
   tab.click("Copy link")
   link = tab.copied() else panic("nothing was copied")
   expect link.starts_with("http")
 
   friend = open_tab("/#{link.cut('#').1 else ""}", browser: "phone")
   expect grid_sketch(friend) == ["666", "666"] and friend.address() == "/"
-  paint_block(friend, 0, (0, 1), (0, 1))
+  paint(friend, 0, columns: (1, 1), rows: (2, 2))
   friend.reload()
   expect grid_sketch(friend) == [".66", "666"] and not friend.is_visible("Keep mine")
 }
 
 test "openings outlast a reload, and travel in a link" {
   tab = open_empty()
-  paint_block(tab, 6, (0, 0), (2, 1))
-  cut_block(tab, (1, 1), (1, 2))
+  paint(tab, 6, columns: (1, 3), rows: (1, 2))
+  cut_out(tab, columns: (2, 2), rows: (2, 3))
   tab.reload()
   tab.click("Copy link")
   friend = open_tab("/#{tab.copied()?.cut('#').1 else ""}", browser: "phone")
   for page in [tab, friend] {
-    expect grid_sketch(page) == ["666", "666"] and cells_marked(page, "opening") == [(1, 1), (1, 2)]
+    expect grid_sketch(page) == ["666", "666"] and cells_marked(page, "opening") == [(2, 2), (2, 3)]
   }
 }
 
 fn open_own_work() -> BrowserTab {
   tab = open_empty()
-  paint_block(tab, 2, (0, 0), (1, 0))
+  paint(tab, 2, columns: (1, 2), rows: (1, 1))
   tab
 }
 
@@ -60,7 +60,7 @@ test "a link that has been cut short says so, and changes nothing" {
 test "ink alone counts as someone's own work" {
   tab = open_empty()
   tab.click("Window")
-  drag(tab, (0, 0), (0, 0))
+  click_cell(tab, 1, 1)
   tab.visit("/#card={encode(sketch(["777"]))}")
   tab.click("Keep mine")
   expect tab.attribute(css(".grid .ink"), "d") == "M0.26 16.2h0.48v0.6h-0.48z"

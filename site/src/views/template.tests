@@ -1,5 +1,5 @@
 import test_tabs { BrowserTab, css, open_tab }
-import ../helpers { attributes, cut_block, drag, open_empty, paint_block, tiles_in }
+import ../helpers { attributes, click_cell, cut_out, open_empty, paint, tiles_in }
 import ../pictures/drawing { Tag, labels, looks, path_in, tag_in, tags_in }
 
 with test_tabs
@@ -12,7 +12,7 @@ const box_valleys = "M3 29h3M0 25h3M6 25h31M3 23h3"
 // It's three cells wide, two high and four deep.
 fn open_box() -> BrowserTab {
   tab = open_empty()
-  paint_block(tab, 4, (0, 0), (2, 1))
+  paint(tab, 4, columns: (1, 3), rows: (1, 2))
   tab.click("Template")
   tab
 }
@@ -38,7 +38,7 @@ test "the template shows and counts the cuts, both kinds of fold and the panels"
 
 test "a doorway is cut out on the screen, on paper and in the file, and is counted" {
   tab = open_box()
-  cut_block(tab, (1, 0), (1, 0))
+  cut_out(tab, columns: (2, 2), rows: (1, 1))
   expected: List<Text> = [
     "M0 0h37v50h-37zM3 23v6M4 28v1M5 28v1M6 23v6M4 29h1M4 28h1",
     box_mountains,
@@ -53,7 +53,7 @@ test "a doorway is cut out on the screen, on paper and in the file, and is count
 
 test "waste has one mark on the screen, on paper and in the file, and it's in each key" {
   tab = open_box()
-  cut_block(tab, (1, 0), (1, 0))
+  cut_out(tab, columns: (2, 2), rows: (1, 1))
   tab.click("Download SVG")
   file = tab.downloads()[0].text()
   expect path_in(file, "waste") == "M4 28h1v1h-1z"
@@ -72,7 +72,7 @@ test "waste has one mark on the screen, on paper and in the file, and it's in ea
 test "the making steps say to lift out the waste, if there is any" {
   tab = open_box()
   expect tab.count(css(".key ol li")) == 4
-  cut_block(tab, (1, 0), (1, 0))
+  cut_out(tab, columns: (2, 2), rows: (1, 1))
   expect tab.texts(css(".key ol li"))[2]
     == "Lift out the gray waste. Nothing else should come loose."
 }
@@ -141,7 +141,7 @@ test "the card's printed edge measures what the size picker says" {
 test "a window is printed on its wall, and is in the download too" {
   tab = open_box()
   tab.click("Window")
-  drag(tab, (1, 1), (1, 1))
+  click_cell(tab, 2, 2)
   tab.click("Download SVG")
   window = "M4.26 27.2h0.48v0.6h-0.48z"
   expect path_in(tab.downloads()[0].text(), "ink") == window
@@ -182,7 +182,7 @@ test "the printout is the same picture as the download" {
 test "there's no way to get a template while a cell overhangs" {
   tab = open_box()
   expect tab.is_enabled("Download SVG") and tab.is_enabled("Print template")
-  paint_block(tab, 5, (0, 1), (0, 1))
+  paint(tab, 5, columns: (1, 1), rows: (2, 2))
   expect tab.is_visible("No template yet") and tab.count(css(".line-cut")) == 0
   expect tab.is_disabled("Download SVG") and tab.is_disabled("Print template")
 
@@ -196,7 +196,7 @@ test "there's no way to get a template while a cell overhangs" {
 test "an overhang that another tab paints withdraws the template here too" {
   tab = open_box()
   other = open_tab("/")
-  paint_block(other, 5, (0, 1), (0, 1))
+  paint(other, 5, columns: (1, 1), rows: (2, 2))
   expect tab.is_disabled("Download SVG") and tab.count(css(".line-cut")) == 0
   other.click("Undo")
   expect lines(tab, ".sheet") == [box_cuts, box_mountains, box_valleys]
@@ -204,7 +204,7 @@ test "an overhang that another tab paints withdraws the template here too" {
 
 test "a thin strip is shaded on the template, which is still offered" {
   tab = open_empty()
-  paint_block(tab, 6, (0, 0), (0, 0))
+  paint(tab, 6, columns: (1, 1), rows: (1, 1))
   tab.click("Template")
   expect tiles_in(attributes(tab, ".sheet .thin", "d")) == List.filled_by(7, i => (3, 24 + i))
   expect tab.is_enabled("Print template")
