@@ -3,7 +3,7 @@ import test_tabs { BrowserTab, css, open_blank_tab, open_tab, wait }
 import ./card/measures { Depth, max_depth }
 import ./card/painting { Cell, Painting, all_cells }
 import ./editing/code { encode }
-import ./helpers { cells_marked, cut_out, grid, grid_sketch, open_empty, paint }
+import ./helpers { cells_marked, cut_out, grid, grid_sketch, headings, open_empty, paint }
 
 with test_tabs
 
@@ -16,7 +16,7 @@ test "the page fits a phone, with the template or with both warnings" {
 
   paint(tab, 8, columns: (2, 2), rows: (1, 10))
   paint(tab, 8, columns: (16, 16), rows: (16, 16))
-  expect tab.texts(css(".check h2")) == ["1 cell overhangs", "1 strip is too thin"]
+  expect headings(tab) == ["1 cell overhangs", "1 strip is too thin"]
   expect not tab.overflows_horizontally(css("html"))
 }
 

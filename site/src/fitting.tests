@@ -1,15 +1,15 @@
 // What "Fit to building" does to the card, on the screen, on paper and in the file.
 import test_tabs { BrowserTab, css, open_tab }
 import ./helpers {
-  attributes, cells_marked, click_cell, cut_out, grid_sketch, open_empty, paint, point_at_cell,
+  attributes, cells_marked, click_cell, copy_link, counts, cut_out, download, expect_printed,
+  folds_flat, grid_sketch, has_template, headings, large, open_empty, paint, pixels_per_mm,
+  point_at_cell, small,
 }
-import ./openings { counts, folds_flat, has_template, headings }
-import ./pictures/drawing { edge_of, labels, path_in, tags_in }
+import ./svg_helpers { edge_of, labels, path_in, tags_in }
 
 with test_tabs
 
 const switch = "Fit to building"
-const pixels_per_mm = 96.0 / 25.4
 
 fn open_fitted() -> BrowserTab {
   tab = open_empty()
@@ -26,20 +26,7 @@ fn open_house() -> BrowserTab {
 
 fn sizes(tab: BrowserTab) -> List<Text> { tab.texts(css("option")) }
 
-fn large(tab: BrowserTab) -> Text { sizes(tab)[2] }
-
-fn download(tab: BrowserTab) -> Text {
-  tab.click("Download SVG")
-  tab.downloads().last()?.text() else panic("nothing was downloaded")
-}
-
-fn expect_printed(tab: BrowserTab, width_mm: F64, length_mm: F64) {
-  tab.set_printing(true)
-  edge = tab.bounding_box(css(".printout svg > .line-cut"))
-  expect (edge.width / pixels_per_mm).is_near(width_mm, 0.1)
-  expect (edge.height / pixels_per_mm).is_near(length_mm, 0.1)
-  tab.set_printing(false)
-}
+fn large_size(tab: BrowserTab) -> Text { sizes(tab)[2] }
 
 test "the house's card is 85 by 55 mm, until the switch is turned off" {
   tab = open_house()
@@ -64,7 +51,7 @@ test "the house's card is 85 by 55 mm, until the switch is turned off" {
 
   house = grid_sketch(tab)
   tab.click(switch)
-  expect large(tab) == "Large, 185 × 125 mm shut" and grid_sketch(tab) == house
+  expect large_size(tab) == large and grid_sketch(tab) == house
   expect edge_of(download(tab)) == (37, 50)
 }
 
@@ -82,14 +69,14 @@ test "a window or an opening in the sky is kept on the card" {
   tab = open_house()
   tab.click("Round window")
   click_cell(tab, 25, 12)
-  expect large(tab) == "Large, 105 × 75 mm shut"
+  expect large_size(tab) == "Large, 105 × 75 mm shut"
   window = path_in(download(tab), "ink")
   expect window.starts_with("M17.2 3.5A") and attributes(tab, ".printout .ink", "d") == [window]
 
   tab.click("Undo")
-  expect large(tab) == "Large, 85 × 55 mm shut"
+  expect large_size(tab) == "Large, 85 × 55 mm shut"
   cut_out(tab, columns: (25, 25), rows: (12, 12))
-  expect large(tab) == "Large, 105 × 75 mm shut" and counts(tab)[0] == "6 cuts"
+  expect large_size(tab) == "Large, 105 × 75 mm shut" and counts(tab)[0] == "6 cuts"
   expect path_in(download(tab), "waste") == "M17 3h1v1h-1z"
 }
 
@@ -97,9 +84,9 @@ test "the card is fitted while there's no template" {
   tab = open_house()
   paint(tab, 0, columns: (15, 17), rows: (1, 4))
   expect headings(tab) == ["12 cells overhang"] and not has_template(tab)
-  expect large(tab) == "Large, 85 × 55 mm shut"
+  expect large_size(tab) == "Large, 85 × 55 mm shut"
   tab.click(css(".check button", text: "Cut under them"))
-  expect large(tab) == "Large, 85 × 55 mm shut" and edge_of(download(tab)) == (17, 22)
+  expect large_size(tab) == "Large, 85 × 55 mm shut" and edge_of(download(tab)) == (17, 22)
   expect counts(tab) == ["6 cuts", "1 mountain fold", "5 valley folds", "4 panels"]
 }
 
@@ -107,14 +94,14 @@ test "Gatehouse's card is 185 by 90 mm" {
   tab = open_fitted()
   tab.click("Examples")
   tab.click("Gatehouse")
-  expect large(tab) == "Large, 185 × 90 mm shut" and headings(tab) == [folds_flat]
+  expect large_size(tab) == "Large, 185 × 90 mm shut" and headings(tab) == [folds_flat]
   expect counts(tab) == ["72 cuts", "24 mountain folds", "33 valley folds", "40 panels"]
   expect_printed(tab, 185.0, 180.0)
 }
 
 test "the smallest card has the same warning, and its whole key" {
   tab = open_empty()
-  tab.type("Card size", "Small, 111 × 75 mm shut")
+  tab.type("Card size", small)
   paint(tab, 1, columns: (16, 16), rows: (1, 1))
   for shut in ["111 × 75", "21 × 12"] {
     expect sizes(tab)[0] == "Small, {shut} mm shut"
@@ -143,15 +130,14 @@ test "the switch starts off, is remembered, and isn't in a link" {
   tab = open_empty()
   expect not tab.is_checked(switch)
   tab.click(switch)
-  expect large(tab) == "Large, 185 × 125 mm shut"
+  expect large_size(tab) == large
   paint(tab, 2, columns: (11, 21), rows: (1, 8))
   tab.reload()
-  expect tab.is_checked(switch) and large(tab) == "Large, 85 × 55 mm shut"
+  expect tab.is_checked(switch) and large_size(tab) == "Large, 85 × 55 mm shut"
 
-  tab.click("Copy link")
-  friend = open_tab("/#{tab.copied()?.cut('#').1 else ""}", browser: "phone")
+  friend = open_tab(copy_link(tab), browser: "phone")
   expect grid_sketch(friend) == grid_sketch(tab)
-  expect not friend.is_checked(switch) and large(friend) == "Large, 185 × 125 mm shut"
+  expect not friend.is_checked(switch) and large_size(friend) == large
 }
 
 test "the switch isn't a step for Undo, and the keys work while it has the focus" {
@@ -170,13 +156,13 @@ test "the card follows a stroke that's under way, and another tab's switch" {
   point_at_cell(tab, 22, 1)
   tab.pointer_down()
   point_at_cell(tab, 24, 10)
-  expect large(tab) == "Large, 100 × 65 mm shut"
+  expect large_size(tab) == "Large, 100 × 65 mm shut"
   expect attributes(tab, ".sheet", "viewBox") == ["-0.54 -0.54 21.08 27.08"]
   tab.press("escape")
-  expect large(tab) == "Large, 85 × 55 mm shut"
+  expect large_size(tab) == "Large, 85 × 55 mm shut"
 
   open_tab("/").click(switch)
-  expect not tab.is_checked(switch) and large(tab) == "Large, 185 × 125 mm shut"
+  expect not tab.is_checked(switch) and large_size(tab) == large
 }
 
 test "each size in the list is the card that it gives, where a doorway needs more floor" {

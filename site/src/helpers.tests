@@ -2,6 +2,7 @@
 // at the ground, as they do on the page.
 import test_tabs { BrowserTab, css, open_tab }
 import ./card/measures { max_depth }
+import ./svg_helpers { tiles_in }
 
 // A first and a last, which are both included.
 pub type Span = (Int, Int)
@@ -9,6 +10,13 @@ pub type Span = (Int, Int)
 pub const all_columns: Span = (1, measures.columns)
 pub const all_rows: Span = (1, measures.rows)
 pub const grid = css(".grid")
+pub const pixels_per_mm = 96.0 / 25.4
+pub const folds_flat = "Every column folds flat"
+
+// What the list of sizes offers while the card isn't fitted.
+pub const small = "Small, 111 × 75 mm shut"
+pub const medium = "Medium, 148 × 100 mm shut"
+pub const large = "Large, 185 × 125 mm shut"
 
 pub fn open_empty() -> BrowserTab {
   tab = open_tab("/")
@@ -55,30 +63,11 @@ pub fn cells(columns: Span = all_columns, rows: Span = all_rows) -> List<(Int, I
   block
 }
 
-pub fn numbers_in(text: Str) -> List<F64> {
-  var spaced = ""
-  for c in text.chars {
-    spaced.push_char(if c.is_digit() or c is '.' | '-' { c } else { ' ' })
-  }
-
-  spaced.words().list().filter_map(word => word.to_float())
-}
-
 // An attribute of each element that matches, all of which have to be children of one parent.
 pub fn attributes(tab: BrowserTab, selector: Str, name: Str) -> List<Text> {
   List.filled_by(tab.count(css(selector)), i => {
     tab.attribute(css(":nth-child({i + 1} of {selector})"), name) else panic("there's no {name}")
   })
-}
-
-// The unit squares in some paths that are made of rectangles one unit high.
-pub fn tiles_in(paths: [Text]) -> List<(Int, Int)> {
-  var tiles = List<(Int, Int)>()
-  for run in numbers_in(paths.join("")).map(n => n.to_int_clamped()).chunks(5) {
-    for x in run[0]..run[0] + run[2] { tiles.push((x, run[1])) }
-  }
-
-  tiles.sorted()
 }
 
 // The columns and rows of the cells that the grid covers with paths of this class.
@@ -101,4 +90,39 @@ pub fn grid_sketch(tab: BrowserTab) -> List<Text> {
   List.filled_by(height, y => {
     List.filled_by(width, x => depths.get((x + 1, height - y)).map(d => "{d}") else ".").join("")
   })
+}
+
+// The titles of the checks that are under the grid.
+pub fn headings(tab: BrowserTab) -> List<Text> { tab.texts(css(".check h2")) }
+
+// The cuts, mountains, valleys and panels, from the Template tab's key.
+pub fn counts(tab: BrowserTab) -> List<Text> { tab.texts(css(".key ul li"))[..4].list() }
+
+pub fn has_template(tab: BrowserTab) -> Bool {
+  is_offered = tab.is_enabled("Print template")
+  expect tab.is_enabled("Download SVG") == is_offered
+  expect tab.count(css(".sheet, .printout svg")) == if is_offered { 2 } else { 0 }
+  is_offered
+}
+
+pub fn download(tab: BrowserTab) -> Text {
+  tab.click("Download SVG")
+  tab.downloads().last()?.text() else panic("nothing was downloaded")
+}
+
+// The card's edge on paper.
+pub fn expect_printed(tab: BrowserTab, width_mm: F64, length_mm: F64) {
+  tab.set_printing(true)
+  edge = tab.bounding_box(css(".printout svg > .line-cut"))
+  expect (edge.width / pixels_per_mm).is_near(width_mm, 0.1)
+  expect (edge.height / pixels_per_mm).is_near(length_mm, 0.1)
+  tab.set_printing(false)
+}
+
+// An address for `open_tab` or `visit`.
+pub fn copy_link(tab: BrowserTab) -> Text {
+  tab.click("Copy link")
+  link = tab.copied() else panic("nothing was copied")
+  expect link.starts_with("http")
+  "/#{link.cut('#').1 else ""}"
 }

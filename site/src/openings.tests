@@ -1,14 +1,12 @@
 // What openings do to the template and the warnings, as the page shows them.
 import test_tabs { BrowserTab, css, open_tab }
 import ./helpers {
-  attributes, cells, cells_marked, click_cell, cut_out, drag, grid_sketch, open_empty, paint,
-  tiles_in,
+  attributes, cells, cells_marked, click_cell, copy_link, counts, cut_out, download, drag,
+  folds_flat, grid_sketch, has_template, headings, medium, open_empty, paint, small,
 }
-import ./pictures/drawing { waste_in }
+import ./svg_helpers { tiles_in, waste_in }
 
 with test_tabs
-
-pub const folds_flat = "Every column folds flat"
 
 fn open_wall() -> BrowserTab {
   tab = open_empty()
@@ -17,30 +15,14 @@ fn open_wall() -> BrowserTab {
   tab
 }
 
-pub fn headings(tab: BrowserTab) -> List<Text> { tab.texts(css(".check h2")) }
-
-pub fn counts(tab: BrowserTab) -> List<Text> { tab.texts(css(".key ul li"))[..4].list() }
-
-pub fn has_template(tab: BrowserTab) -> Bool {
-  is_offered = tab.is_enabled("Print template")
-  expect tab.is_enabled("Download SVG") == is_offered
-  expect tab.count(css(".sheet, .printout svg")) == if is_offered { 2 } else { 0 }
-  is_offered
-}
-
 // The squares of the flat sheet that the file marks as waste, from its top left corner.
-fn waste(tab: BrowserTab) -> List<(Int, Int)> {
-  tab.click("Download SVG")
-  file = tab.downloads().last()?.text() else panic("nothing was downloaded")
-  waste_in(file).keys().sorted()
-}
+fn waste(tab: BrowserTab) -> List<(Int, Int)> { waste_in(download(tab)).keys().sorted() }
 
 test "a doorway is one hole, which a reload and a link both bring back" {
   tab = open_wall()
   expect counts(tab) == ["2 cuts", "1 mountain fold", "4 valley folds", "4 panels"]
   cut_out(tab, columns: (15, 17), rows: (1, 4))
-  tab.click("Copy link")
-  friend = open_tab("/#{tab.copied()?.cut('#').1 else ""}", browser: "phone")
+  friend = open_tab(copy_link(tab), browser: "phone")
   tab.reload()
   for page in [tab, friend] {
     page.click("Template")
@@ -100,7 +82,7 @@ test "a wall with no foot isn't held, until one cell of that is closed" {
   tab.click("Remove ink")
   click_cell(tab, 16, 1)
   expect headings(tab) == [folds_flat] and has_template(tab)
-  tab.type("Card size", "Small, 111 × 75 mm shut")
+  tab.type("Card size", small)
   expect headings(tab) == [folds_flat, "1 strip is too thin"] and has_template(tab)
 }
 
@@ -154,7 +136,7 @@ test "a bar between two openings is a thin strip, once it's long enough" {
 test "a thin tower with a window is still one strip, and only its paper is marked" {
   tab = open_empty()
   tab.click("Template")
-  tab.type("Card size", "Medium, 148 × 100 mm shut")
+  tab.type("Card size", medium)
   paint(tab, 8, columns: (15, 16), rows: (1, 17))
   expect headings(tab) == [folds_flat, "1 strip is too thin"]
   cut_out(tab, columns: (15, 15), rows: (13, 13))

@@ -1,6 +1,6 @@
 import test_tabs { TabStorageArea, css, open_blank_tab, open_tab }
 import ./card/painting { sketch }
-import ./helpers { grid_sketch, open_empty, paint, point_at_cell }
+import ./helpers { grid_sketch, open_empty, paint, point_at_cell, small }
 
 with test_tabs
 
@@ -9,7 +9,7 @@ test "the painting and its size outlast a reload, and an unfinished stroke doesn
   paint(tab, 2, columns: (1, 2), rows: (1, 1))
   paint(tab, 3, columns: (3, 3), rows: (1, 1))
   tab.click("Undo")
-  tab.type("Card size", "Small, 111 × 75 mm shut")
+  tab.type("Card size", small)
   point_at_cell(tab, 6, 1)
   tab.pointer_down()
   tab.reload()

@@ -1,6 +1,6 @@
 import ../card/bounds { whole_sheet }
 import ../card/painting { random_building, sketch }
-import ../helpers { tiles_in }
+import ../svg_helpers { tiles_in }
 
 fn order(sees_inside: Bool) -> List<Plane> {
   painting = sketch(["..11", "2211"])

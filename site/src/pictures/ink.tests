@@ -1,5 +1,5 @@
 import ../card/painting { sketch }
-import ../helpers { numbers_in }
+import ../svg_helpers { numbers_in }
 
 fn with_arches(lines: [Str], cells: [(Int, Int)]) -> Painting {
   var painting = sketch(lines)

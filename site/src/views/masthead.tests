@@ -1,12 +1,12 @@
 import test_tabs { css, open_tab, role }
-import ../helpers { cells_marked, grid_sketch, open_empty, paint }
+import ../helpers { cells_marked, folds_flat, grid_sketch, headings, open_empty, paint }
 
 with test_tabs
 
 test "a first visit starts with a building that folds" {
   tab = open_tab("/")
   expect grid_sketch(tab).last() == "4444447777778888888777777444444"
-  expect tab.is_visible("Every column folds flat") and tab.is_disabled("Undo")
+  expect tab.is_visible(folds_flat) and tab.is_disabled("Undo")
 }
 
 test "an example replaces the painting, and Undo brings that back" {
@@ -48,5 +48,5 @@ test "the gatehouse opens with its passage cut out, and is ready to print" {
   tab.click("Examples")
   tab.click(role(:menuitem, "Gatehouse"))
   expect cells_marked(tab, "opening").has((16, 1)) and tab.is_enabled("Print template")
-  expect tab.texts(css(".check h2")) == ["Every column folds flat"]
+  expect headings(tab) == [folds_flat]
 }

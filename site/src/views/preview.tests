@@ -1,5 +1,6 @@
 import test_tabs { BrowserTab, css, open_blank_tab, open_tab, wait }
-import ../helpers { attributes, click_cell, cut_out, numbers_in, open_empty, paint, tiles_in }
+import ../helpers { attributes, click_cell, cut_out, open_empty, paint, small }
+import ../svg_helpers { numbers_in, tiles_in }
 
 with test_tabs
 
@@ -101,7 +102,7 @@ test "ink, shadows and a thin strip are drawn on the paper that they belong to" 
   paint(tab, 1, columns: (1, 1), rows: (1, 2))
   tab.click("Window")
   click_cell(tab, 1, 2)
-  tab.type("Card size", "Small, 111 × 75 mm shut")
+  tab.type("Card size", small)
   tab.type("Opening angle", "90")
   window = "M3.26 24.2h0.48v0.6h-0.48z"
   expect attributes(tab, ".picture .upright .ink", "d") == [window]

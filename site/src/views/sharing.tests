@@ -1,17 +1,13 @@
 import test_tabs { BrowserTab, css, open_tab }
 import ../card/painting { sketch }
-import ../helpers { cells_marked, click_cell, cut_out, grid_sketch, open_empty, paint }
+import ../helpers { cells_marked, click_cell, copy_link, cut_out, grid_sketch, open_empty, paint }
 
 with test_tabs
 
 test "a link opens the painting for a friend, who can go on from it" {
   tab = open_empty()
   paint(tab, 6, columns: (1, 3), rows: (1, 2))
-  tab.click("Copy link")
-  link = tab.copied() else panic("nothing was copied")
-  expect link.starts_with("http")
-
-  friend = open_tab("/#{link.cut('#').1 else ""}", browser: "phone")
+  friend = open_tab(copy_link(tab), browser: "phone")
   expect grid_sketch(friend) == ["666", "666"] and friend.address() == "/"
   paint(friend, 0, columns: (1, 1), rows: (2, 2))
   friend.reload()
@@ -23,8 +19,7 @@ test "openings outlast a reload, and travel in a link" {
   paint(tab, 6, columns: (1, 3), rows: (1, 2))
   cut_out(tab, columns: (2, 2), rows: (2, 3))
   tab.reload()
-  tab.click("Copy link")
-  friend = open_tab("/#{tab.copied()?.cut('#').1 else ""}", browser: "phone")
+  friend = open_tab(copy_link(tab), browser: "phone")
   for page in [tab, friend] {
     expect grid_sketch(page) == ["666", "666"] and cells_marked(page, "opening") == [(2, 2), (2, 3)]
   }

@@ -1,5 +1,5 @@
 import test_tabs { css }
-import ../helpers { attributes, cut_out, open_empty, paint, point_at_cell }
+import ../helpers { attributes, cut_out, open_empty, paint, point_at_cell, small }
 
 with test_tabs
 
@@ -23,7 +23,7 @@ test "the side view follows the pointer, and measures that column" {
 
 test "the side view measures at the chosen size" {
   tab = open_empty()
-  tab.type("Card size", "Small, 111 × 75 mm shut")
+  tab.type("Card size", small)
   expect tab.texts(css(".amount")) == ["75 mm upright", "75 mm level"]
   expect tab.texts(css(".total")) == ["Unfolded, it's exactly the sheet's 150 mm."]
 }

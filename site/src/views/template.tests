@@ -1,10 +1,12 @@
 import test_tabs { BrowserTab, css, open_tab }
-import ../helpers { attributes, click_cell, cut_out, open_empty, paint, tiles_in }
-import ../pictures/drawing { Tag, labels, looks, path_in, tag_in, tags_in }
+import ../helpers {
+  attributes, click_cell, cut_out, download, expect_printed, large, medium, open_empty, paint,
+  pixels_per_mm, small,
+}
+import ../svg_helpers { Tag, labels, looks, path_in, tag_in, tags_in, tiles_in }
 
 with test_tabs
 
-const pixels_per_mm = 96.0 / 25.4
 const box_cuts = "M0 0h37v50h-37zM3 23v6M6 23v6"
 const box_mountains = "M3 27h3"
 const box_valleys = "M3 29h3M0 25h3M6 25h31M3 23h3"
@@ -47,15 +49,14 @@ test "a doorway is cut out on the screen, on paper and in the file, and is count
   expect lines(tab, ".sheet") == expected and lines(tab, ".printout svg") == expected
   expect tab.texts(css(".key ul li"))
     == ["6 cuts", "1 mountain fold", "5 valley folds", "4 panels", "Waste"]
-  tab.click("Download SVG")
-  expect ["cut", "mountain", "valley"].map(id => path_in(tab.downloads()[0].text(), id)) == expected
+  file = download(tab)
+  expect ["cut", "mountain", "valley"].map(id => path_in(file, id)) == expected
 }
 
 test "waste has one mark on the screen, on paper and in the file, and it's in each key" {
   tab = open_box()
   cut_out(tab, columns: (2, 2), rows: (1, 1))
-  tab.click("Download SVG")
-  file = tab.downloads()[0].text()
+  file = download(tab)
   expect path_in(file, "waste") == "M4 28h1v1h-1z"
   for within in [".sheet", ".printout svg"] {
     expect_same(tab, "{within} > .waste", tag_in(file, "waste"), ["d", "fill"])
@@ -102,9 +103,8 @@ test "both keys show each line as it's drawn" {
 
 test "the download has the same lines, at the chosen size" {
   tab = open_box()
-  tab.type("Card size", "Medium, 148 × 100 mm shut")
-  tab.click("Download SVG")
-  file = tab.downloads()[0].text()
+  tab.type("Card size", medium)
+  file = download(tab)
   expect file.contains(`width="150mm" height="208mm"`)
   expect ["cut", "mountain", "valley"].map(id => path_in(file, id))
     == [box_cuts, box_mountains, box_valleys]
@@ -125,16 +125,12 @@ test "a printout is just the template, at its true size" {
 test "the card's printed edge measures what the size picker says" {
   tab = open_box()
   for (choice, width_mm, length_mm) in [
-    ("Small, 111 × 75 mm shut", 111.0, 150.0),
-    ("Medium, 148 × 100 mm shut", 148.0, 200.0),
-    ("Large, 185 × 125 mm shut", 185.0, 250.0),
+    (small, 111.0, 150.0),
+    (medium, 148.0, 200.0),
+    (large, 185.0, 250.0),
   ] {
     tab.type("Card size", choice)
-    tab.set_printing(true)
-    edge = tab.bounding_box(css(".printout svg > .line-cut"))
-    expect (edge.width / pixels_per_mm).is_near(width_mm, 0.1)
-    expect (edge.height / pixels_per_mm).is_near(length_mm, 0.1)
-    tab.set_printing(false)
+    expect_printed(tab, width_mm, length_mm)
   }
 }
 
@@ -142,9 +138,8 @@ test "a window is printed on its wall, and is in the download too" {
   tab = open_box()
   tab.click("Window")
   click_cell(tab, 2, 2)
-  tab.click("Download SVG")
   window = "M4.26 27.2h0.48v0.6h-0.48z"
-  expect path_in(tab.downloads()[0].text(), "ink") == window
+  expect path_in(download(tab), "ink") == window
 
   tab.set_printing(true)
   expect tab.attribute(css(".printout .ink"), "d") == window
@@ -158,9 +153,8 @@ fn expect_same(tab: BrowserTab, selector: Str, tag: Tag, names: [Str]) {
 // So what drawing.tests finds by folding and measuring the file is true of the printout too.
 test "the printout is the same picture as the download" {
   tab = open_tab("/")
-  tab.type("Card size", "Small, 111 × 75 mm shut")
-  tab.click("Download SVG")
-  file = tab.downloads()[0].text()
+  tab.type("Card size", small)
+  file = download(tab)
   tags = tags_in(file)
 
   expect_same(tab, ".printout svg", tags[0], ["width", "height", "viewBox"])

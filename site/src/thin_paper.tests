@@ -1,26 +1,23 @@
 // The page's warnings about thin paper that isn't straight.
 import test_tabs { BrowserTab }
 import ./helpers {
-  Span, all_columns, all_rows, attributes, cells, cells_marked, cut_out, drag, open_empty, paint,
-  tiles_in,
+  Span, all_columns, all_rows, attributes, cells, cells_marked, cut_out, drag, folds_flat,
+  has_template, headings, large, medium, open_empty, paint, small,
 }
-import ./openings { folds_flat, has_template, headings }
+import ./svg_helpers { tiles_in }
 
 with test_tabs
 
-const small = "Small, 111 × 75 mm shut"
-const medium = "Medium, 148 × 100 mm shut"
-const large = "Large, 185 × 125 mm shut"
-
-fn open_wall() -> BrowserTab {
+fn open_wide_wall() -> BrowserTab {
   tab = open_empty()
   tab.click("Template")
   paint(tab, 4, columns: (5, 27), rows: (1, 16))
   tab
 }
 
+// The top three rows of that wall, over one wide opening.
 fn open_lintel() -> BrowserTab {
-  tab = open_wall()
+  tab = open_wide_wall()
   cut_out(tab, columns: (5, 27), rows: (1, 13))
   tab.click("Remove ink")
   tab
@@ -59,18 +56,16 @@ test "a diagonal brace that narrows to one square is a thin strip" {
 
 test "a thin post is still one if it steps sideways" {
   tab = open_lintel()
-  expect_one_warning(
-    tab,
-    close(tab, columns: (16, 16), rows: (1, 7)) + close(tab, columns: (17, 17), rows: (7, 13)),
-  )
+  lower = close(tab, columns: (16, 16), rows: (1, 7))
+  upper = close(tab, columns: (17, 17), rows: (7, 13))
+  expect_one_warning(tab, lower + upper)
 }
 
 test "a thin post is still one if it has a loose square on its side" {
   tab = open_lintel()
-  expect_one_warning(
-    tab,
-    close(tab, columns: (16, 16), rows: (1, 13)) + close(tab, columns: (17, 17), rows: (7, 7)),
-  )
+  post = close(tab, columns: (16, 16), rows: (1, 13))
+  loose = close(tab, columns: (17, 17), rows: (7, 7))
+  expect_one_warning(tab, post + loose)
 }
 
 test "a wall that stands between the corners of two openings is too thin there, on Small" {
@@ -95,7 +90,7 @@ test "a wide brace has no warning" {
 }
 
 test "a window of four panes has no warning, since its bars hold each other" {
-  tab = open_wall()
+  tab = open_wide_wall()
   for columns in [(13, 15), (17, 19)] {
     for rows in [(2, 6), (8, 12)] { cut_out(tab, columns: columns, rows: rows) }
   }
