@@ -126,6 +126,22 @@ test "the smallest card has the same warning, and its whole key" {
   }
 }
 
+test "a narrow card's file is as wide as its key, whose labels keep their places" {
+  tab = open_fitted()
+  paint(tab, 2, columns: (15, 17), rows: (1, 3))
+  cut_out(tab, columns: (16, 16), rows: (2, 2))
+  for i, measures in [("113mm", "44mm"), ("116mm", "56mm"), ("119mm", "68mm")] {
+    tab.type("Card size", sizes(tab)[i])
+    svg = tags_in(download(tab))[0]
+    expect (svg.get("width"), svg.get("height")) == measures
+  }
+
+  texts = tags_in(download(tab)).filter(tag => tag.name == "text")
+  expect texts.map(tag => tag.text) == labels + ["Waste"]
+  expect texts.map(tag => tag.get("x")) == ["2.5", "9.7", "16.9", "21.68"]
+  expect texts.all(tag => tag.get("y") == "13.06")
+}
+
 test "the switch starts off, is remembered, and isn't in a link" {
   tab = open_empty()
   expect not tab.is_checked(switch)
@@ -175,6 +191,16 @@ test "each size in the list is the card that it gives, where a doorway needs mor
     tab.type("Card size", sizes(tab)[i])
     expect edge_of(download(tab)) == (26, length)
   }
+}
+
+// README.md gives this as a limit.
+test "the floor in front of a doorway can be a crooked strip, with no warning" {
+  tab = open_fitted()
+  paint(tab, 7, columns: (11, 21), rows: (1, 1))
+  for column in 12..=20 by 2 { paint(tab, 8, columns: (column, column), rows: (1, 1)) }
+  cut_out(tab, columns: (12, 20), rows: (1, 1))
+  expect large_size(tab) == "Large, 85 × 45 mm shut"
+  expect headings(tab) == [folds_flat] and has_template(tab)
 }
 
 test "the template fills its frame, however small the card" {

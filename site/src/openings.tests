@@ -2,7 +2,7 @@
 import test_tabs { BrowserTab, css, open_tab }
 import ./helpers {
   attributes, cells, cells_marked, click_cell, copy_link, counts, cut_out, download, drag,
-  folds_flat, grid_sketch, has_template, headings, medium, open_empty, paint, small,
+  folds_flat, grid_sketch, has_template, headings, medium, open_empty, paint, point_at_cell, small,
 }
 import ./svg_helpers { tiles_in, waste_in }
 
@@ -113,6 +113,22 @@ test "the check for paper that isn't held waits until there are no overhangs" {
   expect headings(tab) == ["2 cells overhang"] and cells_marked(tab, "unheld").is_empty()
   tab.click(css(".check button", text: "Trim them back"))
   expect headings(tab) == ["77 cells aren't held"]
+}
+
+test "the Template tab and a screen reader speak of overhangs first, and then of unheld paper" {
+  tab = open_wall()
+  cut_out(tab, columns: (11, 21), rows: (1, 1))
+  paint(tab, 1, columns: (1, 2), rows: (2, 2))
+  expect tab.texts(css(".withheld p"))
+    == ["This card wouldn't fold flat. Mend the red cells in the painting first."]
+  point_at_cell(tab, 1, 2)
+  expect tab.texts(css(".whereabouts")) == ["Column 1, row 2, depth 1, overhanging"]
+
+  tab.click(css(".withheld button", text: "Trim them back"))
+  expect tab.texts(css(".withheld p"))
+    == ["Some of this card isn't held. Mend the violet cells in the painting first."]
+  point_at_cell(tab, 16, 5)
+  expect tab.texts(css(".whereabouts")) == ["Column 16, row 5, depth 4, not held"]
 }
 
 test "a post between two openings is a thin strip, once it's long enough" {

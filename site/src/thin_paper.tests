@@ -1,5 +1,5 @@
 // The page's warnings about thin paper that isn't straight.
-import test_tabs { BrowserTab }
+import test_tabs { BrowserTab, css }
 import ./helpers {
   Span, all_columns, all_rows, attributes, cells, cells_marked, cut_out, drag, folds_flat,
   has_template, headings, large, medium, open_empty, paint, small,
@@ -44,6 +44,8 @@ fn expect_one_warning(tab: BrowserTab, amber: [(Int, Int)]) {
   expect tiles_in(attributes(tab, ".sheet .thin", "d")).size == amber.size
 }
 
+fn advice(tab: BrowserTab) -> Text { tab.texts(css(".check.thin p"))[0] }
+
 test "a diagonal brace that narrows to one square is a thin strip" {
   set_time_limit(120s)
   tab = open_lintel()
@@ -52,6 +54,38 @@ test "a diagonal brace that narrows to one square is a thin strip" {
     tab.type("Card size", size)
     expect_one_warning(tab, brace)
   }
+}
+
+test "on Large, a brace is amber apart from its ends, and the advice suits the size" {
+  set_time_limit(120s)
+  tab = open_lintel()
+  amber = close_brace(tab, 2).filter(((_, row)) => 2 <= row <= 12)
+  expect amber.size == 22
+  expect_one_warning(tab, amber)
+
+  tab.click("Fit to building")
+  expect tab.texts(css("option"))[2] == "Large, 145 × 100 mm shut"
+  expect_one_warning(tab, amber)
+  expect advice(tab).ends_with("Make the amber parts wider, lower or shallower.")
+  tab.type("Card size", "Medium, 116 × 80 mm shut")
+  expect advice(tab).ends_with("Make the amber parts wider, or try a larger card.")
+}
+
+test "a straight strip inside a crooked one is counted once" {
+  tab = open_lintel()
+  lower = close(tab, columns: (16, 16), rows: (1, 9))
+  upper = close(tab, columns: (17, 17), rows: (9, 13))
+  expect_one_warning(tab, lower + upper)
+}
+
+test "two crooked posts are two strips" {
+  tab = open_lintel()
+  amber = close(tab, columns: (10, 10), rows: (1, 7))
+    + close(tab, columns: (11, 11), rows: (7, 13))
+    + close(tab, columns: (22, 22), rows: (1, 7))
+    + close(tab, columns: (21, 21), rows: (7, 13))
+  expect headings(tab) == [folds_flat, "2 strips are too thin"]
+  expect cells_marked(tab, "thin") == amber.sorted()
 }
 
 test "a thin post is still one if it steps sideways" {
@@ -66,6 +100,14 @@ test "a thin post is still one if it has a loose square on its side" {
   post = close(tab, columns: (16, 16), rows: (1, 13))
   loose = close(tab, columns: (17, 17), rows: (7, 7))
   expect_one_warning(tab, post + loose)
+}
+
+// README.md gives this as a limit.
+test "a tab that's two squares high ends a post's warning" {
+  tab = open_lintel()
+  _ = close(tab, columns: (16, 16), rows: (1, 13))
+  _ = close(tab, columns: (17, 17), rows: (7, 8))
+  expect headings(tab) == [folds_flat]
 }
 
 test "a wall that stands between the corners of two openings is too thin there, on Small" {

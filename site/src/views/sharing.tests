@@ -68,3 +68,19 @@ test "a link that opens a new tab asks too" {
   second.click("Open")
   expect grid_sketch(first) == ["777"]
 }
+
+test "a link to the painting that's already here asks nothing, and leaves Undo alone" {
+  first = open_empty()
+  click_cell(first, 1, 1)
+  first.press("ctrl+z")
+  expect grid_sketch(first).is_empty()
+  first.press("ctrl+y")
+  expect grid_sketch(first) == ["4"]
+
+  second = open_tab(copy_link(first))
+  for tab in [first, second] {
+    expect grid_sketch(tab) == ["4"] and not tab.is_visible("Keep mine")
+  }
+
+  expect first.is_enabled("Undo") and second.is_disabled("Undo")
+}
