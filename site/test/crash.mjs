@@ -13,8 +13,8 @@ async function paint(page) {
 
   // Chromium writes localStorage to disk some 5 seconds after its first change, and then waits
   // about a minute. So the first stroke gets that write, and the second doesn't.
-  for (const [row, waitMs] of [[1, 6000], [2, 3000]]) {
-    await paintCell(page, 0, row)
+  for (const [row, waitMs] of [[2, 6000], [3, 3000]]) {
+    await paintCell(page, 1, row)
     await sleep(waitMs)
   }
 

@@ -17,8 +17,8 @@ async function settledPainting(page) {
 // What the crash leaves behind, which is all that the page can see at first.
 const leftovers = {
   "a blank card": page => choose(page, "Clear"),
-  "an example": page => paintCell(page, 0, 16).then(() => choose(page, "Undo")),
-  "an earlier stroke": page => paintCell(page, 0, 16),
+  "an example": page => paintCell(page, 1, 17).then(() => choose(page, "Undo")),
+  "an earlier stroke": page => paintCell(page, 1, 17),
   "the link's own painting": page => page.run(link => void (location.hash = link), link),
 }
 
@@ -31,7 +31,7 @@ async function check(leftover, answer) {
     await waitForGrid(page)
     await leftovers[leftover](page)
     await sleep(7000)
-    for (const column of [0, 1, 2]) await paintCell(page, column, 15)
+    for (const column of [1, 2, 3]) await paintCell(page, column, 16)
     own = await paintingShown(page)
     await sleep(3000)
   }

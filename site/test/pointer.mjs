@@ -26,16 +26,16 @@ function paintingSaved(page) {
 
 async function checkStrokes(page) {
   // Each stroke has a row of sky to itself.
-  let row = 16
+  let row = 17
   for (const [name, events] of Object.entries(endings)) {
     const shown = await paintingShown(page), saved = await paintingSaved(page)
-    await mouseAt(page, 0, row, press)
-    await mouseAt(page, 2, row, drag)
+    await mouseAt(page, 1, row, press)
+    await mouseAt(page, 3, row, drag)
     const painted = await paintingShown(page)
     assert.ok(painted !== shown, `Nothing was painted before ${name}.`)
 
-    for (const event of events) await mouseAt(page, 2, row, event)
-    await mouseAt(page, 5, 8, hover)
+    for (const event of events) await mouseAt(page, 3, row, event)
+    await mouseAt(page, 6, 9, hover)
     assert.ok((await paintingShown(page)) === painted, `The brush goes on after ${name}.`)
     assert.ok((await paintingSaved(page)) !== saved, `The stroke isn't saved after ${name}.`)
     row -= 1
@@ -58,10 +58,17 @@ async function checkNothingFollows(page, surface) {
     for (const ending of [[{ ...release, button }], [], [other]]) {
       for (const xs of [[], [90]]) {
         y += 12
+        const untouched = await scene(page)
         await mouseOn(page, surface, 60, y, { ...press, button, buttons })
         for (const x of xs) await mouseOn(page, surface, x, y, { ...drag, button, buttons })
         for (const event of ending) await mouseOn(page, surface, xs[0] ?? 60, y, event)
         const before = await scene(page)
+
+        // Only the grid answers a press that hasn't moved.
+        if (xs.length === 0 && surface !== ".grid") {
+          assert.ok(before === untouched, `${surface} moves at a ${button} press.`)
+        }
+
         for (const x of [260, 20]) {
           await mouseOn(page, surface, x, y, hover)
           const steps = JSON.stringify({ button, xs, ending })
@@ -71,9 +78,19 @@ async function checkNothingFollows(page, surface) {
     }
   }
 
+  await checkDrags(page, surface, 200, 240)
+  for (const [button, buttons, from, to] of [["right", 2, 160, 120], ["left", 1, 300, 340]]) {
+    await mouseOn(page, surface, from, 40, { ...press, button, buttons })
+    await mouseOn(page, surface, 20, 40, hover)
+    await checkDrags(page, surface, from, to)
+  }
+}
+
+// However the last press ended, the next drag works.
+async function checkDrags(page, surface, fromX, toX) {
   const before = await scene(page)
-  await mouseOn(page, surface, 200, 40, press)
-  for (const event of [drag, release]) await mouseOn(page, surface, 240, 40, event)
+  await mouseOn(page, surface, fromX, 40, press)
+  for (const event of [drag, release]) await mouseOn(page, surface, toX, 40, event)
   assert.ok((await scene(page)) !== before, `${surface} can't be dragged afterward.`)
 }
 

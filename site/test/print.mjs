@@ -39,7 +39,7 @@ async function chooseSize(page, size) {
 // So that the printout and the file have waste, and its place in their key.
 async function cutWindow(page) {
   await choose(page, "Cut out")
-  await paintCell(page, 9, 7)
+  await paintCell(page, 10, 8)
   await choose(page, "Depth 4")
 }
 
@@ -119,7 +119,7 @@ async function failToSave(page) {
     }
   })
 
-  await paintCell(page, 0, 1)
+  await paintCell(page, 1, 2)
   await page.waitFor("the notice", () => document.body.innerText.includes("couldn't be saved"))
 }
 
@@ -149,7 +149,7 @@ async function checkFitted(page) {
 
   for (const label of ["Clear", "Depth 1"]) await choose(page, label)
   await page.run(() => scrollTo(0, 0))
-  await paintCell(page, 15, 0)
+  await paintCell(page, 16, 1)
   await checkSheets(page, "one cell fitted", {}, oneCellMm)
 }
 

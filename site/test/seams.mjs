@@ -39,8 +39,8 @@ await withPage(process.env.SITE, async page => {
 
   // A hall that's 8 deep and 4 high, with a tower on its left to shade part of its roof.
   for (const label of ["Clear", "Block", "Depth 8"]) await choose(page, label)
-  await paintBlock(page, [0, 0], [3, 16])
-  await paintBlock(page, [4, 0], [30, 3])
+  await paintBlock(page, [1, 1], [4, 17])
+  await paintBlock(page, [5, 1], [31, 4])
 
   for (const deviceScaleFactor of [1, 1.5, 2]) {
     const screen = { width: 1280, height: 900, deviceScaleFactor, mobile: false }

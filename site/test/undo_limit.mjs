@@ -12,14 +12,14 @@ await withPage(process.env.SITE, async page => {
   await waitForGrid(page)
   await choose(page, "Clear")
 
-  // The reload ends the history, so Clear isn't one of the steps.
-  await page.run(() => void (window.isStale = true))
-  await page.send("Page.reload")
-  await page.waitFor("the reload", () => !window.isStale && document.querySelector(".grid") !== null)
+  // Loading the page again ends the history, so Clear isn't one of the steps.
+  await page.send("Page.navigate", { url: await page.run(() => location.href) })
+  await waitForGrid(page)
+  assert.ok(!(await canUndo(page)), "Undo outlasts a reload.")
 
   const shown = []
   for (let at = 0; at < 201; at++) {
-    await paintCell(page, at % 31, Math.floor(at / 31))
+    await paintCell(page, 1 + at % 31, 1 + Math.floor(at / 31))
     shown.push(await paintingShown(page))
   }
 

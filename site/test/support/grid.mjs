@@ -38,10 +38,10 @@ export function boxOf(page, selector) {
   }, selector)
 }
 
-// The same, at the middle of a cell.
+// The same, at the middle of a cell. Columns and rows count from 1, as they do on the page.
 export async function mouseAt(page, column, row, event) {
   const { width, height } = await boxOf(page, ".grid"), side = width / 31
-  await mouseOn(page, ".grid", (column + 0.5) * side, height - (row + 0.5) * side, event)
+  await mouseOn(page, ".grid", (column - 0.5) * side, height - (row - 0.5) * side, event)
 }
 
 export const hover = { type: "mouseMoved", button: "none", buttons: 0 }
