@@ -2,7 +2,7 @@
 import ./measures { CardSize, columns, half_length, margin, rows, sheet_width }
 import ./painting { Cell, Painting }
 import ./sheet { Spot }
-import ./thin_strips { is_too_thin }
+import ./strength { is_too_thin }
 
 // The card has the strips from `left` up to `right`, and `half` slots on each side of the spine. So
 // the floor is as long as the back.

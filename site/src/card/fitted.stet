@@ -9,7 +9,7 @@ import ./runs { Run, covers }
 import ./sheet { Sheet, Spot, column_under, openings_under }
 import ./staircase { Point, Square, Staircase }
 import ./template { Template }
-import ./thin_strips { ThinStrip, is_too_thin }
+import ./straight_strips { StraightStrip }
 
 part proofs/fitted
 
@@ -68,7 +68,7 @@ pub proof fn front_is_never_thin(
   size: CardSize,
   template: Template,
   bounds: Bounds,
-  bar: ThinStrip,
+  bar: StraightStrip,
 ) {
   require Plan.of(painting, size).template == template and Bounds.fitting(painting, size) == bounds
   require bar.course == :bar and bar.across.from == bounds.front() and bar.across.to < sheet_length

@@ -1,10 +1,10 @@
 // Finds paper that openings have left to flap, rock or fall out.
 import ./bounds { Bounds }
+import ./marks { is_on_building }
 import ./measures { columns, half_length, margin, rows, sheet_length, sheet_width }
 import ./panels { Panel, are_joined, are_panels_of, ends_at_lines }
 import ./sheet { Sheet, Spot }
 import ./template { Template }
-import ./thin_strips { is_on_building }
 
 part proofs/held
 part proofs/held_on_card

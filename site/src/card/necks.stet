@@ -1,11 +1,14 @@
 // Finds thin paper that isn't straight, by measuring it at its necks. A neck is the uncut paper
 // between one step and the next, from one cut to another.
+import ./course { Course }
+import ./marks { is_on_building }
 import ./measures { CardSize }
 import ./painting { Painting }
 import ./runs { Run, covers, linked_runs_of }
 import ./sheet { Sheet, Spot }
 import ./template { Template }
-import ./thin_strips { Course, corner_is_on_building, is_on_building, is_too_thin, sturdy_from_mm }
+import ./straight_strips { corner_is_on_building }
+import ./strength { is_too_thin, sturdy_from_mm }
 
 part proofs/necks
 
@@ -84,7 +87,7 @@ fn Slicing.of(sheet: Sheet, course: Course) -> Slicing {
 
 fn slices_in(sheet: Sheet, course: Course, step: Int) -> List<Run> {
   linked_runs_of(
-    List.filled_by(course.lanes, lane => is_paper(sheet, spot_at(course, lane, step))),
+    List.filled_by(course.lanes, lane => is_paper(sheet, course.spot_at(lane, step))),
     List.filled_by(course.lanes, lane => joins_last_lane(sheet, course, lane, step)),
   )
 }
@@ -99,7 +102,7 @@ fn necks_before(sheet: Sheet, course: Course, step: Int) -> List<Run> {
   if step == 0 { return [] }
   linked_runs_of(
     List.filled_by(course.lanes, lane => {
-      are_uncut(sheet, spot_at(course, lane, step - 1), spot_at(course, lane, step))
+      are_uncut(sheet, course.spot_at(lane, step - 1), course.spot_at(lane, step))
     }),
     List.filled_by(course.lanes, lane => {
       joins_last_lane(sheet, course, lane, step - 1) and joins_last_lane(sheet, course, lane, step)
@@ -173,7 +176,7 @@ fn Slicing.pinches(self, sheet: Sheet, size: CardSize) -> List<(Spot, Spot)> {
 }
 
 fn sides_of(course: Course, lane: Int, step: Int) -> (Spot, Spot) {
-  (spot_at(course, lane, step - 1), spot_at(course, lane, step))
+  (course.spot_at(lane, step - 1), course.spot_at(lane, step))
 }
 
 fn is_by_opening(sheet: Sheet, course: Course, neck: Run, step: Int) -> Bool {
@@ -183,12 +186,12 @@ fn is_by_opening(sheet: Sheet, course: Course, neck: Run, step: Int) -> Bool {
 
 // In this step or the one before.
 fn has_waste(sheet: Sheet, course: Course, lane: Int, step: Int) -> Bool {
-  not is_paper(sheet, spot_at(course, lane, step - 1))
-    or not is_paper(sheet, spot_at(course, lane, step))
+  not is_paper(sheet, course.spot_at(lane, step - 1))
+    or not is_paper(sheet, course.spot_at(lane, step))
 }
 
 fn joins_last_lane(sheet: Sheet, course: Course, lane: Int, step: Int) -> Bool {
-  lane > 0 and are_uncut(sheet, spot_at(course, lane - 1, step), spot_at(course, lane, step))
+  lane > 0 and are_uncut(sheet, course.spot_at(lane - 1, step), course.spot_at(lane, step))
 }
 
 // The two are neighbors. A fold between them isn't a cut.
@@ -201,14 +204,7 @@ fn are_uncut(sheet: Sheet, a: Spot, b: Spot) -> Bool {
 fn is_paper(sheet: Sheet, spot: Spot) -> Bool { not sheet.is_waste(spot.strip, spot.slot) }
 
 fn spots_in(course: Course, lanes: Run, step: Int) -> List<Spot> {
-  List.filled_by(lanes.size(), at => spot_at(course, lanes.from + at, step))
-}
-
-fn spot_at(course: Course, lane: Int, step: Int) -> Spot {
-  match course {
-    :post => Spot { strip: lane, slot: step }
-    :bar => Spot { strip: step, slot: lane }
-  }
+  List.filled_by(lanes.size(), at => course.spot_at(lanes.from + at, step))
 }
 
 // One that shares paper with a straight strip or an earlier one is the same place to widen.

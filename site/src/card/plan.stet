@@ -3,6 +3,7 @@ import ./column { folds_flat, is_overhang, steps_back }
 import ./held {
   held_is_attached, held_unless_on_building, is_held, unheld_paper, whole_strip_is_held,
 }
+import ./marks { cell_behind, cells_to_mark, is_marked_for, is_on_building }
 import ./measures { CardSize, columns, margin, sheet_length, sheet_width }
 import ./necks { CrookedStrip, corners_make_pinch, count_apart, crooked_strips }
 import ./painting { Cell, Painting }
@@ -10,10 +11,9 @@ import ./panels { Panel, are_panels_of, panels_of }
 import ./runs { Run, covers }
 import ./sheet { Sheet, Spot, column_under, openings_under }
 import ./template { Template }
-import ./thin_strips {
-  ThinStrip, cell_behind, count_narrowest, is_on_building, is_unpierced, paper_in,
-  strips_are_inside, strips_are_on_building, strips_have_paper, thin_strips,
-  unpierced_without_openings,
+import ./straight_strips {
+  StraightStrip, count_narrowest, is_unpierced, paper_in, strips_are_inside, strips_are_on_building,
+  strips_have_paper, straight_strips, unpierced_without_openings,
 }
 
 pub type Plan {
@@ -22,7 +22,7 @@ pub type Plan {
   pub readonly panels: List<Panel>,
   pub readonly overhangs: List<Cell>,
   pub readonly unheld: List<Spot>,
-  pub readonly thin_strips: List<ThinStrip>,
+  pub readonly thin_strips: List<StraightStrip>,
   pub readonly crooked_strips: List<CrookedStrip>,
   pub readonly template: Template?,
 }
@@ -65,13 +65,13 @@ pub fn Plan.of(painting: Painting, size: CardSize) -> Plan {
 
   // A card that's offered lists each straight strip that's too thin, and no other.
   claim if result.template is some(template) {
-    every thin: ThinStrip {
+    every thin: StraightStrip {
       result.thin_strips.has(thin) == (thin.is_cut_by(template) and thin.may_tear(size))
     }
   }
 
   // Until then, just those that are in or beside a column with an overhang are left out.
-  claim every thin: ThinStrip {
+  claim every thin: StraightStrip {
     is_thin = thin.is_cut_by(Template.of(result.sheet)) and thin.may_tear(size)
     result.thin_strips.has(thin) == (is_thin and not is_near_overhang(thin, painting))
   }
@@ -81,7 +81,7 @@ pub fn Plan.of(painting: Painting, size: CardSize) -> Plan {
   // Only an overhang holds back a crooked strip too.
   claim if result.template is some(template) {
     result.crooked_strips
-      == crooked_strips(result.sheet, size, paper_in(thin_strips(template, size), result.sheet))
+      == crooked_strips(result.sheet, size, paper_in(straight_strips(template, size), result.sheet))
   }
 
   // The other claims say nothing of a call that panics.
@@ -97,7 +97,7 @@ pub fn Plan.of(painting: Painting, size: CardSize) -> Plan {
     held_unless_on_building(sheet, spot)
   }
 
-  prove every thin: ThinStrip {
+  prove every thin: StraightStrip {
     every spot: Spot {
       if thin.is_cut_by(template) and thin.takes_in(spot) { is_on_building(sheet, spot) }
     }
@@ -105,7 +105,7 @@ pub fn Plan.of(painting: Painting, size: CardSize) -> Plan {
     strips_are_on_building(standing, sheet, template, thin, spot)
   }
 
-  prove every thin: ThinStrip {
+  prove every thin: StraightStrip {
     not thin.is_cut_by(template) or any spot: Spot {
       thin.takes_in(spot) and not sheet.is_waste(spot.strip, spot.slot)
     }
@@ -113,7 +113,7 @@ pub fn Plan.of(painting: Painting, size: CardSize) -> Plan {
     strips_have_paper(sheet, template, thin)
   }
 
-  straight = thin_strips(template, size)
+  straight = straight_strips(template, size)
   crooked = crooked_strips(sheet, size, paper_in(straight, sheet))
   Plan {
     panels,
@@ -138,7 +138,7 @@ pub fn can_cut_under(painting: Painting) -> Bool {
   unheld_paper(sheet, panels_of(sheet)).is_empty()
 }
 
-spec fn is_near_overhang(thin: ThinStrip, painting: Painting) -> Bool {
+spec fn is_near_overhang(thin: StraightStrip, painting: Painting) -> Bool {
   any column in 0..columns {
     thin.strips().from - 1 <= margin + column <= thin.strips().to
       and not steps_back(painting.depths[column])
@@ -146,7 +146,7 @@ spec fn is_near_overhang(thin: ThinStrip, painting: Painting) -> Bool {
 }
 
 // A strip that's in or beside a column with an overhang may change once that's mended.
-fn is_settled(thin: ThinStrip, painting: Painting) -> Bool {
+fn is_settled(thin: StraightStrip, painting: Painting) -> Bool {
   claim result == not is_near_overhang(thin, painting)
 
   for strip in thin.strips().from - 1..=thin.strips().to {
@@ -200,7 +200,7 @@ pub proof fn thin_paper_is_marked(
   painting: Painting,
   size: CardSize,
   template: Template,
-  paper: ThinStrip,
+  paper: StraightStrip,
   spot: Spot,
 ) {
   require Plan.of(painting, size).template == template
@@ -216,12 +216,12 @@ pub proof fn thin_paper_is_marked(
   // Lengthen it until it ends each way.
   Run { from, to } = paper.along
   if from > 0 and paper.hangs_free(template, from - 1) and paper.goes_on(template, from) {
-    longer = ThinStrip { ..paper, along: Run { from: from - 1, to } }
+    longer = StraightStrip { ..paper, along: Run { from: from - 1, to } }
     thin_paper_is_marked(painting, size, template, longer, spot)
   } else if to < paper.course.steps
       and paper.hangs_free(template, to)
       and paper.goes_on(template, to) {
-    longer = ThinStrip { ..paper, along: Run { from, to: to + 1 } }
+    longer = StraightStrip { ..paper, along: Run { from, to: to + 1 } }
     thin_paper_is_marked(painting, size, template, longer, spot)
   }
 }
@@ -231,7 +231,7 @@ pub proof fn paper_between_cuts_is_marked(
   painting: Painting,
   size: CardSize,
   template: Template,
-  paper: ThinStrip,
+  paper: StraightStrip,
   spot: Spot,
 ) {
   require Plan.of(painting, size).template == template
@@ -281,7 +281,7 @@ pub proof fn warnings_outlast_mending(
   painting: Painting,
   mended: Painting,
   size: CardSize,
-  thin: ThinStrip,
+  thin: StraightStrip,
 ) {
   require every column in 0..columns {
     not steps_back(painting.depths[column])
@@ -311,7 +311,7 @@ pub proof fn warnings_outlast_mending(
 
 // Whether a strip is cut free depends only on its own columns and the two beside it.
 proof fn cut_alike(
-  thin: ThinStrip,
+  thin: StraightStrip,
   sheet: Sheet,
   other: Sheet,
   template: Template,
@@ -407,40 +407,13 @@ pub fn Plan.thin_cells(self) -> List<Cell> {
   cells.keys()
 }
 
-fn paper_of(thin: ThinStrip, sheet: Sheet) -> List<Spot> {
+fn paper_of(thin: StraightStrip, sheet: Sheet) -> List<Spot> {
   claim every spot: Spot {
     result.has(spot) == (thin.takes_in(spot) and not sheet.is_waste(spot.strip, spot.slot))
   }
 
   paper_in([thin], sheet).keys()
 }
-
-fn cells_to_mark(paper: [Spot], sheet: Sheet) -> List<Cell> {
-  proved require not paper.is_empty() and every spot in paper { is_on_building(sheet, spot) }
-  claim every cell: Cell { result.has(cell) == is_marked_for(paper, sheet, cell) }
-  claim not result.is_empty() and is_marked_for(paper, sheet, result[0])
-
-  blamed = paper.map(spot => cell_behind(sheet, spot))
-  prove every cell: Cell { blamed.has(cell) == is_blamed(paper, sheet, cell) }
-  closed = blamed.filter(cell => not sheet.openings[margin + cell.column][cell.row])
-  if closed.is_empty() { blamed } else { closed }
-}
-
-// An opening isn't paper, so it's only marked for a ledge or floor that has no other cell to show
-// it.
-spec fn is_marked_for(paper: [Spot], sheet: Sheet, cell: Cell) -> Bool {
-  is_blamed(paper, sheet, cell)
-    and (not is_open(sheet, cell)
-      or every other: Cell { not is_blamed(paper, sheet, other) or is_open(sheet, other) })
-}
-
-spec fn is_blamed(paper: [Spot], sheet: Sheet, cell: Cell) -> Bool {
-  any spot in paper {
-    is_on_building(sheet, spot) and cell_behind(sheet, spot) == cell
-  }
-}
-
-spec fn is_open(sheet: Sheet, cell: Cell) -> Bool { sheet.openings[margin + cell.column][cell.row] }
 
 // Nothing is marked until the overhangs are mended, since that may change what's held.
 pub fn Plan.unheld_spots(self) -> List<Spot> {

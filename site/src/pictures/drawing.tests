@@ -1,7 +1,9 @@
 import ../card/bounds { whole_sheet }
 import ../card/measures { columns, half_length, margin, rows, sheet_length, sheet_width }
 import ../card/painting { Cell, all_cells, closed_up, pierced, random_building, sketch }
-import ../svg_helpers { Tag, cuts_in, edge_of, labels, looks, numbers_in, path_in, strokes, tag_in, tags_in, waste_in }
+import ../svg_helpers {
+  Tag, cuts_in, edge_of, labels, looks, numbers_in, path_in, strokes, tag_in, tags_in, waste_in,
+}
 import ./ink { ink_path }
 
 fn drawing_of(painting: Painting, size: CardSize, is_fitted: Bool = false) -> Drawing {

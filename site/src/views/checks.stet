@@ -1,7 +1,7 @@
 // Says whether the painting can be made, and offers to mend it if it can't.
 import icons { Icon }
 import ../card/plan { can_cut_under }
-import ../card/thin_strips { flimsy_under_mm, most_widths_long, sturdy_from_mm }
+import ../card/strength { flimsy_under_mm, most_widths_long, sturdy_from_mm }
 import ../studio
 
 live offers_cut_under = not studio.plan.overhangs.is_empty() and can_cut_under(studio.painting)

@@ -1,5 +1,7 @@
 import test_tabs { BrowserTab, css }
-import ../helpers { cells_marked, click_cell, folds_flat, grid_sketch, headings, medium, open_empty, paint, small }
+import ../helpers {
+  cells_marked, click_cell, folds_flat, grid_sketch, headings, medium, open_empty, paint, small,
+}
 
 with test_tabs
 

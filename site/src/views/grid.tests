@@ -1,5 +1,7 @@
 import test_tabs { BrowserTab, css, wait }
-import ../helpers { cells_marked, click_cell, cut_out, drag, grid, grid_sketch, open_empty, paint, point_at_cell }
+import ../helpers {
+  cells_marked, click_cell, cut_out, drag, grid, grid_sketch, open_empty, paint, point_at_cell,
+}
 
 with test_tabs
 

@@ -1,5 +1,8 @@
 import test_tabs { BrowserTab, css, open_tab }
-import ../helpers { attributes, click_cell, cut_out, download, expect_printed, large, medium, open_empty, paint, pixels_per_mm, small }
+import ../helpers {
+  attributes, click_cell, cut_out, download, expect_printed, large, medium, open_empty, paint,
+  pixels_per_mm, small,
+}
 import ../svg_helpers { Tag, labels, looks, path_in, tag_in, tags_in, tiles_in }
 
 with test_tabs

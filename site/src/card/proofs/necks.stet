@@ -13,12 +13,12 @@ spec fn is_pinched(sheet: Sheet, before: Spot, after: Spot) -> Bool {
 spec fn is_pinched_at(sheet: Sheet, course: Course, lane: Int, step: Int) -> Bool {
   0 < lane < course.lanes - 1
     and 0 < step < course.steps
-    and are_uncut(sheet, spot_at(course, lane, step - 1), spot_at(course, lane, step))
+    and are_uncut(sheet, course.spot_at(lane, step - 1), course.spot_at(lane, step))
     and (has_waste(sheet, course, lane - 1, step) or has_waste(sheet, course, lane + 1, step))
     and every (side, beyond) in [(lane, lane - 1), (lane + 1, lane + 1)] {
       not (joins_last_lane(sheet, course, side, step - 1)
         and joins_last_lane(sheet, course, side, step)
-        and are_uncut(sheet, spot_at(course, beyond, step - 1), spot_at(course, beyond, step)))
+        and are_uncut(sheet, course.spot_at(beyond, step - 1), course.spot_at(beyond, step)))
     }
 }
 

@@ -1,52 +1,29 @@
 // Finds straight paper that's cut free on both sides, and is too thin to survive being folded.
+import ./course { Course }
+import ./marks { is_on_building }
 import ./measures { CardSize, columns, half_length, margin, rows, sheet_length, sheet_width }
-import ./painting { Cell, Painting }
+import ./painting { Painting }
 import ./runs { Run, covers, linked_runs_of }
 import ./sheet { Sheet, Spot }
+import ./strength { is_too_thin, sturdy_from_mm }
 import ./template { Template }
 
-part proofs/thin_strips
+part proofs/straight_strips
 
-// These are rules of thumb for card stock and a craft knife.
-pub const flimsy_under_mm = 4
-pub const sturdy_from_mm = 9
-pub const most_widths_long = 6
-
-claim every size: CardSize { margin * size.square_mm >= sturdy_from_mm }
-
-// The measures are in squares.
-pub fn is_too_thin(width: Int, length: Int, size: CardSize) -> Bool {
-  width_mm = width * size.square_mm
-  width_mm < flimsy_under_mm or (width_mm < sturdy_from_mm and length > most_widths_long * width)
-}
-
-// The page suggests a larger card as a cure, so that must never make a strip worse.
-pub proof fn larger_is_safer(width: Int, length: Int, smaller: CardSize, larger: CardSize) {
-  require 0 < width <= sheet_width and smaller.square_mm <= larger.square_mm
-  claim if is_too_thin(width, length, larger) { is_too_thin(width, length, smaller) }
-}
-
-// A post runs along the sheet, and a bar runs across it. Either takes up some lanes for some steps.
-// A post's lanes are strips and its steps are slots, and a bar's are the other way round.
-pub table Course | lanes: Int   | steps: Int {
-  post           | sheet_width  | sheet_length
-  bar            | sheet_length | sheet_width
-}
-
-pub data ThinStrip { course: Course, across: Run, along: Run }
+pub data StraightStrip { course: Course, across: Run, along: Run }
   where 0 <= across.from < across.to <= course.lanes and 0 <= along.from < along.to <= course.steps
 
-pub fn ThinStrip.strips(self) -> Run {
+pub fn StraightStrip.strips(self) -> Run {
   if @course == :post { @across } else { @along }
 }
 
-pub fn ThinStrip.slots(self) -> Run {
+pub fn StraightStrip.slots(self) -> Run {
   if @course == :post { @along } else { @across }
 }
 
 // Whether it's a whole strip, from where its paper is first cut free to where it's held again or
 // is cut right across.
-pub spec fn ThinStrip.is_cut_by(self, template: Template) -> Bool {
+pub spec fn StraightStrip.is_cut_by(self, template: Template) -> Bool {
   (from, to) = (@along.from, @along.to)
   0 < @across.from < @across.to < @course.lanes
     and (every step in from..to {
@@ -58,7 +35,7 @@ pub spec fn ThinStrip.is_cut_by(self, template: Template) -> Bool {
 
 // Whether there's paper here, with a cut or an opening on each side. A slit between them holds
 // nothing up, so it doesn't end a strip, and one strip can have narrower ones in it.
-pub spec fn ThinStrip.hangs_free(self, template: Template, step: Int) -> Bool {
+pub spec fn StraightStrip.hangs_free(self, template: Template, step: Int) -> Bool {
   (@is_cut_along(template, @across.from, step) or not @has_paper(template, @across.from, step))
     and (@is_cut_along(template, @across.to, step)
       or not @has_paper(template, @across.to - 1, step))
@@ -66,18 +43,18 @@ pub spec fn ThinStrip.hangs_free(self, template: Template, step: Int) -> Bool {
 }
 
 // Whether any of its paper comes uncut from the step before.
-pub spec fn ThinStrip.goes_on(self, template: Template, step: Int) -> Bool {
+pub spec fn StraightStrip.goes_on(self, template: Template, step: Int) -> Bool {
   any lane in @across.from..@across.to {
     ends = if @course == :post { template.cross_cuts[step] } else { template.cuts[step] }
     @has_paper(template, lane, step) and not covers(ends, lane)
   }
 }
 
-pub spec fn ThinStrip.is_cut_along(self, template: Template, side: Int, step: Int) -> Bool {
+pub spec fn StraightStrip.is_cut_along(self, template: Template, side: Int, step: Int) -> Bool {
   covers(if @course == :post { template.cuts[side] } else { template.cross_cuts[side] }, step)
 }
 
-pub spec fn ThinStrip.has_paper(self, template: Template, lane: Int, step: Int) -> Bool {
+pub spec fn StraightStrip.has_paper(self, template: Template, lane: Int, step: Int) -> Bool {
   if @course == :post {
     not covers(template.waste[lane], step)
   } else {
@@ -92,12 +69,12 @@ pub spec fn is_unpierced(template: Template) -> Bool {
       and not covers(template.cross_cuts[spot.slot], spot.strip)
   }
 
-  is_whole and every thin: ThinStrip {
+  is_whole and every thin: StraightStrip {
     thin.is_cut_by(template) == (thin.course == :post and is_between_cuts(thin, template))
   }
 }
 
-spec fn is_between_cuts(thin: ThinStrip, template: Template) -> Bool {
+spec fn is_between_cuts(thin: StraightStrip, template: Template) -> Bool {
   (left, right, from, to) = (thin.across.from, thin.across.to, thin.along.from, thin.along.to)
   0 < left < right < sheet_width and 0 < from < to < sheet_length and every slot in from - 1..=to {
     (covers(template.cuts[left], slot) and covers(template.cuts[right], slot))
@@ -106,15 +83,15 @@ spec fn is_between_cuts(thin: ThinStrip, template: Template) -> Bool {
 }
 
 // The rule in README.md's own figures, so that a slip in the code's can't go unnoticed.
-pub spec fn ThinStrip.may_tear(self, size: CardSize) -> Bool {
+pub spec fn StraightStrip.may_tear(self, size: CardSize) -> Bool {
   width_mm = (@across.to - @across.from) * size.square_mm
   length_mm = (@along.to - @along.from) * size.square_mm
   width_mm < 4 or (width_mm < 9 and length_mm > 6 * width_mm)
 }
 
-pub fn thin_strips(template: Template, size: CardSize) -> List<ThinStrip> {
+pub fn straight_strips(template: Template, size: CardSize) -> List<StraightStrip> {
   // Every strip that's too thin is listed, once, and nothing else is.
-  claim every thin: ThinStrip {
+  claim every thin: StraightStrip {
     result.has(thin) == (thin.is_cut_by(template) and thin.may_tear(size))
   }
 
@@ -123,17 +100,17 @@ pub fn thin_strips(template: Template, size: CardSize) -> List<ThinStrip> {
   thin_on(template, :post, size) + thin_on(template, :bar, size)
 }
 
-fn thin_on(template: Template, course: Course, size: CardSize) -> List<ThinStrip> {
-  claim every thin: ThinStrip {
+fn thin_on(template: Template, course: Course, size: CardSize) -> List<StraightStrip> {
+  claim every thin: StraightStrip {
     result.has(thin) == (thin.course == course and thin.is_cut_by(template) and thin.may_tear(size))
   }
 
   claim result.all_distinct(thin => thin)
 
-  var found = List<ThinStrip>()
+  var found = List<StraightStrip>()
   for left in 1..course.lanes {
     for right in left + 1..min(left + sturdy_from_mm.ceil_div(size.square_mm), course.lanes) {
-      invariant every thin: ThinStrip {
+      invariant every thin: StraightStrip {
         is_done = thin.course == course and (thin.across.from, thin.across.to) < (left, right)
         found.has(thin) == (is_done and thin.is_cut_by(template) and thin.may_tear(size))
       }
@@ -146,9 +123,14 @@ fn thin_on(template: Template, course: Course, size: CardSize) -> List<ThinStrip
 }
 
 // The thin strips that have just these two sides.
-fn thin_along(template: Template, course: Course, across: Run, size: CardSize) -> List<ThinStrip> {
+fn thin_along(
+  template: Template,
+  course: Course,
+  across: Run,
+  size: CardSize,
+) -> List<StraightStrip> {
   require 0 < across.from < across.to < course.lanes
-  claim every thin: ThinStrip {
+  claim every thin: StraightStrip {
     result.has(thin)
       == (thin.course == course
         and thin.across == across
@@ -162,9 +144,9 @@ fn thin_along(template: Template, course: Course, across: Run, size: CardSize) -
   links =
     List.filled_by(course.steps, step => free[step] and is_linked(template, course, across, step))
   runs = linked_runs_of(free, links)
-  var found = List<ThinStrip>()
+  var found = List<StraightStrip>()
   for at, along in runs {
-    invariant every thin: ThinStrip {
+    invariant every thin: StraightStrip {
       found.has(thin)
         == (thin.course == course
           and thin.across == across
@@ -173,7 +155,7 @@ fn thin_along(template: Template, course: Course, across: Run, size: CardSize) -
     }
 
     if is_too_thin(across.size(), along.size(), size) {
-      found.push(ThinStrip { course, across, along })
+      found.push(StraightStrip { course, across, along })
     }
   }
 
@@ -181,7 +163,7 @@ fn thin_along(template: Template, course: Course, across: Run, size: CardSize) -
 }
 
 fn is_free(template: Template, course: Course, across: Run, step: Int) -> Bool {
-  sides = if course == :post { template.cuts } else { template.cross_cuts }
+  sides = course.sides(template)
   if not covers(sides[across.from], step) and not is_waste(template, course, across.from, step) {
     return false
   }
@@ -198,7 +180,7 @@ fn is_free(template: Template, course: Course, across: Run, step: Int) -> Bool {
 }
 
 fn is_linked(template: Template, course: Course, across: Run, step: Int) -> Bool {
-  ends = if course == :post { template.cross_cuts } else { template.cuts }
+  ends = course.ends(template)
   for lane in across.from..across.to {
     if not is_waste(template, course, lane, step) and not covers(ends[step], lane) { return true }
   }
@@ -207,19 +189,17 @@ fn is_linked(template: Template, course: Course, across: Run, step: Int) -> Bool
 }
 
 fn is_waste(template: Template, course: Course, lane: Int, step: Int) -> Bool {
-  match course {
-    :post => covers(template.waste[lane], step)
-    :bar => covers(template.waste[step], lane)
-  }
+  Spot { strip, slot } = course.spot_at(lane, step)
+  covers(template.waste[strip], slot)
 }
 
 // Two posts that stand side by side are two strips to widen, and not three with the pair.
-pub fn count_narrowest(strips: [ThinStrip]) -> Int {
+pub fn count_narrowest(strips: [StraightStrip]) -> Int {
   strips.count(thin => not strips.any(other => other.stands_for(thin)))
 }
 
 // A square that's cut all round is both a post and a bar, and it's counted as the post.
-fn ThinStrip.stands_for(self, other: ThinStrip) -> Bool {
+fn StraightStrip.stands_for(self, other: StraightStrip) -> Bool {
   if @strips() == other.strips()
       and @slots() == other.slots()
       and @across.size() == other.across.size() {
@@ -231,12 +211,12 @@ fn ThinStrip.stands_for(self, other: ThinStrip) -> Bool {
     and @slots().overlaps(other.slots())
 }
 
-pub spec fn ThinStrip.takes_in(self, spot: Spot) -> Bool {
+pub spec fn StraightStrip.takes_in(self, spot: Spot) -> Bool {
   (lane, step) = if @course == :post { (spot.strip, spot.slot) } else { (spot.slot, spot.strip) }
   @across.from <= lane < @across.to and @along.from <= step < @along.to
 }
 
-pub fn paper_in(strips: [ThinStrip], sheet: Sheet) -> Set<Spot> {
+pub fn paper_in(strips: [StraightStrip], sheet: Sheet) -> Set<Spot> {
   claim every spot: Spot {
     result.has(spot)
       == (not sheet.is_waste(spot.strip, spot.slot) and any thin in strips { thin.takes_in(spot) })
@@ -261,26 +241,4 @@ fn add_paper(edit spots: Set<Spot>, strips: Run, slots: Run, sheet: Sheet) {
       if not sheet.is_waste(strip, slot) { spots.add(Spot { strip, slot }) }
     }
   }
-}
-
-// Whether it's in one of the painting's columns, and no higher than its top.
-pub fn is_on_building(sheet: Sheet, spot: Spot) -> Bool {
-  margin <= spot.strip < margin + columns
-    and sheet.square(spot.strip, spot.slot).end().height <= rows
-}
-
-// The painting doesn't show level paper, so a ledge is blamed on the cell under it, and the floor
-// on the cell that stands on it.
-pub fn cell_behind(sheet: Sheet, spot: Spot) -> Cell {
-  proved require is_on_building(sheet, spot)
-  claim never panics
-
-  square = sheet.square(spot.strip, spot.slot)
-  row = if square.facing == :upright {
-    square.start.height
-  } else {
-    max(square.start.height - 1, 0)
-  }
-
-  Cell { column: spot.strip - margin, row }
 }

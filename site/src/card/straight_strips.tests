@@ -1,16 +1,17 @@
+import ./marks { cell_behind }
 import ./painting { Painting, closed_up, random_building }
 import ./sheet { sheet_of }
 
 // Each thin strip's width and length.
 fn found_in(lines: [Str], size: CardSize, openings: [Str] = []) -> List<(Int, Int)> {
-  thin_strips(Template.of(sheet_of(lines, openings: openings)), size)
+  straight_strips(Template.of(sheet_of(lines, openings: openings)), size)
     .map(thin => (thin.across.size(), thin.along.size()))
 }
 
 fn marked_in(lines: [Str]) -> List<(Int, Int)> {
   sheet = sheet_of(lines)
   var cells = Set<(Int, Int)>()
-  for spot in paper_in(thin_strips(Template.of(sheet), :large), sheet) {
+  for spot in paper_in(straight_strips(Template.of(sheet), :large), sheet) {
     cell = cell_behind(sheet, spot)
     cells.add((cell.column, cell.row))
   }
@@ -59,7 +60,7 @@ test "a strip ends where one of its sides is joined to the wall beside it" {
 }
 
 fn counted_in(lines: [Str], size: CardSize, openings: [Str] = []) -> Int {
-  count_narrowest(thin_strips(Template.of(sheet_of(lines, openings: openings)), size))
+  count_narrowest(straight_strips(Template.of(sheet_of(lines, openings: openings)), size))
 }
 
 test "a strip with thinner ones in it is counted by those" {
@@ -133,7 +134,7 @@ fn measured_thin(sheet: Sheet, size: CardSize) -> Set<Spot> {
 
 test "the strips agree with measuring out from each square" (painting: Painting, size: CardSize) {
   sheet = Sheet.of(closed_up(painting.propped())) else panic("a propped painting was refused")
-  strips = thin_strips(Template.of(sheet), size)
+  strips = straight_strips(Template.of(sheet), size)
   for spot in paper_in(strips, sheet) { _ = cell_behind(sheet, spot) }
   expect paper_in(strips, sheet) == measured_thin(sheet, size)
   expect (count_narrowest(strips) == 0) == strips.is_empty()
@@ -208,7 +209,7 @@ test "with openings, the strips agree with sliding a ruler along the paper" (
   size: CardSize,
 ) {
   sheet = Sheet.of(random_building(seed)) else panic("a propped painting was refused")
-  strips = thin_strips(Template.of(sheet), size)
+  strips = straight_strips(Template.of(sheet), size)
   for spot in paper_in(strips, sheet) { _ = cell_behind(sheet, spot) }
   expect paper_in(strips, sheet) == slid_thin(sheet, size)
   expect (count_narrowest(strips) == 0) == strips.is_empty()

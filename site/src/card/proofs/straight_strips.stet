@@ -1,12 +1,12 @@
 // Lemmas about where strips can be, for the claims in plan.stet.
-part of thin_strips
+part of straight_strips
 
 // So every warning has cells to mark on the grid.
 pub proof fn strips_are_on_building(
   painting: Painting,
   sheet: Sheet,
   template: Template,
-  thin: ThinStrip,
+  thin: StraightStrip,
   spot: Spot,
 ) {
   require Sheet.of(painting) == sheet and template.makes(sheet)
@@ -49,14 +49,14 @@ pub proof fn corner_is_on_building(
   }
 }
 
-pub proof fn strips_are_inside(sheet: Sheet, template: Template, thin: ThinStrip) {
+pub proof fn strips_are_inside(sheet: Sheet, template: Template, thin: StraightStrip) {
   require template.makes(sheet) and thin.is_cut_by(template)
   claim 0 < thin.strips().from and thin.strips().to < sheet_width
 
   prove thin.hangs_free(template, thin.along.from) and thin.hangs_free(template, thin.along.to - 1)
 }
 
-pub proof fn strips_have_paper(sheet: Sheet, template: Template, thin: ThinStrip) {
+pub proof fn strips_have_paper(sheet: Sheet, template: Template, thin: StraightStrip) {
   require template.makes(sheet) and thin.is_cut_by(template)
   claim any spot: Spot {
     thin.takes_in(spot) and not sheet.is_waste(spot.strip, spot.slot)
@@ -71,14 +71,14 @@ pub proof fn unpierced_without_openings(sheet: Sheet, template: Template) {
     and every strip in 0..sheet_width { not sheet.openings[strip].has(true) }
   claim is_unpierced(template)
 
-  prove every thin: ThinStrip {
+  prove every thin: StraightStrip {
     thin.is_cut_by(template) == (thin.course == :post and is_between_cuts(thin, template))
   } by {
     strips_without_openings(sheet, template, thin)
   }
 }
 
-proof fn strips_without_openings(sheet: Sheet, template: Template, thin: ThinStrip) {
+proof fn strips_without_openings(sheet: Sheet, template: Template, thin: StraightStrip) {
   require template.makes(sheet)
     and every strip in 0..sheet_width { not sheet.openings[strip].has(true) }
   claim thin.is_cut_by(template) == (thin.course == :post and is_between_cuts(thin, template))
