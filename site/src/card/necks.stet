@@ -4,11 +4,11 @@ import ./course { Course }
 import ./marks { is_on_building }
 import ./measures { CardSize }
 import ./painting { Painting }
-import ./runs { Run, covers, linked_runs_of }
+import ./runs { Run, linked_runs_of }
 import ./sheet { Sheet, Spot }
-import ./template { Template }
 import ./straight_strips { corner_is_on_building }
 import ./strength { is_too_thin, sturdy_from_mm }
+import ./template { Template }
 
 part proofs/necks
 

@@ -152,10 +152,3 @@ fn opened_where_moved(inks: [Ink; rows], before: Column, after: Column) -> [Ink;
 
   opened
 }
-
-// No mend touches a painting that already folds.
-pub proof fn mends_only_overhangs(painting: Painting) {
-  require painting.folds_flat()
-  claim painting.propped() == painting and painting.trimmed() == painting
-  claim painting.cut_under() == painting
-}

@@ -1,5 +1,6 @@
 import random
 import ./painting { all_cells, pierced, random_building, sketch }
+import ./runs { Run, covers }
 
 test "an overhang withholds the template, but a thin strip doesn't" {
   expect Plan.of(sketch(["44", "43"]), :large).template is none

@@ -1,5 +1,5 @@
 // How thin paper can be and still survive being cut and folded.
-import ./measures { CardSize, margin, sheet_width }
+import ./measures { CardSize, margin }
 
 // These are rules of thumb for card stock and a craft knife.
 pub const flimsy_under_mm = 4
@@ -12,10 +12,4 @@ claim every size: CardSize { margin * size.square_mm >= sturdy_from_mm }
 pub fn is_too_thin(width: Int, length: Int, size: CardSize) -> Bool {
   width_mm = width * size.square_mm
   width_mm < flimsy_under_mm or (width_mm < sturdy_from_mm and length > most_widths_long * width)
-}
-
-// The page suggests a larger card as a cure, so that must never make a strip worse.
-pub proof fn larger_is_safer(width: Int, length: Int, smaller: CardSize, larger: CardSize) {
-  require 0 < width <= sheet_width and smaller.square_mm <= larger.square_mm
-  claim if is_too_thin(width, length, larger) { is_too_thin(width, length, smaller) }
 }

@@ -12,7 +12,7 @@ proof fn whole_strip_leads(sheet: Sheet, spot: Spot, edge: Edge) {
   whole_strip_leads(sheet, next, edge)
 }
 
-pub proof fn whole_strip_is_held(sheet: Sheet, spot: Spot) {
+internal proof fn whole_strip_is_held(sheet: Sheet, spot: Spot) {
   require not sheet.openings[spot.strip].has(true)
   claim is_held(sheet, spot)
 
@@ -66,7 +66,7 @@ proof fn upper_back_has_edge(sheet: Sheet, piece: List<Spot>, spot: Spot) {
   upper_back_has_edge(sheet, piece, next)
 }
 
-pub proof fn held_unless_on_building(sheet: Sheet, spot: Spot) {
+internal proof fn held_unless_on_building(sheet: Sheet, spot: Spot) {
   claim is_held(sheet, spot) or is_on_building(sheet, spot)
 
   // What's off the building is either in a margin, which has no openings, or above the painting.
@@ -84,7 +84,12 @@ pub proof fn held_unless_on_building(sheet: Sheet, spot: Spot) {
 }
 
 // No walk crosses a cut, so paper that's held is in one piece with the card's front edge.
-pub proof fn held_is_attached(sheet: Sheet, template: Template, piece: List<Spot>, spot: Spot) {
+internal proof fn held_is_attached(
+  sheet: Sheet,
+  template: Template,
+  piece: List<Spot>,
+  spot: Spot,
+) {
   require template.makes(sheet) and template.cuts_round(piece) and is_held(sheet, spot)
   claim piece.has(spot) == piece.has(Spot { strip: 0, slot: 0 })
 

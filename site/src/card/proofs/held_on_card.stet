@@ -2,7 +2,7 @@
 part of held
 
 // A walk that strays off the card can follow the rim instead.
-pub proof fn held_on_card(bounds: Bounds, sheet: Sheet, spot: Spot) {
+internal proof fn held_on_card(bounds: Bounds, sheet: Sheet, spot: Spot) {
   require every other: Spot { bounds.is_past_rim(other) or sheet.is_plain(other) }
   require bounds.has(spot) and is_held(sheet, spot)
   claim is_held_on(bounds, sheet, spot)
@@ -96,7 +96,7 @@ spec fn spread(bounds: Bounds, marks: Marks, count: Int) -> Marks {
   wide
 }
 
-pub proof fn attached_on_card(
+internal proof fn attached_on_card(
   bounds: Bounds,
   sheet: Sheet,
   template: Template,

@@ -1,4 +1,4 @@
-// What it takes to prove that every narrow neck is marked, as plan.stet claims.
+// What it takes to prove that every narrow neck is marked, as promises.stet says.
 part of necks
 
 // Whether the edge between these two squares is a whole neck, and ends at an opening.
@@ -60,7 +60,7 @@ spec fn is_in(strips: [CrookedStrip], straight: Set<Spot>, spot: Spot) -> Bool {
   straight.has(spot) or any crooked in strips { crooked.spots.has(spot) }
 }
 
-pub proof fn corners_make_pinch(
+internal proof fn corners_make_pinch(
   painting: Painting,
   sheet: Sheet,
   template: Template,

@@ -1,8 +1,8 @@
-// Lemmas about where strips can be, for the claims in plan.stet.
+// Lemmas about where strips can be, for the claims in plan.stet and promises.stet.
 part of straight_strips
 
 // So every warning has cells to mark on the grid.
-pub proof fn strips_are_on_building(
+internal proof fn strips_are_on_building(
   painting: Painting,
   sheet: Sheet,
   template: Template,
@@ -31,7 +31,7 @@ proof fn side_is_on_building(painting: Painting, sheet: Sheet, side: Int, slot: 
   claim margin <= side <= margin + columns and slot < half_length + rows
 }
 
-pub proof fn corner_is_on_building(
+internal proof fn corner_is_on_building(
   painting: Painting,
   sheet: Sheet,
   template: Template,
@@ -49,14 +49,14 @@ pub proof fn corner_is_on_building(
   }
 }
 
-pub proof fn strips_are_inside(sheet: Sheet, template: Template, thin: StraightStrip) {
+internal proof fn strips_are_inside(sheet: Sheet, template: Template, thin: StraightStrip) {
   require template.makes(sheet) and thin.is_cut_by(template)
   claim 0 < thin.strips().from and thin.strips().to < sheet_width
 
   prove thin.hangs_free(template, thin.along.from) and thin.hangs_free(template, thin.along.to - 1)
 }
 
-pub proof fn strips_have_paper(sheet: Sheet, template: Template, thin: StraightStrip) {
+internal proof fn strips_have_paper(sheet: Sheet, template: Template, thin: StraightStrip) {
   require template.makes(sheet) and thin.is_cut_by(template)
   claim any spot: Spot {
     thin.takes_in(spot) and not sheet.is_waste(spot.strip, spot.slot)
@@ -66,7 +66,7 @@ pub proof fn strips_have_paper(sheet: Sheet, template: Template, thin: StraightS
   prove thin.hangs_free(template, step)
 }
 
-pub proof fn unpierced_without_openings(sheet: Sheet, template: Template) {
+internal proof fn unpierced_without_openings(sheet: Sheet, template: Template) {
   require template.makes(sheet)
     and every strip in 0..sheet_width { not sheet.openings[strip].has(true) }
   claim is_unpierced(template)
@@ -92,4 +92,42 @@ proof fn strips_without_openings(sheet: Sheet, template: Template, thin: Straigh
   if thin.across.from == 0 or thin.across.to == thin.course.lanes { return }
 
   if thin.course == :bar { prove not thin.hangs_free(template, thin.along.from) }
+}
+
+// Whether a strip is cut free depends only on its own columns and the two beside it.
+internal proof fn cut_alike(
+  thin: StraightStrip,
+  sheet: Sheet,
+  other: Sheet,
+  template: Template,
+  others: Template,
+) {
+  require template.makes(sheet) and others.makes(other) and thin.is_cut_by(template)
+  require 0 < thin.strips().from and thin.strips().to < sheet_width
+  require every strip in thin.strips().from - 1..=thin.strips().to {
+    sheet.strips[strip] == other.strips[strip] and sheet.openings[strip] == other.openings[strip]
+  }
+
+  claim thin.is_cut_by(others)
+
+  prove every side in thin.strips().from..=thin.strips().to {
+    every slot in 0..sheet_length {
+      covers(template.cuts[side], slot) == covers(others.cuts[side], slot)
+    }
+  }
+
+  prove every strip in thin.strips().from - 1..=thin.strips().to {
+    every slot in 0..sheet_length {
+      covers(template.waste[strip], slot) == covers(others.waste[strip], slot)
+        and covers(template.cross_cuts[slot], strip) == covers(others.cross_cuts[slot], strip)
+    }
+  }
+
+  prove every step in max(thin.along.from - 1, 0)..min(thin.along.to + 1, thin.course.steps) {
+    thin.hangs_free(template, step) == thin.hangs_free(others, step)
+  }
+
+  prove every step in thin.along.from..min(thin.along.to + 1, thin.course.steps) {
+    thin.goes_on(template, step) == thin.goes_on(others, step)
+  }
 }

@@ -1,17 +1,17 @@
-// Plan's rules are about the whole sheet. These say that they still hold once it's been trimmed.
+// Promises to the user that the rules for the whole sheet still hold once it's been trimmed.
 import ./bounds { Bounds, has_doorways, has_sturdy_floor, is_painted, reach_of }
 import ./column { Column }
-import ./held { held_on_card, is_held_on, attached_on_card }
+import ./held { attached_on_card, held_on_card, is_held_on }
 import ./measures { CardSize, columns, half_length, margin, rows, sheet_length, sheet_width }
 import ./painting { Cell, Painting }
 import ./plan { Plan }
-import ./runs { Run, covers }
+import ./runs { covers }
 import ./sheet { Sheet, Spot, column_under, openings_under }
-import ./staircase { Point, Square, Staircase }
-import ./template { Template }
+import ./staircase { Point, Staircase }
 import ./straight_strips { StraightStrip }
+import ./template { Template }
 
-part proofs/fitted
+part proofs/fitted_promises
 
 // Each column runs from the fitted card's front edge to its top edge, so it uses exactly that
 // length. None of it pokes out when the card is shut.

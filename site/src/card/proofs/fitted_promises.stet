@@ -1,5 +1,5 @@
 // Lemmas about where a painting's paper can be on the card that fits it.
-part of fitted
+part of fitted_promises
 
 proof fn stays_inside(
   painting: Painting,
