@@ -9,6 +9,14 @@ pub fn is_on_building(sheet: Sheet, spot: Spot) -> Bool {
     and sheet.square(spot.strip, spot.slot).end().height <= rows
 }
 
+pub fn can_mark(sheet: Sheet, spot: Spot) -> Bool {
+  is_on_building(sheet, spot) and not sheet.is_waste(spot.strip, spot.slot)
+}
+
+pub spec fn can_mark_all(paper: [Spot], sheet: Sheet) -> Bool {
+  not paper.is_empty() and every spot in paper { can_mark(sheet, spot) }
+}
+
 // The painting doesn't show level paper, so a ledge is blamed on the cell under it, and the floor
 // on the cell that stands on it.
 pub fn cell_behind(sheet: Sheet, spot: Spot) -> Cell {

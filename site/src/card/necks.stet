@@ -1,9 +1,8 @@
 // Finds thin paper that isn't straight, by measuring it at its necks. A neck is the uncut paper
 // between one step and the next, from one cut to another.
 import ./course { Course }
-import ./marks { is_on_building }
+import ./marks { can_mark, can_mark_all }
 import ./measures { CardSize }
-import ./painting { Painting }
 import ./runs { Run, linked_runs_of }
 import ./sheet { Sheet, Spot }
 import ./straight_strips { corner_is_on_building }
@@ -11,16 +10,6 @@ import ./strength { is_too_thin, sturdy_from_mm }
 import ./template { Template }
 
 part proofs/necks
-
-pub data CrookedStrip { spots: List<Spot> }
-
-pub spec fn CrookedStrip.is_paper_of(self, sheet: Sheet) -> Bool {
-  not @spots.is_empty() and every spot in @spots { can_mark(sheet, spot) }
-}
-
-fn can_mark(sheet: Sheet, spot: Spot) -> Bool {
-  is_on_building(sheet, spot) and not sheet.is_waste(spot.strip, spot.slot)
-}
 
 // The cuts divide each step's paper into slices, and `necks[step]` joins those to the step before.
 type Slicing { course: Course, slices: List<List<Run>>, necks: List<List<Run>> }
@@ -32,9 +21,10 @@ type Slicing { course: Course, slices: List<List<Run>>, necks: List<List<Run>> }
     every run in runs { 0 <= run.from < run.to <= @course.lanes }
   }
 
-// `straight` is the paper of the straight strips, which isn't listed again by itself.
-pub fn crooked_strips(sheet: Sheet, size: CardSize, straight: Set<Spot>) -> List<CrookedStrip> {
-  claim every crooked in result { crooked.is_paper_of(sheet) }
+// The paper of each one. `straight` is that of the straight strips, which isn't listed again by
+// itself.
+pub fn crooked_strips(sheet: Sheet, size: CardSize, straight: Set<Spot>) -> List<List<Spot>> {
+  claim every paper in result { can_mark_all(paper, sheet) }
   claim sheet.has_openings() or result.is_empty()
   claim every before: Spot {
     every after: Spot {
@@ -46,7 +36,7 @@ pub fn crooked_strips(sheet: Sheet, size: CardSize, straight: Set<Spot>) -> List
 
   if not sheet.has_openings() { return [] }
   (posts, bars) = (Slicing.of(sheet, :post), Slicing.of(sheet, :bar))
-  var found = List<CrookedStrip>(), known = copy straight
+  var found = List<List<Spot>>(), known = copy straight
   for chain in posts.thin_chains(size) + bars.thin_chains(size) {
     invariant is_tally(found, known, straight, sheet)
 
@@ -68,11 +58,11 @@ pub fn crooked_strips(sheet: Sheet, size: CardSize, straight: Set<Spot>) -> List
 }
 
 // One side of a neck may be off the building, where the grid has no cell to mark.
-fn add_strip(edit found: List<CrookedStrip>, edit known: Set<Spot>, paper: [Spot], sheet: Sheet) {
+fn add_strip(edit found: List<List<Spot>>, edit known: Set<Spot>, paper: [Spot], sheet: Sheet) {
   spots = paper.filter(spot => can_mark(sheet, spot))
   if spots.is_empty() { return }
   known.extend(spots)
-  found.push(CrookedStrip { spots })
+  found.push(spots)
 }
 
 fn Slicing.of(sheet: Sheet, course: Course) -> Slicing {
@@ -205,15 +195,4 @@ fn is_paper(sheet: Sheet, spot: Spot) -> Bool { not sheet.is_waste(spot.strip, s
 
 fn spots_in(course: Course, lanes: Run, step: Int) -> List<Spot> {
   List.filled_by(lanes.size(), at => course.spot_at(lanes.from + at, step))
-}
-
-// One that shares paper with a straight strip or an earlier one is the same place to widen.
-pub fn count_apart(strips: [CrookedStrip], straight: Set<Spot>) -> Int {
-  var count = 0, known = copy straight
-  for crooked in strips {
-    if not crooked.spots.any(spot => known.has(spot)) { count += 1 }
-    known.extend(crooked.spots)
-  }
-
-  count
 }

@@ -1,6 +1,12 @@
 import random
-import ./painting { Cell, all_cells, pierced, random_building, sketch }
+import ./painting { Cell, Painting, all_cells, pierced, random_building, sketch }
 import ./plan { Plan }
+import ./runs { covers }
+import ./thin_strips { ThinStrip }
+
+fn crooked_in(painting: Painting, size: CardSize) -> List<ThinStrip> {
+  Plan.of(painting, size).thin_strips.filter(thin => thin.shape == :crooked)
+}
 
 // The rows of a path across a hole, each of which shares just `neck` squares with the one before.
 // It wanders and bulges at random, and is no wider than that at its ends.
@@ -70,23 +76,23 @@ test "a neck between the ends of two cuts gets no warning from an opening that's
   // The cut on the fourth column's left ends just where the one on its right begins.
   steps = sketch(["1111", "2221111"])
   for painting in [steps, pierced(steps, ["..........x"])] {
-    expect Plan.of(painting, :small).crooked_strips.is_empty()
+    expect crooked_in(painting, :small).is_empty()
   }
 }
 
 test "a neck waits for an overhang that's in or beside its column" {
   for (sky, count) in [("..1", 0), ("...1", 0), ("....1", 0), (".1", 1), (".....1", 1)] {
     painting = pierced(sketch([sky] + List.filled(8, "")), ["....x", "..x..", "", ""])
-    expect Plan.of(painting, :small).crooked_strips.size == count
+    expect crooked_in(painting, :small).size == count
   }
 }
 
 test "a crooked strip's warning outlasts each mend" (seed: u64, size: CardSize, daub: Cell) {
   var painting = random_building(seed)
   painting.set_depth(daub, 8)
-  shown = Plan.of(painting, size).crooked_strips
+  shown = crooked_in(painting, size)
   for mended in [painting.propped(), painting.trimmed(), painting.cut_under()] {
     marked = Plan.of(mended, size).thin_spots()
-    expect shown.all(crooked => crooked.spots.any(spot => marked.has(spot)))
+    expect shown.all(crooked => crooked.paper.any(spot => marked.has(spot)))
   }
 }

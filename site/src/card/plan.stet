@@ -3,15 +3,15 @@ import ./column { folds_flat, is_overhang, steps_back }
 import ./held { held_unless_on_building, is_held, unheld_paper }
 import ./marks { cell_behind, cells_to_mark, is_marked_for, is_on_building }
 import ./measures { CardSize, columns, margin }
-import ./necks { CrookedStrip, count_apart, crooked_strips }
 import ./painting { Cell, Painting }
 import ./panels { Panel, are_panels_of, panels_of }
+import ./runs { Run }
 import ./sheet { Sheet, Spot, column_under }
-import ./straight_strips {
-  StraightStrip, count_narrowest, paper_in, straight_strips, strips_are_on_building,
-  strips_have_paper,
-}
+import ./straight_strips { StraightStrip }
 import ./template { Template }
+import ./thin_strips {
+  ThinStrip, count_places, has_straight, paper_in, repeats_no_straight, thin_strips,
+}
 
 pub type Plan {
   // If there are overhangs, they're propped up here, so that there's always a card to look at.
@@ -19,8 +19,7 @@ pub type Plan {
   pub readonly panels: List<Panel>,
   pub readonly overhangs: List<Cell>,
   pub readonly unheld: List<Spot>,
-  pub readonly thin_strips: List<StraightStrip>,
-  pub readonly crooked_strips: List<CrookedStrip>,
+  pub readonly thin_strips: List<ThinStrip>,
   pub readonly template: Template?,
 }
   claim are_panels_of(@panels, @sheet)
@@ -29,15 +28,7 @@ pub type Plan {
   }
   // Every warning has cells to mark on the grid.
   claim every spot in @unheld { is_on_building(@sheet, spot) }
-  claim every thin in @thin_strips {
-    every spot: Spot { not thin.takes_in(spot) or is_on_building(@sheet, spot) }
-  }
-  claim every thin in @thin_strips {
-    any spot: Spot {
-      thin.takes_in(spot) and not @sheet.is_waste(spot.strip, spot.slot)
-    }
-  }
-  claim every crooked in @crooked_strips { crooked.is_paper_of(@sheet) }
+  claim every thin in @thin_strips { thin.is_paper_of(@sheet) }
 
 pub fn Plan.of(painting: Painting, size: CardSize) -> Plan {
   // A template is offered just when every column folds flat and all the paper is held, and the
@@ -62,23 +53,24 @@ pub fn Plan.of(painting: Painting, size: CardSize) -> Plan {
 
   // A card that's offered lists each straight strip that's too thin, and no other.
   claim if result.template is some(template) {
-    every thin: StraightStrip {
-      result.thin_strips.has(thin) == (thin.is_cut_by(template) and thin.may_tear(size))
+    every strip: StraightStrip {
+      has_straight(result.thin_strips, strip)
+        == (strip.is_cut_by(template) and strip.may_tear(size))
     }
   }
 
   // Until then, just those that are in or beside a column with an overhang are left out.
-  claim every thin: StraightStrip {
-    is_thin = thin.is_cut_by(Template.of(result.sheet)) and thin.may_tear(size)
-    result.thin_strips.has(thin) == (is_thin and not is_near_overhang(thin, painting))
+  claim every strip: StraightStrip {
+    is_thin = strip.is_cut_by(Template.of(result.sheet)) and strip.may_tear(size)
+    has_straight(result.thin_strips, strip)
+      == (is_thin and not is_near_overhang(strip.strips(), painting))
   }
 
-  claim result.thin_strips.all_distinct(thin => thin)
+  claim repeats_no_straight(result.thin_strips)
 
-  // Only an overhang holds back a crooked strip too.
+  // Only an overhang holds back a strip of any shape.
   claim if result.template is some(template) {
-    result.crooked_strips
-      == crooked_strips(result.sheet, size, paper_in(straight_strips(template, size), result.sheet))
+    result.thin_strips == thin_strips(result.sheet, template, size)
   }
 
   // The other claims say nothing of a call that panics.
@@ -94,28 +86,10 @@ pub fn Plan.of(painting: Painting, size: CardSize) -> Plan {
     held_unless_on_building(sheet, spot)
   }
 
-  prove every thin: StraightStrip {
-    every spot: Spot {
-      if thin.is_cut_by(template) and thin.takes_in(spot) { is_on_building(sheet, spot) }
-    }
-  } by {
-    strips_are_on_building(standing, sheet, template, thin, spot)
-  }
-
-  prove every thin: StraightStrip {
-    not thin.is_cut_by(template) or any spot: Spot {
-      thin.takes_in(spot) and not sheet.is_waste(spot.strip, spot.slot)
-    }
-  } by {
-    strips_have_paper(sheet, template, thin)
-  }
-
-  straight = straight_strips(template, size)
-  crooked = crooked_strips(sheet, size, paper_in(straight, sheet))
+  settled = thin_strips(sheet, template, size).filter(thin => is_settled(thin, painting))
   Plan {
     panels,
-    thin_strips: straight.filter(thin => is_settled(thin, painting)),
-    crooked_strips: crooked.filter(strip => strip.spots.all(spot => is_calm(spot, painting))),
+    thin_strips: settled,
     template: if overhangs.is_empty() and unheld.is_empty() { template } else { none },
     sheet,
     overhangs,
@@ -123,72 +97,25 @@ pub fn Plan.of(painting: Painting, size: CardSize) -> Plan {
   }
 }
 
-// It leaves out the rest of the plan, since it's asked at every move of a stroke.
-pub fn can_cut_under(painting: Painting) -> Bool {
-  claim every size: CardSize {
-    result == (Plan.of(painting.cut_under(), size).template is not none)
-  }
-
-  claim never panics
-
-  sheet = Sheet.of(painting.cut_under()) else panic("a painting that's propped up always folds")
-  unheld_paper(sheet, panels_of(sheet)).is_empty()
-}
-
-pub spec fn is_near_overhang(thin: StraightStrip, painting: Painting) -> Bool {
-  any column in 0..columns {
-    thin.strips().from - 1 <= margin + column <= thin.strips().to
-      and not steps_back(painting.depths[column])
-  }
-}
-
-// A strip that's in or beside a column with an overhang may change once that's mended.
-fn is_settled(thin: StraightStrip, painting: Painting) -> Bool {
-  claim result == not is_near_overhang(thin, painting)
-
-  for strip in thin.strips().from - 1..=thin.strips().to {
-    if not folds_flat(column_under(painting, strip)) { return false }
-  }
-
-  true
-}
-
-// The same, for one square of a crooked strip.
-fn is_calm(spot: Spot, painting: Painting) -> Bool {
-  [-1, 0, 1].all(side => folds_flat(column_under(painting, spot.strip + side)))
-}
-
-pub fn Plan.thin_count(self) -> Int {
-  count_narrowest(@thin_strips) + count_apart(@crooked_strips, paper_in(@thin_strips, @sheet))
-}
+pub fn Plan.thin_count(self) -> Int { count_places(@thin_strips) }
 
 pub fn Plan.thin_spots(self) -> Set<Spot> {
   claim every spot: Spot {
-    is_straight = not @sheet.is_waste(spot.strip, spot.slot)
-      and any thin in @thin_strips { thin.takes_in(spot) }
-    result.has(spot) == (is_straight or any crooked in @crooked_strips { crooked.spots.has(spot) })
+    result.has(spot) == any thin in @thin_strips { thin.paper.has(spot) }
   }
 
   claim never panics
 
-  var spots = paper_in(@thin_strips, @sheet)
-  for crooked in @crooked_strips { spots.extend(crooked.spots) }
-  spots
+  paper_in(@thin_strips)
 }
 
 pub fn Plan.thin_cells(self) -> List<Cell> {
   claim every cell: Cell {
-    result.has(cell)
-      == ((any thin in @thin_strips { is_marked_for(paper_of(thin, @sheet), @sheet, cell) })
-        or any crooked in @crooked_strips { is_marked_for(crooked.spots, @sheet, cell) })
+    result.has(cell) == any thin in @thin_strips { is_marked_for(thin.paper, @sheet, cell) }
   }
 
   claim every thin in @thin_strips {
-    any cell: Cell { is_marked_for(paper_of(thin, @sheet), @sheet, cell) }
-  }
-
-  claim every crooked in @crooked_strips {
-    any cell: Cell { is_marked_for(crooked.spots, @sheet, cell) }
+    any cell: Cell { is_marked_for(thin.paper, @sheet, cell) }
   }
 
   claim never panics
@@ -196,34 +123,14 @@ pub fn Plan.thin_cells(self) -> List<Cell> {
   var cells = Set<Cell>()
   for at, thin in @thin_strips {
     invariant every cell: Cell {
-      cells.has(cell) == any earlier in @thin_strips[..at] {
-        is_marked_for(paper_of(earlier, @sheet), @sheet, cell)
-      }
-    }
-
-    cells.extend(cells_to_mark(paper_of(thin, @sheet), @sheet))
-  }
-
-  spec straight = cells
-  for at, crooked in @crooked_strips {
-    invariant every cell: Cell {
       cells.has(cell)
-        == (straight.has(cell)
-          or any earlier in @crooked_strips[..at] { is_marked_for(earlier.spots, @sheet, cell) })
+        == any earlier in @thin_strips[..at] { is_marked_for(earlier.paper, @sheet, cell) }
     }
 
-    cells.extend(cells_to_mark(crooked.spots, @sheet))
+    cells.extend(cells_to_mark(thin.paper, @sheet))
   }
 
   cells.keys()
-}
-
-fn paper_of(thin: StraightStrip, sheet: Sheet) -> List<Spot> {
-  claim every spot: Spot {
-    result.has(spot) == (thin.takes_in(spot) and not sheet.is_waste(spot.strip, spot.slot))
-  }
-
-  paper_in([thin], sheet).keys()
 }
 
 // Nothing is marked until the overhangs are mended, since that may change what's held.
@@ -241,4 +148,34 @@ pub fn Plan.unheld_cells(self) -> List<Cell> {
   claim never panics
 
   Set.of(@unheld_spots().map(spot => cell_behind(@sheet, spot))).keys()
+}
+
+// It leaves out the rest of the plan, since it's asked at every move of a stroke.
+pub fn can_cut_under(painting: Painting) -> Bool {
+  claim every size: CardSize {
+    result == (Plan.of(painting.cut_under(), size).template is not none)
+  }
+
+  claim never panics
+
+  sheet = Sheet.of(painting.cut_under()) else panic("a painting that's propped up always folds")
+  unheld_paper(sheet, panels_of(sheet)).is_empty()
+}
+
+// Thin paper that's in or beside a column with an overhang may change once that's mended.
+fn is_settled(thin: ThinStrip, painting: Painting) -> Bool {
+  claim result == not is_near_overhang(thin.strips(), painting)
+
+  strips = thin.strips()
+  for strip in strips.from - 1..=strips.to {
+    if not folds_flat(column_under(painting, strip)) { return false }
+  }
+
+  true
+}
+
+pub spec fn is_near_overhang(strips: Run, painting: Painting) -> Bool {
+  any column in 0..columns {
+    strips.from - 1 <= margin + column <= strips.to and not steps_back(painting.depths[column])
+  }
 }

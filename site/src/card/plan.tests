@@ -40,6 +40,7 @@ test "a thin ledge between two openings is marked on the one under it" {
 test "a thin bar waits for an overhang that's in or beside one of its columns" {
   for (sky, count) in [(".1", 0), (".....1", 0), (".........1", 0), ("1", 1), ("..........1", 1)] {
     painting = pierced(sketch([sky, "", "", "", ""]), ["..xxxxxxx", "", "..xxxxxxx"])
-    expect Plan.of(painting, :large).thin_strips.count(thin => thin.course == :bar) == count
+    found = Plan.of(painting, :large).thin_strips
+    expect found.count(thin => thin.shape is :straight(strip) and strip.course == :bar) == count
   }
 }

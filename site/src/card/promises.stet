@@ -13,6 +13,7 @@ import ./straight_strips {
 }
 import ./strength { is_too_thin }
 import ./template { Template }
+import ./thin_strips { has_straight }
 
 // No mend touches a painting that already folds.
 pub proof fn mends_only_overhangs(painting: Painting) {
@@ -27,7 +28,7 @@ pub proof fn only_overhangs_and_posts_without_openings(painting: Painting, size:
   require every column in 0..columns { not painting.inks[column].has(:opening) }
   claim (Plan.of(painting, size).template is not none) == painting.folds_flat()
   claim Plan.of(painting, size).unheld.is_empty()
-  claim Plan.of(painting, size).crooked_strips.is_empty()
+  claim every thin in Plan.of(painting, size).thin_strips { thin.shape != :crooked }
   claim is_unpierced(Template.of(Plan.of(painting, size).sheet))
 
   plan = Plan.of(painting, size)
@@ -132,7 +133,7 @@ pub proof fn narrow_neck_is_marked(
   spec marked = Plan.of(painting, size).thin_spots()
   claim marked.has(before) or marked.has(after)
 
-  corners_make_pinch(painting, Plan.of(painting, size).sheet, template, before, after)
+  corners_make_pinch(Plan.of(painting, size).sheet, template, before, after)
 }
 
 // Nobody is sent to widen a strip that mending the overhangs would have cured. However they're
@@ -149,12 +150,12 @@ pub proof fn warnings_outlast_mending(
         and openings_under(mended, margin + column) == openings_under(painting, margin + column))
   }
 
-  claim if Plan.of(painting, size).thin_strips.has(thin) {
-    Plan.of(mended, size).thin_strips.has(thin)
+  claim if has_straight(Plan.of(painting, size).thin_strips, thin) {
+    has_straight(Plan.of(mended, size).thin_strips, thin)
   }
 
   (before, after) = (Plan.of(painting, size), Plan.of(mended, size))
-  if not before.thin_strips.has(thin) { return }
+  if not has_straight(before.thin_strips, thin) { return }
   strips_are_inside(before.sheet, Template.of(before.sheet), thin)
   prove every strip in thin.strips().from - 1..=thin.strips().to {
     column_under(painting.propped(), strip) == column_under(mended.propped(), strip)
@@ -166,7 +167,7 @@ pub proof fn warnings_outlast_mending(
   }
 
   cut_alike(thin, before.sheet, after.sheet, Template.of(before.sheet), Template.of(after.sheet))
-  prove not is_near_overhang(thin, mended)
+  prove not is_near_overhang(thin.strips(), mended)
 }
 
 // The page suggests a larger card as a cure, so that must never make a strip worse.

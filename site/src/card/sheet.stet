@@ -11,7 +11,10 @@ pub data Spot { strip: Int, slot: Int } where 0 <= strip < sheet_width and 0 <= 
 // are.
 pub type Sheet { pub readonly strips: List<Staircase>, pub readonly openings: List<[Bool; rows]> }
   claim @strips.size == sheet_width and @openings.size == sheet_width
-  // Nothing is cut from the margins.
+  // The margins' strips are all alike, and nothing is cut from them.
+  claim every strip, staircase in @strips {
+    margin <= strip < margin + columns or staircase == @strips[0]
+  }
   claim every strip, open in @openings {
     every row in 0..rows { margin <= strip < margin + columns or not open[row] }
   }

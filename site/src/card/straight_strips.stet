@@ -2,7 +2,6 @@
 import ./course { Course }
 import ./marks { is_on_building }
 import ./measures { CardSize, columns, half_length, margin, rows, sheet_length, sheet_width }
-import ./painting { Painting }
 import ./runs { Run, covers, linked_runs_of }
 import ./sheet { Sheet, Spot }
 import ./strength { is_too_thin, sturdy_from_mm }
@@ -193,13 +192,10 @@ fn is_waste(template: Template, course: Course, lane: Int, step: Int) -> Bool {
   covers(template.waste[strip], slot)
 }
 
-// Two posts that stand side by side are two strips to widen, and not three with the pair.
-pub fn count_narrowest(strips: [StraightStrip]) -> Int {
-  strips.count(thin => not strips.any(other => other.stands_for(thin)))
-}
-
-// A square that's cut all round is both a post and a bar, and it's counted as the post.
-fn StraightStrip.stands_for(self, other: StraightStrip) -> Bool {
+// Whether this is counted in the other's place. Two posts that stand side by side are two strips to
+// widen, and not three with the pair. A square that's cut all round is both a post and a bar, and
+// it's counted as the post.
+pub fn StraightStrip.stands_for(self, other: StraightStrip) -> Bool {
   if @strips() == other.strips()
       and @slots() == other.slots()
       and @across.size() == other.across.size() {
@@ -216,29 +212,24 @@ pub spec fn StraightStrip.takes_in(self, spot: Spot) -> Bool {
   @across.from <= lane < @across.to and @along.from <= step < @along.to
 }
 
-pub fn paper_in(strips: [StraightStrip], sheet: Sheet) -> Set<Spot> {
+pub fn StraightStrip.paper(self, sheet: Sheet) -> List<Spot> {
   claim every spot: Spot {
-    result.has(spot)
-      == (not sheet.is_waste(spot.strip, spot.slot) and any thin in strips { thin.takes_in(spot) })
+    result.has(spot) == (@takes_in(spot) and not sheet.is_waste(spot.strip, spot.slot))
   }
 
-  var spots = Set<Spot>()
-  for thin in strips { add_paper(edit spots, thin.strips(), thin.slots(), sheet) }
-  spots
-}
-
-fn add_paper(edit spots: Set<Spot>, strips: Run, slots: Run, sheet: Sheet) {
-  require 0 <= strips.from <= strips.to <= sheet_width
-    and 0 <= slots.from <= slots.to <= sheet_length
-  claim every spot: Spot {
-    is_within = strips.from <= spot.strip < strips.to and slots.from <= spot.slot < slots.to
-    spots.has(spot)
-      == ((old spots).has(spot) or (is_within and not sheet.is_waste(spot.strip, spot.slot)))
-  }
-
+  (strips, slots) = (@strips(), @slots())
+  var paper = List<Spot>()
   for strip in strips.from..strips.to {
     for slot in slots.from..slots.to {
-      if not sheet.is_waste(strip, slot) { spots.add(Spot { strip, slot }) }
+      invariant every spot: Spot {
+        is_done = (spot.strip, spot.slot) < (strip, slot)
+        paper.has(spot)
+          == (is_done and @takes_in(spot) and not sheet.is_waste(spot.strip, spot.slot))
+      }
+
+      if not sheet.is_waste(strip, slot) { paper.push(Spot { strip, slot }) }
     }
   }
+
+  paper
 }

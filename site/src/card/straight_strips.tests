@@ -1,6 +1,11 @@
 import ./marks { cell_behind }
 import ./painting { Painting, closed_up, random_building }
 import ./sheet { sheet_of }
+import ./thin_strips { ThinStrip, count_places, paper_in }
+
+fn strips_in(sheet: Sheet, size: CardSize) -> List<ThinStrip> {
+  straight_strips(Template.of(sheet), size).map(strip => ThinStrip.straight(strip, sheet))
+}
 
 // Each thin strip's width and length.
 fn found_in(lines: [Str], size: CardSize, openings: [Str] = []) -> List<(Int, Int)> {
@@ -11,7 +16,7 @@ fn found_in(lines: [Str], size: CardSize, openings: [Str] = []) -> List<(Int, In
 fn marked_in(lines: [Str]) -> List<(Int, Int)> {
   sheet = sheet_of(lines)
   var cells = Set<(Int, Int)>()
-  for spot in paper_in(straight_strips(Template.of(sheet), :large), sheet) {
+  for spot in paper_in(strips_in(sheet, :large)) {
     cell = cell_behind(sheet, spot)
     cells.add((cell.column, cell.row))
   }
@@ -60,7 +65,7 @@ test "a strip ends where one of its sides is joined to the wall beside it" {
 }
 
 fn counted_in(lines: [Str], size: CardSize, openings: [Str] = []) -> Int {
-  count_narrowest(straight_strips(Template.of(sheet_of(lines, openings: openings)), size))
+  count_places(strips_in(sheet_of(lines, openings: openings), size))
 }
 
 test "a strip with thinner ones in it is counted by those" {
@@ -134,10 +139,10 @@ fn measured_thin(sheet: Sheet, size: CardSize) -> Set<Spot> {
 
 test "the strips agree with measuring out from each square" (painting: Painting, size: CardSize) {
   sheet = Sheet.of(closed_up(painting.propped())) else panic("a propped painting was refused")
-  strips = straight_strips(Template.of(sheet), size)
-  for spot in paper_in(strips, sheet) { _ = cell_behind(sheet, spot) }
-  expect paper_in(strips, sheet) == measured_thin(sheet, size)
-  expect (count_narrowest(strips) == 0) == strips.is_empty()
+  strips = strips_in(sheet, size)
+  for spot in paper_in(strips) { _ = cell_behind(sheet, spot) }
+  expect paper_in(strips) == measured_thin(sheet, size)
+  expect (count_places(strips) == 0) == strips.is_empty()
 }
 
 // The rest is a model for sheets with openings, which knows nothing of the template. Its places are
@@ -209,8 +214,8 @@ test "with openings, the strips agree with sliding a ruler along the paper" (
   size: CardSize,
 ) {
   sheet = Sheet.of(random_building(seed)) else panic("a propped painting was refused")
-  strips = straight_strips(Template.of(sheet), size)
-  for spot in paper_in(strips, sheet) { _ = cell_behind(sheet, spot) }
-  expect paper_in(strips, sheet) == slid_thin(sheet, size)
-  expect (count_narrowest(strips) == 0) == strips.is_empty()
+  strips = strips_in(sheet, size)
+  for spot in paper_in(strips) { _ = cell_behind(sheet, spot) }
+  expect paper_in(strips) == slid_thin(sheet, size)
+  expect (count_places(strips) == 0) == strips.is_empty()
 }

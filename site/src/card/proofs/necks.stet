@@ -2,7 +2,7 @@
 part of necks
 
 // Whether the edge between these two squares is a whole neck, and ends at an opening.
-spec fn is_pinched(sheet: Sheet, before: Spot, after: Spot) -> Bool {
+internal spec fn is_pinched(sheet: Sheet, before: Spot, after: Spot) -> Bool {
   is_post = (before.strip, before.slot) == (after.strip, after.slot - 1)
     and is_pinched_at(sheet, :post, after.strip, after.slot)
   is_bar = (before.strip, before.slot) == (after.strip - 1, after.slot)
@@ -46,36 +46,25 @@ spec fn lists_pinches(
   }
 }
 
-spec fn is_tally(
-  found: [CrookedStrip],
-  known: Set<Spot>,
-  straight: Set<Spot>,
-  sheet: Sheet,
-) -> Bool {
-  (every crooked in found { crooked.is_paper_of(sheet) })
+spec fn is_tally(found: [List<Spot>], known: Set<Spot>, straight: Set<Spot>, sheet: Sheet) -> Bool {
+  (every paper in found { can_mark_all(paper, sheet) })
     and every spot: Spot { known.has(spot) == is_in(found, straight, spot) }
 }
 
-spec fn is_in(strips: [CrookedStrip], straight: Set<Spot>, spot: Spot) -> Bool {
-  straight.has(spot) or any crooked in strips { crooked.spots.has(spot) }
+spec fn is_in(strips: [List<Spot>], straight: Set<Spot>, spot: Spot) -> Bool {
+  straight.has(spot) or any paper in strips { paper.has(spot) }
 }
 
-internal proof fn corners_make_pinch(
-  painting: Painting,
-  sheet: Sheet,
-  template: Template,
-  before: Spot,
-  after: Spot,
-) {
-  require Sheet.of(painting) == sheet and template.makes(sheet) and template.has_neck(before, after)
+internal proof fn corners_make_pinch(sheet: Sheet, template: Template, before: Spot, after: Spot) {
+  require template.makes(sheet) and template.has_neck(before, after)
   claim is_pinched(sheet, before, after)
 
   Spot { strip, slot } = after
-  corner_is_on_building(painting, sheet, template, strip, slot)
+  corner_is_on_building(sheet, template, strip, slot)
   if before.strip == strip {
-    corner_is_on_building(painting, sheet, template, strip + 1, slot)
+    corner_is_on_building(sheet, template, strip + 1, slot)
   } else {
-    corner_is_on_building(painting, sheet, template, strip, slot + 1)
+    corner_is_on_building(sheet, template, strip, slot + 1)
     prove is_pinched_at(sheet, :bar, slot, strip)
   }
 }

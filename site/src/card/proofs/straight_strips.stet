@@ -1,52 +1,53 @@
-// Lemmas about where strips can be, for the claims in plan.stet and promises.stet.
+// Lemmas about where strips can be, for the claims in thin_strips.stet and promises.stet.
 part of straight_strips
 
-// So every warning has cells to mark on the grid.
-internal proof fn strips_are_on_building(
-  painting: Painting,
-  sheet: Sheet,
-  template: Template,
-  thin: StraightStrip,
-  spot: Spot,
-) {
-  require Sheet.of(painting) == sheet and template.makes(sheet)
+// Whether it has some paper, and is all on the building, so that its warning has cells to mark.
+internal spec fn StraightStrip.can_be_marked(self, sheet: Sheet) -> Bool {
+  (every spot: Spot { not @takes_in(spot) or is_on_building(sheet, spot) }) and any spot: Spot {
+    @takes_in(spot) and not sheet.is_waste(spot.strip, spot.slot)
+  }
+}
+
+internal proof fn strips_can_be_marked(sheet: Sheet, template: Template, thin: StraightStrip) {
+  require template.makes(sheet) and thin.is_cut_by(template)
+  claim thin.can_be_marked(sheet)
+
+  prove every spot: Spot { not thin.takes_in(spot) or is_on_building(sheet, spot) } by {
+    if thin.takes_in(spot) { strips_are_on_building(sheet, template, thin, spot) }
+  }
+
+  prove thin.hangs_free(template, thin.along.from)
+}
+
+proof fn strips_are_on_building(sheet: Sheet, template: Template, thin: StraightStrip, spot: Spot) {
+  require template.makes(sheet)
   require thin.is_cut_by(template) and thin.takes_in(spot)
   claim is_on_building(sheet, spot)
 
   (from, to) = (thin.across.from, thin.across.to)
   if thin.course == :post {
     prove thin.hangs_free(template, spot.slot)
-    side_is_on_building(painting, sheet, from, spot.slot)
-    side_is_on_building(painting, sheet, to, spot.slot)
+    side_is_on_building(sheet, from, spot.slot)
+    side_is_on_building(sheet, to, spot.slot)
   } else {
     prove thin.hangs_free(template, spot.strip)
   }
 }
 
-proof fn side_is_on_building(painting: Painting, sheet: Sheet, side: Int, slot: Int) {
-  require Sheet.of(painting) == sheet and 0 < side < sheet_width and 0 <= slot < sheet_length
+proof fn side_is_on_building(sheet: Sheet, side: Int, slot: Int) {
+  require 0 < side < sheet_width and 0 <= slot < sheet_length
   require sheet.is_waste(side - 1, slot)
     or sheet.is_waste(side, slot)
     or sheet.square(side - 1, slot) != sheet.square(side, slot)
   claim margin <= side <= margin + columns and slot < half_length + rows
 }
 
-internal proof fn corner_is_on_building(
-  painting: Painting,
-  sheet: Sheet,
-  template: Template,
-  strip: Int,
-  slot: Int,
-) {
-  require Sheet.of(painting) == sheet
-    and template.makes(sheet)
-    and template.cuts_corner(strip, slot)
+internal proof fn corner_is_on_building(sheet: Sheet, template: Template, strip: Int, slot: Int) {
+  require template.makes(sheet) and template.cuts_corner(strip, slot)
   claim margin <= strip <= margin + columns and slot <= half_length + rows
 
-  if covers(template.cuts[strip], slot) { side_is_on_building(painting, sheet, strip, slot) }
-  if covers(template.cuts[strip], slot - 1) {
-    side_is_on_building(painting, sheet, strip, slot - 1)
-  }
+  if covers(template.cuts[strip], slot) { side_is_on_building(sheet, strip, slot) }
+  if covers(template.cuts[strip], slot - 1) { side_is_on_building(sheet, strip, slot - 1) }
 }
 
 internal proof fn strips_are_inside(sheet: Sheet, template: Template, thin: StraightStrip) {
@@ -54,16 +55,6 @@ internal proof fn strips_are_inside(sheet: Sheet, template: Template, thin: Stra
   claim 0 < thin.strips().from and thin.strips().to < sheet_width
 
   prove thin.hangs_free(template, thin.along.from) and thin.hangs_free(template, thin.along.to - 1)
-}
-
-internal proof fn strips_have_paper(sheet: Sheet, template: Template, thin: StraightStrip) {
-  require template.makes(sheet) and thin.is_cut_by(template)
-  claim any spot: Spot {
-    thin.takes_in(spot) and not sheet.is_waste(spot.strip, spot.slot)
-  }
-
-  step = thin.along.from
-  prove thin.hangs_free(template, step)
 }
 
 internal proof fn unpierced_without_openings(sheet: Sheet, template: Template) {
