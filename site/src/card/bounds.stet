@@ -1,7 +1,7 @@
 // The part of the whole sheet that the card is made from.
 import ./measures { CardSize, columns, half_length, margin, rows, sheet_width }
 import ./painting { Cell, Painting }
-import ./sheet { Spot }
+import ./sheet { Sheet, Spot }
 import ./strength { is_too_thin }
 
 // The card has the strips from `left` up to `right`, and `half` slots on each side of the spine. So
@@ -24,9 +24,14 @@ pub fn Bounds.has(self, spot: Spot) -> Bool {
   @has_strip(spot.strip) and @front() <= spot.slot < @top()
 }
 
-// The rim is three squares along the sides and the top, and one along the front.
-pub spec fn Bounds.is_past_rim(self, spot: Spot) -> Bool {
+// The rim is the card's outer three squares along the sides and the top, and one along the front.
+pub spec fn Bounds.is_inside_rim(self, spot: Spot) -> Bool {
   @left + 3 <= spot.strip < @right - 3 and @front() < spot.slot < @top() - 3
+}
+
+// Whether the rim, and all that's trimmed off beyond it, is just as it would be on a blank card.
+pub spec fn Bounds.has_plain_rim(self, sheet: Sheet) -> Bool {
+  every spot: Spot { @is_inside_rim(spot) or sheet.is_plain(spot) }
 }
 
 // Whether it's the card that the README describes for this painting.

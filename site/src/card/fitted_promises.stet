@@ -1,7 +1,7 @@
 // Promises to the user that the rules for the whole sheet still hold once it's been trimmed.
 import ./bounds { Bounds, has_doorways, has_sturdy_floor, is_painted, reach_of }
 import ./column { Column }
-import ./held { attached_on_card, held_on_card, is_held_on }
+import ./held { held_is_attached, held_on_card, is_held }
 import ./measures { CardSize, columns, half_length, margin, rows, sheet_length, sheet_width }
 import ./painting { Cell, Painting }
 import ./plan { Plan }
@@ -40,7 +40,7 @@ pub proof fn loses_only_blank_paper(
 
   spec strip = spot.strip
   spec slot = spot.slot
-  claim if covers(template.waste[strip], slot) { bounds.is_past_rim(spot) }
+  claim if covers(template.waste[strip], slot) { bounds.is_inside_rim(spot) }
   claim if covers(template.cuts[strip], slot) {
     bounds.left + 3 <= strip <= bounds.right - 3 and bounds.front() < slot < bounds.top() - 3
   }
@@ -109,18 +109,24 @@ pub proof fn stays_held(
 ) {
   require Plan.of(painting, size).template == template and Bounds.fitting(painting, size) == bounds
   require bounds.has(spot) and not covers(template.waste[spot.strip], spot.slot)
-  claim is_held_on(bounds, Plan.of(painting, size).sheet, spot)
-  claim if template.cuts_round_on(bounds, piece) {
+  claim is_held(Plan.of(painting, size).sheet, spot, bounds)
+  claim if template.cuts_round(piece, bounds) {
     piece.has(spot) == piece.has(Spot { strip: bounds.left, slot: bounds.front() })
   }
 
   sheet = Plan.of(painting, size).sheet
-  prove every other: Spot { bounds.is_past_rim(other) or sheet.is_plain(other) } by {
+  prove every other: Spot { bounds.is_inside_rim(other) or sheet.is_plain(other) } by {
     stays_inside(painting, size, sheet, bounds, other)
   }
 
   held_on_card(bounds, sheet, spot)
-  if template.cuts_round_on(bounds, piece) {
-    attached_on_card(bounds, sheet, template, piece, spot)
+  if template.cuts_round(piece, bounds) {
+    prove every strip in bounds.left..bounds.right {
+      not covers(template.cuts[strip], bounds.front())
+    } by {
+      loses_only_blank_paper(painting, size, template, bounds, Spot { strip, slot: bounds.front() })
+    }
+
+    held_is_attached(sheet, template, piece, spot, bounds)
   }
 }

@@ -1,8 +1,9 @@
 // Finds paper that openings have left to flap, rock or fall out.
-import ./bounds { Bounds }
+import ./bounds { Bounds, whole_sheet }
 import ./marks { is_on_building }
 import ./measures { columns, half_length, margin, rows, sheet_length, sheet_width }
 import ./panels { Panel, are_joined, are_panels_of, ends_at_lines }
+import ./runs { covers }
 import ./sheet { Sheet, Spot }
 import ./template { Template }
 
@@ -19,16 +20,25 @@ table Edge | slot: Int        | heading: Int {
 // Some of the sheet's squares, by strip and then by slot.
 type Marks = [[Bool; sheet_length]; sheet_width]
 
-// Paper that lacks either way is only hinged, and nothing makes it stand up as the card opens.
-pub spec fn is_held(sheet: Sheet, spot: Spot) -> Bool {
-  leads_to(sheet, spot, :front) and leads_to(sheet, spot, :top) and not rocks(sheet, spot)
+// Paper that lacks either way is only hinged, and nothing makes it stand up as the card opens. Only
+// the paper that's on the card counts.
+pub spec fn is_held(sheet: Sheet, spot: Spot, bounds: Bounds) -> Bool {
+  leads_to(sheet, spot, :front, bounds)
+    and leads_to(sheet, spot, :top, bounds)
+    and not rocks(sheet, spot, bounds)
 }
 
 // Whether its whole panel could turn about one line, while the rest of the card stayed still.
-spec fn rocks(sheet: Sheet, spot: Spot) -> Bool {
-  any piece: List<Spot> {
-    piece.has(spot) and ends_at_lines(piece, sheet) and has_one_hinge(piece, sheet)
+spec fn rocks(sheet: Sheet, spot: Spot, bounds: Bounds) -> Bool {
+  any piece: List<Spot> { piece.has(spot) and is_seesaw(piece, sheet, bounds) }
+}
+
+spec fn is_seesaw(piece: [Spot], sheet: Sheet, bounds: Bounds) -> Bool {
+  has_no_edge = every spot in piece {
+    bounds.has_strip(spot.strip) and bounds.front() < spot.slot < bounds.top() - 1
   }
+
+  has_no_edge and has_one_hinge(piece, sheet) and ends_at_lines(piece, sheet, bounds)
 }
 
 fn has_one_hinge(piece: [Spot], sheet: Sheet) -> Bool {
@@ -59,50 +69,13 @@ fn is_folded(sheet: Sheet, strip: Int, line: Int) -> Bool {
 }
 
 // Whether some walk gets from here to the edge, so that tracing every walk back can't miss it.
-spec fn leads_to(sheet: Sheet, spot: Spot, edge: Edge) -> Bool {
+spec fn leads_to(sheet: Sheet, spot: Spot, edge: Edge, bounds: Bounds) -> Bool {
   every marks: Marks {
-    if has_every_walk(marks, sheet, edge) { marks[spot.strip][spot.slot] }
+    if has_every_walk(marks, sheet, edge, bounds) { marks[spot.strip][spot.slot] }
   }
 }
 
-spec fn has_every_walk(marks: Marks, sheet: Sheet, edge: Edge) -> Bool {
-  (every strip in 0..sheet_width { marks[strip][edge.slot] }) and every from: Spot {
-    every to: Spot {
-      if may_step(sheet, from, to, edge) and marks[to.strip][to.slot] {
-        marks[from.strip][from.slot]
-      }
-    }
-  }
-}
-
-// The same, by walks that keep to a card that's been trimmed from the sheet.
-pub spec fn is_held_on(bounds: Bounds, sheet: Sheet, spot: Spot) -> Bool {
-  not rocks_on(bounds, sheet, spot) and every edge: Edge {
-    every marks: Marks {
-      if has_every_walk_on(bounds, marks, sheet, edge) { marks[spot.strip][spot.slot] }
-    }
-  }
-}
-
-spec fn rocks_on(bounds: Bounds, sheet: Sheet, spot: Spot) -> Bool {
-  any piece: List<Spot> { piece.has(spot) and is_seesaw_on(bounds, sheet, piece) }
-}
-
-spec fn is_seesaw_on(bounds: Bounds, sheet: Sheet, piece: [Spot]) -> Bool {
-  has_no_edge = every spot in piece {
-    bounds.has_strip(spot.strip) and bounds.front() < spot.slot < bounds.top() - 1
-  }
-
-  has_no_edge and has_one_hinge(piece, sheet) and every a: Spot {
-    every b: Spot {
-      if bounds.has(a) and bounds.has(b) and are_joined(a, b, sheet) {
-        piece.has(a) == piece.has(b)
-      }
-    }
-  }
-}
-
-spec fn has_every_walk_on(bounds: Bounds, marks: Marks, sheet: Sheet, edge: Edge) -> Bool {
+spec fn has_every_walk(marks: Marks, sheet: Sheet, edge: Edge, bounds: Bounds) -> Bool {
   slot = if edge == :front { bounds.front() } else { bounds.top() - 1 }
   (every strip in bounds.left..bounds.right { marks[strip][slot] }) and every from: Spot {
     every to: Spot {
@@ -123,12 +96,16 @@ spec fn may_step(sheet: Sheet, from: Spot, to: Spot, edge: Edge) -> Bool {
 pub fn unheld_paper(sheet: Sheet, panels: [Panel]) -> List<Spot> {
   proved require are_panels_of(panels, sheet)
   claim every spot: Spot {
-    result.has(spot) == (not sheet.is_waste(spot.strip, spot.slot) and not is_held(sheet, spot))
+    result.has(spot)
+      == (not sheet.is_waste(spot.strip, spot.slot) and not is_held(sheet, spot, whole_sheet))
   }
 
   // Most paintings have no openings, and this runs at every move of a stroke.
   if not sheet.has_openings() {
-    prove every spot: Spot { is_held(sheet, spot) } by { whole_strip_is_held(sheet, spot) }
+    prove every spot: Spot { is_held(sheet, spot, whole_sheet) } by {
+      whole_strip_is_held(sheet, spot)
+    }
+
     return []
   }
 
@@ -158,18 +135,18 @@ pub fn unheld_paper(sheet: Sheet, panels: [Panel]) -> List<Spot> {
 fn rocking_paper(sheet: Sheet, panels: [Panel]) -> Set<Spot> {
   proved require are_panels_of(panels, sheet)
   claim every spot: Spot {
-    sheet.is_waste(spot.strip, spot.slot) or result.has(spot) == rocks(sheet, spot)
+    sheet.is_waste(spot.strip, spot.slot) or result.has(spot) == rocks(sheet, spot, whole_sheet)
   }
 
   var rocking = Set<Spot>()
   for at, panel in panels {
-    invariant every spot in rocking { rocks(sheet, spot) }
+    invariant every spot in rocking { rocks(sheet, spot, whole_sheet) }
     invariant every earlier in panels[..at] {
-      every spot in earlier.spots { rocking.has(spot) or not rocks(sheet, spot) }
+      every spot in earlier.spots { rocking.has(spot) or not rocks(sheet, spot, whole_sheet) }
     }
 
     prove every piece: List<Spot> {
-      if ends_at_lines(piece, sheet) and any spot in panel.spots { piece.has(spot) } {
+      if ends_at_lines(piece, sheet, whole_sheet) and any spot in panel.spots { piece.has(spot) } {
         every spot in panel.spots { piece.has(spot) }
       }
     }
@@ -181,14 +158,16 @@ fn rocking_paper(sheet: Sheet, panels: [Panel]) -> Set<Spot> {
 }
 
 fn trace_back(sheet: Sheet, edge: Edge) -> Marks {
-  claim every spot: Spot { result[spot.strip][spot.slot] == leads_to(sheet, spot, edge) }
+  claim every spot: Spot {
+    result[spot.strip][spot.slot] == leads_to(sheet, spot, edge, whole_sheet)
+  }
 
   var marks: Marks = [[false; sheet_length]; sheet_width]
   var pending = List.filled_by(sheet_width, strip => Spot { strip, slot: edge.slot })
   while pending.pop() is some(spot) {
     invariant every known: Spot {
       if marks[known.strip][known.slot] or pending.has(known) {
-        leads_to(sheet, known, edge) and not sheet.is_waste(known.strip, known.slot)
+        leads_to(sheet, known, edge, whole_sheet) and not sheet.is_waste(known.strip, known.slot)
       }
     }
 
@@ -206,10 +185,11 @@ fn trace_back(sheet: Sheet, edge: Edge) -> Marks {
 
     if marks[spot.strip][spot.slot] { continue }
     marks[spot.strip][spot.slot] = true
+    proof steps_lead(sheet, spot, edge)
     pending.append(steps_onto(sheet, spot, edge))
   }
 
-  prove has_every_walk(marks, sheet, edge)
+  prove has_every_walk(marks, sheet, edge, whole_sheet)
   marks
 }
 

@@ -2,7 +2,6 @@ import random
 import ./measures { Depth }
 import ./painting { Cell, Painting, random_building }
 import ./panels { panels_of }
-import ./runs { covers }
 import ./sheet { sheet_of }
 import ./template { Template }
 

@@ -1,4 +1,5 @@
 // Joins matching neighbors into panels, which are the flat pieces between the cuts and folds.
+import ./bounds { Bounds, whole_sheet }
 import ./measures { sheet_length, sheet_width }
 import ./regions { number_regions, parts_no_match }
 import ./sheet { Sheet, Spot }
@@ -19,7 +20,9 @@ pub data Panel { plane: Plane, spots: List<Spot> }
 
 pub spec fn are_panels_of(panels: [Panel], sheet: Sheet) -> Bool {
   share_out_paper(panels, sheet) and every panel in panels {
-    panel.lies_flat(sheet) and ends_at_lines(panel.spots, sheet) and panel.is_one_piece(sheet)
+    panel.lies_flat(sheet)
+      and ends_at_lines(panel.spots, sheet, whole_sheet)
+      and panel.is_one_piece(sheet)
   }
 }
 
@@ -54,11 +57,13 @@ pub spec fn are_joined(a: Spot, b: Spot, sheet: Sheet) -> Bool {
     or (b.strip == a.strip and b.slot == a.slot + 1 and first.facing == second.facing)
 }
 
-// Whether these squares are bounded only by cuts, folds and the sheet's edges.
-pub spec fn ends_at_lines(spots: [Spot], sheet: Sheet) -> Bool {
+// Whether these squares are bounded only by cuts, folds and the card's edges.
+pub spec fn ends_at_lines(spots: [Spot], sheet: Sheet, bounds: Bounds) -> Bool {
   every a: Spot {
     every b: Spot {
-      if are_joined(a, b, sheet) { spots.has(a) == spots.has(b) }
+      if bounds.has(a) and bounds.has(b) and are_joined(a, b, sheet) {
+        spots.has(a) == spots.has(b)
+      }
     }
   }
 }
@@ -66,7 +71,7 @@ pub spec fn ends_at_lines(spots: [Spot], sheet: Sheet) -> Bool {
 // Whatever is cut out along the lines has all of this panel, or none of it.
 spec fn Panel.is_one_piece(self, sheet: Sheet) -> Bool {
   not @spots.is_empty() and every piece: List<Spot> {
-    if ends_at_lines(piece, sheet) {
+    if ends_at_lines(piece, sheet, whole_sheet) {
       every spot in @spots { piece.has(spot) == piece.has(@spots[0]) }
     }
   }
@@ -92,7 +97,7 @@ pub fn panels_of(sheet: Sheet) -> List<Panel> {
   }
 
   prove every piece: List<Spot> {
-    if ends_at_lines(piece, sheet) {
+    if ends_at_lines(piece, sheet, whole_sheet) {
       every spot: Spot {
         sheet.is_waste(spot.strip, spot.slot)
           or piece.has(spot) == sides_of(piece, sheet)[numbers[index_of(spot)]]

@@ -1,4 +1,5 @@
 // All that the page says about a painting.
+import ./bounds { whole_sheet }
 import ./column { folds_flat, is_overhang, steps_back }
 import ./held { held_unless_on_building, is_held, unheld_paper }
 import ./marks { cell_behind, cells_to_mark, is_marked_for, is_on_building }
@@ -24,7 +25,8 @@ pub type Plan {
 }
   claim are_panels_of(@panels, @sheet)
   claim every spot: Spot {
-    @unheld.has(spot) == (not @sheet.is_waste(spot.strip, spot.slot) and not is_held(@sheet, spot))
+    @unheld.has(spot)
+      == (not @sheet.is_waste(spot.strip, spot.slot) and not is_held(@sheet, spot, whole_sheet))
   }
   // Every warning has cells to mark on the grid.
   claim every spot in @unheld { is_on_building(@sheet, spot) }
@@ -45,7 +47,7 @@ pub fn Plan.of(painting: Painting, size: CardSize) -> Plan {
   }
 
   claim result.template is none or every panel in result.panels {
-    every spot in panel.spots { is_held(result.sheet, spot) }
+    every spot in panel.spots { is_held(result.sheet, spot, whole_sheet) }
   }
 
   // One that can't be offered is previewed with its overhangs propped up.

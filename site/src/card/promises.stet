@@ -1,5 +1,6 @@
 // The promises to the user that don't fit in one function's claims. They're about the whole sheet,
 // and fitted_promises.stet has those for a trimmed one. The steps on the way are in proofs/.
+import ./bounds { whole_sheet }
 import ./column { steps_back }
 import ./held { held_is_attached, is_held, whole_strip_is_held }
 import ./measures { CardSize, columns, margin, sheet_width }
@@ -33,7 +34,10 @@ pub proof fn only_overhangs_and_posts_without_openings(painting: Painting, size:
 
   plan = Plan.of(painting, size)
   prove every strip in 0..sheet_width { not plan.sheet.openings[strip].has(true) }
-  prove every spot: Spot { is_held(plan.sheet, spot) } by { whole_strip_is_held(plan.sheet, spot) }
+  prove every spot: Spot { is_held(plan.sheet, spot, whole_sheet) } by {
+    whole_strip_is_held(plan.sheet, spot)
+  }
+
   prove plan.unheld.is_empty() or plan.unheld.has(plan.unheld[0])
   unpierced_without_openings(plan.sheet, Template.of(plan.sheet))
 }
@@ -47,11 +51,11 @@ pub proof fn stays_attached(
   piece: List<Spot>,
   spot: Spot,
 ) {
-  require Plan.of(painting, size).template == template and template.cuts_round(piece)
+  require Plan.of(painting, size).template == template and template.cuts_round(piece, whole_sheet)
   require not covers(template.waste[spot.strip], spot.slot)
   claim piece.has(spot) == piece.has(Spot { strip: 0, slot: 0 })
 
-  held_is_attached(Plan.of(painting, size).sheet, template, piece, spot)
+  held_is_attached(Plan.of(painting, size).sheet, template, piece, spot, whole_sheet)
 }
 
 // Nobody cuts out paper that may tear without seeing it marked. This asks only that both of its

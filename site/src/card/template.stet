@@ -125,20 +125,8 @@ fn folds_before(sheet: Sheet, slot: Int, fold: Fold) -> List<Run> {
   }))
 }
 
-// Whether these squares are bounded only by cuts and the sheet's edges.
-pub spec fn Template.cuts_round(self, piece: [Spot]) -> Bool {
-  every a: Spot {
-    every b: Spot {
-      is_beside = (b.strip, b.slot) == (a.strip + 1, a.slot) and not covers(@cuts[b.strip], b.slot)
-      is_beyond =
-        (b.strip, b.slot) == (a.strip, a.slot + 1) and not covers(@cross_cuts[b.slot], b.strip)
-      if is_beside or is_beyond { piece.has(a) == piece.has(b) }
-    }
-  }
-}
-
-// The same, for a card that's been trimmed from the sheet.
-pub spec fn Template.cuts_round_on(self, bounds: Bounds, piece: [Spot]) -> Bool {
+// Whether these squares are bounded only by cuts and the card's edges.
+pub spec fn Template.cuts_round(self, piece: [Spot], bounds: Bounds) -> Bool {
   every a: Spot {
     every b: Spot {
       is_beside = (b.strip, b.slot) == (a.strip + 1, a.slot) and not covers(@cuts[b.strip], b.slot)

@@ -11,7 +11,7 @@ proof fn stays_inside(
   require sheet.shows(painting) and sheet.opens(painting) and bounds.fits(painting, size)
 
   spec square = sheet.square(spot.strip, spot.slot)
-  claim bounds.is_past_rim(spot) or sheet.is_plain(spot)
+  claim bounds.is_inside_rim(spot) or sheet.is_plain(spot)
   claim if bounds.has(spot) { square.end().height + square.end().depth <= bounds.half }
   claim bounds.width() > 2 * margin and bounds.half > margin
 

@@ -3,24 +3,22 @@ part of held
 
 // A walk that strays off the card can follow the rim instead.
 internal proof fn held_on_card(bounds: Bounds, sheet: Sheet, spot: Spot) {
-  require every other: Spot { bounds.is_past_rim(other) or sheet.is_plain(other) }
-  require bounds.has(spot) and is_held(sheet, spot)
-  claim is_held_on(bounds, sheet, spot)
+  require bounds.has_plain_rim(sheet)
+  require bounds.has(spot) and is_held(sheet, spot, whole_sheet)
+  claim is_held(sheet, spot, bounds)
 
   prove every edge: Edge {
     every marks: Marks {
-      if has_every_walk_on(bounds, marks, sheet, edge) { marks[spot.strip][spot.slot] }
+      if has_every_walk(marks, sheet, edge, bounds) { marks[spot.strip][spot.slot] }
     }
   } by {
-    if has_every_walk_on(bounds, marks, sheet, edge) {
-      walks_spread(bounds, marks, sheet, edge, spot)
-    }
+    if has_every_walk(marks, sheet, edge, bounds) { walks_spread(bounds, marks, sheet, edge, spot) }
   }
 
   prove every piece: List<Spot> {
-    if is_seesaw_on(bounds, sheet, piece) { ends_at_lines(piece, sheet) }
+    if is_seesaw(piece, sheet, bounds) { ends_at_lines(piece, sheet, whole_sheet) }
   } by {
-    if is_seesaw_on(bounds, sheet, piece) {
+    if is_seesaw(piece, sheet, bounds) {
       prove every other in piece { bounds.left < other.strip < bounds.right - 1 } by {
         seesaw_is_off_sides(bounds, sheet, piece, other)
       }
@@ -30,8 +28,8 @@ internal proof fn held_on_card(bounds: Bounds, sheet: Sheet, spot: Spot) {
 
 // Along the card's sides there's only floor and back, which lead to its front and top edges.
 proof fn seesaw_is_off_sides(bounds: Bounds, sheet: Sheet, piece: List<Spot>, spot: Spot) {
-  require every other: Spot { bounds.is_past_rim(other) or sheet.is_plain(other) }
-  require is_seesaw_on(bounds, sheet, piece) and piece.has(spot)
+  require bounds.has_plain_rim(sheet)
+  require is_seesaw(piece, sheet, bounds) and piece.has(spot)
   claim bounds.left < spot.strip < bounds.right - 1
   decreases if spot.slot < half_length { spot.slot } else { sheet_length - spot.slot }
 
@@ -41,9 +39,9 @@ proof fn seesaw_is_off_sides(bounds: Bounds, sheet: Sheet, piece: List<Spot>, sp
 }
 
 proof fn walks_spread(bounds: Bounds, marks: Marks, sheet: Sheet, edge: Edge, spot: Spot) {
-  require every other: Spot { bounds.is_past_rim(other) or sheet.is_plain(other) }
-  require has_every_walk_on(bounds, marks, sheet, edge)
-  require bounds.has(spot) and leads_to(sheet, spot, edge)
+  require bounds.has_plain_rim(sheet)
+  require has_every_walk(marks, sheet, edge, bounds)
+  require bounds.has(spot) and leads_to(sheet, spot, edge, whole_sheet)
   claim marks[spot.strip][spot.slot]
 
   wide = spread(bounds, marks, sheet_width * sheet_length)
@@ -60,11 +58,11 @@ proof fn walks_spread(bounds: Bounds, marks: Marks, sheet: Sheet, edge: Edge, sp
     prove wide[strip][edge.slot] == marks[near.strip][near.slot]
   }
 
-  prove has_every_walk(wide, sheet, edge)
+  prove has_every_walk(wide, sheet, edge, whole_sheet)
 }
 
 proof fn step_follows_rim(bounds: Bounds, sheet: Sheet, from: Spot, to: Spot, edge: Edge) {
-  require every other: Spot { bounds.is_past_rim(other) or sheet.is_plain(other) }
+  require bounds.has_plain_rim(sheet)
   require may_step(sheet, from, to, edge)
   claim nearest(bounds, from) == nearest(bounds, to)
     or may_step(sheet, nearest(bounds, from), nearest(bounds, to), edge)
@@ -94,44 +92,4 @@ spec fn spread(bounds: Bounds, marks: Marks, count: Int) -> Marks {
   var wide = spread(bounds, marks, count - 1)
   wide[last.strip][last.slot] = marks[near.strip][near.slot]
   wide
-}
-
-internal proof fn attached_on_card(
-  bounds: Bounds,
-  sheet: Sheet,
-  template: Template,
-  piece: List<Spot>,
-  spot: Spot,
-) {
-  require every other: Spot { bounds.is_past_rim(other) or sheet.is_plain(other) }
-  require template.makes(sheet) and template.cuts_round_on(bounds, piece)
-  require is_held_on(bounds, sheet, spot)
-  claim piece.has(spot) == piece.has(Spot { strip: bounds.left, slot: bounds.front() })
-
-  marks = marks_for(piece, piece.has(Spot { strip: bounds.left, slot: bounds.front() }))
-  prove every strip in bounds.left..bounds.right { marks[strip][bounds.front()] } by {
-    front_rim_is_whole(bounds, sheet, template, piece, strip)
-  }
-
-  prove has_every_walk_on(bounds, marks, sheet, :front)
-}
-
-proof fn front_rim_is_whole(
-  bounds: Bounds,
-  sheet: Sheet,
-  template: Template,
-  piece: List<Spot>,
-  strip: Int,
-) {
-  require every other: Spot { bounds.is_past_rim(other) or sheet.is_plain(other) }
-  require template.makes(sheet)
-    and template.cuts_round_on(bounds, piece)
-    and bounds.has_strip(strip)
-  claim piece.has(Spot { strip, slot: bounds.front() })
-    == piece.has(Spot { strip: bounds.left, slot: bounds.front() })
-  decreases strip
-
-  if strip > bounds.left {
-    front_rim_is_whole(bounds, sheet, template, piece, strip - 1)
-  }
 }

@@ -24,7 +24,7 @@ spec fn sides_of(piece: [Spot], sheet: Sheet) -> [Bool] {
 }
 
 proof fn piece_parts_no_match(piece: [Spot], sheet: Sheet, planes: [Plane?]) {
-  require ends_at_lines(piece, sheet) and planes.size == sheet_width * sheet_length
+  require ends_at_lines(piece, sheet, whole_sheet) and planes.size == sheet_width * sheet_length
   require every at, plane in planes { plane == plane_at(sheet, at % sheet_width, at / sheet_width) }
   claim parts_no_match(sides_of(piece, sheet), planes, sheet_width)
 
