@@ -87,31 +87,34 @@ pub fn Bounds.fitting(painting: Painting, size: CardSize) -> Bounds {
   claim result.fits(painting, size)
   claim never panics
 
-  var left = sheet_width, right = 0, half = 0
+  // These are the first and last painted columns, once `half` is above 0.
+  var first = columns, last = -1, half = 0
   for column in 0..columns {
     invariant every cell: Cell {
       if cell.column < column and is_painted(painting, cell) {
-        left <= cell.column and cell.column + 7 <= right and reach_of(painting, cell) <= half
+        first <= cell.column <= last and reach_of(painting, cell) <= half
       }
     }
 
-    invariant (left, right, half) == (sheet_width, 0, 0) or (half > 0 and right <= column + 6)
-    invariant half == 0 or any cell: Cell { is_painted(painting, cell) and cell.column == left }
-    invariant half == 0
-      or any cell: Cell { is_painted(painting, cell) and cell.column + 7 == right }
+    invariant (first, last, half) == (columns, -1, 0) or (half > 0 and last < column)
+    invariant half == 0 or any cell: Cell { is_painted(painting, cell) and cell.column == first }
+    invariant half == 0 or any cell: Cell { is_painted(painting, cell) and cell.column == last }
     invariant half == 0 or any cell: Cell {
       is_painted(painting, cell) and reach_of(painting, cell) == half
     }
 
     needed = half_for(painting, column) else continue
-    left = min(left, column)
-    right = column + 1 + 2 * margin
+    first = min(first, column)
+    last = column
     half = max(half, needed)
   }
 
   if half == 0 { return whole_sheet }
   while leaves_thin_floor(half, painting, size) { half += 1 }
-  Bounds { left, right, half }
+
+  // The card keeps as wide a margin round these strips as the sheet has round the whole grid.
+  (first_strip, last_strip) = (margin + first, margin + last)
+  Bounds { left: first_strip - margin, right: last_strip + 1 + margin, half }
 }
 
 // It's none if the column is blank. A cell ends up at its height plus its depth from the spine when
@@ -140,8 +143,8 @@ fn half_for(painting: Painting, column: Int) -> Int? {
   half
 }
 
-// The card's edge is a cut too, so the floor between it and a doorway is a strip. No other opening
-// can come nearer to an edge than the margin.
+// The card's edge is a cut too, so the floor between it and a doorway is a strip. Only a straight
+// one is measured. No other opening can come nearer to an edge than the margin.
 fn leaves_thin_floor(half: Int, painting: Painting, size: CardSize) -> Bool {
   require 0 <= half <= half_length
   claim result == not every width in 1..margin { has_sturdy_floor(half, width, painting, size) }

@@ -62,8 +62,9 @@ pub proof fn loses_only_blank_paper(
   }
 }
 
-// Trimming makes no thin strip of its own, between the new front edge and a cut across the card.
-pub proof fn front_is_never_thin(
+// Trimming makes no thin straight strip of its own, between the new front edge and a cut across the
+// card. It can leave a crooked one, in front of doorways at several depths.
+pub proof fn front_has_no_thin_bar(
   painting: Painting,
   size: CardSize,
   template: Template,
