@@ -9,6 +9,8 @@ import ../card/runs { Run }
 import ../card/template { Template }
 import ./flat { ink_on }
 
+part key
+
 // Each pattern of dashes repeats within one square, so the shortest fold still shows its kind,
 // even in black and white.
 pub table Line | label: Str      | color: Literal | dashes: Str {
@@ -28,15 +30,7 @@ pub const ink_color: Literal = "#56618c"
 pub const waste_color: Literal = "#bdbdbd"
 pub const waste_label = "Waste"
 pub const line_mm = 0.3
-pub const text_mm = 2.4
 const border_mm = 1
-const key_mm = 6
-
-// The key that's under the sheet has a sample of each line, and then its label.
-pub data Sample { line: Line, path: Text, label_x: F64, label_y: F64 }
-
-// After those comes a patch of waste, if the card has any.
-pub data Swatch { path: Text, label_x: F64, label_y: F64 }
 
 pub data Drawing { size: CardSize, bounds: Bounds, template: Template, ink: Text }
 
@@ -101,32 +95,7 @@ pub fn Drawing.waste(self) -> Text {
 
 pub fn Drawing.has_waste(self) -> Bool { @template.waste.any(runs => not runs.is_empty()) }
 
-fn Drawing.key_y(self) -> F64 { F64(@bounds.length()) + @squares(4.5) }
-
-pub fn Drawing.key(self) -> List<Sample> {
-  y = @key_y()
-  Line.all.map(line => {
-    x = @squares(F64(Int(line)) * 36.0)
-    Sample { line, path: "M{x} {y}h2", label_x: x + 2.5, label_y: y + @squares(0.8) }
-  })
-}
-
-pub fn Drawing.waste_key(self) -> Swatch? {
-  if not @has_waste() { return none }
-
-  // The last line's label starts 2.5 squares past 72 mm, and takes less than 19 mm.
-  (x, side) = (2.5 + @squares(91.0), @squares(text_mm))
-  Swatch {
-    path: "M{x.round_to(4)} {(@key_y() - side / 2.0).round_to(4)}h{side}v{side}h-{side}z",
-    label_x: (x + side + 0.5).round_to(4),
-    label_y: @key_y() + @squares(0.8),
-  }
-}
-
 pub fn Drawing.squares(self, mm: F64) -> F64 { (mm / F64(@size.square_mm)).round_to(4) }
-
-// The waste's label starts 3 squares past 93.4 mm, and takes less than 8.6 mm.
-fn Drawing.key_width_mm(self) -> Int { 3 * @size.square_mm + 102 }
 
 // These measure the whole picture, which is wider than a card that's narrower than its key.
 pub fn Drawing.width_mm(self) -> Int {
@@ -134,7 +103,7 @@ pub fn Drawing.width_mm(self) -> Int {
 }
 
 pub fn Drawing.height_mm(self) -> Int {
-  @bounds.length() * @size.square_mm + 2 * border_mm + key_mm
+  @bounds.length() * @size.square_mm + 2 * border_mm + key_height_mm
 }
 
 pub fn Drawing.view_box(self) -> Text {
@@ -147,20 +116,15 @@ pub fn Drawing.svg_file(self) -> Text {
     <path id="{line.name}" d="{@path(line)}" stroke="{line.color}" stroke-dasharray="{line.dashes}"/>
 
     """)
-  key: List<Html> = @key().map(sample => """
-    <path d="{sample.path}" stroke="{sample.line.color}" stroke-dasharray="{sample.line.dashes}"/>
-    <text x="{sample.label_x}" y="{sample.label_y}" fill="black">{sample.line.label}</text>
+  key: List<Html> = @key().map(entry => """
+    {mark_tag(entry)}
+    <text x="{entry.label_x}" y="{entry.label_y}" fill="black">{entry.label}</text>
 
     """)
-  var waste: Html = "", waste_key: Html = ""
-  if @waste_key() is some(swatch) {
+  var waste: Html = ""
+  if @has_waste() {
     waste = """
       <path id="waste" d="{@waste()}" fill="{waste_color}"/>
-
-      """
-    waste_key = """
-      <path d="{swatch.path}" fill="{waste_color}"/>
-      <text x="{swatch.label_x}" y="{swatch.label_y}" fill="black">{waste_label}</text>
 
       """
   }
@@ -170,9 +134,20 @@ pub fn Drawing.svg_file(self) -> Text {
       viewBox="{@view_box()}" fill="none" stroke-width="{@squares(line_mm)}">
     <path id="ink" d="{@ink}" fill="{ink_color}"/>
     {waste}{lines}<g id="key" font-family="sans-serif" font-size="{@squares(text_mm)}">
-    {key}{waste_key}</g>
+    {key}</g>
     </svg>
 
     """
   file.xml()
+}
+
+fn mark_tag(entry: KeyEntry) -> Html {
+  match entry.mark {
+    :line(line) => """
+      <path d="{entry.path}" stroke="{line.color}" stroke-dasharray="{line.dashes}"/>
+      """
+    :waste => """
+      <path d="{entry.path}" fill="{waste_color}"/>
+      """
+  }
 }

@@ -9,6 +9,9 @@ import ../pictures/tiles { area }
 import ../studio
 import ./checks { MendButtons }
 
+// The screen has no true size, so its lines are a share of a square that's wide enough to see.
+const screen_line_squares = 0.11
+
 // Zoomable doesn't notice a release that's lost, and would go on following the mouse.
 fn keep_out_hovering(frame: HTMLElement) {
   frame.on_pointermove(event => if event.buttons == 0 { event.stop_propagation() }, capture: true)
@@ -60,7 +63,7 @@ view Sheet(drawing: Drawing) {
     <path class="walls" d={area(tiles_of(@walls.flat_map(panel => panel.spots), @bounds))}/>
     <path class="ledges" d={area(tiles_of(@ledges.flat_map(panel => panel.spots), @bounds))}/>
     <path class="thin" d={area(tiles_of(studio.plan.thin_spots().keys(), @bounds))}/>
-    <Lines drawing={drawing} width={0.11}/>
+    <Lines drawing={drawing} width={screen_line_squares}/>
   </svg>
 }
 
@@ -91,7 +94,7 @@ view Key(drawing: Drawing) {
       for line in Line.all {
         <li>
           <svg viewBox="-0.2 -0.5 2.4 1" aria-hidden="true">
-            <Stroke line={line} path="M0 0h2" width={0.11}/>
+            <Stroke line={line} path="M0 0h2" width={screen_line_squares}/>
           </svg>
           {drawing.count(line).with_noun(line.label.lower_ascii(), "{line.label.lower_ascii()}s")}
         </li>
@@ -133,13 +136,16 @@ pub view Printout() {
       >
         <Lines drawing={drawing} width={drawing.squares(line_mm)}/>
         <g font-size={drawing.squares(text_mm)}>
-          for sample in drawing.key() key sample.line {
-            <Stroke line={sample.line} path={sample.path} width={drawing.squares(line_mm)}/>
-            <text x={sample.label_x} y={sample.label_y}>{sample.line.label}</text>
-          }
-          if drawing.waste_key() is some(swatch) {
-            <Waste path={swatch.path}/>
-            <text x={swatch.label_x} y={swatch.label_y}>{waste_label}</text>
+          for entry in drawing.key() key entry.label {
+            match entry.mark {
+              :line(line) => <Stroke
+                line={line}
+                path={entry.path}
+                width={drawing.squares(line_mm)}
+              />
+              :waste => <Waste path={entry.path}/>
+            }
+            <text x={entry.label_x} y={entry.label_y}>{entry.label}</text>
           }
         </g>
       </svg>
