@@ -34,6 +34,7 @@ pub live is_fitted = @saved_fit.value
 pub live painting = if @stroke is some(stroke) { stroke.applied_to(@finished) } else { @finished }
 pub live bounds = bounds_at(@size)
 pub live plan = Plan.of(@painting, @size)
+pub live refusal = @plan.refusal()
 pub live unheld_cells = @plan.unheld_cells()
 pub live drawing = Drawing.of(@plan, @painting, @size, @bounds)
 pub live is_blank = @painting == Painting {}

@@ -14,6 +14,9 @@ import ./thin_strips {
   ThinStrip, count_places, has_straight, paper_in, repeats_no_straight, thin_strips,
 }
 
+// Why there's no template.
+pub type Refusal = overhangs | unheld_paper
+
 pub type Plan {
   // If there are overhangs, they're propped up here, so that there's always a card to look at.
   pub readonly sheet: Sheet,
@@ -28,6 +31,7 @@ pub type Plan {
     @unheld.has(spot)
       == (not @sheet.is_waste(spot.strip, spot.slot) and not is_held(@sheet, spot, whole_sheet))
   }
+  claim (@template is not none) == (@overhangs.is_empty() and @unheld.is_empty())
   // Every warning has cells to mark on the grid.
   claim every spot in @unheld { is_on_building(@sheet, spot) }
   claim every thin in @thin_strips { thin.is_paper_of(@sheet) }
@@ -99,6 +103,15 @@ pub fn Plan.of(painting: Painting, size: CardSize) -> Plan {
   }
 }
 
+// Overhangs come first, since mending them may change what's held.
+pub fn Plan.refusal(self) -> Refusal? {
+  claim (result is none) == (@template is not none)
+  claim (result == :overhangs) == not @overhangs.is_empty()
+
+  if not @overhangs.is_empty() { return :overhangs }
+  if @unheld.is_empty() { none } else { :unheld_paper }
+}
+
 pub fn Plan.thin_count(self) -> Int { count_places(@thin_strips) }
 
 pub fn Plan.thin_spots(self) -> Set<Spot> {
@@ -135,9 +148,9 @@ pub fn Plan.thin_cells(self) -> List<Cell> {
   cells.keys()
 }
 
-// Nothing is marked until the overhangs are mended, since that may change what's held.
+// Nothing is marked until the overhangs are mended.
 pub fn Plan.unheld_spots(self) -> List<Spot> {
-  if @overhangs.is_empty() { @unheld } else { [] }
+  if @refusal() == :unheld_paper { @unheld } else { [] }
 }
 
 pub fn Plan.unheld_cells(self) -> List<Cell> {

@@ -4,17 +4,15 @@ import ../card/plan { can_cut_under }
 import ../card/strength { flimsy_under_mm, most_widths_long, sturdy_from_mm }
 import ../studio
 
-live offers_cut_under = not studio.plan.overhangs.is_empty() and can_cut_under(studio.painting)
+live offers_cut_under = studio.refusal == :overhangs and can_cut_under(studio.painting)
 live thin_count = studio.plan.thin_count()
 
 pub view Checks() {
   <div class="checks" role="status">
-    if not studio.plan.overhangs.is_empty() {
-      <Overhangs/>
-    } else if not studio.unheld_cells.is_empty() {
-      <Unheld/>
-    } else {
-      <FoldsFlat/>
+    match studio.refusal {
+      :overhangs => <Overhangs/>
+      :unheld_paper => <Unheld/>
+      none => <FoldsFlat/>
     }
     if @thin_count > 0 { <ThinStrips/> }
   </div>

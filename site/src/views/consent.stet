@@ -1,9 +1,18 @@
-// The question that's asked before another painting takes the place of someone's own.
+// Opens another painting, asking first if it would take the place of someone's own.
 import widgets/dialog
+import ../card/painting { Painting }
 import ../studio
 
-pub fn may_replace(question: Str) -> Bool {
-  if not studio.has_own_work() { return true }
+// Returns false if the painting is already open, or they keep their own.
+pub fn offer_painting(painting: Painting, question: Str) -> Bool {
+  await studio.wait_for_recovery()
+  if painting == studio.painting { return false }
+  if studio.has_own_work() and not await agrees(question) { return false }
+  studio.replace_painting(painting)
+  true
+}
+
+fn agrees(question: Str) -> Bool {
   await dialog.confirm(
     question,
     detail: "It will replace the painting that's saved in this browser.",

@@ -6,8 +6,7 @@ import ../card/measures { columns, rows }
 import ../editing/examples { Example }
 import ../pictures/facade { openings_of, patches_of }
 import ../pictures/tiles { area }
-import ../studio
-import ./consent { may_replace }
+import ./consent { offer_painting }
 import ./keys { Help }
 import ./sharing { Sharing }
 
@@ -35,11 +34,9 @@ pub view Masthead() {
 action open_example(example: Example) {
   skip if running
 
-  await studio.wait_for_recovery()
-  if example.painting() == studio.painting { return }
-  if not await may_replace("Open the {example.label} example?") { return }
-  studio.replace_painting(example.painting())
-  toasts.show("{example.label} opened. Undo brings back what you had.")
+  if await offer_painting(example.painting(), "Open the {example.label} example?") {
+    toasts.show("{example.label} opened. Undo brings back what you had.")
+  }
 }
 
 view Thumbnail(example: Example) {

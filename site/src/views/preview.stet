@@ -68,7 +68,7 @@ pub view Preview() {
   <div class="preview">
     <Picture/>
     <div class="notes">
-      if not studio.plan.overhangs.is_empty() {
+      if studio.refusal == :overhangs {
         <p class="note warning-note">"Shown with its overhangs propped up"</p>
       }
       if not studio.plan.unheld.is_empty() {
@@ -76,7 +76,7 @@ pub view Preview() {
           "Shown with paper that isn't held, and would flap or fall out"
         </p>
       }
-      if studio.plan.template is not none { <p class="note">"Drag to look around"</p> }
+      if studio.refusal is none { <p class="note">"Drag to look around"</p> }
     </div>
     <div class="hinge">
       <button class="small" on.click={swing_to(if @goal == 0.0 { standing } else { 0.0 })}>

@@ -5,7 +5,7 @@ import router
 import widgets/toasts
 import ../editing/code { decode, encode }
 import ../studio
-import ./consent { may_replace }
+import ./consent { offer_painting }
 
 const prefix = "card="
 
@@ -29,8 +29,7 @@ action open_link(code: Text) {
     return
   }
 
-  if shared == studio.painting { return }
-  if await may_replace("Open the shared painting?") { studio.replace_painting(shared) }
+  _ = await offer_painting(shared, "Open the shared painting?")
 }
 
 pub view Sharing() {
@@ -40,7 +39,7 @@ pub view Sharing() {
     fragment = router.fragment()
     code = fragment.strip_prefix(prefix) else return
 
-    // The link stays in the address bar meanwhile, so a reload can't lose it.
+    // The link stays in the address bar until it can be offered, so a reload can't lose it.
     await studio.wait_for_recovery()
     open_link(code)
 

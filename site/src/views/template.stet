@@ -3,19 +3,16 @@ import browser
 import icons { Icon }
 import extra/zoomable { Zoomable }
 import ../card/measures { sheet_length, sheet_width }
+import ../card/plan { Refusal }
 import ../pictures/drawing { Drawing, Line, ink_color, line_mm, text_mm, waste_color, waste_label }
 import ../pictures/flat { tiles_of }
 import ../pictures/tiles { area }
 import ../studio
 import ./checks { MendButtons }
+import ./pointer { keep_out_hovering }
 
 // The screen has no true size, so its lines are a share of a square that's wide enough to see.
 const screen_line_squares = 0.11
-
-// Zoomable doesn't notice a release that's lost, and would go on following the mouse.
-fn keep_out_hovering(frame: HTMLElement) {
-  frame.on_pointermove(event => if event.buttons == 0 { event.stop_propagation() }, capture: true)
-}
 
 pub view TemplatePanel() {
   if studio.drawing is some(drawing) {
@@ -25,18 +22,25 @@ pub view TemplatePanel() {
       </div>
       <Key drawing={drawing}/>
     </div>
-  } else {
-    <div class="withheld">
-      <Icon name={icons.octagon_alert}/>
-      <h2>"No template yet"</h2>
-      if studio.plan.overhangs.is_empty() {
-        <p>"Some of this card isn't held. Mend the violet cells in the painting first."</p>
-      } else {
+  } else if studio.refusal is some(refusal) {
+    <Withheld refusal={refusal}/>
+  }
+}
+
+view Withheld(refusal: Refusal) {
+  <div class="withheld">
+    <Icon name={icons.octagon_alert}/>
+    <h2>"No template yet"</h2>
+    match refusal {
+      :overhangs => {
         <p>"This card wouldn't fold flat. Mend the red cells in the painting first."</p>
         <MendButtons/>
       }
-    </div>
-  }
+      :unheld_paper => {
+        <p>"Some of this card isn't held. Mend the violet cells in the painting first."</p>
+      }
+    }
+  </div>
 }
 
 view Sheet(drawing: Drawing) {
@@ -149,10 +153,13 @@ pub view Printout() {
           }
         </g>
       </svg>
-    } else if studio.plan.overhangs.is_empty() {
-      <p>"There's no template to print, because some of this card isn't held."</p>
-    } else {
-      <p>"There's no template to print, because this card wouldn't fold flat."</p>
+    } else if studio.refusal is some(refusal) {
+      <p>"There's no template to print, because {reason_for(refusal)}."</p>
     }
   </div>
+}
+
+table reason_for(refusal: Refusal) -> Str {
+  :overhangs    => "this card wouldn't fold flat"
+  :unheld_paper => "some of this card isn't held"
 }
