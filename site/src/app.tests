@@ -3,9 +3,26 @@ import test_tabs { BrowserTab, css, open_blank_tab, open_tab, wait }
 import ./card/measures { Depth, max_depth }
 import ./card/painting { Cell, Painting, all_cells }
 import ./editing/code { encode }
-import ./helpers { cells_marked, cut_out, grid, grid_sketch, headings, open_empty, paint }
+import ./helpers {
+  cells_marked, counts, cut_out, expect_printed, folds_flat, grid, grid_sketch, has_template,
+  headings, open_empty, paint,
+}
 
 with test_tabs
+
+test "the example in README.md works as shown" {
+  tab = open_empty()
+  paint(tab, 4, columns: (11, 21), rows: (1, 8))
+  cut_out(tab, columns: (15, 17), rows: (1, 4))
+  expect headings(tab) == [folds_flat]
+  tab.click("Fit to building")
+  expect tab.value("Card size") == "large"
+  expect tab.texts(css("option"))[2] == "Large, 85 × 60 mm shut"
+  tab.click("Template")
+  expect counts(tab) == ["6 cuts", "1 mountain fold", "5 valley folds", "4 panels"]
+  expect has_template(tab)
+  expect_printed(tab, 85.0, 120.0)
+}
 
 test "the page fits a phone, with the template or with both warnings" {
   tab = open_tab("/")
