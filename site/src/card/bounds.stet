@@ -152,7 +152,6 @@ fn leaves_thin_floor(half: Int, painting: Painting, size: CardSize) -> Bool {
   for width in 1..margin {
     var length = 0
     for column in 0..columns {
-      invariant 0 <= length <= column
       invariant every from in 0..=column {
         has_doorways(half, width, painting, from, column) == (column - from <= length)
       }
@@ -175,7 +174,6 @@ fn leaves_thin_floor(half: Int, painting: Painting, size: CardSize) -> Bool {
       if length > 0 and is_too_thin(width, length, size) {
         // These are the doorways at fault. The prover is slow to find them by itself.
         prove has_doorways(half, width, painting, column + 1 - length, column + 1)
-        prove not has_sturdy_floor(half, width, painting, size)
         return true
       }
     }

@@ -65,6 +65,5 @@ internal proof fn corners_make_pinch(sheet: Sheet, template: Template, before: S
     corner_is_on_building(sheet, template, strip + 1, slot)
   } else {
     corner_is_on_building(sheet, template, strip, slot + 1)
-    prove is_pinched_at(sheet, :bar, slot, strip)
   }
 }

@@ -82,6 +82,7 @@ proof fn strips_without_openings(sheet: Sheet, template: Template, thin: Straigh
 
   if thin.across.from == 0 or thin.across.to == thin.course.lanes { return }
 
+  // A bar's sides would have to be cuts across the sheet, and there are none.
   if thin.course == :bar { prove not thin.hangs_free(template, thin.along.from) }
 }
 
